@@ -1,0 +1,14 @@
+# Notes
+
+## Open questions about the spec
+- **Which cuts are "available" to a split?** We take them to be the cuts that the two scales already have, as in the classic grid file. A new cut is made only when none of those separates the page's stars, and it goes wherever it divides them most evenly. The other reading allows a new cut at every split. In a trial on a million stars, that filled the pages no better (70% against 69%) and made the directory about 80 times as large.
+- **Who adjusts the cut points?** We take it that the file does, as stars come and go. A caller can read the cuts, but can't set them.
+- **When are two stars the same?** We take it to be when their id, color and brightness are all equal. So a batch that's loaded twice adds nothing, and a second measurement of one id is a second record.
+
+## Rules that must always hold
+1. A star that I added is there until I remove it, and removing it removes nothing else.
+2. A box search gives me every star in the box, each one once, and no others.
+3. Every page serves one rectangle, and every point is served by exactly one page.
+4. An exact lookup reads one page, unless more stars have those very coordinates than a page holds.
+5. A split uses the available cut that divides the page's stars most evenly.
+6. A star or a search that's refused changes nothing.
