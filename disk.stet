@@ -1,0 +1,69 @@
+// A simulated disk of equal pages. The only way to see a page's stars is `read`, which counts.
+
+import ./plane { Star }
+
+pub type PageId = u32
+
+// How many stars fit on a page.
+pub type Capacity = Size where it >= 1
+
+// What a read returns. `overflow` is the page that continues this one.
+pub data Page { stars: [Star], overflow: PageId? }
+
+type Header { size: Size = 0, overflow: PageId? = none }
+
+// Page n has the slots from n * capacity on, and its stars are at the front of those.
+pub type Disk {
+  pub readonly capacity: Capacity,
+  headers: List<Header> = [],
+  slots: List<Star> = [],
+  vacant: List<PageId> = [],
+}
+
+pub fn Disk.new(capacity: Capacity) -> Disk { Disk { capacity } }
+
+pub fn Disk.pages_in_use(self) -> Size { @headers.size - @vacant.size }
+
+// Returns an empty page.
+pub fn Disk.allocate(edit self) -> PageId {
+  if @vacant.pop() is some(page) { return page }
+
+  page = PageId(@headers.size)
+  @headers.push(Header {})
+  @slots.grow_by(@capacity, Star { id: 0, color: 0.0, brightness: 0.0 })
+  page
+}
+
+// Discards a page's stars, and lets `allocate` use it again.
+pub fn Disk.free(edit self, page: PageId) {
+  @headers[page] = Header {}
+  @vacant.push(page)
+}
+
+pub fn Disk.read(self, page: PageId, edit reads: Size) -> Page {
+  claim reads == old reads + 1
+
+  reads += 1
+  header = @headers[page]
+  start = @first_slot(page)
+  Page { stars: @slots[start..start + header.size], overflow: header.overflow }
+}
+
+// Adds a star to a page that has room for it.
+pub fn Disk.append(edit self, page: PageId, star: Star) {
+  require @headers[page].size < @capacity
+
+  @slots[@first_slot(page) + @headers[page].size] = star
+  @headers[page].size += 1
+}
+
+// Replaces all that a page holds.
+pub fn Disk.write(edit self, page: PageId, stars: [Star], overflow: PageId?) {
+  require stars.size <= @capacity
+
+  start = @first_slot(page)
+  @slots[start..start + stars.size].copy_from(stars)
+  @headers[page] = Header { size: stars.size, overflow }
+}
+
+fn Disk.first_slot(self, page: PageId) -> Int { Int(page) * @capacity }
