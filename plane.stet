@@ -10,7 +10,7 @@ pub fn Axis.other(self) -> Axis {
 }
 
 // One value for each axis, so that code which treats the axes alike is written once.
-pub data PerAxis<T: Owned> { color: T, brightness: T }
+pub data PerAxis<T: Any> { color: T, brightness: T }
 
 pub fn PerAxis.on(self, axis: Axis) -> edit T {
   if axis is :color { @color } else { @brightness }
@@ -22,3 +22,12 @@ pub type Point = PerAxis<F64>
 pub data Star { id: Int, color: F64, brightness: F64 }
 
 pub fn Star.point(self) -> Point { Point { color: @color, brightness: @brightness } }
+
+// A line across the plane. A star that's exactly on it belongs to the high side.
+pub data Cut { axis: Axis, at: F64 }
+
+pub type Side = low | high
+
+pub fn Cut.side_of(self, star: Star) -> Side {
+  if star.point().on(@axis) < @at { :low } else { :high }
+}
