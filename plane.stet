@@ -31,3 +31,10 @@ pub type Side = low | high
 pub fn Cut.side_of(self, star: Star) -> Side {
   if star.point().on(@axis) < @at { :low } else { :high }
 }
+
+pub fn Side.opposite(self) -> Side {
+  match self {
+    :low => :high
+    :high => :low
+  }
+}

@@ -1,0 +1,140 @@
+// The grid: a scale of cuts on each axis, and a flat table that gives the page for each cell.
+//
+// The table's rows and columns aren't in the order of the scales. Each interval of a scale says
+// where its line of cells is, so a new cut copies one line into spare room and moves nothing else.
+
+import ./disk { PageId }
+import ./plane { Axis, Cut, PerAxis, Point, Side }
+
+// A region's extent on one axis. It includes `low` but not `high`, and each is a cut or infinite.
+data Span { low: F64, high: F64 }
+
+// The rectangle that a page serves.
+type Region = PerAxis<Span>
+
+// Interval i lies between cuts i - 1 and i. A cell's place in the table is the sum of its two
+// intervals' offsets.
+type Scale {
+  cuts: List<F64> = [],
+  offsets: List<Size> = [0],
+
+  // The table has room for `line_limit` lines on this axis, `stride` cells apart.
+  lines_used: Size = 1,
+  line_limit: Size = 1,
+  stride: Size = 1,
+}
+
+pub type Directory {
+  scales: PerAxis<Scale>,
+  cells: List<PageId>,
+
+  // This is indexed by page. An entry means nothing unless some cell names that page.
+  regions: List<Region>,
+}
+
+// Returns a directory in which one page serves the whole plane.
+pub fn Directory.new(page: PageId) -> Directory {
+  whole = Span { low: -F64.infinity(), high: F64.infinity() }
+  Directory {
+    scales: PerAxis { color: Scale {}, brightness: Scale {} },
+    cells: [page],
+    regions: List.filled(Int(page) + 1, Region { color: whole, brightness: whole }),
+  }
+}
+
+pub fn Directory.cuts(self) -> PerAxis<[F64]> {
+  PerAxis { color: @scales.color.cuts[..], brightness: @scales.brightness.cuts[..] }
+}
+
+pub fn Directory.page_at(self, point: Point) -> PageId {
+  @cells[@scales.color.offset_at(point.color) + @scales.brightness.offset_at(point.brightness)]
+}
+
+// Divides a page's region at a cut that crosses it, gives one side to `new_page`, and returns
+// which. That's the side with fewer cells, since each of them has to be rewritten.
+pub fn Directory.split(edit self, page: PageId, cut: Cut, new_page: PageId) -> Side {
+  region = @regions[page]
+  span = region.on(cut.axis)
+  if not span.low < cut.at < span.high { panic("a page is split by a cut that crosses it") }
+  @use_cut(cut)
+
+  var low = region, high = region
+  low.on(cut.axis).high = cut.at
+  high.on(cut.axis).low = cut.at
+  is_low_smaller = @cell_count(low) < @cell_count(high)
+  (given, kept) = if is_low_smaller { (low, high) } else { (high, low) }
+
+  @regions.grow_to(Int(new_page) + 1, given)
+  @regions[new_page] = given
+  @regions[page] = kept
+  @assign(given, new_page)
+  if is_low_smaller { :low } else { :high }
+}
+
+// Adds a cut to its scale, unless it's there. Each cell that it divides keeps its page on both
+// sides.
+fn Directory.use_cut(edit self, cut: Cut) {
+  interval = @scales.on(cut.axis).interval_at(cut.at)
+  if @scales.on(cut.axis).cuts.get(interval - 1) == cut.at { return }
+  if @scales.on(cut.axis).is_full() { @repack() }
+
+  edit scale = @scales.on(cut.axis)
+  old_line = scale.offsets[interval]
+  new_line = scale.lines_used * scale.stride
+  scale.lines_used += 1
+  scale.cuts.insert(interval, cut.at)
+  scale.offsets.insert(interval + 1, new_line)
+  for offset in @scales.on(cut.axis.other()).offsets {
+    @cells[new_line + offset] = @cells[old_line + offset]
+  }
+}
+
+// Builds the table again, in the order of the scales and with some spare room on each axis.
+fn Directory.repack(edit self) {
+  brightness = @scales.brightness.packed(1)
+  color = @scales.color.packed(brightness.line_limit)
+  var cells = List.filled(color.line_limit * brightness.line_limit, PageId(0))
+  for i, old_line in @scales.color.offsets {
+    new_line = color.offsets[i]
+    for j, offset in @scales.brightness.offsets { cells[new_line + j] = @cells[old_line + offset] }
+  }
+
+  @scales = PerAxis { color, brightness }
+  @cells = cells
+}
+
+// Points each cell of a region at a page.
+fn Directory.assign(edit self, region: Region, page: PageId) {
+  offsets = @scales.brightness.offsets_in(region.brightness)
+  for line in @scales.color.offsets_in(region.color) {
+    for offset in offsets { @cells[line + offset] = page }
+  }
+}
+
+fn Directory.cell_count(self, region: Region) -> Int {
+  @scales.color.offsets_in(region.color).size
+    * @scales.brightness.offsets_in(region.brightness).size
+}
+
+fn Scale.interval_at(self, value: F64) -> Int { @cuts.partition_point(cut => cut <= value) }
+
+fn Scale.offset_at(self, value: F64) -> Size { @offsets[@interval_at(value)] }
+
+// Returns the offsets of the intervals that make up a span.
+fn Scale.offsets_in(self, span: Span) -> [Size] {
+  @offsets[@interval_at(span.low)..@cuts.partition_point(cut => cut < span.high) + 1]
+}
+
+fn Scale.is_full(self) -> Bool { @lines_used == @line_limit }
+
+// The spare room is in proportion to the size, so repacking costs each new cut a few lines' worth.
+fn Scale.packed(self, stride: Size) -> Scale {
+  lines = @offsets.size
+  Scale {
+    ..self,
+    offsets: List.filled_by(lines, i => i * stride),
+    lines_used: lines,
+    line_limit: lines + lines / 4 + 1,
+    stride,
+  }
+}

@@ -1,0 +1,63 @@
+fn point(color: F64, brightness: F64) -> Point { Point { color, brightness } }
+
+test "a cut through a page that isn't being split leaves that page both cells" {
+  var directory = Directory.new(0)
+  expect directory.split(0, Cut { axis: :color, at: 1.0 }, 1) == :high
+  expect directory.split(1, Cut { axis: :brightness, at: 5.0 }, 2) == :high
+
+  expect directory.page_at(point(0.0, 4.0)) == 0 and directory.page_at(point(0.0, 5.0)) == 0
+  expect directory.page_at(point(1.0, 4.0)) == 1 and directory.page_at(point(1.0, 5.0)) == 2
+}
+
+test "a second split at the same place adds no cut" {
+  var directory = Directory.new(0)
+  _ = directory.split(0, Cut { axis: :color, at: 1.0 }, 1)
+  _ = directory.split(1, Cut { axis: :brightness, at: 5.0 }, 2)
+  _ = directory.split(0, Cut { axis: :brightness, at: 5.0 }, 3)
+  expect directory.cuts().color == [1.0] and directory.cuts().brightness == [5.0]
+  expect directory.page_at(point(0.0, 5.0)) == 3
+}
+
+// The model is a small board that has a page on each square. Cuts are at whole numbers.
+const width = 8
+
+type Level = Int where 0 <= it < width
+type Board = Map<(Int, Int), PageId>
+
+// Splits the page of square (x, y) at that square's low edge, unless the page ends there.
+data Split { x: Level, y: Level, axis: Axis }
+
+fn new_board() -> Board {
+  Map.of_pairs(List.filled_by(width * width, i => ((i / width, i % width), PageId(0))))
+}
+
+fn page_on(board: Board, x: Int, y: Int) -> PageId { board.get((x, y)) else panic("off the board") }
+
+fn split_both(edit directory: Directory, edit board: Board, split: Split, new_page: PageId) {
+  page = page_on(board, split.x, split.y)
+  is_color = split.axis is :color
+  before = if is_color { (split.x - 1, Int(split.y)) } else { (Int(split.x), split.y - 1) }
+  if board.get(before) != page { return }
+
+  at = if is_color { split.x } else { split.y }
+  given = directory.split(page, Cut { axis: split.axis, at: F64(at) }, new_page)
+  for (x, y) in board.keys() {
+    is_low = (if is_color { x } else { y }) < at
+    if page_on(board, x, y) == page and is_low == (given is :low) { board[(x, y)] = new_page }
+  }
+}
+
+fn expect_same(directory: Directory, board: Board) {
+  for (x, y), page in board {
+    expect directory.page_at(point(F64(x), F64(y))) == page
+    expect directory.page_at(point(F64(x) + 0.5, F64(y) + 0.5)) == page
+  }
+}
+
+test "it agrees with a plain board" (splits: List<Split>) {
+  var directory = Directory.new(0), board = new_board()
+  for index, split in splits {
+    split_both(edit directory, edit board, split, PageId(index + 1))
+    expect_same(directory, board)
+  }
+}
