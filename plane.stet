@@ -2,7 +2,7 @@
 
 pub type Axis = color | brightness
 
-pub fn Axis.other(self) -> Axis {
+internal fn Axis.other(self) -> Axis {
   match self {
     :color => :brightness
     :brightness => :color
@@ -21,7 +21,7 @@ pub type Point = PerAxis<F64>
 // One measurement of a star. The id is the caller's own, such as a catalog number.
 pub data Star { id: Int, color: F64, brightness: F64 }
 
-pub fn Star.point(self) -> Point { Point { color: @color, brightness: @brightness } }
+internal fn Star.point(self) -> Point { Point { color: @color, brightness: @brightness } }
 
 // A line across the plane. A star that's exactly on it belongs to the high side.
 pub data Cut { axis: Axis, at: F64 }
