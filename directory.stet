@@ -4,10 +4,15 @@
 // where its line of cells is, so a new cut copies one line into spare room and moves nothing else.
 
 import ./disk { PageId }
-import ./plane { Axis, Cut, PerAxis, Point, Side }
+import ./plane { Axis, Cut, PerAxis, Point, Side, Window }
 
 // A region's extent on one axis. It includes `low` but not `high`, and each is a cut or infinite.
 data Span { low: F64, high: F64 }
+
+fn Span.whole() -> Span { Span { low: -F64.infinity(), high: F64.infinity() } }
+
+// Whether another span takes over at or before this value.
+fn Span.ends_by(self, value: F64) -> Bool { @high <= value and @high.is_finite() }
 
 // The rectangle that a page serves.
 type Region = PerAxis<Span>
@@ -34,7 +39,7 @@ pub type Directory {
 
 // Returns a directory in which one page serves the whole plane.
 pub fn Directory.new(page: PageId) -> Directory {
-  whole = Span { low: -F64.infinity(), high: F64.infinity() }
+  whole = Span.whole()
   Directory {
     scales: PerAxis { color: Scale {}, brightness: Scale {} },
     cells: [page],
@@ -48,6 +53,39 @@ pub fn Directory.cuts(self) -> PerAxis<[F64]> {
 
 pub fn Directory.page_at(self, point: Point) -> PageId {
   @cells[@scales.color.offset_at(point.color) + @scales.brightness.offset_at(point.brightness)]
+}
+
+// Returns each page whose region meets the window, once. Its ranges mustn't be backward.
+//
+// This steps from page to page, since one page may have thousands of cells. It starts with those on
+// the window's lowest color. Each other page is added by the one neighbor that's beside its lowest
+// corner in the window, so there's no need to remember which have been seen.
+pub fn Directory.pages_in(self, window: Window) -> List<PageId> {
+  var pages = List<PageId>(), done = 0
+  @add_column(edit pages, window, window.color.low, Span.whole())
+  while done < pages.size {
+    region = @regions[pages[done]]
+    if region.color.ends_by(window.color.high) {
+      @add_column(edit pages, window, region.color.high, region.brightness)
+    }
+
+    done += 1
+  }
+
+  pages
+}
+
+// Adds each page at this color whose lowest brightness in the window is within `beside`.
+fn Directory.add_column(self, edit pages: List<PageId>, window: Window, color: F64, beside: Span) {
+  line = @scales.color.offset_at(color)
+  var brightness = max(beside.low, window.brightness.low)
+  loop {
+    page = @cells[line + @scales.brightness.offset_at(brightness)]
+    span = @regions[page].brightness
+    if max(span.low, window.brightness.low) >= beside.low { pages.push(page) }
+    if span.high >= beside.high or not span.ends_by(window.brightness.high) { return }
+    brightness = span.high
+  }
 }
 
 // Divides a page's region at a cut that crosses it, gives one side to `new_page`, and returns

@@ -1,3 +1,5 @@
+import ./plane { Range }
+
 fn point(color: F64, brightness: F64) -> Point { Point { color, brightness } }
 
 test "a cut through a page that isn't being split leaves that page both cells" {
@@ -60,4 +62,28 @@ test "it agrees with a plain board" (splits: List<Split>) {
     split_both(edit directory, edit board, split, PageId(index + 1))
     expect_same(directory, board)
   }
+}
+
+test "a window meets the same pages as on the board, each once" (
+  splits: List<Split>,
+  x: (Level, Level),
+  y: (Level, Level),
+) {
+  var directory = Directory.new(0), board = new_board()
+  for index, split in splits {
+    split_both(edit directory, edit board, split, PageId(index + 1))
+  }
+
+  (left, right, bottom, top) = (min(x.0, x.1), max(x.0, x.1), min(y.0, y.1), max(y.0, y.1))
+  var expected = Set<PageId>()
+  for i in left..=right {
+    for j in bottom..=top { expected.add(page_on(board, i, j)) }
+  }
+
+  window = Window {
+    color: Range { low: F64(left), high: F64(right) },
+    brightness: Range { low: F64(bottom), high: F64(top) },
+  }
+
+  expect directory.pages_in(window).sorted() == expected.keys().sorted()
 }

@@ -38,3 +38,15 @@ pub fn Side.opposite(self) -> Side {
     :high => :low
   }
 }
+
+// The values from `low` to `high`, including both. An end that's left out is open.
+pub data Range { low: F64 = -F64.infinity(), high: F64 = F64.infinity() }
+
+internal fn Range.has(self, value: F64) -> Bool { (@low <= value) & (value <= @high) }
+
+// A range on each axis.
+pub type Window = PerAxis<Range>
+
+pub fn is_inside(star: Star, window: Window) -> Bool {
+  window.color.has(star.color) & window.brightness.has(star.brightness)
+}

@@ -8,11 +8,12 @@ pub module
 
 import ./directory { Directory }
 import ./disk { Disk, Page, PageId }
-import ./plane { Cut }
+import ./plane { Point, Window, is_inside }
 import ./split
 
 pub type Axis = plane.Axis
 pub type Star = plane.Star
+pub type Range = plane.Range
 pub type Capacity = disk.Capacity
 
 // A 4 KiB page has room for this many stars of 24 bytes, after a header of 16.
@@ -26,6 +27,14 @@ pub data NotFinite { id: Int, axis: Axis }
 
 NotFinite is Shown {
   fn text(self) -> Text { "the {@axis.name} of star {@id} isn't a finite number" }
+}
+
+// A search's range had its low end above its high end, or a NaN. This is refused because an empty
+// answer would hide the mistake, which is easy to make when brighter stars have lower magnitudes.
+pub data BadRange { axis: Axis }
+
+BadRange is Shown {
+  fn text(self) -> Text { "the range of {@axis.name} doesn't run from low to high" }
 }
 
 // The page that the directory names is the head of its chain. If it has overflow pages, they're
@@ -58,7 +67,7 @@ pub fn GridFile.cuts(self, axis: Axis) -> [F64] { @directory.cuts().on(axis) }
 pub fn GridFile.lookup(self, color: F64, brightness: F64) -> Found {
   tested claim result.pages_read == max(1, result.stars.size.ceil_div(@disk.capacity))
 
-  point = plane.Point { color, brightness }
+  point = Point { color, brightness }
   var stars = List<Star>(), pages_read: Size = 0
   var next: PageId? = @directory.page_at(point)
   while next is some(id) {
@@ -68,6 +77,35 @@ pub fn GridFile.lookup(self, color: F64, brightness: F64) -> Found {
     }
 
     next = overflow_at(page, point)
+  }
+
+  Found { stars, pages_read }
+}
+
+// Finds the stars that are within both ranges. A range that's left out matches every star.
+pub fn GridFile.search(self, color: Range = Range {}, brightness: Range = Range {}) -> Found
+    fails BadRange {
+  claim fails == not (color.low <= color.high and brightness.low <= brightness.high)
+
+  if not (color.low <= color.high) { fail BadRange { axis: :color } }
+  if not (brightness.low <= brightness.high) { fail BadRange { axis: :brightness } }
+
+  window = Window { color, brightness }
+  var stars = List<Star>(), pages_read: Size = 0
+  for id in @directory.pages_in(window) {
+    var next: PageId? = id
+    while next is some(id_in_chain) {
+      page = @disk.read(id_in_chain, edit pages_read)
+      for star in page.stars {
+        if is_inside(star, window) { stars.push(star) }
+      }
+
+      next = if page.overflow is not none and is_inside(page.stars[0], window) {
+        page.overflow
+      } else {
+        none
+      }
+    }
   }
 
   Found { stars, pages_read }
@@ -128,7 +166,7 @@ fn locate(pages: Disk, head_id: PageId, head: Page, star: Star, edit reads: Size
 }
 
 // Returns the next page of a chain, but only if that chain's stars are at this point.
-fn overflow_at(page: Page, point: plane.Point) -> PageId? {
+fn overflow_at(page: Page, point: Point) -> PageId? {
   next = try page.overflow
   if page.stars[0].point() == point { next } else { none }
 }
