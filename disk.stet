@@ -57,6 +57,19 @@ pub fn Disk.append(edit self, page: PageId, star: Star) {
   @headers[page].size += 1
 }
 
+// Takes the last star off a page that isn't empty.
+pub fn Disk.pop(edit self, page: PageId) -> Star {
+  @headers[page].size -= 1
+  @slots[@first_slot(page) + @headers[page].size]
+}
+
+// Puts a star in place of one of a page's own.
+pub fn Disk.overwrite(edit self, page: PageId, slot: Size, star: Star) {
+  require slot < @headers[page].size
+
+  @slots[@first_slot(page) + slot] = star
+}
+
 // Replaces all that a page holds.
 pub fn Disk.write(edit self, page: PageId, stars: [Star], overflow: PageId?) {
   require stars.size <= @capacity

@@ -152,6 +152,30 @@ fn GridFile.make_room(edit self, id: PageId, stars: [Star], overflow: PageId?) {
   }
 }
 
+// Removes the star that has this id, color and brightness, and returns whether there was one.
+pub fn GridFile.remove(edit self, star: Star) -> Bool {
+  id = @directory.page_at(star.point())
+  head = @disk.read(id, edit @update_reads)
+  place = locate(@disk, id, head, star, edit @update_reads) else return false
+  (remaining, overflow) = (head.stars.size - 1, head.overflow)
+
+  // The head's last star fills the gap, so that overflow pages stay full.
+  last = @disk.pop(id)
+  if place != Place { page: id, slot: remaining } { @disk.overwrite(place.page, place.slot, last) }
+  if remaining == 0 and overflow is some(next) { @promote(next, id) }
+
+  @size -= 1
+  true
+}
+
+// Moves a chain's first overflow page into its empty head.
+fn GridFile.promote(edit self, next: PageId, head: PageId) {
+  page = @disk.read(next, edit @update_reads)
+  (stars, overflow) = (copy page.stars, page.overflow)
+  @disk.write(head, stars, overflow)
+  @disk.free(next)
+}
+
 // Where a star is on the disk.
 data Place { page: PageId, slot: Size }
 

@@ -104,3 +104,18 @@ test "a backward range is refused" {
   expect file.search(brightness: bad) fails BadRange { axis: :brightness }
   expect "{BadRange { axis: :color }}" == "the range of color doesn't run from low to high"
 }
+
+test "a removal takes only the star that has all three of its fields" {
+  var file = file_of(2, [star(1, 1.0, 5.0), star(2, 1.0, 5.0), star(1, 1.0, 6.0)])
+  expect not file.remove(star(3, 1.0, 5.0)) and not file.remove(star(1, F64.nan(), 5.0))
+  expect file.remove(star(1, 1.0, 5.0)) and not file.remove(star(1, 1.0, 5.0))
+  expect file.size == 2 and ids(file.lookup(1.0, 5.0)) == [2] and ids(file.lookup(1.0, 6.0)) == [1]
+}
+
+test "a chain of overflow pages shrinks, whichever of its stars is removed" {
+  var file = file_of(2, pile(5))
+  gone = each(0..5)
+  expect file.remove(star(gone, 1.0, 5.0))
+  expect ids(file.lookup(1.0, 5.0)) == [0, 1, 2, 3, 4].filter(id => id != gone)
+  expect file.page_count() == 2
+}
