@@ -65,8 +65,6 @@ pub fn GridFile.cuts(self, axis: Axis) -> [F64] { @directory.cuts().on(axis) }
 
 // Finds the stars that have exactly this color and brightness.
 pub fn GridFile.lookup(self, color: F64, brightness: F64) -> Found {
-  tested claim result.pages_read == max(1, result.stars.size.ceil_div(@disk.capacity))
-
   point = Point { color, brightness }
   var stars = List<Star>(), pages_read: Size = 0
   var next: PageId? = @directory.page_at(point)

@@ -1,3 +1,6 @@
+import random
+import ./tests/skies { Sky }
+
 fn star(id: Int, color: F64, brightness: F64) -> Star { Star { id, color, brightness } }
 
 fn file_of(capacity: Capacity, stars: [Star]) -> GridFile {
@@ -118,4 +121,105 @@ test "a chain of overflow pages shrinks, whichever of its stars is removed" {
   expect file.remove(star(gone, 1.0, 5.0))
   expect ids(file.lookup(1.0, 5.0)) == [0, 1, 2, 3, 4].filter(id => id != gone)
   expect file.page_count() == 2
+}
+
+// The rest of this file looks inside a file, at its cells and its pages.
+
+// A point in each interval of a scale.
+fn probes(file: GridFile, axis: Axis) -> List<F64> { [-F64.max_value()] + file.cuts(axis).list() }
+
+// The cells that name each page, as positions on the two scales.
+fn cells_by_page(file: GridFile) -> Map<PageId, List<(Int, Int)>> {
+  var cells = Map<PageId, List<(Int, Int)>>()
+  rows = probes(file, :brightness)
+  for i, color in probes(file, :color) {
+    for j, brightness in rows {
+      cells.get_or_insert(file.directory.page_at(Point { color, brightness }), []).push((i, j))
+    }
+  }
+
+  cells
+}
+
+// The stars on each page of a chain.
+fn chain(file: GridFile, head: PageId) -> List<List<Star>> {
+  var pages = List<List<Star>>(), next: PageId? = head, reads: Size = 0
+  while next is some(id) {
+    page = file.disk.read(id, edit reads)
+    pages.push(page.stars.list())
+    next = page.overflow
+  }
+
+  pages
+}
+
+fn expect_rectangle(cells: [(Int, Int)]) {
+  columns = cells.map(cell => cell.0).sorted()
+  rows = cells.map(cell => cell.1).sorted()
+  last = cells.size - 1
+  expect cells.size == (columns[last] - columns[0] + 1) * (rows[last] - rows[0] + 1)
+}
+
+fn expect_sound(file: GridFile) {
+  var star_count = 0, page_count = 0
+  for head, cells in cells_by_page(file) {
+    expect_rectangle(cells)
+    pages = chain(file, head)
+    stars = pages.flatten()
+    expect stars.all(one => file.directory.page_at(one.point()) == head)
+    expect pages.size == 1 or stars.all(one => one.point() == stars[0].point())
+    star_count += stars.size
+    page_count += pages.size
+  }
+
+  expect star_count == file.size and page_count == file.page_count()
+}
+
+// The most stars that any of these cuts leaves on its emptier side.
+fn best_half(stars: [Star], color_cuts: [F64], brightness_cuts: [F64]) -> Int {
+  below = color_cuts.map(at => stars.count(one => one.color < at))
+    + brightness_cuts.map(at => stars.count(one => one.brightness < at))
+  below.map(count => min(count, stars.size - count)).max() else 0
+}
+
+// Inserts a star, and checks that any split was as even as the available cuts allowed.
+fn insert_checked(edit file: GridFile, newcomer: Star) {
+  stars = chain(file, file.directory.page_at(newcomer.point())).flatten() + [newcomer]
+  existing = best_half(stars, file.cuts(:color), file.cuts(:brightness))
+  anywhere = best_half(stars, stars.map(one => one.color), stars.map(one => one.brightness))
+  cut_count = file.cuts(:color).size + file.cuts(:brightness).size
+  expect file.insert(newcomer)
+
+  home = file.directory.page_at(newcomer.point())
+  together = stars.count(one => file.directory.page_at(one.point()) == home)
+  half = min(together, stars.size - together)
+  new_cuts = file.cuts(:color).size + file.cuts(:brightness).size - cut_count
+  if stars.size <= file.disk.capacity {
+    expect half == 0 and new_cuts == 0
+  } else if existing > 0 {
+    expect half == existing and new_cuts == 0
+  } else {
+    expect half == anywhere and new_cuts == Int(anywhere > 0)
+  }
+}
+
+type SmallCapacity = Int where 1 <= it <= 8
+
+test "pages stay rectangles and splits are even, as a file grows and empties" (
+  seed: u32,
+  sky: Sky,
+  capacity: SmallCapacity,
+) {
+  var rng = random.new(seed), file = GridFile.new(capacity), stars = List<Star>()
+  for id in 0..400 {
+    if stars.is_empty() or rng.chance(if id < 150 { 0.9 } else { 0.1 }) {
+      newcomer = sky.star(id, edit rng)
+      insert_checked(edit file, newcomer)
+      stars.push(newcomer)
+    } else {
+      expect file.remove(stars.swap_remove(rng.below(stars.size)))
+    }
+
+    if id % 20 == 0 { expect_sound(file) }
+  }
 }

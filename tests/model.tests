@@ -1,0 +1,100 @@
+// Runs a file beside a plain list of stars, through the package's public calls alone.
+
+import random
+import stargrid { GridFile, Range, Star }
+import ./skies { Sky }
+
+type Model { file: GridFile, capacity: Int, stars: List<Star> = [] }
+
+fn Model.new(capacity: Int) -> Model { Model { file: GridFile.new(capacity), capacity } }
+
+fn in_order(stars: [Star]) -> List<Star> {
+  stars.sorted_by(star => (star.id, star.color, star.brightness))
+}
+
+fn Model.insert(edit self, star: Star) {
+  expect @file.insert(star) == not @stars.has(star)
+  @stars.push_unique(star)
+  expect @file.size == @stars.size
+}
+
+fn Model.remove(edit self, star: Star) {
+  expect @file.remove(star) == @stars.has(star)
+  @stars.retain(other => other != star)
+  expect @file.size == @stars.size
+}
+
+fn Model.lookup(self, color: F64, brightness: F64) {
+  expected = @stars.filter(star => star.color == color and star.brightness == brightness)
+  found = @file.lookup(color, brightness)
+  expect in_order(found.stars) == in_order(expected)
+  expect found.pages_read
+    == if expected.size <= @capacity { 1 } else { expected.size.ceil_div(@capacity) }
+}
+
+fn Model.search(self, a: Star, b: Star) {
+  color = Range { low: min(a.color, b.color), high: max(a.color, b.color) }
+  brightness = Range { low: min(a.brightness, b.brightness), high: max(a.brightness, b.brightness) }
+  expected = @stars.filter(star => {
+    color.low <= star.color <= color.high and brightness.low <= star.brightness <= brightness.high
+  })
+
+  expect in_order(@file.search(color, brightness).stars) == in_order(expected)
+}
+
+fn Model.search_all(self) {
+  found = @file.search()
+  expect in_order(found.stars) == in_order(@stars) and found.pages_read <= @file.page_count()
+}
+
+// With so few values, stars often share a coordinate, a point or everything.
+type Level = Int where 0 <= it < 4
+type SmallCapacity = Int where 1 <= it <= 4
+
+data Sample { id: Level, color: Level, brightness: Level }
+type Step = insert(Sample) | remove(Sample) | remove_stored(u8) | search(Sample, Sample)
+
+fn Sample.star(self) -> Star {
+  Star { id: @id, color: F64(@color), brightness: F64(@brightness) }
+}
+
+test "a file agrees with a plain list" (capacity: SmallCapacity, steps: List<Step>) {
+  var model = Model.new(capacity)
+  for step in steps {
+    match step {
+      :insert(sample) => model.insert(sample.star())
+      :remove(sample) => model.remove(sample.star())
+      :remove_stored(pick) => if not model.stars.is_empty() {
+        model.remove(model.stars[Int(pick) % model.stars.size])
+      }
+      :search(a, b) => model.search(a.star(), b.star())
+    }
+
+    model.search_all()
+    for i in 0..16 { model.lookup(F64(i / 4), F64(i % 4)) }
+  }
+}
+
+// Generated lists of steps are short, so this one grows a larger file and shrinks it, twice.
+test "a file agrees with a plain list over a long run" (
+  seed: u32,
+  sky: Sky,
+  large_pages: Bool,
+  capacity: SmallCapacity,
+) {
+  var rng = random.new(seed), model = Model.new(if large_pages { capacity + 4 } else { capacity })
+  for id in 0..600 {
+    star = sky.star(id, edit rng)
+    is_growing = id % 300 < 150
+    if rng.chance(if is_growing { 0.9 } else { 0.1 }) {
+      model.insert(star)
+    } else {
+      model.remove(rng.choice(model.stars) else star)
+    }
+
+    other = rng.choice(model.stars) else star
+    model.lookup(other.color, other.brightness)
+    if id % 5 == 0 { model.search(star, other) }
+    if id % 50 == 0 { model.search_all() }
+  }
+}
