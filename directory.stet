@@ -7,7 +7,8 @@ import ./disk { PageId }
 import ./plane { Axis, Cut, PerAxis, Point, Side, Window }
 
 // A region's extent on one axis. It includes `low` but not `high`, and each is a cut or infinite.
-data Span { low: F64, high: F64 }
+// Splits are numbered from 1, and each end has the number of the split that made it, or 0.
+data Span { low: F64, high: F64, low_split: Size = 0, high_split: Size = 0 }
 
 fn Span.whole() -> Span { Span { low: -F64.infinity(), high: F64.infinity() } }
 
@@ -17,11 +18,17 @@ fn Span.ends_by(self, value: F64) -> Bool { @high <= value and @high.is_finite()
 // The rectangle that a page serves.
 type Region = PerAxis<Span>
 
+// One of a region's four edges.
+data Edge { axis: Axis, side: Side }
+
 // Interval i lies between cuts i - 1 and i. A cell's place in the table is the sum of its two
 // intervals' offsets.
 type Scale {
   cuts: List<F64> = [],
   offsets: List<Size> = [0],
+
+  // For each cut, how many splits were made at it and haven't been undone.
+  uses: List<Size> = [],
 
   // The table has room for `line_limit` lines on this axis, `stride` cells apart.
   lines_used: Size = 1,
@@ -35,6 +42,7 @@ pub type Directory {
 
   // This is indexed by page. An entry means nothing unless some cell names that page.
   regions: List<Region>,
+  last_split: Size = 0,
 }
 
 // Returns a directory in which one page serves the whole plane.
@@ -97,8 +105,9 @@ pub fn Directory.split(edit self, page: PageId, cut: Cut, new_page: PageId) -> S
   @use_cut(cut)
 
   var low = region, high = region
-  low.on(cut.axis).high = cut.at
-  high.on(cut.axis).low = cut.at
+  @last_split += 1
+  low.on(cut.axis) = Span { ..span, high: cut.at, high_split: @last_split }
+  high.on(cut.axis) = Span { ..span, low: cut.at, low_split: @last_split }
   is_low_smaller = @cell_count(low) < @cell_count(high)
   (given, kept) = if is_low_smaller { (low, high) } else { (high, low) }
 
@@ -109,11 +118,73 @@ pub fn Directory.split(edit self, page: PageId, cut: Cut, new_page: PageId) -> S
   if is_low_smaller { :low } else { :high }
 }
 
+// Returns the pages that would take over this one's region if it were dissolved. There are none
+// only if it serves the whole plane.
+//
+// They're the pages across its newest edge. The split that made that edge divided a rectangle, of
+// which this page has one side and other pages have the rest. So those that touch the edge cover it
+// exactly, and are still rectangles when they're stretched across this one.
+pub fn Directory.heirs(self, page: PageId) -> List<PageId> {
+  region = @regions[page]
+  Edge { axis, side } = newest_edge(region) else return []
+  scale = @scales.on(axis)
+  span = region.on(axis)
+  line = scale.offsets[
+    if side is :low { scale.interval_at(span.low) - 1 } else { scale.interval_at(span.high) }
+  ]
+
+  along = axis.other()
+  var pages = List<PageId>(), at = region.on(along).low
+  while at < region.on(along).high {
+    heir = @cells[line + @scales.on(along).offset_at(at)]
+    pages.push(heir)
+    at = @regions[heir].on(along).high
+  }
+
+  pages
+}
+
+// Gives a page's region to its heirs, which undoes the last split that bounds it.
+pub fn Directory.dissolve(edit self, page: PageId) {
+  region = @regions[page]
+  Edge { axis, side } = newest_edge(region) else panic("the only page is never dissolved")
+  span = region.on(axis)
+  for heir in @heirs(page) {
+    var gained = copy @regions[heir]
+    gained.on(axis) = span
+    @assign(gained, heir)
+
+    edit stretched = @regions[heir].on(axis)
+    stretched = match side {
+      :low => Span { ..stretched, high: span.high, high_split: span.high_split }
+      :high => Span { ..stretched, low: span.low, low_split: span.low_split }
+    }
+  }
+
+  @release_cut(Cut { axis, at: if side is :low { span.low } else { span.high } })
+}
+
+fn newest_edge(region: Region) -> Edge? {
+  var edge: Edge? = none, newest = 0
+  for axis in Axis.all {
+    span = region.on(axis)
+    for (side, number) in [(Side.low, span.low_split), (Side.high, span.high_split)] {
+      if number > newest { (edge, newest) = (Edge { axis, side }, number) }
+    }
+  }
+
+  edge
+}
+
 // Adds a cut to its scale, unless it's there. Each cell that it divides keeps its page on both
 // sides.
 fn Directory.use_cut(edit self, cut: Cut) {
   interval = @scales.on(cut.axis).interval_at(cut.at)
-  if @scales.on(cut.axis).cuts.get(interval - 1) == cut.at { return }
+  if @scales.on(cut.axis).cuts.get(interval - 1) == cut.at {
+    @scales.on(cut.axis).uses[interval - 1] += 1
+    return
+  }
+
   if @scales.on(cut.axis).is_full() { @repack() }
 
   edit scale = @scales.on(cut.axis)
@@ -121,10 +192,24 @@ fn Directory.use_cut(edit self, cut: Cut) {
   new_line = scale.lines_used * scale.stride
   scale.lines_used += 1
   scale.cuts.insert(interval, cut.at)
+  scale.uses.insert(interval, 1)
   scale.offsets.insert(interval + 1, new_line)
   for offset in @scales.on(cut.axis.other()).offsets {
     @cells[new_line + offset] = @cells[old_line + offset]
   }
+}
+
+// Drops a cut once no split uses it. The lines on its two sides are then alike, so one can go.
+fn Directory.release_cut(edit self, cut: Cut) {
+  edit scale = @scales.on(cut.axis)
+  index = scale.interval_at(cut.at) - 1
+  scale.uses[index] -= 1
+  if scale.uses[index] > 0 { return }
+
+  scale.cuts.remove(index)
+  scale.uses.remove(index)
+  scale.offsets.remove(index + 1)
+  if scale.offsets.size * 2 < scale.line_limit { @repack() }
 }
 
 // Builds the table again, in the order of the scales and with some spare room on each axis.

@@ -1,3 +1,4 @@
+import random
 import ./plane { Range }
 
 fn point(color: F64, brightness: F64) -> Point { Point { color, brightness } }
@@ -86,4 +87,50 @@ test "a window meets the same pages as on the board, each once" (
   }
 
   expect directory.pages_in(window).sorted() == expected.keys().sorted()
+}
+
+test "a dissolved page's neighbors stretch across it, and its cut goes" {
+  var directory = Directory.new(0)
+  _ = directory.split(0, Cut { axis: :color, at: 1.0 }, 1)
+  _ = directory.split(1, Cut { axis: :brightness, at: 5.0 }, 2)
+  expect directory.heirs(0) == [1, 2] and directory.heirs(1) == [2]
+
+  directory.dissolve(0)
+  expect directory.page_at(point(0.0, 4.0)) == 1 and directory.page_at(point(0.0, 5.0)) == 2
+  expect directory.cuts().color.is_empty() and directory.cuts().brightness == [5.0]
+}
+
+test "pages can be dissolved in any order, down to one page and no cuts" (
+  splits: List<Split>,
+  seed: u32,
+) {
+  var directory = Directory.new(0), board = new_board(), rng = random.new(seed)
+  for index, split in splits {
+    split_both(edit directory, edit board, split, PageId(index + 1))
+  }
+
+  var pages = Set.of(board.values()).keys()
+  while pages.size > 1 {
+    gone = pages.swap_remove(rng.below(pages.size))
+    heirs = directory.heirs(gone)
+    directory.dissolve(gone)
+    for (x, y) in board.keys() {
+      now = directory.page_at(point(F64(x), F64(y)))
+      expect if page_on(board, x, y) == gone { heirs.has(now) } else { now == page_on(board, x, y) }
+      board[(x, y)] = now
+    }
+
+    // A page has just the squares of its region, so it's a rectangle.
+    for page in pages {
+      Region { color, brightness } = directory.regions[page]
+      for (x, y), owner in board {
+        expect (owner == page)
+          == (color.low <= F64(x) < color.high and brightness.low <= F64(y) < brightness.high)
+      }
+    }
+  }
+
+  expect directory.heirs(pages[0]).is_empty()
+  expect directory.cuts().color.is_empty() and directory.cuts().brightness.is_empty()
+  expect directory.cells.size <= 4
 }
