@@ -1,4 +1,5 @@
 // A simulated disk of equal pages. The only way to see a page's stars is `read`, which counts.
+// Each page also has a small header that's kept in memory, and costs nothing to look at.
 
 import ./plane { Star }
 
@@ -10,7 +11,7 @@ pub type Capacity = Size where it >= 1
 // What a read returns. `overflow` is the page that continues this one.
 pub data Page { stars: [Star], overflow: PageId? }
 
-type Header { size: Size = 0, overflow: PageId? = none }
+pub data Header { size: Size = 0, overflow: PageId? = none }
 
 // Page n has the slots from n * capacity on, and its stars are at the front of those.
 pub type Disk {
@@ -39,6 +40,8 @@ pub fn Disk.free(edit self, page: PageId) {
   @headers[page] = Header {}
   @vacant.push(page)
 }
+
+pub fn Disk.header(self, page: PageId) -> Header { @headers[page] }
 
 pub fn Disk.read(self, page: PageId, edit reads: Size) -> Page {
   claim reads == old reads + 1

@@ -2,7 +2,8 @@
 //
 // The stars are kept on simulated disk pages, and each page serves one rectangle of the plane. A
 // directory in memory says which page that is. A page that fills is split in two, unless all its
-// stars are at one point, and then they continue on overflow pages.
+// stars are at one point, and then they continue on overflow pages. A page that becomes sparse is
+// merged into its neighbors.
 
 pub module
 
@@ -161,6 +162,7 @@ pub fn GridFile.remove(edit self, star: Star) -> Bool {
   last = @disk.pop(id)
   if place != Place { page: id, slot: remaining } { @disk.overwrite(place.page, place.slot, last) }
   if remaining == 0 and overflow is some(next) { @promote(next, id) }
+  if overflow is none and remaining * 3 <= @disk.capacity { @merge_if_room(id) }
 
   @size -= 1
   true
@@ -172,6 +174,29 @@ fn GridFile.promote(edit self, next: PageId, head: PageId) {
   (stars, overflow) = (copy page.stars, page.overflow)
   @disk.write(head, stars, overflow)
   @disk.free(next)
+}
+
+// Hands a sparse page's region and stars to its neighbors. Each has to be left a quarter empty, so
+// that the next few insertions don't split it again.
+fn GridFile.merge_if_room(edit self, id: PageId) {
+  size = @disk.header(id).size
+  heirs = @directory.heirs(id)
+  have_room = heirs.all(heir => {
+    header = @disk.header(heir)
+    header.overflow is none and (header.size + size) * 4 <= @disk.capacity * 3
+  })
+
+  if heirs.is_empty() or (size > 0 and not have_room) { return }
+
+  @directory.dissolve(id)
+  if size > 0 {
+    stars = copy @disk.read(id, edit @update_reads).stars
+    for heir, moved in stars.group_by(star => @directory.page_at(star.point())) {
+      @disk.write(heir, @disk.read(heir, edit @update_reads).stars + moved, none)
+    }
+  }
+
+  @disk.free(id)
 }
 
 // Where a star is on the disk.

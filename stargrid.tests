@@ -123,6 +123,37 @@ test "a chain of overflow pages shrinks, whichever of its stars is removed" {
   expect file.page_count() == 2
 }
 
+test "a sparse page is merged once its neighbor has room to spare" {
+  stars = List.filled_by(9, i => star(i, F64(i), 0.0))
+  var file = file_of(8, stars)
+  expect file.cuts(:color) == [4.0]
+
+  // Pages of 2 and 5 stars would fit on one, but it would be nearly full.
+  expect file.remove(stars[0]) and file.remove(stars[1]) and file.page_count() == 2
+  expect file.remove(stars[2]) and file.page_count() == 1 and file.cuts(:color).is_empty()
+  expect ids(file.search()) == [3, 4, 5, 6, 7, 8]
+}
+
+test "an overflowed page takes over an empty neighbor, but never its stars" {
+  outsiders = [star(-1, 2.0, 5.0), star(-2, 3.0, 5.0)]
+  var file = file_of(8, pile(9) + outsiders)
+  expect file.remove(outsiders[0]) and file.page_count() == 3
+  expect file.lookup(3.0, 5.0) == Found { stars: [outsiders[1]], pages_read: 1 }
+  expect file.remove(outsiders[1]) and file.page_count() == 2
+}
+
+test "a file that keeps only recent stars stays small" {
+  var file = GridFile.new(4)
+  for id in 0..2000 {
+    expect file.insert(star(id, F64(id), F64(id)))
+    if id >= 20 {
+      expect file.remove(star(id - 20, F64(id - 20), F64(id - 20)))
+    }
+
+    expect file.page_count() <= 12 and file.cuts(:color).size + file.cuts(:brightness).size < 12
+  }
+}
+
 // The rest of this file looks inside a file, at its cells and its pages.
 
 // A point in each interval of a scale.
@@ -168,6 +199,7 @@ fn expect_sound(file: GridFile) {
     stars = pages.flatten()
     expect stars.all(one => file.directory.page_at(one.point()) == head)
     expect pages.size == 1 or stars.all(one => one.point() == stars[0].point())
+    expect not stars.is_empty() or file.page_count() == 1
     star_count += stars.size
     page_count += pages.size
   }
@@ -222,4 +254,9 @@ test "pages stay rectangles and splits are even, as a file grows and empties" (
 
     if id % 20 == 0 { expect_sound(file) }
   }
+
+  for one in stars { expect file.remove(one) }
+  expect file.page_count() == 1
+    and file.cuts(:color).is_empty()
+    and file.cuts(:brightness).is_empty()
 }
