@@ -1,7 +1,7 @@
 // A simulated disk of equal pages. The only way to see a page's stars is `read`, which counts.
 // Each page also has a small header that's kept in memory, and costs nothing to look at.
 
-import ./plane { Star }
+import ./plane { Star, Window, bounds_of, widened }
 
 pub type PageId = u32
 
@@ -11,7 +11,9 @@ pub type Capacity = Size where it >= 1
 // What a read returns. `overflow` is the page that continues this one.
 pub data Page { stars: [Star], overflow: PageId? }
 
-pub data Header { size: Size = 0, overflow: PageId? = none }
+// All the page's stars are within `bounds`. Only `write` shrinks those, since doing so on each
+// removal made removals up to six times as slow.
+pub data Header { size: Size = 0, overflow: PageId? = none, bounds: Window = bounds_of([]) }
 
 // Page n has the slots from n * capacity on, and its stars are at the front of those.
 pub type Disk {
@@ -57,7 +59,9 @@ pub fn Disk.append(edit self, page: PageId, star: Star) {
   require @headers[page].size < @capacity
 
   @slots[@first_slot(page) + @headers[page].size] = star
-  @headers[page].size += 1
+  edit header = @headers[page]
+  header.size += 1
+  header.bounds = widened(header.bounds, star)
 }
 
 // Takes the last star off a page that isn't empty.
@@ -71,6 +75,7 @@ pub fn Disk.overwrite(edit self, page: PageId, slot: Size, star: Star) {
   require slot < @headers[page].size
 
   @slots[@first_slot(page) + slot] = star
+  @headers[page].bounds = widened(@headers[page].bounds, star)
 }
 
 // Replaces all that a page holds.
@@ -79,7 +84,7 @@ pub fn Disk.write(edit self, page: PageId, stars: [Star], overflow: PageId?) {
 
   start = @first_slot(page)
   @slots[start..start + stars.size].copy_from(stars)
-  @headers[page] = Header { size: stars.size, overflow }
+  @headers[page] = Header { size: stars.size, overflow, bounds: bounds_of(stars) }
 }
 
 fn Disk.first_slot(self, page: PageId) -> Int { Int(page) * @capacity }

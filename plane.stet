@@ -44,9 +44,36 @@ pub data Range { low: F64 = -F64.infinity(), high: F64 = F64.infinity() }
 
 internal fn Range.has(self, value: F64) -> Bool { (@low <= value) & (value <= @high) }
 
+internal fn Range.meets(self, other: Range) -> Bool {
+  max(@low, other.low) <= min(@high, other.high)
+}
+
+fn Range.with_value(self, value: F64) -> Range {
+  Range { low: min(@low, value), high: max(@high, value) }
+}
+
 // A range on each axis.
 pub type Window = PerAxis<Range>
 
 pub fn is_inside(star: Star, window: Window) -> Bool {
   window.color.has(star.color) & window.brightness.has(star.brightness)
+}
+
+pub fn overlap(a: Window, b: Window) -> Bool {
+  a.color.meets(b.color) and a.brightness.meets(b.brightness)
+}
+
+// Returns the smallest window that has all the stars. With no stars, it overlaps nothing.
+pub fn bounds_of(stars: [Star]) -> Window {
+  nothing = Range { low: F64.infinity(), high: -F64.infinity() }
+  var bounds = Window { color: nothing, brightness: nothing }
+  for star in stars { bounds = widened(bounds, star) }
+  bounds
+}
+
+pub fn widened(bounds: Window, star: Star) -> Window {
+  Window {
+    color: bounds.color.with_value(star.color),
+    brightness: bounds.brightness.with_value(star.brightness),
+  }
 }

@@ -9,7 +9,7 @@ pub module
 
 import ./directory { Directory }
 import ./disk { Disk, Page, PageId }
-import ./plane { Point, Window, is_inside }
+import ./plane { Point, Window, is_inside, overlap }
 import ./split
 
 pub type Axis = plane.Axis
@@ -92,6 +92,9 @@ pub fn GridFile.search(self, color: Range = Range {}, brightness: Range = Range 
   window = Window { color, brightness }
   var stars = List<Star>(), pages_read: Size = 0
   for id in @directory.pages_in(window) {
+    // Beside a narrow band, most of a page's region is empty sky.
+    if not overlap(@disk.header(id).bounds, window) { continue }
+
     var next: PageId? = id
     while next is some(id_in_chain) {
       page = @disk.read(id_in_chain, edit pages_read)
@@ -99,11 +102,7 @@ pub fn GridFile.search(self, color: Range = Range {}, brightness: Range = Range 
         if is_inside(star, window) { stars.push(star) }
       }
 
-      next = if page.overflow is not none and is_inside(page.stars[0], window) {
-        page.overflow
-      } else {
-        none
-      }
+      next = page.overflow
     }
   }
 

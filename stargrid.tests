@@ -97,7 +97,14 @@ test "a range or an end that's left out is open" {
 test "a search reads overflow pages only if their stars match" {
   file = file_of(2, pile(5))
   expect ids(file.search(range(0.0, 1.0))) == [0, 1, 2, 3, 4]
-  expect file.search(range(0.0, 0.9)) == Found { stars: [], pages_read: 1 }
+  expect file.search(range(0.0, 0.9)) == Found { stars: [], pages_read: 0 }
+}
+
+test "a search reads no page for the empty sky beside a band" {
+  file = file_of(4, List.filled_by(200, i => star(i, F64(i), F64(i))))
+  expect file.search(range(0.0, 90.0), range(100.0, 200.0)).pages_read == 0
+  expect file.search(brightness: range(150.0, 150.0))
+    == Found { stars: [star(150, 150.0, 150.0)], pages_read: 1 }
 }
 
 test "a backward range is refused" {
@@ -200,6 +207,7 @@ fn expect_sound(file: GridFile) {
     expect stars.all(one => file.directory.page_at(one.point()) == head)
     expect pages.size == 1 or stars.all(one => one.point() == stars[0].point())
     expect not stars.is_empty() or file.page_count() == 1
+    expect stars.all(one => is_inside(one, file.disk.header(head).bounds))
     star_count += stars.size
     page_count += pages.size
   }
