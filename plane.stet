@@ -48,9 +48,15 @@ internal fn Range.meets(self, other: Range) -> Bool {
   max(@low, other.low) <= min(@high, other.high)
 }
 
+// `min` and `max` are much slower than this, since they have to allow for NaN.
 fn Range.with_value(self, value: F64) -> Range {
-  Range { low: min(@low, value), high: max(@high, value) }
+  Range {
+    low: if value < @low { value } else { @low },
+    high: if value > @high { value } else { @high },
+  }
 }
+
+fn Range.covers(self, other: Range) -> Bool { @low <= other.low and other.high <= @high }
 
 // A range on each axis.
 pub type Window = PerAxis<Range>
@@ -61,6 +67,25 @@ pub fn is_inside(star: Star, window: Window) -> Bool {
 
 pub fn overlap(a: Window, b: Window) -> Bool {
   a.color.meets(b.color) and a.brightness.meets(b.brightness)
+}
+
+pub fn covers(outer: Window, inner: Window) -> Bool {
+  outer.color.covers(inner.color) and outer.brightness.covers(inner.brightness)
+}
+
+// Adds the stars that are inside the window to `found`. Which those are is hard to predict, so this
+// stores every star, and moves on only from those that match.
+pub fn collect_inside(stars: [Star], window: Window, edit found: List<Star>) {
+  tested claim identical(found, old found + stars.filter(star => is_inside(star, window)))
+
+  var size = found.size
+  found.extend(stars)
+  for star in stars {
+    found[size] = star
+    size += Int(is_inside(star, window))
+  }
+
+  found.truncate(size)
 }
 
 // Returns the smallest window that has all the stars. With no stars, it overlaps nothing.

@@ -9,7 +9,7 @@ pub module
 
 import ./directory { Directory }
 import ./disk { Disk, Page, PageId }
-import ./plane { Point, Window, is_inside, overlap }
+import ./plane { Point, Window, collect_inside, covers, overlap }
 import ./split
 
 pub type Axis = plane.Axis
@@ -93,13 +93,16 @@ pub fn GridFile.search(self, color: Range = Range {}, brightness: Range = Range 
   var stars = List<Star>(), pages_read: Size = 0
   for id in @directory.pages_in(window) {
     // Beside a narrow band, most of a page's region is empty sky.
-    if not overlap(@disk.header(id).bounds, window) { continue }
+    bounds = @disk.header(id).bounds
+    if not overlap(bounds, window) { continue }
 
     var next: PageId? = id
     while next is some(id_in_chain) {
       page = @disk.read(id_in_chain, edit pages_read)
-      for star in page.stars {
-        if is_inside(star, window) { stars.push(star) }
+      if covers(window, bounds) {
+        stars.extend(page.stars)
+      } else {
+        collect_inside(page.stars, window, edit stars)
       }
 
       next = page.overflow

@@ -207,7 +207,7 @@ fn expect_sound(file: GridFile) {
     expect stars.all(one => file.directory.page_at(one.point()) == head)
     expect pages.size == 1 or stars.all(one => one.point() == stars[0].point())
     expect not stars.is_empty() or file.page_count() == 1
-    expect stars.all(one => is_inside(one, file.disk.header(head).bounds))
+    expect stars.all(one => plane.is_inside(one, file.disk.header(head).bounds))
     star_count += stars.size
     page_count += pages.size
   }
