@@ -17,8 +17,8 @@ pub type Star = plane.Star
 pub type Range = plane.Range
 pub type Capacity = disk.Capacity
 
-// A 4 KiB page has room for this many stars of 24 bytes, after a header of 16.
-pub const default_capacity = 170
+// A 4 KiB page has room for this many stars of 24 bytes, with a tag of one byte for each.
+pub const default_capacity = 163
 
 // The stars that a query found, in no particular order, and what it cost.
 pub data Found { stars: List<Star>, pages_read: Size }
@@ -71,8 +71,10 @@ pub fn GridFile.lookup(self, color: F64, brightness: F64) -> Found {
   var next: PageId? = @directory.page_at(point)
   while next is some(id) {
     page = @disk.read(id, edit pages_read)
-    for star in page.stars {
-      if star.point() == point { stars.push(star) }
+    var start: Size = 0
+    while page.next_at(point, start) is some(slot) {
+      stars.push(page.stars[slot])
+      start = slot + 1
     }
 
     next = overflow_at(page, point)
@@ -208,7 +210,7 @@ data Place { page: PageId, slot: Size }
 fn locate(pages: Disk, head_id: PageId, head: Page, star: Star, edit reads: Size) -> Place? {
   var id = head_id, page = head
   loop {
-    if page.stars.find(star) is some(slot) { return Place { page: id, slot } }
+    if page.find(star) is some(slot) { return Place { page: id, slot } }
     id = try overflow_at(page, star.point())
     page = pages.read(id, edit reads)
   }
