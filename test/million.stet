@@ -1,0 +1,55 @@
+// Runs a million stars through a file with pages of the default size, and checks it by full scans.
+
+import random
+import stargrid { GridFile, Range, Star }
+import ../demo/sky
+
+data Wrong { what: Text }
+
+fn check(is_right: Bool, what: Str) {
+  if not is_right { fail Wrong { what } }
+}
+
+// The stars are in order of id.
+fn check_searches(file: GridFile, stars: [Star], edit rng: random.Rng) {
+  for _ in 0..20 {
+    center = stars[rng.below(stars.size)]
+    color = Range { low: center.color - 0.05 * rng.float(), high: center.color }
+    brightness = Range { low: center.brightness, high: center.brightness + 0.5 * rng.float() }
+    expected = stars.filter(star => {
+      color.low <= star.color <= color.high and brightness.low <= star.brightness <= brightness.high
+    })
+
+    found = file.search(color, brightness)
+    check(found.stars.sorted_by(star => star.id) == expected, "a search agrees with a scan")
+
+    // The 40 is for the pages that the box's edges pass through.
+    check(found.pages_read <= expected.size / 25 + 40, "a search reads few pages")
+  }
+}
+
+fn main() {
+  var rng = random.new(7), file = GridFile.new()
+  stars = List.filled_by(1_000_000, id => sky.observe(id, edit rng))
+  for star in stars { check(file.insert(star), "a new star is added") }
+  check(file.update_reads == stars.size, "an insertion reads one page")
+  check(file.page_count() * stargrid.default_capacity * 65 <= file.size * 100, "pages are 65% full")
+  check(file.cuts(:color).size * file.cuts(:brightness).size < 200_000, "the directory is small")
+  for star in stars {
+    found = file.lookup(star.color, star.brightness)
+    check(found.stars == [star] and found.pages_read == 1, "a lookup reads one page")
+  }
+
+  check_searches(file, stars, edit rng)
+
+  kept = stars[900_000..]
+  for star in stars[..900_000] { check(file.remove(star), "a stored star is removed") }
+  check(
+    file.page_count() * stargrid.default_capacity * 33 <= file.size * 100,
+    "pages stay a third full",
+  )
+  check_searches(file, kept, edit rng)
+
+  for star in kept { check(file.remove(star), "a stored star is removed") }
+  check(file.size == 0 and file.page_count() == 1, "an emptied file has one page")
+}
