@@ -76,7 +76,7 @@ pub fn covers(outer: Window, inner: Window) -> Bool {
 // Adds the stars that are inside the window to `found`. Which those are is hard to predict, so this
 // stores every star, and moves on only from those that match.
 pub fn collect_inside(stars: [Star], window: Window, edit found: List<Star>) {
-  tested claim identical(found, old found + stars.filter(star => is_inside(star, window)))
+  claim identical(found, old found + stars.filter(star => is_inside(star, window)))
 
   var size = found.size
   found.extend(stars)

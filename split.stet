@@ -1,5 +1,7 @@
 // Chooses where to split a crowded page.
 
+part proofs/split
+
 import sorted/numbers
 import ./plane { Axis, Cut, PerAxis, Star }
 
@@ -11,6 +13,22 @@ data Offer { at: F64, smaller_half: Size }
 // the directory, so a new one is available only if none of them separates the stars.
 pub fn choose(stars: [Star], cuts: PerAxis<[F64]>) -> Cut? {
   require stars.size > 0
+  spec is_valid = are_finite(stars) and in_order(cuts.color) and in_order(cuts.brightness)
+
+  // A split never makes an empty page, and is always possible unless the stars are at one point.
+  claim if is_valid and result is some(cut) { evenness(stars, cut) > 0 }
+  claim if is_valid and result is none {
+    every star in stars { star.point() == stars[0].point() }
+  }
+
+  // It's the most even of the existing cuts, or else of all the cuts that there could be.
+  claim if is_valid and result is some(cut) {
+    if none_exceeds(stars, cuts, 0) {
+      every other: Cut { evenness(stars, other) <= evenness(stars, cut) }
+    } else {
+      cuts.on(cut.axis).has(cut.at) and none_exceeds(stars, cuts, evenness(stars, cut))
+    }
+  }
 
   values = PerAxis {
     color: sorted_values(stars, :color),
@@ -21,19 +39,66 @@ pub fn choose(stars: [Star], cuts: PerAxis<[F64]>) -> Cut? {
   // would read every page.
   favored: Axis = if cuts.color.size <= cuts.brightness.size { :color } else { :brightness }
 
+  if best_cut(values, cuts, favored) is some(existing) { return existing }
+
   // Any new cut divides the stars as a cut at one of their own values does.
-  new_cuts = PerAxis { color: values.color[..], brightness: values.brightness[..] }
-  best_cut(values, cuts, favored) else best_cut(values, new_cuts, favored)
+  best = best_cut(
+    values,
+    PerAxis { color: values.color[..], brightness: values.brightness[..] },
+    favored,
+  )
+  spec half = if best is some(cut) { evenness(stars, cut) } else { 0 }
+  prove every other: Cut {
+    if is_valid { evenness(stars, other) <= half }
+  } by {
+    own_values_suffice(values.on(other.axis), other.at, half)
+  }
+
+  prove every star in stars {
+    if is_valid and best is none { star.point() == stars[0].point() }
+  } by {
+    inseparable_are_together(stars, star, stars[0])
+  }
+
+  best
 }
 
 fn sorted_values(stars: [Star], axis: Axis) -> List<F64> {
+  claim result.size == stars.size
+  claim if are_finite(stars) { in_order(result) }
+  claim every at: F64 {
+    smaller_half(result, at) == evenness(stars, Cut { axis, at })
+  }
+
   var values = stars.map(star => star.point().on(axis))
+  spec unsorted = values
   numbers.sort_floats(edit values)
+  prove every at: F64 {
+    count_below(values, at) == count_low(stars, Cut { axis, at })
+  } by {
+    order_keeps_count(values, unsorted, at)
+    values_stand_for_stars(stars, unsorted, Cut { axis, at })
+  }
+
   values
 }
 
 // Returns the most even of the candidates, or none if each leaves all the stars on one side.
 fn best_cut(values: PerAxis<List<F64>>, candidates: PerAxis<[F64]>, favored: Axis) -> Cut? {
+  spec is_valid = in_order(values.color)
+    and in_order(values.brightness)
+    and in_order(candidates.color)
+    and in_order(candidates.brightness)
+  spec half = if result is some(cut) { smaller_half(values.on(cut.axis), cut.at) } else { 0 }
+  claim if is_valid and result is some(cut) { half > 0 and candidates.on(cut.axis).has(cut.at) }
+  claim if is_valid {
+    every at in candidates.color { smaller_half(values.color, at) <= half }
+  }
+
+  claim if is_valid {
+    every at in candidates.brightness { smaller_half(values.brightness, at) <= half }
+  }
+
   var best: Cut? = none, best_half = 0
   for axis in [favored, favored.other()] {
     offer = most_even(values.on(axis), candidates.on(axis)) else continue
@@ -50,6 +115,12 @@ fn best_cut(values: PerAxis<List<F64>>, candidates: PerAxis<[F64]>, favored: Axi
 // nearest candidate on each side of that needs to be tried.
 fn most_even(values: [F64], candidates: [F64]) -> Offer? {
   require values.size > 0
+  claim (result is none) == candidates.is_empty()
+  claim if in_order(values) and in_order(candidates) and result is some(offer) {
+    candidates.has(offer.at)
+      and offer.smaller_half == smaller_half(values, offer.at)
+      and every at in candidates { smaller_half(values, at) <= offer.smaller_half }
+  }
 
   median = values[values.size / 2]
   above = candidates.partition_point(at => at <= median)
@@ -63,6 +134,46 @@ fn most_even(values: [F64], candidates: [F64]) -> Offer? {
 }
 
 fn offer_at(values: [F64], at: F64) -> Offer {
+  claim identical(result.at, at)
+  claim if in_order(values) { result.smaller_half == smaller_half(values, at) }
+
+  prove if in_order(values) {
+    every i in 0..values.size { (values[i] < at) == (i < count_below(values, at)) }
+  } by {
+    below_is_prefix(values, at)
+  }
+
   below = values.partition_point(value => value < at)
   Offer { at, smaller_half: min(below, values.size - below) }
+}
+
+// The claims above are written in terms of these definitions, which are never compiled.
+
+spec fn are_finite(stars: [Star]) -> Bool {
+  every star in stars { star.color.is_finite() and star.brightness.is_finite() }
+}
+
+// How many stars a cut leaves on its emptier side.
+spec fn evenness(stars: [Star], cut: Cut) -> Int {
+  min(count_low(stars, cut), stars.size - count_low(stars, cut))
+}
+
+spec fn count_low(stars: [Star], cut: Cut) -> Int { stars.count(star => cut.side_of(star) is :low) }
+
+spec fn none_exceeds(stars: [Star], cuts: PerAxis<[F64]>, limit: Int) -> Bool {
+  (every at in cuts.color { evenness(stars, Cut { axis: :color, at }) <= limit })
+    and every at in cuts.brightness { evenness(stars, Cut { axis: :brightness, at }) <= limit }
+}
+
+// This also rules out NaN, which isn't even at most itself.
+spec fn in_order(values: [F64]) -> Bool {
+  every i in 0..values.size {
+    every j in i..values.size { values[i] <= values[j] }
+  }
+}
+
+spec fn count_below(values: [F64], at: F64) -> Int { values.count(value => value < at) }
+
+spec fn smaller_half(values: [F64], at: F64) -> Int {
+  min(count_below(values, at), values.size - count_below(values, at))
 }
