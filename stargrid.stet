@@ -66,6 +66,11 @@ pub fn GridFile.cuts(self, axis: Axis) -> [F64] { @directory.cuts().on(axis) }
 
 // Finds the stars that have exactly this color and brightness.
 pub fn GridFile.lookup(self, color: F64, brightness: F64) -> Found {
+  claim every star in result.stars { star.color == color and star.brightness == brightness }
+  claim if @disk.header(@directory.page_at(Point { color, brightness })).overflow is none {
+    result.pages_read == 1
+  }
+
   point = Point { color, brightness }
   var stars = List<Star>(), pages_read: Size = 0
   var next: PageId? = @directory.page_at(point)
@@ -119,6 +124,9 @@ pub fn GridFile.search(self, color: Range = Range {}, brightness: Range = Range 
 pub fn GridFile.insert(edit self, star: Star) -> Bool fails NotFinite {
   claim fails == not (star.color.is_finite() and star.brightness.is_finite())
   claim if fails { identical(self, old self) }
+  claim if succeeds and not result {
+    identical(self, GridFile { ..old self, update_reads: @update_reads })
+  }
 
   if not star.color.is_finite() { fail NotFinite { id: star.id, axis: :color } }
   if not star.brightness.is_finite() { fail NotFinite { id: star.id, axis: :brightness } }
@@ -157,6 +165,8 @@ fn GridFile.make_room(edit self, id: PageId, stars: [Star], overflow: PageId?) {
 
 // Removes the star that has this id, color and brightness, and returns whether there was one.
 pub fn GridFile.remove(edit self, star: Star) -> Bool {
+  claim result or identical(self, GridFile { ..old self, update_reads: @update_reads })
+
   id = @directory.page_at(star.point())
   head = @disk.read(id, edit @update_reads)
   place = locate(@disk, id, head, star, edit @update_reads) else return false
