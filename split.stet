@@ -137,12 +137,6 @@ fn offer_at(values: [F64], at: F64) -> Offer {
   claim identical(result.at, at)
   claim if in_order(values) { result.smaller_half == smaller_half(values, at) }
 
-  prove if in_order(values) {
-    every i in 0..values.size { (values[i] < at) == (i < count_below(values, at)) }
-  } by {
-    below_is_prefix(values, at)
-  }
-
   below = values.partition_point(value => value < at)
   Offer { at, smaller_half: min(below, values.size - below) }
 }

@@ -31,10 +31,7 @@ proof fn own_values_suffice(values: [F64], at: F64, limit: Int) {
 
   below_is_prefix(values, at)
   first = count_below(values, at)
-  if first < values.size {
-    below_is_prefix(values, values[first])
-    prove count_below(values, values[first]) == first
-  }
+  if first < values.size { below_is_prefix(values, values[first]) }
 }
 
 // If two stars differed on an axis, a cut at the greater value would separate them.
