@@ -41,17 +41,17 @@ pub fn choose(stars: [Star], cuts: PerAxis<[F64]>) -> Cut? {
 
   if best_cut(values, cuts, favored) is some(existing) { return existing }
 
-  // Any new cut divides the stars as a cut at one of their own values does.
-  best = best_cut(
-    values,
-    PerAxis { color: values.color[..], brightness: values.brightness[..] },
-    favored,
-  )
+  (color, brightness) = (new_cuts(values.color), new_cuts(values.brightness))
+  best = best_cut(values, PerAxis { color: color[..], brightness: brightness[..] }, favored)
   spec half = if best is some(cut) { evenness(stars, cut) } else { 0 }
   prove every other: Cut {
     if is_valid { evenness(stars, other) <= half }
   } by {
-    own_values_suffice(values.on(other.axis), other.at, half)
+    median_is_best(
+      values.on(other.axis),
+      if other.axis is :color { color[1] } else { brightness[1] },
+      other.at,
+    )
   }
 
   prove every star in stars {
@@ -65,7 +65,10 @@ pub fn choose(stars: [Star], cuts: PerAxis<[F64]>) -> Cut? {
 
 fn sorted_values(stars: [Star], axis: Axis) -> List<F64> {
   claim result.size == stars.size
-  claim if are_finite(stars) { in_order(result) }
+  claim if are_finite(stars) {
+    in_order(result) and every value in result { value.is_finite() }
+  }
+
   claim every at: F64 {
     smaller_half(result, at) == evenness(stars, Cut { axis, at })
   }
@@ -81,6 +84,27 @@ fn sorted_values(stars: [Star], axis: Axis) -> List<F64> {
   }
 
   values
+}
+
+// Returns the cuts just below and just above the median, since no other is more even than both.
+// They touch it so that a crowd at one point is fenced in. With a gap, each star that landed there
+// would split the crowd's page again, and get a page and a cut of its own.
+fn new_cuts(values: [F64]) -> [F64; 2] {
+  require values.size > 0
+
+  median = values[values.size / 2]
+  [median, just_above(median)]
+}
+
+fn just_above(value: F64) -> F64 {
+  claim if value.is_finite() { result > value }
+  claim if value.is_finite() {
+    every other: F64 {
+      if other > value { other >= result }
+    }
+  }
+
+  value.nextafter(F64.infinity())
 }
 
 // Returns the most even of the candidates, or none if each leaves all the stars on one side.

@@ -36,6 +36,13 @@ test "stars at one point can't be split, and minus zero is zero" {
   expect choose_among([(0.0, 1.0), (-0.0, 1.0), (0.0, 1.0)], [0.0], [1.0]) is none
 }
 
+test "a new cut touches the larger group" {
+  above = F64(1).nextafter(2.0)
+  expect choose_among([(1.0, 0.0), (1.0, 0.0), (5.0, 0.0)], [], [])
+    == Cut { axis: :color, at: above }
+  expect choose_among([(1.0, 0.0), (5.0, 0.0), (5.0, 0.0)], [], []) == Cut { axis: :color, at: 5.0 }
+}
+
 test "neighboring floats can be split" {
   next = F64(1).nextafter(2.0)
   expect choose_among([(1.0, 0.0), (next, 0.0)], [], []) == Cut { axis: :color, at: next }
@@ -64,7 +71,7 @@ test "no available cut is more even than the chosen one" (
   stars = stars_at((rest + [first]).map(((x, y)) => (F64(x), F64(y))))
   color = color_levels.keys().sorted().map(level => F64(level) * 1.5)
   brightness = brightness_levels.keys().sorted().map(level => F64(level) * 1.5)
-  anywhere = List.filled_by(17, i => F64(i) / 2.0)
+  anywhere = List.filled_by(17, i => F64(i) / 2.0).flat_map(at => [at, at.nextafter(9.0)])
 
   var available = cuts_at(color, brightness).filter(cut => smaller_half(stars, cut) > 0)
   if available.is_empty() {

@@ -161,6 +161,17 @@ test "a file that keeps only recent stars stays small" {
   }
 }
 
+test "stars that close in on an overflowed point don't get a page each" {
+  var file = file_of(10, pile(30))
+  (dx, dy) = (each(-1.0, 0.0, 1.0), each(-1.0, 1.0))
+  for step in reverse 1..=500 {
+    expect file.insert(star(step, 1.0 + dx * F64(step), 5.0 + dy * F64(step)))
+  }
+
+  // That's 3 pages for the pile, and the rest half full.
+  expect file.page_count() <= 103
+}
+
 // The rest of this file looks inside a file, at its cells and its pages.
 
 // A point in each interval of a scale.

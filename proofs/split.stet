@@ -23,15 +23,19 @@ proof fn values_stand_for_stars(stars: [Star], values: [F64], cut: Cut) {
   if last >= 0 { values_stand_for_stars(stars[..last], values[..last], cut) }
 }
 
-// A cut can be moved up to the first value that isn't below it.
-proof fn own_values_suffice(values: [F64], at: F64, limit: Int) {
-  require in_order(values), limit >= 0
-  require every value in values { smaller_half(values, value) <= limit }
-  claim smaller_half(values, at) <= limit
+// `above` is the first number after the median.
+proof fn median_is_best(values: [F64], above: F64, at: F64) {
+  require in_order(values), values.size > 0
+
+  spec median = values[values.size / 2]
+
+  require above > median, at >= above or not (at > median)
+
+  claim smaller_half(values, at) <= max(smaller_half(values, median), smaller_half(values, above))
 
   below_is_prefix(values, at)
-  first = count_below(values, at)
-  if first < values.size { below_is_prefix(values, values[first]) }
+  below_is_prefix(values, median)
+  below_is_prefix(values, above)
 }
 
 // If two stars differed on an axis, a cut at the greater value would separate them.
