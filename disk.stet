@@ -1,7 +1,7 @@
 // A simulated disk of equal pages. The only way to see a page's stars is `read`, which counts.
 // Each page also has a small header that's kept in memory, and costs nothing to look at.
 
-import ./plane { Point, Star, Window, bounds_of, widened }
+import ./plane { Point, Star, Window, bits_of, bounds_of, widened }
 
 pub type PageId = u32
 
@@ -14,8 +14,8 @@ pub type Page { pub readonly stars: [Star], pub readonly overflow: PageId?, tags
 // Each star has a tag, which is a one-byte hash of its coordinates. Searching those for a point
 // touches a few cache lines, where the stars themselves fill about sixty.
 fn tag_of(point: Point) -> u8 {
-  // Adding zero turns minus zero into zero, which it equals.
-  mixed = (point.color + 0.0).bits() ^ (point.brightness + 0.0).bits().rotate_left(29)
+  (color, brightness) = bits_of(point)
+  mixed = color ^ brightness.rotate_left(29)
   u8((mixed *% 0x9e37_79b9_7f4a_7c15) >> 56)
 }
 

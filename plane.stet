@@ -23,6 +23,11 @@ pub data Star { id: Int, color: F64, brightness: F64 }
 
 internal fn Star.point(self) -> Point { Point { color: @color, brightness: @brightness } }
 
+// Equal points have equal bits here, because adding zero turns minus zero into zero.
+pub fn bits_of(point: Point) -> (u64, u64) {
+  ((point.color + 0.0).bits(), (point.brightness + 0.0).bits())
+}
+
 // A line across the plane. A star that's exactly on it belongs to the high side.
 pub data Cut { axis: Axis, at: F64 }
 

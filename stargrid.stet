@@ -8,8 +8,8 @@
 pub module
 
 import ./directory { Directory }
-import ./disk { Disk, Page, PageId }
-import ./plane { Point, Window, collect_inside, covers, overlap }
+import ./disk { Disk, PageId }
+import ./plane { Point, Window, bits_of, collect_inside, covers, overlap }
 import ./split
 
 pub type Axis = plane.Axis
@@ -44,12 +44,20 @@ pub type GridFile {
   directory: Directory,
   disk: Disk,
 
+  // The page of each star that's on an overflow page. Without this, an update would read the whole
+  // chain, and loading a catalog that puts all its unknowns at one point would take quadratic time.
+  overflowed: Map<StarKey, PageId> = Map(),
+
   // How many stars the file has.
   pub readonly size: Size = 0,
 
   // How many pages have been read in order to change the file. A query reports its own reads.
   pub readonly update_reads: Size = 0,
 }
+
+type StarKey = (Int, (u64, u64))
+
+fn key_of(star: Star) -> StarKey { (star.id, bits_of(star.point())) }
 
 // Returns an empty file whose pages hold `capacity` stars each.
 pub fn GridFile.new(capacity: Capacity = default_capacity) -> GridFile {
@@ -82,7 +90,8 @@ pub fn GridFile.lookup(self, color: F64, brightness: F64) -> Found {
       start = slot + 1
     }
 
-    next = overflow_at(page, point)
+    // A chain's stars are all at one point, so the rest of it matches only if this page did.
+    next = if stars.is_empty() { none } else { page.overflow }
   }
 
   Found { stars, pages_read }
@@ -133,7 +142,8 @@ pub fn GridFile.insert(edit self, star: Star) -> Bool fails NotFinite {
 
   id = @directory.page_at(star.point())
   head = @disk.read(id, edit @update_reads)
-  if locate(@disk, id, head, star, edit @update_reads) is not none { return false }
+  if head.find(star) is not none { return false }
+  if head.overflow is not none and @overflowed.has(key_of(star)) { return false }
 
   may_join = head.overflow is none or head.stars[0].point() == star.point()
   if may_join and head.stars.size < @disk.capacity {
@@ -150,6 +160,7 @@ pub fn GridFile.insert(edit self, star: Star) -> Bool fails NotFinite {
 fn GridFile.make_room(edit self, id: PageId, stars: [Star], overflow: PageId?) {
   new_id = @disk.allocate()
   cut = split.choose(stars, @directory.cuts()) else {
+    for star in stars[..stars.size - 1] { @overflowed[key_of(star)] = new_id }
     @disk.write(new_id, stars[..stars.size - 1], overflow)
     @disk.write(id, stars[stars.size - 1..], new_id)
     return
@@ -169,12 +180,17 @@ pub fn GridFile.remove(edit self, star: Star) -> Bool {
 
   id = @directory.page_at(star.point())
   head = @disk.read(id, edit @update_reads)
-  place = locate(@disk, id, head, star, edit @update_reads) else return false
   (remaining, overflow) = (head.stars.size - 1, head.overflow)
 
   // The head's last star fills the gap, so that overflow pages stay full.
-  last = @disk.pop(id)
-  if place != Place { page: id, slot: remaining } { @disk.overwrite(place.page, place.slot, last) }
+  if head.find(star) is some(slot) {
+    last = @disk.pop(id)
+    if slot < remaining { @disk.overwrite(id, slot, last) }
+  } else {
+    page = @overflowed.get(key_of(star)) else return false
+    @replace_overflowed(page, star, @disk.pop(id))
+  }
+
   if remaining == 0 and overflow is some(next) { @promote(next, id) }
   if overflow is none and remaining * 3 <= @disk.capacity { @merge_if_room(id) }
 
@@ -182,10 +198,19 @@ pub fn GridFile.remove(edit self, star: Star) -> Bool {
   true
 }
 
+fn GridFile.replace_overflowed(edit self, page: PageId, gone: Star, substitute: Star) {
+  slot =
+    @disk.read(page, edit @update_reads).find(gone) else panic("an overflowed star is on its page")
+  @disk.overwrite(page, slot, substitute)
+  _ = @overflowed.swap_remove(key_of(gone))
+  @overflowed[key_of(substitute)] = page
+}
+
 // Moves a chain's first overflow page into its empty head.
 fn GridFile.promote(edit self, next: PageId, head: PageId) {
   page = @disk.read(next, edit @update_reads)
   (stars, overflow) = (copy page.stars, page.overflow)
+  for star in stars { _ = @overflowed.swap_remove(key_of(star)) }
   @disk.write(head, stars, overflow)
   @disk.free(next)
 }
@@ -211,23 +236,4 @@ fn GridFile.merge_if_room(edit self, id: PageId) {
   }
 
   @disk.free(id)
-}
-
-// Where a star is on the disk.
-data Place { page: PageId, slot: Size }
-
-// Looks for a star in a chain whose head has already been read.
-fn locate(pages: Disk, head_id: PageId, head: Page, star: Star, edit reads: Size) -> Place? {
-  var id = head_id, page = head
-  loop {
-    if page.find(star) is some(slot) { return Place { page: id, slot } }
-    id = try overflow_at(page, star.point())
-    page = pages.read(id, edit reads)
-  }
-}
-
-// Returns the next page of a chain, but only if that chain's stars are at this point.
-fn overflow_at(page: Page, point: Point) -> PageId? {
-  next = try page.overflow
-  if page.stars[0].point() == point { next } else { none }
 }

@@ -172,6 +172,21 @@ test "stars that close in on an overflowed point don't get a page each" {
   expect file.page_count() <= 103
 }
 
+test "an update doesn't read along a chain of overflow pages" {
+  var file = file_of(3, pile(300))
+  expect file.update_reads == 300
+  for i in 0..300 {
+    before = file.update_reads
+    expect file.remove(star(i * 7 % 300, 1.0, 5.0)) and file.update_reads <= before + 3
+  }
+}
+
+test "minus zero is zero on an overflow page too" {
+  var file = file_of(1, [star(1, 0.0, 0.0), star(2, 0.0, 0.0)])
+  expect not file.insert(star(1, -0.0, -0.0)) and file.remove(star(1, -0.0, 0.0))
+  expect ids(file.lookup(-0.0, -0.0)) == [2]
+}
+
 // The rest of this file looks inside a file, at its cells and its pages.
 
 // A point in each interval of a scale.
@@ -210,7 +225,7 @@ fn expect_rectangle(cells: [(Int, Int)]) {
 }
 
 fn expect_sound(file: GridFile) {
-  var star_count = 0, page_count = 0
+  var star_count = 0, page_count = 0, overflowed_count = 0
   for head, cells in cells_by_page(file) {
     expect_rectangle(cells)
     pages = chain(file, head)
@@ -221,9 +236,11 @@ fn expect_sound(file: GridFile) {
     expect stars.all(one => plane.is_inside(one, file.disk.header(head).bounds))
     star_count += stars.size
     page_count += pages.size
+    overflowed_count += stars.size - pages[0].size
   }
 
   expect star_count == file.size and page_count == file.page_count()
+  expect overflowed_count == file.overflowed.size
 }
 
 // The most stars that any of these cuts leaves on its emptier side.

@@ -28,7 +28,7 @@ fn check_searches(file: GridFile, stars: [Star], edit rng: random.Rng) {
   }
 }
 
-fn main() {
+fn check_realistic_sky() {
   var rng = random.new(7), file = GridFile.new()
   stars = List.filled_by(1_000_000, id => sky.observe(id, edit rng))
   for star in stars { check(file.insert(star), "a new star is added") }
@@ -52,4 +52,22 @@ fn main() {
 
   for star in kept { check(file.remove(star), "a stored star is removed") }
   check(file.size == 0 and file.page_count() == 1, "an emptied file has one page")
+}
+
+fn check_one_point() {
+  var file = GridFile.new()
+  stars = List.filled_by(1_000_000, id => Star { id, color: 99.99, brightness: 99.99 })
+  for star in stars { check(file.insert(star), "a new star is added") }
+  check(
+    file.lookup(99.99, 99.99).stars.sorted_by(star => star.id) == stars,
+    "a lookup finds them all",
+  )
+  for star in stars { check(file.remove(star), "a stored star is removed") }
+  check(file.update_reads <= 4 * stars.size, "an update reads few pages")
+  check(file.size == 0 and file.page_count() == 1, "an emptied file has one page")
+}
+
+fn main() {
+  check_realistic_sky()
+  check_one_point()
 }
