@@ -12,3 +12,11 @@
 4. An exact lookup reads one page, unless more stars have those very coordinates than a page holds.
 5. A split uses the available cut that divides the page's stars most evenly.
 6. A star or a search that's refused changes nothing.
+
+## Other rules
+- Minus zero and zero are the same coordinate.
+- A lookup or a removal with a NaN or an infinity finds nothing, and doesn't fail.
+- A star that's exactly on a cut belongs to the side above it.
+- If the best cuts on the two axes are equally even, the scale with fewer cuts is used, or color if they have as many.
+- A removal that leaves a page at most a third full merges it, if each neighbor that would take over has room for all its stars with a quarter to spare. An empty page is always merged, so only an empty file has one.
+- Freed pages are used again, but their memory is kept until the file is dropped.

@@ -1,3 +1,58 @@
 # stargrid
+A grid file that indexes stars by color and brightness. Add each night's measurements, and then ask for all the stars in a box of those two scales. The stars are kept on simulated disk pages, and every query says how many pages it read.
 
-A grid file that indexes stars by color and brightness. SPEC.md describes it, and NOTES.md lists its rules.
+Add it to a project with `stet add PATH/TO/stargrid astro/stargrid`, and then:
+
+```stet
+import astro/stargrid { GridFile, Range, Star }
+
+fn main() {
+  var file = GridFile.new()
+  sirius = Star { id: 32349, color: 0.0, brightness: 1.42 }
+  _ = file.insert(sirius)
+  _ = file.insert(Star { id: 71683, color: 0.71, brightness: 4.38 })
+
+  found = file.search(color: Range { low: 0.6, high: 0.8 }, brightness: Range { high: 5.0 })
+  for star in found.stars { Console.print("star {star.id}") }  // star 71683
+  Console.print("{found.pages_read} page read")                // 1 page read
+
+  _ = file.remove(sirius)
+  Console.print("{file.lookup(0.0, 1.42).stars.size} left there")  // 0 left there
+}
+```
+
+| Call | What it does |
+|-|-|
+| `GridFile.new(capacity)` | Makes an empty file. A page holds `capacity` stars, and the default of 163 fills 4 KiB. |
+| `insert(star)` | Adds a star, or returns false if one with the same id, color and brightness is there. It fails with `NotFinite` for a NaN or an infinity. |
+| `remove(star)` | Removes the star that has this id, color and brightness, and returns whether there was one. |
+| `lookup(color, brightness)` | Finds the stars at exactly this point. It reads one page, unless more stars are there than a page holds. |
+| `search(color, brightness)` | Finds the stars in two ranges, in no particular order. A range includes its ends, and an end or a range that you leave out is open. It fails with `BadRange` if `low` is above `high`, or either is NaN. |
+| `size`, `page_count()`, `cuts(axis)`, `update_reads` | The number of stars and of pages, a scale's cut points, and the pages that insertions and removals have read. |
+
+demo/main.stet follows a month at an observatory. Build it with `stet build demo/main.stet -o tmp/demo`, and run `tmp/demo`.
+
+## How it works
+- Each scale is divided at cut points, and a flat directory gives the page for each cell of that grid. A page serves a rectangle of one or more cells (directory.stet).
+- A page that overfills is split at the existing cut, on either axis, that divides its stars most evenly. If none separates them, the most even new cut is added (split.stet).
+- Stars at one point can't be split, so they continue on overflow pages. A sparse page is merged into its neighbors, and a cut that no page needs is dropped (stargrid.stet).
+- The directory, each page's count and bounds, and an index of the overflowed stars are in memory, and aren't counted as reads. A search skips a page whose bounds miss its box (disk.stet).
+
+## Speed
+bench/main.stet gave these for a million stars, nine tenths of them in a narrow band. They took 8,933 pages, which were 68% full, and 398 cuts on each scale.
+
+| Operation | Time | Pages read |
+|-|-:|-:|
+| Insert, look up or remove a star | 0.3 µs | 1.0 |
+| Search 0.01 of color by 0.05 of brightness | 9 µs | 7 |
+| Search 0.05 by 0.5 | 100 µs | 155 |
+
+As in any grid file, a thinner band needs a larger directory. At worst it grows as the square of the number of pages: a million stars on one diagonal line, added in order, need about 200 MB for it. Larger pages reduce that.
+
+## What's proved
+- Given finite stars and scales that are in order, the cut that's chosen for a split is the most even of the existing cuts. If none of those separates the stars, it's the most even of all possible cuts. It never leaves a side empty, and one is always found unless the stars are all at one point. That the file passes the right stars and scales, and then applies the cut, is only tested.
+- A lookup returns only stars at its point, and reports one read if that point's page has no overflow pages. That it finds all of them, and that only identical coordinates overflow, is only tested.
+- An insertion fails exactly when a coordinate isn't finite, and a search exactly when a range is backward or has a NaN.
+- An insertion that fails changes nothing. An insertion or a removal that returns false changes only the count of reads.
+
+The rest is tested, against a plain list and by auditing every cell and page: that no star is lost, that a search returns each match once, and that every page serves one rectangle. test/million.stet checks answers and reads for a million stars. Indexes and arithmetic are checked at run time where they aren't proved.
