@@ -33,9 +33,7 @@ proof fn median_is_best(values: [F64], above: F64, at: F64) {
 
   claim smaller_half(values, at) <= max(smaller_half(values, median), smaller_half(values, above))
 
-  below_is_prefix(values, at)
   below_is_prefix(values, median)
-  below_is_prefix(values, above)
 }
 
 // If two stars differed on an axis, a cut at the greater value would separate them.
