@@ -5,6 +5,7 @@
 
 import ./disk { PageId }
 import ./plane { Axis, Cut, PerAxis, Point, Side, Window }
+import ./ruler { Ruler }
 
 // A region's extent on one axis. It includes `low` but not `high`, and each is a cut or infinite.
 // Splits are numbered from 1, and each end has the number of the split that made it, or 0.
@@ -24,7 +25,7 @@ data Edge { axis: Axis, side: Side }
 // Interval i lies between cuts i - 1 and i. A cell's place in the table is the sum of its two
 // intervals' offsets.
 type Scale {
-  cuts: List<F64> = [],
+  ruler: Ruler = Ruler.new([]),
   offsets: List<Size> = [0],
 
   // For each cut, how many splits were made at it and haven't been undone.
@@ -56,7 +57,7 @@ pub fn Directory.new(page: PageId) -> Directory {
 }
 
 pub fn Directory.cuts(self) -> PerAxis<[F64]> {
-  PerAxis { color: @scales.color.cuts[..], brightness: @scales.brightness.cuts[..] }
+  PerAxis { color: @scales.color.ruler.cuts(), brightness: @scales.brightness.ruler.cuts() }
 }
 
 pub fn Directory.page_at(self, point: Point) -> PageId {
@@ -180,7 +181,7 @@ fn newest_edge(region: Region) -> Edge? {
 // sides.
 fn Directory.use_cut(edit self, cut: Cut) {
   interval = @scales.on(cut.axis).interval_at(cut.at)
-  if @scales.on(cut.axis).cuts.get(interval - 1) == cut.at {
+  if @scales.on(cut.axis).ruler.cuts().get(interval - 1) == cut.at {
     @scales.on(cut.axis).uses[interval - 1] += 1
     return
   }
@@ -191,7 +192,7 @@ fn Directory.use_cut(edit self, cut: Cut) {
   old_line = scale.offsets[interval]
   new_line = scale.lines_used * scale.stride
   scale.lines_used += 1
-  scale.cuts.insert(interval, cut.at)
+  scale.ruler.add(cut.at)
   scale.uses.insert(interval, 1)
   scale.offsets.insert(interval + 1, new_line)
   for offset in @scales.on(cut.axis.other()).offsets {
@@ -206,7 +207,7 @@ fn Directory.release_cut(edit self, cut: Cut) {
   scale.uses[index] -= 1
   if scale.uses[index] > 0 { return }
 
-  scale.cuts.remove(index)
+  scale.ruler.remove(index)
   scale.uses.remove(index)
   scale.offsets.remove(index + 1)
   if scale.offsets.size * 2 < scale.line_limit { @repack() }
@@ -239,13 +240,13 @@ fn Directory.cell_count(self, region: Region) -> Int {
     * @scales.brightness.offsets_in(region.brightness).size
 }
 
-fn Scale.interval_at(self, value: F64) -> Int { @cuts.partition_point(cut => cut <= value) }
+inline fn Scale.interval_at(self, value: F64) -> Int { @ruler.interval_at(value) }
 
-fn Scale.offset_at(self, value: F64) -> Size { @offsets[@interval_at(value)] }
+inline fn Scale.offset_at(self, value: F64) -> Size { @offsets[@interval_at(value)] }
 
 // Returns the offsets of the intervals that make up a span.
 fn Scale.offsets_in(self, span: Span) -> [Size] {
-  @offsets[@interval_at(span.low)..@cuts.partition_point(cut => cut < span.high) + 1]
+  @offsets[@interval_at(span.low)..@ruler.cuts().partition_point(cut => cut < span.high) + 1]
 }
 
 fn Scale.is_full(self) -> Bool { @lines_used == @line_limit }
@@ -255,6 +256,7 @@ fn Scale.packed(self, stride: Size) -> Scale {
   lines = @offsets.size
   Scale {
     ..self,
+    ruler: Ruler.new(@ruler.cuts()),
     offsets: List.filled_by(lines, i => i * stride),
     lines_used: lines,
     line_limit: lines + lines / 4 + 1,
