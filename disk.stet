@@ -1,53 +1,42 @@
-// A simulated disk of equal pages. The only way to see a page's stars is `read`, which counts.
-// Each page also has a small header that's kept in memory, and costs nothing to look at.
+// A simulated disk of pages that each hold the same number of stars. The calls that take `reads`
+// count a read. Each page also has a small header that's kept in memory, and costs nothing.
+//
+// A page is packed if its stars allow that, and then each has a 16-bit key that gives its point
+// (frame.stet) and a 32-bit id. Otherwise the page is plain: its stars are kept whole in a block,
+// and their keys are hashes of their points. Either way, a point is found by its key.
 
-import ./plane { Point, Star, Window, bits_of, bounds_of, widened }
+import hint
+import masks
+import ./frame { Decoder, Frame, Key }
+import ./plane { Point, Star, Window, bits_of, bounds_of, covers, widened }
 
 pub type PageId = u32
 
 // How many stars fit on a page.
 pub type Capacity = Size where it >= 1
 
-// What a read returns. `overflow` is the page that continues this one.
-pub type Page { pub readonly stars: [Star], pub readonly overflow: PageId?, tags: [u8] }
+type BlockId = u32
 
-// Each star has a tag, which is a one-byte hash of its coordinates. Searching those for a point
-// touches a few cache lines, where the stars themselves fill about sixty.
-fn tag_of(point: Point) -> u8 {
-  (color, brightness) = bits_of(point)
-  mixed = color ^ brightness.rotate_left(29)
-  u8((mixed *% 0x9e37_79b9_7f4a_7c15) >> 56)
-}
+// All of a page's stars are within its bounds, which on a packed page are its frame. Only `write`
+// shrinks those, since doing so on each removal made removals up to six times as slow.
+type Header = packed(Packed) | plain(BlockId) | empty
 
-// Returns the first slot from `start` on whose star is at this point.
-pub fn Page.next_at(self, point: Point, start: Size) -> Size? {
-  tag = tag_of(point)
-  var slot = start
-  while slot < @tags.size {
-    slot += try @tags[slot..].find(tag)
-    if @stars[slot].point() == point { return slot }
-    slot += 1
-  }
+data Packed { frame: Frame, size: u16 }
+data Block { size: Size, overflow: PageId?, bounds: Window }
 
-  none
-}
+// This many keys are compared at once, so `keys` has this many to spare at its end.
+const lanes = 64
 
-pub fn Page.find(self, star: Star) -> Size? {
-  first = try @next_at(star.point(), 0)
-  first + try @stars[first..].find(star)
-}
-
-// All the page's stars are within `bounds`. Only `write` shrinks those, since doing so on each
-// removal made removals up to six times as slow.
-pub data Header { size: Size = 0, overflow: PageId? = none, bounds: Window = bounds_of([]) }
-
-// Page n has the slots from n * capacity on, and its stars are at the front of those.
+// Page n has the keys and ids from n * capacity on, and block n has the stars from there on.
 pub type Disk {
   pub readonly capacity: Capacity,
   headers: List<Header> = [],
-  slots: List<Star> = [],
-  tags: List<u8> = [],
+  keys: List<Key> = List.filled(lanes, Key(0)),
+  ids: List<u32> = [],
   vacant: List<PageId> = [],
+  blocks: List<Block> = [],
+  whole_stars: List<Star> = [],
+  vacant_blocks: List<BlockId> = [],
 }
 
 pub fn Disk.new(capacity: Capacity) -> Disk { Disk { capacity } }
@@ -59,66 +48,345 @@ pub fn Disk.allocate(edit self) -> PageId {
   if @vacant.pop() is some(page) { return page }
 
   page = PageId(@headers.size)
-  @headers.push(Header {})
-  @slots.grow_by(@capacity, Star { id: 0, color: 0.0, brightness: 0.0 })
-  @tags.grow_by(@capacity, 0)
+  @headers.push(:empty)
+  @keys.grow_by(@capacity, 0)
   page
 }
 
 // Discards a page's stars, and lets `allocate` use it again.
 pub fn Disk.free(edit self, page: PageId) {
-  @headers[page] = Header {}
+  @clear(page)
   @vacant.push(page)
 }
 
-pub fn Disk.header(self, page: PageId) -> Header { @headers[page] }
+fn Disk.clear(edit self, page: PageId) {
+  if @headers[page] is :plain(block) { @vacant_blocks.push(block) }
+  @headers[page] = :empty
+}
 
-pub fn Disk.read(self, page: PageId, edit reads: Size) -> Page {
+pub inline fn Disk.size(self, page: PageId) -> Size {
+  match @headers[page] {
+    :packed(packed) => packed.size
+    :plain(block) => @blocks[block].size
+    :empty => 0
+  }
+}
+
+// The page that continues this one.
+pub inline fn Disk.overflow(self, page: PageId) -> PageId? {
+  if @headers[page] is :plain(block) { @blocks[block].overflow } else { none }
+}
+
+pub inline fn Disk.bounds(self, page: PageId) -> Window {
+  match @headers[page] {
+    :packed(packed) => packed.frame.bounds()
+    :plain(block) => @blocks[block].bounds
+    :empty => bounds_of([])
+  }
+}
+
+pub fn Disk.read(self, page: PageId, edit reads: Size) -> List<Star> {
   claim reads == old reads + 1
 
   reads += 1
-  header = @headers[page]
-  start = @first_slot(page)
-  end = start + header.size
-  Page { stars: @slots[start..end], overflow: header.overflow, tags: @tags[start..end] }
+  @stars(page)
+}
+
+// This and `star` are for a page whose read has been counted already.
+pub fn Disk.stars(self, page: PageId) -> List<Star> {
+  var stars = List<Star>(), decoder = Decoder.new()
+  stars.reserve(@size(page) + 1)
+  @add_all(page, edit decoder, edit stars)
+  stars
+}
+
+pub fn Disk.star(self, page: PageId, slot: Size) -> Star {
+  require slot < @size(page)
+
+  match @headers[page] {
+    :packed(packed) => {
+      at = @start_of(page) + slot
+      Point { color, brightness } = packed.frame.point_of(@keys[at])
+      Star { id: @ids[at], color, brightness }
+    }
+    :plain(block) => @whole_stars[@start_of(block) + slot]
+    :empty => panic("an empty page has no slots")
+  }
+}
+
+fn hash_of(point: Point) -> Key {
+  (color, brightness) = bits_of(point)
+  mixed = color ^ brightness.rotate_left(29)
+  Key((mixed *% 0x9e37_79b9_7f4a_7c15) >> 48)
+}
+
+// Visits the slots whose keys are wanted, in order, until `visit` returns true for one.
+inline fn Disk.scan(
+  self,
+  page: PageId,
+  size: Size,
+  is_wanted: fn(Key) -> Bool,
+  visit: fn(Int) -> Bool,
+) -> Int? {
+  start = @start_of(page)
+  for first in 0..size by lanes {
+    keys = @keys[start + first..start + first + lanes]
+    var wanted = masks.bitmask_x64(k => is_wanted(keys[k]))
+    wanted &= u64.max_value() >> max(first + lanes - size, 0)
+    while wanted != 0 {
+      slot = first + masks.first_set_bit(wanted)
+      if visit(slot) { return slot }
+      wanted = masks.clear_first_set_bit(wanted)
+    }
+  }
+
+  none
+}
+
+// Returns the slot that has this star.
+pub simd fn Disk.find(self, page: PageId, star: Star, edit reads: Size) -> Int? {
+  claim reads == old reads + 1
+
+  reads += 1
+  match @headers[page] {
+    :packed(Packed { frame, size }) => {
+      if not frame.holds(star.point()) { return none }
+      (key, start) = (frame.key_of(star.point()), @start_of(page))
+      @scan(page, size, other => other == key, slot => @ids[start + slot] == star.id)
+    }
+    :plain(block) => {
+      (key, stars) = (hash_of(star.point()), @stars_in(block))
+      @scan(page, stars.size, other => other == key, slot => stars[slot] == star)
+    }
+    :empty => none
+  }
+}
+
+// Adds a page's stars that are at a point to `found`.
+pub inline fn Disk.collect_at(
+  self,
+  page: PageId,
+  point: Point,
+  edit found: List<Star>,
+  edit reads: Size,
+) {
+  claim reads == old reads + 1
+
+  reads += 1
+  start = @start_of(page)
+  for line in 0..5 { @keys.prefetch(start + line * 32) }
+  match @headers[page] {
+    :packed(Packed { frame, size }) => {
+      if not frame.holds(point) { return }
+      key = frame.key_of(point)
+      found.reserve(8)
+      _ = @scan(
+        page,
+        size,
+        other => other == key,
+        slot => {
+          found.push(Star {
+            id: @ids[start + slot],
+            color: point.color + 0.0,
+            brightness: point.brightness + 0.0,
+          })
+
+          false
+        },
+      )
+    }
+    :plain(block) => {
+      (key, stars) = (hash_of(point), @stars_in(block))
+      _ = @scan(
+        page,
+        stars.size,
+        other => other == key,
+        slot => {
+          if stars[slot].point() == point { found.push(stars[slot]) }
+          false
+        },
+      )
+    }
+    :empty => {}
+  }
+}
+
+const pages_ahead = 2
+
+// Reads some pages whose bounds overlap a window, and returns their stars that are inside it.
+pub simd fn Disk.collect_inside(
+  self,
+  pages: [PageId],
+  window: Window,
+  edit reads: Size,
+) -> List<Star> {
+  reads += pages.size
+  for page in pages.first_items(pages_ahead) { @prefetch(page) }
+  var found = List<Star>(), decoder = Decoder.new()
+  found.reserve_exact(pages.sum(page => @size(page)))
+  for index, page in pages {
+    if pages.get(index + pages_ahead) is some(later) { @prefetch(later) }
+    if covers(window, @bounds(page)) {
+      @add_all(page, edit decoder, edit found)
+    } else {
+      @add_inside(page, window, edit decoder, edit found)
+    }
+  }
+
+  found
+}
+
+inline fn Disk.prefetch(self, page: PageId) {
+  match @headers[page] {
+    :packed(packed) => {
+      start = @start_of(page)
+      for at in 0..Int(packed.size) + 31 by 32 { @keys.prefetch(start + at) }
+      for at in 0..Int(packed.size) + 15 by 16 { @ids.prefetch(start + at) }
+    }
+    :plain(block) => for at in 0..16 by 2 { @whole_stars.prefetch(@start_of(block) + at) }
+    :empty => {}
+  }
+}
+
+simd fn Disk.add_all(self, page: PageId, edit decoder: Decoder, edit found: List<Star>) {
+  match @headers[page] {
+    :packed(Packed { frame, size }) => {
+      decoder.load(frame)
+      start = @start_of(page)
+      (keys, ids) = (@keys[start..start + size], @ids[start..start + size])
+      for slot, key in keys { found.push(decoder.star(ids[slot], key)) }
+    }
+    :plain(block) => found.extend(@stars_in(block))
+    :empty => {}
+  }
+}
+
+simd fn Disk.add_inside(
+  self,
+  page: PageId,
+  window: Window,
+  edit decoder: Decoder,
+  edit found: List<Star>,
+) {
+  match @headers[page] {
+    :packed(Packed { frame, size }) => {
+      range = frame.keys_in(window) else return
+      decoder.load(frame)
+      start = @start_of(page)
+      (keys, ids) = (@keys[start..start + size], @ids[start..start + size])
+      _ = @scan(
+        page,
+        size,
+        key => range.has(key),
+        slot => {
+          found.push(decoder.star(ids[slot], keys[slot]))
+          false
+        },
+      )
+    }
+    :plain(block) => plane.collect_inside(@stars_in(block), window, edit found)
+    :empty => {}
+  }
 }
 
 // Adds a star to a page that has room for it.
-pub fn Disk.append(edit self, page: PageId, star: Star) {
-  require @headers[page].size < @capacity
+pub inline fn Disk.append(edit self, page: PageId, star: Star) {
+  require @size(page) < @capacity
 
-  @store(page, @headers[page].size, star)
-  edit header = @headers[page]
-  header.size += 1
-  header.bounds = widened(header.bounds, star)
-}
-
-// Takes the last star off a page that isn't empty.
-pub fn Disk.pop(edit self, page: PageId) -> Star {
-  @headers[page].size -= 1
-  @slots[@first_slot(page) + @headers[page].size]
+  @put(page, @size(page), star)
 }
 
 // Puts a star in place of one of a page's own.
 pub fn Disk.overwrite(edit self, page: PageId, slot: Size, star: Star) {
-  require slot < @headers[page].size
+  require slot < @size(page)
 
-  @store(page, slot, star)
-  @headers[page].bounds = widened(@headers[page].bounds, star)
+  @put(page, slot, star)
+}
+
+// Puts a star in a slot that's in use, or in the first one that isn't.
+inline fn Disk.put(edit self, page: PageId, slot: Size, star: Star) {
+  at = @start_of(page) + slot
+  if edit @headers[page] is :packed(packed)
+      and u32.of(star.id) is some(id)
+      and packed.frame.admit(star.point()) {
+    @keys[at] = packed.frame.key_of(star.point())
+    @ids[at] = id
+    packed.size = max(packed.size, u16(slot + 1))
+  } else if @headers[page] is :plain(block) {
+    @keys[at] = hash_of(star.point())
+    @whole_stars[@start_of(block) + slot] = star
+    edit header = @blocks[block]
+    header.size = max(header.size, slot + 1)
+    header.bounds = widened(header.bounds, star)
+  } else {
+    @store_again_with(page, slot, star)
+  }
+}
+
+fn Disk.store_again_with(edit self, page: PageId, slot: Size, star: Star) {
+  hint.no_inline()
+  var stars = @stars(page)
+  if slot < stars.size { stars[slot] = star } else { stars.push(star) }
+  @store(page, stars, none, widened(@bounds(page), star))
+}
+
+// Takes a star off a page, and moves the last one into its slot.
+pub fn Disk.swap_remove(edit self, page: PageId, slot: Size) {
+  require slot < @size(page)
+
+  (start, last) = (@start_of(page), @size(page) - 1)
+  @keys[start + slot] = @keys[start + last]
+  if edit @headers[page] is :packed(packed) {
+    @ids[start + slot] = @ids[start + last]
+    packed.size -= 1
+  } else if @headers[page] is :plain(block) {
+    @whole_stars[@start_of(block) + slot] = @whole_stars[@start_of(block) + last]
+    @blocks[block].size = last
+  }
 }
 
 // Replaces all that a page holds.
 pub fn Disk.write(edit self, page: PageId, stars: [Star], overflow: PageId?) {
   require stars.size <= @capacity
 
-  for slot, star in stars { @store(page, slot, star) }
-  @headers[page] = Header { size: stars.size, overflow, bounds: bounds_of(stars) }
+  @store(page, stars, overflow, bounds_of(stars))
 }
 
-fn Disk.store(edit self, page: PageId, slot: Size, star: Star) {
-  at = @first_slot(page) + slot
-  @slots[at] = star
-  @tags[at] = tag_of(star.point())
+fn Disk.store(edit self, page: PageId, stars: [Star], overflow: PageId?, bounds: Window) {
+  @clear(page)
+  start = @start_of(page)
+  may_pack = overflow is none
+    and @capacity <= u16.max_value()
+    and stars.all(star => u32.of(star.id) is not none)
+  if may_pack and Frame.around(stars, bounds) is some(frame) {
+    @ids.grow_to(start + @capacity, 0)
+    for slot, star in stars {
+      @keys[start + slot] = frame.key_of(star.point())
+      @ids[start + slot] = u32(star.id)
+    }
+
+    @headers[page] = :packed(Packed { frame, size: u16(stars.size) })
+  } else {
+    block = @allocate_block(Block { size: stars.size, overflow, bounds })
+    for slot, star in stars { @keys[start + slot] = hash_of(star.point()) }
+    @whole_stars[@start_of(block)..][..stars.size].copy_from(stars)
+    @headers[page] = :plain(block)
+  }
 }
 
-fn Disk.first_slot(self, page: PageId) -> Int { Int(page) * @capacity }
+fn Disk.allocate_block(edit self, header: Block) -> BlockId {
+  if @vacant_blocks.pop() is some(block) {
+    @blocks[block] = header
+    return block
+  }
+
+  @blocks.push(header)
+  @whole_stars.grow_by(@capacity, Star { id: 0, color: 0.0, brightness: 0.0 })
+  BlockId(@blocks.size - 1)
+}
+
+inline fn Disk.stars_in(self, block: BlockId) -> [Star] {
+  @whole_stars[@start_of(block)..][..@blocks[block].size]
+}
+
+inline fn Disk.start_of(self, page_or_block: u32) -> Int { Int(page_or_block) * @capacity }

@@ -10,8 +10,8 @@ test "each page keeps its own stars, and each read is counted" {
 
   one = disk.read(first, edit reads)
   two = disk.read(second, edit reads)
-  expect one.stars == [star(1), star(2)] and one.overflow is none
-  expect two.stars == [star(3), star(4)] and two.overflow == first
+  expect one == [star(1), star(2)] and disk.overflow(first) is none
+  expect two == [star(3), star(4)] and disk.overflow(second) == first
   expect reads == 2
 }
 
@@ -24,19 +24,32 @@ test "a freed page is used again, and comes back empty" {
   expect disk.pages_in_use() == 1
 
   expect disk.allocate() == first
-  expect disk.read(first, edit reads) == Page { stars: [], overflow: none, tags: [] }
+  expect disk.read(first, edit reads).is_empty() and disk.overflow(first) is none
   expect disk.pages_in_use() == 2
 }
 
-// There are only 256 tags, so many of these stars share one.
-test "a star is found by its coordinates, and not by its tag alone" {
-  var disk = Disk.new(600), reads: Size = 0
-  id = disk.allocate()
-  disk.write(id, List.filled_by(600, star), none)
-  page = disk.read(id, edit reads)
-  for slot in 0..600 {
-    expect page.next_at(star(slot).point(), 0) == slot and page.find(star(slot)) == slot
-    expect page.next_at(star(slot).point(), slot + 1) is none
-    expect page.find(Star { ..star(slot), id: -1 }) is none and page.find(star(slot + 600)) is none
+fn stars_at(disk: Disk, page: PageId, point: Point) -> List<Star> {
+  var found = List<Star>(), reads: Size = 0
+  disk.collect_at(page, point, edit found, edit reads)
+  found
+}
+
+// There are only 65,536 keys, so many of these stars share one, whether or not they're on the page.
+test "a star is found by its coordinates, and not by its key alone" {
+  var disk = Disk.new(each(200, 600)), reads: Size = 0
+  size = disk.capacity
+  page = disk.allocate()
+  disk.write(page, List.filled_by(size, star), none)
+  expect (disk.headers[page] is :packed(_)) == (size == 200)
+  for slot in 0..size {
+    expect stars_at(disk, page, star(slot).point()) == [star(slot)]
+    expect disk.find(page, star(slot), edit reads) == slot
+    expect disk.find(page, Star { ..star(slot), id: -1 }, edit reads) is none
+  }
+
+  for id in size..3000 {
+    stranger = Star { ..star(id), id: id % 256 }
+    expect stars_at(disk, page, stranger.point()).is_empty()
+    expect disk.find(page, stranger, edit reads) is none
   }
 }

@@ -9,7 +9,7 @@ pub module
 
 import ./directory { Directory }
 import ./disk { Disk, PageId }
-import ./plane { Point, Window, bits_of, collect_inside, covers, overlap }
+import ./plane { Point, Window, bits_of, overlap }
 import ./split
 
 pub type Axis = plane.Axis
@@ -73,9 +73,9 @@ pub fn GridFile.page_count(self) -> Size { @disk.pages_in_use() }
 pub fn GridFile.cuts(self, axis: Axis) -> [F64] { @directory.cuts().on(axis) }
 
 // Finds the stars that have exactly this color and brightness.
-pub fn GridFile.lookup(self, color: F64, brightness: F64) -> Found {
-  claim every star in result.stars { star.color == color and star.brightness == brightness }
-  claim if @disk.header(@directory.page_at(Point { color, brightness })).overflow is none {
+pub simd fn GridFile.lookup(self, color: F64, brightness: F64) -> Found {
+  tested claim every star in result.stars { star.color == color and star.brightness == brightness }
+  tested claim if @disk.overflow(@directory.page_at(Point { color, brightness })) is none {
     result.pages_read == 1
   }
 
@@ -83,15 +83,10 @@ pub fn GridFile.lookup(self, color: F64, brightness: F64) -> Found {
   var stars = List<Star>(), pages_read: Size = 0
   var next: PageId? = @directory.page_at(point)
   while next is some(id) {
-    page = @disk.read(id, edit pages_read)
-    var start: Size = 0
-    while page.next_at(point, start) is some(slot) {
-      stars.push(page.stars[slot])
-      start = slot + 1
-    }
+    @disk.collect_at(id, point, edit stars, edit pages_read)
 
     // A chain's stars are all at one point, so the rest of it matches only if this page did.
-    next = if stars.is_empty() { none } else { page.overflow }
+    next = if @disk.overflow(id) is some(more) and not stars.is_empty() { more } else { none }
   }
 
   Found { stars, pages_read }
@@ -106,25 +101,18 @@ pub fn GridFile.search(self, color: Range = Range {}, brightness: Range = Range 
   if not (brightness.low <= brightness.high) { fail BadRange { axis: :brightness } }
 
   window = Window { color, brightness }
-  var stars = List<Star>(), pages_read: Size = 0
+  var pages = List<PageId>()
   for id in @directory.pages_in(window) {
     // Beside a narrow band, most of a page's region is empty sky.
-    bounds = @disk.header(id).bounds
-    if not overlap(bounds, window) { continue }
-
-    var next: PageId? = id
-    while next is some(id_in_chain) {
-      page = @disk.read(id_in_chain, edit pages_read)
-      if covers(window, bounds) {
-        stars.extend(page.stars)
-      } else {
-        collect_inside(page.stars, window, edit stars)
-      }
-
-      next = page.overflow
+    var next: PageId? = if overlap(@disk.bounds(id), window) { id } else { none }
+    while next is some(page) {
+      pages.push(page)
+      next = @disk.overflow(page)
     }
   }
 
+  var pages_read: Size = 0
+  stars = @disk.collect_inside(pages, window, edit pages_read)
   Found { stars, pages_read }
 }
 
@@ -141,15 +129,15 @@ pub fn GridFile.insert(edit self, star: Star) -> Bool fails NotFinite {
   if not star.brightness.is_finite() { fail NotFinite { id: star.id, axis: :brightness } }
 
   id = @directory.page_at(star.point())
-  head = @disk.read(id, edit @update_reads)
-  if head.find(star) is not none { return false }
-  if head.overflow is not none and @overflowed.has(key_of(star)) { return false }
+  overflow = @disk.overflow(id)
+  if @disk.find(id, star, edit @update_reads) is not none { return false }
+  if overflow is not none and @overflowed.has(key_of(star)) { return false }
 
-  may_join = head.overflow is none or head.stars[0].point() == star.point()
-  if may_join and head.stars.size < @disk.capacity {
+  may_join = overflow is none or @disk.star(id, 0).point() == star.point()
+  if may_join and @disk.size(id) < @disk.capacity {
     @disk.append(id, star)
   } else {
-    @make_room(id, head.stars + [star], head.overflow)
+    @make_room(id, @disk.stars(id) + [star], overflow)
   }
 
   @size += 1
@@ -179,16 +167,15 @@ pub fn GridFile.remove(edit self, star: Star) -> Bool {
   claim result or identical(self, GridFile { ..old self, update_reads: @update_reads })
 
   id = @directory.page_at(star.point())
-  head = @disk.read(id, edit @update_reads)
-  (remaining, overflow) = (head.stars.size - 1, head.overflow)
+  (remaining, overflow) = (@disk.size(id) - 1, @disk.overflow(id))
 
   // The head's last star fills the gap, so that overflow pages stay full.
-  if head.find(star) is some(slot) {
-    last = @disk.pop(id)
-    if slot < remaining { @disk.overwrite(id, slot, last) }
+  if @disk.find(id, star, edit @update_reads) is some(slot) {
+    @disk.swap_remove(id, slot)
   } else {
     page = @overflowed.get(key_of(star)) else return false
-    @replace_overflowed(page, star, @disk.pop(id))
+    @replace_overflowed(page, star, @disk.star(id, remaining))
+    @disk.swap_remove(id, remaining)
   }
 
   if remaining == 0 and overflow is some(next) { @promote(next, id) }
@@ -199,8 +186,7 @@ pub fn GridFile.remove(edit self, star: Star) -> Bool {
 }
 
 fn GridFile.replace_overflowed(edit self, page: PageId, gone: Star, substitute: Star) {
-  slot =
-    @disk.read(page, edit @update_reads).find(gone) else panic("an overflowed star is on its page")
+  slot = @disk.find(page, gone, edit @update_reads) else panic("an overflowed star is on its page")
   @disk.overwrite(page, slot, substitute)
   _ = @overflowed.swap_remove(key_of(gone))
   @overflowed[key_of(substitute)] = page
@@ -208,8 +194,7 @@ fn GridFile.replace_overflowed(edit self, page: PageId, gone: Star, substitute: 
 
 // Moves a chain's first overflow page into its empty head.
 fn GridFile.promote(edit self, next: PageId, head: PageId) {
-  page = @disk.read(next, edit @update_reads)
-  (stars, overflow) = (copy page.stars, page.overflow)
+  (stars, overflow) = (@disk.read(next, edit @update_reads), @disk.overflow(next))
   for star in stars { _ = @overflowed.swap_remove(key_of(star)) }
   @disk.write(head, stars, overflow)
   @disk.free(next)
@@ -218,20 +203,19 @@ fn GridFile.promote(edit self, next: PageId, head: PageId) {
 // Hands a sparse page's region and stars to its neighbors. Each has to be left a quarter empty, so
 // that the next few insertions don't split it again.
 fn GridFile.merge_if_room(edit self, id: PageId) {
-  size = @disk.header(id).size
+  size = @disk.size(id)
   heirs = @directory.heirs(id)
   have_room = heirs.all(heir => {
-    header = @disk.header(heir)
-    header.overflow is none and (header.size + size) * 4 <= @disk.capacity * 3
+    @disk.overflow(heir) is none and (@disk.size(heir) + size) * 4 <= @disk.capacity * 3
   })
 
   if heirs.is_empty() or (size > 0 and not have_room) { return }
 
   @directory.dissolve(id)
   if size > 0 {
-    stars = copy @disk.read(id, edit @update_reads).stars
+    stars = @disk.read(id, edit @update_reads)
     for heir, moved in stars.group_by(star => @directory.page_at(star.point())) {
-      @disk.write(heir, @disk.read(heir, edit @update_reads).stars + moved, none)
+      @disk.write(heir, @disk.read(heir, edit @update_reads) + moved, none)
     }
   }
 

@@ -209,9 +209,8 @@ fn cells_by_page(file: GridFile) -> Map<PageId, List<(Int, Int)>> {
 fn chain(file: GridFile, head: PageId) -> List<List<Star>> {
   var pages = List<List<Star>>(), next: PageId? = head, reads: Size = 0
   while next is some(id) {
-    page = file.disk.read(id, edit reads)
-    pages.push(page.stars.list())
-    next = page.overflow
+    pages.push(file.disk.read(id, edit reads))
+    next = file.disk.overflow(id)
   }
 
   pages
@@ -233,7 +232,7 @@ fn expect_sound(file: GridFile) {
     expect stars.all(one => file.directory.page_at(one.point()) == head)
     expect pages.size == 1 or stars.all(one => one.point() == stars[0].point())
     expect not stars.is_empty() or file.page_count() == 1
-    expect stars.all(one => plane.is_inside(one, file.disk.header(head).bounds))
+    expect stars.all(one => plane.is_inside(one, file.disk.bounds(head)))
     star_count += stars.size
     page_count += pages.size
     overflowed_count += stars.size - pages[0].size
