@@ -60,7 +60,7 @@ pub fn Directory.cuts(self) -> PerAxis<[F64]> {
   PerAxis { color: @scales.color.ruler.cuts(), brightness: @scales.brightness.ruler.cuts() }
 }
 
-pub fn Directory.page_at(self, point: Point) -> PageId {
+pub inline fn Directory.page_at(self, point: Point) -> PageId {
   @cells[@scales.color.offset_at(point.color) + @scales.brightness.offset_at(point.brightness)]
 }
 

@@ -289,11 +289,25 @@ simd fn Disk.add_inside(
   }
 }
 
+// The quick case of `append`. It returns false, and changes nothing, unless the page is packed and
+// has room, and the star suits its frame.
+pub inline fn Disk.append_packed(edit self, page: PageId, star: Star) -> Bool {
+  start = @start_of(page)
+  :packed(packed) = edit @headers[page] else return false
+  id = u32.of(star.id) else return false
+  if packed.size == @capacity or not packed.frame.admit(star.point()) { return false }
+
+  @keys[start + packed.size] = packed.frame.key_of(star.point())
+  @ids[start + packed.size] = id
+  packed.size += 1
+  true
+}
+
 // Adds a star to a page that has room for it.
 pub inline fn Disk.append(edit self, page: PageId, star: Star) {
   require @size(page) < @capacity
 
-  @put(page, @size(page), star)
+  if not @append_packed(page, star) { @put(page, @size(page), star) }
 }
 
 // Puts a star in place of one of a page's own.
@@ -306,13 +320,7 @@ pub fn Disk.overwrite(edit self, page: PageId, slot: Size, star: Star) {
 // Puts a star in a slot that's in use, or in the first one that isn't.
 inline fn Disk.put(edit self, page: PageId, slot: Size, star: Star) {
   at = @start_of(page) + slot
-  if edit @headers[page] is :packed(packed)
-      and u32.of(star.id) is some(id)
-      and packed.frame.admit(star.point()) {
-    @keys[at] = packed.frame.key_of(star.point())
-    @ids[at] = id
-    packed.size = max(packed.size, u16(slot + 1))
-  } else if @headers[page] is :plain(block) {
+  if @headers[page] is :plain(block) {
     @keys[at] = hash_of(star.point())
     @whole_stars[@start_of(block) + slot] = star
     edit header = @blocks[block]

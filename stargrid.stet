@@ -7,6 +7,7 @@
 
 pub module
 
+import hint
 import ./directory { Directory }
 import ./disk { Disk, PageId }
 import ./plane { Point, Window, bits_of, overlap }
@@ -47,6 +48,9 @@ pub type GridFile {
   // The page of each star that's on an overflow page. Without this, an update would read the whole
   // chain, and loading a catalog that puts all its unknowns at one point would take quadratic time.
   overflowed: Map<StarKey, PageId> = Map(),
+
+  // No stored star has a greater id. Ids usually ascend, and then a newcomer can't be a duplicate.
+  highest_id: Int = Int.min_value(),
 
   // How many stars the file has.
   pub readonly size: Size = 0,
@@ -129,19 +133,35 @@ pub fn GridFile.insert(edit self, star: Star) -> Bool fails NotFinite {
   if not star.brightness.is_finite() { fail NotFinite { id: star.id, axis: :brightness } }
 
   id = @directory.page_at(star.point())
-  overflow = @disk.overflow(id)
-  if @disk.find(id, star, edit @update_reads) is not none { return false }
-  if overflow is not none and @overflowed.has(key_of(star)) { return false }
-
-  may_join = overflow is none or @disk.star(id, 0).point() == star.point()
-  if may_join and @disk.size(id) < @disk.capacity {
-    @disk.append(id, star)
-  } else {
-    @make_room(id, @disk.stars(id) + [star], overflow)
+  if star.id > @highest_id {
+    @highest_id = star.id
+    @update_reads += 1
+  } else if @has(id, star) {
+    return false
   }
 
+  if not @disk.append_packed(id, star) { @add_to_chain(id, star) }
   @size += 1
   true
+}
+
+fn GridFile.has(edit self, head: PageId, star: Star) -> Bool {
+  claim identical(self, GridFile { ..old self, update_reads: @update_reads })
+
+  hint.no_inline()
+  @disk.find(head, star, edit @update_reads) is not none
+    or (@disk.overflow(head) is not none and @overflowed.has(key_of(star)))
+}
+
+fn GridFile.add_to_chain(edit self, head: PageId, star: Star) {
+  hint.no_inline()
+  overflow = @disk.overflow(head)
+  may_join = overflow is none or @disk.star(head, 0).point() == star.point()
+  if may_join and @disk.size(head) < @disk.capacity {
+    @disk.append(head, star)
+  } else {
+    @make_room(head, @disk.stars(head) + [star], overflow)
+  }
 }
 
 // Stores a head's stars and one newcomer, who comes last, on two pages.

@@ -38,6 +38,13 @@ test "the same star isn't stored twice, but a new measurement of it is stored" {
   expect file.size == 6
 }
 
+test "a duplicate is noticed whether its id is the highest so far or not" {
+  stars = [Int.min_value(), 7, 3, Int.max_value()].map(id => star(id, 1.0, 5.0))
+  var file = GridFile.new(each(1, 8))
+  for one in stars { expect file.insert(one) and not file.insert(one) }
+  expect file.remove(stars[3]) and file.insert(stars[3]) and file.size == 4
+}
+
 test "stars at one point overflow, and only a lookup of that point pays for it" {
   var file = file_of(2, pile(5))
   expect file.page_count() == 3 and file.cuts(:color).is_empty()
