@@ -4,7 +4,7 @@
 // where its line of cells is, so a new cut copies one line into spare room and moves nothing else.
 
 import ./disk { PageId }
-import ./plane { Axis, Cut, PerAxis, Point, Side, Window }
+import ./plane { Axis, Cut, PerAxis, Point, Range, Side, Window }
 import ./ruler { Ruler }
 
 // A region's extent on one axis. It includes `low` but not `high`, and each is a cut or infinite.
@@ -64,12 +64,45 @@ pub inline fn Directory.page_at(self, point: Point) -> PageId {
   @cells[@scales.color.offset_at(point.color) + @scales.brightness.offset_at(point.brightness)]
 }
 
+// Looking at a cell is about a hundred times as quick as stepping to a page, but one page may have
+// thousands of cells. A sweep of this many takes about 10 us.
+const most_cells_to_sweep = 8192
+
 // Returns each page whose region meets the window, once. Its ranges mustn't be backward.
-//
-// This steps from page to page, since one page may have thousands of cells. It starts with those on
-// the window's lowest color. Each other page is added by the one neighbor that's beside its lowest
-// corner in the window, so there's no need to remember which have been seen.
 pub fn Directory.pages_in(self, window: Window) -> List<PageId> {
+  lines = @scales.color.offsets_meeting(window.color)
+  offsets = @scales.brightness.offsets_meeting(window.brightness)
+  if lines.size * offsets.size <= most_cells_to_sweep {
+    @sweep(lines, offsets)
+  } else {
+    @walk(window)
+  }
+}
+
+// A page is a rectangle, so just one of its cells has no other before it on either axis. Every cell
+// is stored, and only those are kept, since which they are is hard to predict.
+fn Directory.sweep(self, lines: [Size], offsets: [Size]) -> List<PageId> {
+  var pages = List<PageId>(), count = 0, previous_line = List.filled(offsets.size, -1)
+  for line in lines {
+    pages.grow_to(count + offsets.size, 0)
+    var previous = -1
+    for i, offset in offsets {
+      page = @cells[line + offset]
+      pages[count] = page
+      count += Int((page != previous) & (page != previous_line[i]))
+      previous = page
+      previous_line[i] = page
+    }
+  }
+
+  pages.truncate(count)
+  pages
+}
+
+// Steps from page to page, starting with those on the window's lowest color. Each other page is
+// added by the one neighbor that's beside its lowest corner in the window, so there's no need to
+// remember which have been seen.
+fn Directory.walk(self, window: Window) -> List<PageId> {
   var pages = List<PageId>(), done = 0
   @add_column(edit pages, window, window.color.low, Span.whole())
   while done < pages.size {
@@ -243,6 +276,10 @@ fn Directory.cell_count(self, region: Region) -> Int {
 inline fn Scale.interval_at(self, value: F64) -> Int { @ruler.interval_at(value) }
 
 inline fn Scale.offset_at(self, value: F64) -> Size { @offsets[@interval_at(value)] }
+
+fn Scale.offsets_meeting(self, range: Range) -> [Size] {
+  @offsets[@interval_at(range.low)..@interval_at(range.high) + 1]
+}
 
 // Returns the offsets of the intervals that make up a span.
 fn Scale.offsets_in(self, span: Span) -> [Size] {

@@ -1,5 +1,4 @@
 import random
-import ./plane { Range }
 
 fn point(color: F64, brightness: F64) -> Point { Point { color, brightness } }
 
@@ -87,6 +86,7 @@ test "a window meets the same pages as on the board, each once" (
   }
 
   expect directory.pages_in(window).sorted() == expected.keys().sorted()
+  expect directory.walk(window).sorted() == expected.keys().sorted()
 }
 
 test "a dissolved page's neighbors stretch across it, and its cut goes" {
