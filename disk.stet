@@ -178,6 +178,7 @@ pub inline fn Disk.collect_at(
   match @headers[page] {
     :packed(Packed { frame, size }) => {
       if not frame.holds(point) { return }
+      for at in 0..Int(size) + 15 by 16 { @ids.prefetch(start + at) }
       key = frame.key_of(point)
       found.reserve(8)
       _ = @scan(
@@ -358,6 +359,40 @@ pub fn Disk.write(edit self, page: PageId, stars: [Star], overflow: PageId?) {
   require stars.size <= @capacity
 
   @store(page, stars, overflow, bounds_of(stars))
+}
+
+// Moves some of a page's stars, which are `stars`, to an empty page, and shrinks its bounds. Any
+// overflow pages go with the first star, and so don't have to be read.
+pub fn Disk.divide(edit self, page: PageId, stars: [Star], other: PageId, moves: fn(Star) -> Bool) {
+  :packed(Packed { frame, .. }) = @headers[page] else {
+    overflow = @overflow(page)
+    for (target, is_other) in [(other, true), (page, false)] {
+      half = stars.filter(star => moves(star) == is_other)
+      @write(target, half, if moves(stars[0]) == is_other { overflow } else { none })
+    }
+
+    return
+  }
+
+  // Which side a star goes to is hard to predict, so it's stored on both, and counted on one.
+  (start, other_start) = (@start_of(page), @start_of(other))
+  @ids.grow_to(other_start + @capacity, 0)
+  var moved = 0
+  for slot, star in stars {
+    (key, id) = (@keys[start + slot], @ids[start + slot])
+    (@keys[start + slot - moved], @ids[start + slot - moved]) = (key, id)
+    (@keys[other_start + moved], @ids[other_start + moved]) = (key, id)
+    moved += Int(moves(star))
+  }
+
+  for (target, size) in [(other, moved), (page, stars.size - moved)] {
+    keys = @keys[@start_of(target)..][..size]
+    @headers[target] = if size == 0 {
+      :empty
+    } else {
+      :packed(Packed { frame: frame.shrunk_to(keys), size: u16(size) })
+    }
+  }
 }
 
 fn Disk.store(edit self, page: PageId, stars: [Star], overflow: PageId?, bounds: Window) {

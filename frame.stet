@@ -123,6 +123,27 @@ pub inline fn Frame.admit(edit self, point: Point) -> Bool {
   true
 }
 
+// Returns the smallest frame that has some of this one's keys. There has to be at least one.
+pub simd fn Frame.shrunk_to(self, keys: [Key]) -> Frame {
+  (color, color_width) = shrunk(@low.color, keys, key => key)
+  (brightness, brightness_width) = shrunk(@low.brightness, keys, key => key >> 8)
+  Frame {
+    low: PerAxis { color, brightness },
+    width: PerAxis { color: color_width, brightness: brightness_width },
+    places: @places,
+  }
+}
+
+inline fn shrunk(low: i32, keys: [Key], byte_of: fn(Key) -> u16) -> (i32, u8) {
+  var least: u16 = 255, most: u16 = 0
+  for key in keys {
+    offset = (byte_of(key) -% u16.wrap(low)) & 255
+    (least, most) = (min(least, offset), max(most, offset))
+  }
+
+  (low + i32(least), u8(most - least))
+}
+
 pub inline fn Frame.point_of(self, key: Key) -> Point {
   Point {
     color: value_of(ticks_from(@low.color, u8.wrap(key)), @places.color),

@@ -49,7 +49,7 @@ test "each star comes back from its key, as frames take turns with one decoder" 
   }
 }
 
-test "a frame widens to admit a star, and has the keys that are in a window" (
+test "a frame widens and shrinks to fit its stars, and has the keys that are in a window" (
   low: i32,
   places: Places,
   offsets: List<(Offset, Offset)>,
@@ -63,6 +63,8 @@ test "a frame widens to admit a star, and has the keys that are in a window" (
   expect frame.bounds() == bounds_of(stars)
 
   var window = bounds_of(stars.last_items(2))
+  expect frame.shrunk_to(stars.last_items(2).map(one => frame.key_of(one.point()))).bounds()
+    == window
   if is_open and window.color.low < window.color.high {
     window.color.low = window.color.low.nextafter(F64.infinity())
     window.color.high = window.color.high.nextafter(-F64.infinity())

@@ -160,26 +160,26 @@ fn GridFile.add_to_chain(edit self, head: PageId, star: Star) {
   if may_join and @disk.size(head) < @disk.capacity {
     @disk.append(head, star)
   } else {
-    @make_room(head, @disk.stars(head) + [star], overflow)
+    @make_room(head, star)
   }
 }
 
-// Stores a head's stars and one newcomer, who comes last, on two pages.
-fn GridFile.make_room(edit self, id: PageId, stars: [Star], overflow: PageId?) {
+// Stores a head's stars and a newcomer on two pages.
+fn GridFile.make_room(edit self, id: PageId, newcomer: Star) {
+  var stars = @disk.stars(id)
+  stars.push(newcomer)
+  residents = stars[..stars.size - 1]
   new_id = @disk.allocate()
   cut = split.choose(stars, @directory.cuts()) else {
-    for star in stars[..stars.size - 1] { @overflowed[key_of(star)] = new_id }
-    @disk.write(new_id, stars[..stars.size - 1], overflow)
-    @disk.write(id, stars[stars.size - 1..], new_id)
+    for star in residents { @overflowed[key_of(star)] = new_id }
+    @disk.write(new_id, residents, @disk.overflow(id))
+    @disk.write(id, [newcomer], new_id)
     return
   }
 
-  // Any overflow pages go with the stars of their head, and so don't have to be read.
   given = @directory.split(id, cut, new_id)
-  for (page, side) in [(new_id, given), (id, given.opposite())] {
-    half = stars.filter(star => cut.side_of(star) == side)
-    @disk.write(page, half, if cut.side_of(stars[0]) == side { overflow } else { none })
-  }
+  @disk.divide(id, residents, new_id, star => cut.side_of(star) == given)
+  @disk.append(if cut.side_of(newcomer) == given { new_id } else { id }, newcomer)
 }
 
 // Removes the star that has this id, color and brightness, and returns whether there was one.
