@@ -3,6 +3,7 @@
 // The table's rows and columns aren't in the order of the scales. Each interval of a scale says
 // where its line of cells is, so a new cut copies one line into spare room and moves nothing else.
 
+import ./cells { Cells }
 import ./disk { PageId }
 import ./plane { Axis, Cut, PerAxis, Point, Range, Side, Window }
 import ./ruler { Ruler }
@@ -39,7 +40,7 @@ type Scale {
 
 pub type Directory {
   scales: PerAxis<Scale>,
-  cells: List<PageId>,
+  cells: Cells,
 
   // This is indexed by page. An entry means nothing unless some cell names that page.
   regions: List<Region>,
@@ -49,9 +50,11 @@ pub type Directory {
 // Returns a directory in which one page serves the whole plane.
 pub fn Directory.new(page: PageId) -> Directory {
   whole = Span.whole()
+  var cells = Cells.new(1)
+  cells.set(0, page)
   Directory {
     scales: PerAxis { color: Scale {}, brightness: Scale {} },
-    cells: [page],
+    cells,
     regions: List.filled(Int(page) + 1, Region { color: whole, brightness: whole }),
   }
 }
@@ -61,7 +64,7 @@ pub fn Directory.cuts(self) -> PerAxis<[F64]> {
 }
 
 pub inline fn Directory.page_at(self, point: Point) -> PageId {
-  @cells[@scales.color.offset_at(point.color) + @scales.brightness.offset_at(point.brightness)]
+  @cells.get(@scales.color.offset_at(point.color) + @scales.brightness.offset_at(point.brightness))
 }
 
 // Looking at a cell is about a hundred times as quick as stepping to a page, but one page may have
@@ -87,7 +90,7 @@ fn Directory.sweep(self, lines: [Size], offsets: [Size]) -> List<PageId> {
     pages.grow_to(count + offsets.size, 0)
     var previous = -1
     for i, offset in offsets {
-      page = @cells[line + offset]
+      page = @cells.get(line + offset)
       pages[count] = page
       count += Int((page != previous) & (page != previous_line[i]))
       previous = page
@@ -122,7 +125,7 @@ fn Directory.add_column(self, edit pages: List<PageId>, window: Window, color: F
   line = @scales.color.offset_at(color)
   var brightness = max(beside.low, window.brightness.low)
   loop {
-    page = @cells[line + @scales.brightness.offset_at(brightness)]
+    page = @cells.get(line + @scales.brightness.offset_at(brightness))
     span = @regions[page].brightness
     if max(span.low, window.brightness.low) >= beside.low { pages.push(page) }
     if span.high >= beside.high or not span.ends_by(window.brightness.high) { return }
@@ -170,7 +173,7 @@ pub fn Directory.heirs(self, page: PageId) -> List<PageId> {
   along = axis.other()
   var pages = List<PageId>(), at = region.on(along).low
   while at < region.on(along).high {
-    heir = @cells[line + @scales.on(along).offset_at(at)]
+    heir = @cells.get(line + @scales.on(along).offset_at(at))
     pages.push(heir)
     at = @regions[heir].on(along).high
   }
@@ -229,7 +232,7 @@ fn Directory.use_cut(edit self, cut: Cut) {
   scale.uses.insert(interval, 1)
   scale.offsets.insert(interval + 1, new_line)
   for offset in @scales.on(cut.axis.other()).offsets {
-    @cells[new_line + offset] = @cells[old_line + offset]
+    @cells.set(new_line + offset, @cells.get(old_line + offset))
   }
 }
 
@@ -250,10 +253,12 @@ fn Directory.release_cut(edit self, cut: Cut) {
 fn Directory.repack(edit self) {
   brightness = @scales.brightness.packed(1)
   color = @scales.color.packed(brightness.line_limit)
-  var cells = List.filled(color.line_limit * brightness.line_limit, PageId(0))
+  var cells = Cells.new(color.line_limit * brightness.line_limit)
   for i, old_line in @scales.color.offsets {
     new_line = color.offsets[i]
-    for j, offset in @scales.brightness.offsets { cells[new_line + j] = @cells[old_line + offset] }
+    for j, offset in @scales.brightness.offsets {
+      cells.set(new_line + j, @cells.get(old_line + offset))
+    }
   }
 
   @scales = PerAxis { color, brightness }
@@ -264,7 +269,7 @@ fn Directory.repack(edit self) {
 fn Directory.assign(edit self, region: Region, page: PageId) {
   offsets = @scales.brightness.offsets_in(region.brightness)
   for line in @scales.color.offsets_in(region.color) {
-    for offset in offsets { @cells[line + offset] = page }
+    for offset in offsets { @cells.set(line + offset, page) }
   }
 }
 
@@ -296,7 +301,7 @@ fn Scale.packed(self, stride: Size) -> Scale {
     ruler: Ruler.new(@ruler.cuts()),
     offsets: List.filled_by(lines, i => i * stride),
     lines_used: lines,
-    line_limit: lines + lines / 4 + 1,
+    line_limit: lines + lines / 8 + 1,
     stride,
   }
 }

@@ -20,6 +20,16 @@ test "a second split at the same place adds no cut" {
   expect directory.page_at(point(0.0, 5.0)) == 3
 }
 
+test "a page's number can be above 65,535" {
+  var directory = Directory.new(1)
+  for i in 0..20 {
+    page = directory.page_at(point(F64(i), 0.0))
+    _ = directory.split(page, Cut { axis: :color, at: F64(i) }, PageId(65_530 + i))
+  }
+
+  for i in 0..20 { expect directory.page_at(point(F64(i), 0.0)) == 65_530 + i }
+}
+
 // The model is a small board that has a page on each square. Cuts are at whole numbers.
 const width = 8
 
@@ -132,5 +142,5 @@ test "pages can be dissolved in any order, down to one page and no cuts" (
 
   expect directory.heirs(pages[0]).is_empty()
   expect directory.cuts().color.is_empty() and directory.cuts().brightness.is_empty()
-  expect directory.cells.size <= 4
+  expect directory.cells.size() <= 4
 }

@@ -152,6 +152,7 @@ pub simd fn Disk.find(self, page: PageId, star: Star, edit reads: Size) -> Int? 
     :packed(Packed { frame, size }) => {
       if not frame.holds(star.point()) { return none }
       (key, start) = (frame.key_of(star.point()), @start_of(page))
+      @prefetch(page)
       @scan(page, size, other => other == key, slot => @ids[start + slot] == star.id)
     }
     :plain(block) => {

@@ -1,0 +1,22 @@
+// The directory's table of pages. Each call starts by reading it, so it should fit in the
+// processor's cache. The upper halves of the page numbers are left out while they're all zero.
+
+import ./disk { PageId }
+
+pub type Cells { lower: List<u16>, upper: List<u16> = [] }
+
+// Returns a table in which each cell names page 0.
+pub fn Cells.new(size: Size) -> Cells { Cells { lower: List.filled(size, u16(0)) } }
+
+pub fn Cells.size(self) -> Size { @lower.size }
+
+pub inline fn Cells.get(self, at: Int) -> PageId {
+  lower = PageId(@lower[at])
+  if @upper.is_empty() { lower } else { lower | PageId(@upper[at]) << 16 }
+}
+
+pub inline fn Cells.set(edit self, at: Int, page: PageId) {
+  @lower[at] = u16(page & 0xffff)
+  if page > 0xffff { @upper.grow_to(@lower.size, 0) }
+  if not @upper.is_empty() { @upper[at] = u16(page >> 16) }
+}
