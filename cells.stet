@@ -10,6 +10,8 @@ pub fn Cells.new(size: Size) -> Cells { Cells { lower: List.filled(size, u16(0))
 
 pub fn Cells.size(self) -> Size { @lower.size }
 
+pub inline fn Cells.prefetch(self, at: Int) { @lower.prefetch(at) }
+
 pub inline fn Cells.get(self, at: Int) -> PageId {
   lower = PageId(@lower[at])
   if @upper.is_empty() { lower } else { lower | PageId(@upper[at]) << 16 }

@@ -86,6 +86,7 @@ pub fn Directory.pages_in(self, window: Window) -> List<PageId> {
 // is stored, and only those are kept, since which they are is hard to predict.
 fn Directory.sweep(self, lines: [Size], offsets: [Size]) -> List<PageId> {
   var pages = List<PageId>(), count = 0, previous_line = List.filled(offsets.size, -1)
+  for line in lines { @cells.prefetch(line + offsets[0]) }
   for line in lines {
     pages.grow_to(count + offsets.size, 0)
     var previous = -1
@@ -301,7 +302,7 @@ fn Scale.packed(self, stride: Size) -> Scale {
     ruler: Ruler.new(@ruler.cuts()),
     offsets: List.filled_by(lines, i => i * stride),
     lines_used: lines,
-    line_limit: lines + lines / 8 + 1,
+    line_limit: lines + lines / 4 + 1,
     stride,
   }
 }

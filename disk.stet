@@ -19,9 +19,10 @@ type BlockId = u32
 
 // All of a page's stars are within its bounds, which on a packed page are its frame. Only `write`
 // shrinks those, since doing so on each removal made removals up to six times as slow.
-type Header = packed(Packed) | plain(BlockId) | empty
+//
+// A packed page's size comes first, since the header then takes 16 bytes and not 20.
+type Header = packed(u16, Frame) | plain(BlockId) | empty
 
-data Packed { frame: Frame, size: u16 }
 data Block { size: Size, overflow: PageId?, bounds: Window }
 
 // This many keys are compared at once, so `keys` has this many to spare at its end.
@@ -66,11 +67,13 @@ fn Disk.clear(edit self, page: PageId) {
 
 pub inline fn Disk.size(self, page: PageId) -> Size {
   match @headers[page] {
-    :packed(packed) => packed.size
+    :packed(size, _) => size
     :plain(block) => @blocks[block].size
     :empty => 0
   }
 }
+
+pub inline fn Disk.prefetch_header(self, page: PageId) { @headers.prefetch(page) }
 
 // The page that continues this one.
 pub inline fn Disk.overflow(self, page: PageId) -> PageId? {
@@ -79,7 +82,7 @@ pub inline fn Disk.overflow(self, page: PageId) -> PageId? {
 
 pub inline fn Disk.bounds(self, page: PageId) -> Window {
   match @headers[page] {
-    :packed(packed) => packed.frame.bounds()
+    :packed(_, frame) => frame.bounds()
     :plain(block) => @blocks[block].bounds
     :empty => bounds_of([])
   }
@@ -104,9 +107,9 @@ pub fn Disk.star(self, page: PageId, slot: Size) -> Star {
   require slot < @size(page)
 
   match @headers[page] {
-    :packed(packed) => {
+    :packed(_, frame) => {
       at = @start_of(page) + slot
-      Point { color, brightness } = packed.frame.point_of(@keys[at])
+      Point { color, brightness } = frame.point_of(@keys[at])
       Star { id: @ids[at], color, brightness }
     }
     :plain(block) => @whole_stars[@start_of(block) + slot]
@@ -149,7 +152,7 @@ pub simd fn Disk.find(self, page: PageId, star: Star, edit reads: Size) -> Int? 
 
   reads += 1
   match @headers[page] {
-    :packed(Packed { frame, size }) => {
+    :packed(size, frame) => {
       if not frame.holds(star.point()) { return none }
       (key, start) = (frame.key_of(star.point()), @start_of(page))
       @prefetch(page)
@@ -175,11 +178,10 @@ pub inline fn Disk.collect_at(
 
   reads += 1
   start = @start_of(page)
-  for line in 0..5 { @keys.prefetch(start + line * 32) }
+  @prefetch(page)
   match @headers[page] {
-    :packed(Packed { frame, size }) => {
+    :packed(size, frame) => {
       if not frame.holds(point) { return }
-      for at in 0..Int(size) + 15 by 16 { @ids.prefetch(start + at) }
       key = frame.key_of(point)
       found.reserve(8)
       _ = @scan(
@@ -240,10 +242,10 @@ pub simd fn Disk.collect_inside(
 
 inline fn Disk.prefetch(self, page: PageId) {
   match @headers[page] {
-    :packed(packed) => {
+    :packed(size, _) => {
       start = @start_of(page)
-      for at in 0..Int(packed.size) + 31 by 32 { @keys.prefetch(start + at) }
-      for at in 0..Int(packed.size) + 15 by 16 { @ids.prefetch(start + at) }
+      for at in 0..Int(size) + 31 by 32 { @keys.prefetch(start + at) }
+      for at in 0..Int(size) + 15 by 16 { @ids.prefetch(start + at) }
     }
     :plain(block) => for at in 0..16 by 2 { @whole_stars.prefetch(@start_of(block) + at) }
     :empty => {}
@@ -252,7 +254,7 @@ inline fn Disk.prefetch(self, page: PageId) {
 
 simd fn Disk.add_all(self, page: PageId, edit decoder: Decoder, edit found: List<Star>) {
   match @headers[page] {
-    :packed(Packed { frame, size }) => {
+    :packed(size, frame) => {
       decoder.load(frame)
       start = @start_of(page)
       (keys, ids) = (@keys[start..start + size], @ids[start..start + size])
@@ -271,7 +273,7 @@ simd fn Disk.add_inside(
   edit found: List<Star>,
 ) {
   match @headers[page] {
-    :packed(Packed { frame, size }) => {
+    :packed(size, frame) => {
       range = frame.keys_in(window) else return
       decoder.load(frame)
       start = @start_of(page)
@@ -295,13 +297,13 @@ simd fn Disk.add_inside(
 // has room, and the star suits its frame.
 pub inline fn Disk.append_packed(edit self, page: PageId, star: Star) -> Bool {
   start = @start_of(page)
-  :packed(packed) = edit @headers[page] else return false
+  :packed(size, frame) = edit @headers[page] else return false
   id = u32.of(star.id) else return false
-  if packed.size == @capacity or not packed.frame.admit(star.point()) { return false }
+  if size == @capacity or not frame.admit(star.point()) { return false }
 
-  @keys[start + packed.size] = packed.frame.key_of(star.point())
-  @ids[start + packed.size] = id
-  packed.size += 1
+  @keys[start + size] = frame.key_of(star.point())
+  @ids[start + size] = id
+  size += 1
   true
 }
 
@@ -346,9 +348,9 @@ pub fn Disk.swap_remove(edit self, page: PageId, slot: Size) {
 
   (start, last) = (@start_of(page), @size(page) - 1)
   @keys[start + slot] = @keys[start + last]
-  if edit @headers[page] is :packed(packed) {
+  if edit @headers[page] is :packed(size, _) {
     @ids[start + slot] = @ids[start + last]
-    packed.size -= 1
+    size -= 1
   } else if @headers[page] is :plain(block) {
     @whole_stars[@start_of(block) + slot] = @whole_stars[@start_of(block) + last]
     @blocks[block].size = last
@@ -365,7 +367,7 @@ pub fn Disk.write(edit self, page: PageId, stars: [Star], overflow: PageId?) {
 // Moves some of a page's stars, which are `stars`, to an empty page, and shrinks its bounds. Any
 // overflow pages go with the first star, and so don't have to be read.
 pub fn Disk.divide(edit self, page: PageId, stars: [Star], other: PageId, moves: fn(Star) -> Bool) {
-  :packed(Packed { frame, .. }) = @headers[page] else {
+  :packed(_, frame) = @headers[page] else {
     overflow = @overflow(page)
     for (target, is_other) in [(other, true), (page, false)] {
       half = stars.filter(star => moves(star) == is_other)
@@ -388,11 +390,7 @@ pub fn Disk.divide(edit self, page: PageId, stars: [Star], other: PageId, moves:
 
   for (target, size) in [(other, moved), (page, stars.size - moved)] {
     keys = @keys[@start_of(target)..][..size]
-    @headers[target] = if size == 0 {
-      :empty
-    } else {
-      :packed(Packed { frame: frame.shrunk_to(keys), size: u16(size) })
-    }
+    @headers[target] = if size == 0 { :empty } else { :packed(u16(size), frame.shrunk_to(keys)) }
   }
 }
 
@@ -409,7 +407,7 @@ fn Disk.store(edit self, page: PageId, stars: [Star], overflow: PageId?, bounds:
       @ids[start + slot] = u32(star.id)
     }
 
-    @headers[page] = :packed(Packed { frame, size: u16(stars.size) })
+    @headers[page] = :packed(u16(stars.size), frame)
   } else {
     block = @allocate_block(Block { size: stars.size, overflow, bounds })
     for slot, star in stars { @keys[start + slot] = hash_of(star.point()) }

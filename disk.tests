@@ -40,7 +40,7 @@ test "a star is found by its coordinates, and not by its key alone" {
   size = disk.capacity
   page = disk.allocate()
   disk.write(page, List.filled_by(size, star), none)
-  expect (disk.headers[page] is :packed(_)) == (size == 200)
+  expect (disk.headers[page] is :packed(_, _)) == (size == 200)
   for slot in 0..size {
     expect stars_at(disk, page, star(slot).point()) == [star(slot)]
     expect disk.find(page, star(slot), edit reads) == slot

@@ -106,7 +106,10 @@ pub fn GridFile.search(self, color: Range = Range {}, brightness: Range = Range 
 
   window = Window { color, brightness }
   var pages = List<PageId>()
-  for id in @directory.pages_in(window) {
+  heads = @directory.pages_in(window)
+  for id in heads { @disk.prefetch_header(id) }
+  pages.reserve(heads.size)
+  for id in heads {
     // Beside a narrow band, most of a page's region is empty sky.
     var next: PageId? = if overlap(@disk.bounds(id), window) { id } else { none }
     while next is some(page) {
