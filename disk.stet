@@ -18,7 +18,7 @@ pub type Capacity = Size where it >= 1
 type BlockId = u32
 
 // All of a page's stars are within its bounds, which on a packed page are its frame. Only `write`
-// shrinks those, since doing so on each removal made removals up to six times as slow.
+// and `divide` shrink those, since doing so on each removal made removals up to six times as slow.
 //
 // A packed page's size comes first, since the header then takes 16 bytes and not 20.
 type Header = packed(u16, Frame) | plain(BlockId) | empty
@@ -97,8 +97,11 @@ pub fn Disk.read(self, page: PageId, edit reads: Size) -> List<Star> {
 
 // This and `star` are for a page whose read has been counted already.
 pub fn Disk.stars(self, page: PageId) -> List<Star> {
-  var stars = List<Star>(), decoder = Decoder.new()
-  stars.reserve(@size(page) + 1)
+  var stars = List<Star>()
+  if @headers[page] is :empty { return stars }
+
+  var decoder = Decoder.new()
+  stars.reserve(@size(page) + 1)  // Most callers add one.
   @add_all(page, edit decoder, edit stars)
   stars
 }
@@ -123,13 +126,13 @@ fn hash_of(point: Point) -> Key {
   Key((mixed *% 0x9e37_79b9_7f4a_7c15) >> 48)
 }
 
-// Visits the slots whose keys are wanted, in order, until `visit` returns true for one.
-inline fn Disk.scan(
+// Returns the first of a page's slots whose key is wanted, and which then passes a closer look.
+inline fn Disk.first_slot(
   self,
   page: PageId,
   size: Size,
   is_wanted: fn(Key) -> Bool,
-  visit: fn(Int) -> Bool,
+  passes: fn(Int) -> Bool,
 ) -> Int? {
   start = @start_of(page)
   for first in 0..size by lanes {
@@ -138,12 +141,25 @@ inline fn Disk.scan(
     wanted &= u64.max_value() >> max(first + lanes - size, 0)
     while wanted != 0 {
       slot = first + masks.first_set_bit(wanted)
-      if visit(slot) { return slot }
+      if passes(slot) { return slot }
       wanted = masks.clear_first_set_bit(wanted)
     }
   }
 
   none
+}
+
+inline fn Disk.each_slot(
+  self,
+  page: PageId,
+  size: Size,
+  is_wanted: fn(Key) -> Bool,
+  visit: fn(Int),
+) {
+  _ = @first_slot(page, size, is_wanted, slot => {
+    visit(slot)
+    false
+  })
 }
 
 // Returns the slot that has this star.
@@ -156,15 +172,18 @@ pub simd fn Disk.find(self, page: PageId, star: Star, edit reads: Size) -> Int? 
       if not frame.holds(star.point()) { return none }
       (key, start) = (frame.key_of(star.point()), @start_of(page))
       @prefetch(page)
-      @scan(page, size, other => other == key, slot => @ids[start + slot] == star.id)
+      @first_slot(page, size, other => other == key, slot => @ids[start + slot] == star.id)
     }
     :plain(block) => {
       (key, stars) = (hash_of(star.point()), @stars_in(block))
-      @scan(page, stars.size, other => other == key, slot => stars[slot] == star)
+      @first_slot(page, stars.size, other => other == key, slot => stars[slot] == star)
     }
     :empty => none
   }
 }
+
+// A lookup makes room for this many stars while it waits for the page's keys.
+const usual_matches = 8
 
 // Adds a page's stars that are at a point to `found`.
 pub inline fn Disk.collect_at(
@@ -175,39 +194,40 @@ pub inline fn Disk.collect_at(
   edit reads: Size,
 ) {
   claim reads == old reads + 1
+  claim if are_at(old found, point) { are_at(found, point) }
 
+  spec were_at = are_at(found, point)
   reads += 1
-  start = @start_of(page)
-  @prefetch(page)
   match @headers[page] {
     :packed(size, frame) => {
+      @prefetch(page)
       if not frame.holds(point) { return }
-      key = frame.key_of(point)
-      found.reserve(8)
-      _ = @scan(
+
+      // A packed page has no minus zero, and adding zero turns that into zero.
+      (color, brightness) = (point.color + 0.0, point.brightness + 0.0)
+      (key, start) = (frame.key_of(point), @start_of(page))
+      found.reserve(usual_matches)
+      @each_slot(
         page,
         size,
         other => other == key,
         slot => {
-          found.push(Star {
-            id: @ids[start + slot],
-            color: point.color + 0.0,
-            brightness: point.brightness + 0.0,
-          })
+          invariant if were_at { are_at(found, point) }
 
-          false
+          found.push(Star { id: @ids[start + slot], color, brightness })
         },
       )
     }
     :plain(block) => {
       (key, stars) = (hash_of(point), @stars_in(block))
-      _ = @scan(
+      @each_slot(
         page,
         stars.size,
         other => other == key,
         slot => {
+          invariant if were_at { are_at(found, point) }
+
           if stars[slot].point() == point { found.push(stars[slot]) }
-          false
         },
       )
     }
@@ -215,6 +235,13 @@ pub inline fn Disk.collect_at(
   }
 }
 
+pub spec fn are_at(stars: [Star], point: Point) -> Bool {
+  every star in stars {
+    star.color == point.color and star.brightness == point.brightness
+  }
+}
+
+// A search starts to fetch each page this long before it reads it.
 const pages_ahead = 2
 
 // Reads some pages whose bounds overlap a window, and returns their stars that are inside it.
@@ -227,7 +254,8 @@ pub simd fn Disk.collect_inside(
   reads += pages.size
   for page in pages.first_items(pages_ahead) { @prefetch(page) }
   var found = List<Star>(), decoder = Decoder.new()
-  found.reserve_exact(pages.sum(page => @size(page)))
+  most = pages.sum(page => @size(page))
+  found.reserve_exact(most)
   for index, page in pages {
     if pages.get(index + pages_ahead) is some(later) { @prefetch(later) }
     if covers(window, @bounds(page)) {
@@ -237,15 +265,19 @@ pub simd fn Disk.collect_inside(
     }
   }
 
+  // The caller may keep the list, so it shouldn't be mostly spare room.
+  if most > 8 * found.size + @capacity { found.shrink_to_fit() }
   found
 }
 
+// Asks for the start of a page, a cache line at a time, and leaves the rest to the processor. Ids
+// are fetched along with the keys, since waiting for one and then the other takes twice as long.
 inline fn Disk.prefetch(self, page: PageId) {
   match @headers[page] {
     :packed(size, _) => {
-      start = @start_of(page)
-      for at in 0..Int(size) + 31 by 32 { @keys.prefetch(start + at) }
-      for at in 0..Int(size) + 15 by 16 { @ids.prefetch(start + at) }
+      (start, count) = (@start_of(page), min(Int(size), 256))
+      for at in 0..count + 31 by 32 { @keys.prefetch(start + at) }
+      for at in 0..count + 15 by 16 { @ids.prefetch(start + at) }
     }
     :plain(block) => for at in 0..16 by 2 { @whole_stars.prefetch(@start_of(block) + at) }
     :empty => {}
@@ -278,14 +310,11 @@ simd fn Disk.add_inside(
       decoder.load(frame)
       start = @start_of(page)
       (keys, ids) = (@keys[start..start + size], @ids[start..start + size])
-      _ = @scan(
+      @each_slot(
         page,
         size,
         key => range.has(key),
-        slot => {
-          found.push(decoder.star(ids[slot], keys[slot]))
-          false
-        },
+        slot => { found.push(decoder.star(ids[slot], keys[slot])) },
       )
     }
     :plain(block) => plane.collect_inside(@stars_in(block), window, edit found)
@@ -318,10 +347,18 @@ pub inline fn Disk.append(edit self, page: PageId, star: Star) {
 pub fn Disk.overwrite(edit self, page: PageId, slot: Size, star: Star) {
   require slot < @size(page)
 
-  @put(page, slot, star)
+  at = @start_of(page) + slot
+  if edit @headers[page] is :packed(_, frame)
+      and u32.of(star.id) is some(id)
+      and frame.admit(star.point()) {
+    (@keys[at], @ids[at]) = (frame.key_of(star.point()), id)
+  } else {
+    @put(page, slot, star)
+  }
 }
 
-// Puts a star in a slot that's in use, or in the first one that isn't.
+// Puts a star in a slot that's in use, or in the first one that isn't. A page that isn't plain is
+// stored again, with more places or as a plain page if the star needs that.
 inline fn Disk.put(edit self, page: PageId, slot: Size, star: Star) {
   at = @start_of(page) + slot
   if @headers[page] is :plain(block) {

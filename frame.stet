@@ -6,7 +6,7 @@
 
 import ./plane { PerAxis, Point, Range, Star, Window }
 
-// A tick count is an i32, which has room for nine places of a number near 1.
+// A tick count is an i32, which has room for at most nine places of a number near 1.
 type Places = u8 where it <= 9
 
 const ticks_per_unit: [F64; 10] = [1.0, 1e1, 1e2, 1e3, 1e4, 1e5, 1e6, 1e7, 1e8, 1e9]
@@ -189,6 +189,8 @@ pub type Decoder { color: Values = Values {}, brightness: Values = Values {} }
 // `runs` says what's in each run of the table, as its first tick count plus the places.
 type Values { by_byte: [F64; 256] = [0.0; 256], runs: [Int; 16] = [-1; 16] }
 
+pub fn Decoder.new() -> Decoder { Decoder {} }
+
 pub inline fn Decoder.load(edit self, frame: Frame) {
   @color.load(frame.low.color, frame.width.color, frame.places.color)
   @brightness.load(frame.low.brightness, frame.width.brightness, frame.places.brightness)
@@ -213,5 +215,3 @@ inline fn Values.load(edit self, low: i32, width: u8, places: Places) {
 pub inline fn Decoder.star(self, id: Int, key: Key) -> Star {
   Star { id, color: @color.by_byte[key & 255], brightness: @brightness.by_byte[key >> 8] }
 }
-
-pub fn Decoder.new() -> Decoder { Decoder {} }

@@ -18,7 +18,7 @@ pub type Star = plane.Star
 pub type Range = plane.Range
 pub type Capacity = disk.Capacity
 
-// A 4 KiB page has room for this many stars of 24 bytes, with a tag of one byte for each.
+// A 4 KiB page has room for this many whole stars of 24 bytes, and a header.
 pub const default_capacity = 163
 
 // The stars that a query found, in no particular order, and what it cost.
@@ -78,8 +78,8 @@ pub fn GridFile.cuts(self, axis: Axis) -> [F64] { @directory.cuts().on(axis) }
 
 // Finds the stars that have exactly this color and brightness.
 pub simd fn GridFile.lookup(self, color: F64, brightness: F64) -> Found {
-  tested claim every star in result.stars { star.color == color and star.brightness == brightness }
-  tested claim if @disk.overflow(@directory.page_at(Point { color, brightness })) is none {
+  claim every star in result.stars { star.color == color and star.brightness == brightness }
+  claim if @disk.overflow(@directory.page_at(Point { color, brightness })) is none {
     result.pages_read == 1
   }
 
@@ -105,9 +105,10 @@ pub fn GridFile.search(self, color: Range = Range {}, brightness: Range = Range 
   if not (brightness.low <= brightness.high) { fail BadRange { axis: :brightness } }
 
   window = Window { color, brightness }
-  var pages = List<PageId>()
   heads = @directory.pages_in(window)
   for id in heads { @disk.prefetch_header(id) }
+
+  var pages = List<PageId>()
   pages.reserve(heads.size)
   for id in heads {
     // Beside a narrow band, most of a page's region is empty sky.
@@ -135,6 +136,7 @@ pub fn GridFile.insert(edit self, star: Star) -> Bool fails NotFinite {
   if not star.color.is_finite() { fail NotFinite { id: star.id, axis: :color } }
   if not star.brightness.is_finite() { fail NotFinite { id: star.id, axis: :brightness } }
 
+  // The page counts as read even if it needn't be searched, since it's about to be changed.
   id = @directory.page_at(star.point())
   if star.id > @highest_id {
     @highest_id = star.id

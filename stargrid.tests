@@ -86,6 +86,23 @@ fn lattice() -> List<Star> {
   List.filled_by(25, i => star(i / 5 * 10 + i % 5, F64(i / 5), F64(i % 5)))
 }
 
+test "a star that a packed page can't hold comes back as it was stored" {
+  var file = file_of(8, [star(1, 0.01, 0.01), star(2, 0.02, 0.02)])
+  odd = each(
+    star(3, -0.0, 0.01),
+    star(3, 0.01, 0.015),
+    star(3, 0.1 + 0.2, 0.01),
+    star(3, 0.01, 9.0),
+    star(-3, 0.01, 0.02),
+    star(1 << 32, 0.01, 0.02),
+  )
+
+  expect file.insert(odd) and not file.insert(odd)
+  [found] = file.lookup(odd.color + 0.0, odd.brightness).stars else panic("one star is there")
+  expect found == odd and found.color.bits() == odd.color.bits()
+  expect ids(file.search()) == [1, 2, odd.id].sorted()
+}
+
 test "a search includes both ends of each range" {
   file = file_of(each(1, 2, 4, 30), lattice())
   expect ids(file.search(range(1.0, 2.0), range(3.0, 4.0))) == [13, 14, 23, 24]
