@@ -1,4 +1,4 @@
-// Runs a million stars through a file with pages of the default size, and checks it by full scans.
+// Runs a million stars through a file, and checks it by full scans.
 
 import random
 import stargrid { GridFile, Range, Star }
@@ -54,6 +54,30 @@ fn check_realistic_sky() {
   check(file.size == 0 and file.page_count() == 1, "an emptied file has one page")
 }
 
+// Most of these pages are packed. With a small capacity, there are more than 65,535 of them.
+fn check_thousandths(capacity: Int) {
+  var rng = random.new(8), file = GridFile.new(capacity)
+  stars = List.filled_by(1_000_000, id => {
+    Star { color, brightness, .. } = sky.observe(id, edit rng)
+    Star { id, color: color.round_to(3), brightness: brightness.round_to(3) }
+  })
+
+  for star in stars { check(file.insert(star), "a new star is added") }
+  check(file.search().stars.sorted_by(star => star.id) == stars, "a search finds them all")
+  for star in stars {
+    found = file.lookup(star.color, star.brightness)
+    check(found.stars.count(other => other == star) == 1, "a lookup finds a star once")
+    check(found.pages_read == found.stars.size.ceil_div(capacity), "a lookup reads few pages")
+  }
+
+  if capacity == stargrid.default_capacity { check_searches(file, stars, edit rng) }
+  for star in stars {
+    check(not file.insert(star) and file.remove(star), "a star is stored once")
+  }
+
+  check(file.size == 0 and file.page_count() == 1, "an emptied file has one page")
+}
+
 fn check_one_point() {
   var file = GridFile.new()
   stars = List.filled_by(1_000_000, id => Star { id, color: 99.99, brightness: 99.99 })
@@ -69,5 +93,7 @@ fn check_one_point() {
 
 fn main() {
   check_realistic_sky()
+  check_thousandths(stargrid.default_capacity)
+  check_thousandths(16)
   check_one_point()
 }
