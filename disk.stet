@@ -5,7 +5,6 @@
 // (frame.stet) and a 32-bit id. Otherwise the page is plain: its stars are kept whole in a block,
 // and their keys are hashes of their points. Either way, a point is found by its key.
 
-import hint
 import masks
 import ./frame { Decoder, Frame, Key }
 import ./plane { Point, Star, Window, bits_of, bounds_of, covers, widened }
@@ -373,7 +372,6 @@ inline fn Disk.put(edit self, page: PageId, slot: Size, star: Star) {
 }
 
 fn Disk.store_again_with(edit self, page: PageId, slot: Size, star: Star) {
-  hint.no_inline()
   var stars = @stars(page)
   if slot < stars.size { stars[slot] = star } else { stars.push(star) }
   @store(page, stars, none, widened(@bounds(page), star))

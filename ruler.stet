@@ -3,8 +3,6 @@
 // The table divides the scale into equal buckets, several for each cut, and has the number of cuts
 // before each bucket. Where the cuts crowd into one bucket, a binary search takes over.
 
-import hint
-
 // This many cuts are compared with a value at once, without a branch.
 const glance = 2
 const buckets_per_cut = 8
@@ -49,7 +47,6 @@ pub inline fn Ruler.interval_at(self, value: F64) -> Int {
 }
 
 fn Ruler.search(self, value: F64, first: Int, end: Int) -> Int {
-  hint.no_inline()
   first + @marks[first..end].partition_point(cut => cut <= value)
 }
 

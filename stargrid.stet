@@ -7,7 +7,6 @@
 
 pub module
 
-import hint
 import ./directory { Directory }
 import ./disk { Disk, PageId }
 import ./plane { Point, Window, bits_of, overlap }
@@ -153,13 +152,11 @@ pub fn GridFile.insert(edit self, star: Star) -> Bool fails NotFinite {
 fn GridFile.has(edit self, head: PageId, star: Star) -> Bool {
   claim identical(self, GridFile { ..old self, update_reads: @update_reads })
 
-  hint.no_inline()
   @disk.find(head, star, edit @update_reads) is not none
     or (@disk.overflow(head) is not none and @overflowed.has(key_of(star)))
 }
 
 fn GridFile.add_to_chain(edit self, head: PageId, star: Star) {
-  hint.no_inline()
   overflow = @disk.overflow(head)
   may_join = overflow is none or @disk.star(head, 0).point() == star.point()
   if may_join and @disk.size(head) < @disk.capacity {
