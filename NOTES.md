@@ -14,7 +14,7 @@
 6. A star or a search that's refused changes nothing.
 
 ## Other rules
-- Minus zero and zero are the same coordinate.
+- Minus zero and zero are the same coordinate, but a star comes back with the one that it was stored with.
 - A lookup or a removal with a NaN or an infinity finds nothing, and doesn't fail.
 - A star that's exactly on a cut belongs to the side above it.
 - If the best cuts on the two axes are equally even, the scale with fewer cuts is used, or color if they have as many.

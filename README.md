@@ -23,7 +23,7 @@ fn main() {
 
 | Call | What it does |
 |-|-|
-| `GridFile.new(capacity)` | Makes an empty file. A page holds `capacity` stars, and the default of 163 fills 4 KiB. |
+| `GridFile.new(capacity)` | Makes an empty file. A page holds `capacity` stars, and the default of 163 whole stars fills 4 KiB. |
 | `insert(star)` | Adds a star, or returns false if one with the same id, color and brightness is there. It fails with `NotFinite` for a NaN or an infinity. |
 | `remove(star)` | Removes the star that has this id, color and brightness, and returns whether there was one. |
 | `lookup(color, brightness)` | Finds the stars at exactly this point. It reads one page, unless more stars are there than a page holds. |
@@ -33,21 +33,29 @@ fn main() {
 demo/main.stet follows a month at an observatory. Build it with `stet build demo/main.stet -o tmp/demo`, and run `tmp/demo`.
 
 ## How it works
-- Each scale is divided at cut points, and a flat directory gives the page for each cell of that grid. A page serves a rectangle of one or more cells (directory.stet).
+- Each scale is divided at cut points, and a flat directory gives the page for each cell of that grid. A page serves a rectangle of one or more cells (directory.stet). A table of buckets says which cuts a value lies between (ruler.stet).
 - A page that overfills is split at the existing cut, on either axis, that divides its stars most evenly. If none separates them, the most even new cut is added (split.stet).
 - Stars at one point can't be split, so they continue on overflow pages. A sparse page is merged into its neighbors, and a cut that no page needs is dropped (stargrid.stet).
 - The directory, each page's count and bounds, and an index of the overflowed stars are in memory, and aren't counted as reads. A search skips a page whose bounds miss its box (disk.stet).
+- A page is packed into 6 bytes a star if that loses nothing: its ids are from 0 to 2^32 - 1, and on each axis its stars are decimals that lie within 240 steps of their last place (frame.stet). Any other page takes 26 bytes a star. The answers and the reads are the same either way.
+- A star whose id is the highest so far can't be a duplicate, so it's added without searching its page.
 
 ## Speed
-bench/main.stet gave these for a million stars, nine tenths of them in a narrow band. They took 8,933 pages, which were 68% full, and 398 cuts on each scale.
+bench/nights.stet runs 200 nights at an observatory, with colors and brightnesses given to thousandths and nine tenths of the stars in a narrow band. It ends with 3.6 million stars on 32,123 pages, which take about 45 MB. The calls below took 1.4 s in all on a shared machine, much of it in waiting for memory.
 
-| Operation | Time | Pages read |
-|-|-:|-:|
-| Insert, look up or remove a star | 0.3 µs | 1.0 |
-| Search 0.01 of color by 0.05 of brightness | 9 µs | 7 |
-| Search 0.05 by 0.5 | 100 µs | 155 |
+| Operation | Calls | Time | Pages read | Stars found |
+|-|-:|-:|-:|-:|
+| Insert a star | 4,000,000 | 0.08 µs | 1.0 | |
+| Remove a star | 400,000 | 0.18 µs | 1.0 | |
+| Look up a point | 2,000,000 | 0.19 µs | 1.0 | 2 |
+| Search 0.01 of color by 0.05 of brightness | 60,000 | 2.8 µs | 11 | 640 |
+| Search 0.05 by 0.5 | 4,000 | 85 µs | 275 | 27,000 |
+| Search 0.002 of color alone | 2,000 | 32 µs | 118 | 3,500 |
+| Search 0.01 of brightness alone | 2,000 | 38 µs | 95 | 2,500 |
 
-As in any grid file, a thinner band needs a larger directory. At worst it grows as the square of the number of pages: a million stars on one diagonal line, added in order, need about 200 MB for it. Larger pages reduce that.
+bench/main.stet times other skies, most of which can't be packed and so take four times the memory. To get packed pages, parse your measurements from decimal text or use `round_to`. Multiplying a whole number by 0.001 often gives a slightly different float.
+
+As in any grid file, a thinner band needs a larger directory. At worst it grows as the square of the number of pages: a million stars on one diagonal line, added in order, need about 100 MB for it. Larger pages reduce that.
 
 ## What's proved
 - Given finite stars and scales that are in order, the cut that's chosen for a split is the most even of the existing cuts. If none of those separates the stars, it's the most even of all possible cuts. It never leaves a side empty, and one is always found unless the stars are all at one point. That the file passes the right stars and scales, and then applies the cut, is only tested.
@@ -55,4 +63,4 @@ As in any grid file, a thinner band needs a larger directory. At worst it grows 
 - An insertion fails exactly when a coordinate isn't finite, and a search exactly when a range is backward or has a NaN.
 - An insertion that fails changes nothing. An insertion or a removal that returns false changes only the count of reads.
 
-The rest is tested, against a plain list and by auditing every cell and page: that no star is lost, that a search returns each match once, and that every page serves one rectangle. test/million.stet checks answers and reads for a million stars. Indexes and arithmetic are checked at run time where they aren't proved.
+The rest is tested, against a plain list and by auditing every cell and page: that no star is lost, that a packed star comes back exactly as it was stored, that a search returns each match once, and that every page serves one rectangle. twins.tests also compares the answers, reads and cuts with those of a plain grid file (plain.tests), which shares the directory and the choice of split. test/million.stet checks answers and reads for a million stars. Indexes and arithmetic are checked at run time where they aren't proved.
