@@ -4,7 +4,9 @@
 // 1.234 in ticks of 0.001. A page's stars lie close together, so if its bounds are known, the low
 // byte of that number is enough to tell which it is.
 
-import ./plane { PerAxis, Point, Range, Star, Window }
+part proofs/frame
+
+import ./plane { Axis, PerAxis, Point, Range, Star, Window, is_inside, is_within }
 
 // A tick count is an i32, which has room for at most nine places of a number near 1.
 type Places = u8 where it <= 9
@@ -21,6 +23,28 @@ pub type Key = u16
 
 // A page's bounds, which on each axis run from `low` to `low + width` ticks.
 pub type Frame { low: PerAxis<i32>, width: PerAxis<u8>, places: PerAxis<Places> }
+  claim @color().is_narrow() and @brightness().is_narrow()
+
+// One axis of a frame.
+data Fit { low: i32, width: u8, places: Places }
+
+inline fn Frame.color(self) -> Fit {
+  Fit { low: @low.color, width: @width.color, places: @places.color }
+}
+
+inline fn Frame.brightness(self) -> Fit {
+  Fit { low: @low.brightness, width: @width.brightness, places: @places.brightness }
+}
+
+inline fn Frame.of(color: Fit, brightness: Fit) -> Frame {
+  proved require color.is_narrow() and brightness.is_narrow()
+
+  Frame {
+    low: PerAxis { color: color.low, brightness: brightness.low },
+    width: PerAxis { color: color.width, brightness: brightness.width },
+    places: PerAxis { color: color.places, brightness: brightness.places },
+  }
+}
 
 inline fn value_of(ticks: Int, places: Places) -> F64 { F64(ticks) / ticks_per_unit[places] }
 
@@ -35,151 +59,245 @@ inline fn is_exact(value: F64, places: Places) -> Bool {
   value_of(nearest_ticks(value, places), places).bits() == value.bits()
 }
 
-inline fn key_from(color: i32, brightness: i32) -> Key {
-  u16(u8.wrap(color)) | u16(u8.wrap(brightness)) << 8
+inline fn key_from(color: u8, brightness: u8) -> Key {
+  claim color_byte(result) == color and brightness_byte(result) == brightness
+
+  u16(color) | u16(brightness) << 8
 }
+
+inline fn color_byte(key: Key) -> u8 { u8.wrap(key) }
+
+inline fn brightness_byte(key: Key) -> u8 { u8(key >> 8) }
 
 // Returns a frame that has these bounds and can hold each of the stars, which lie within them.
 pub fn Frame.around(stars: [Star], bounds: Window) -> Frame? {
-  color = try fit(bounds.color, stars, star => star.color)
-  brightness = try fit(bounds.brightness, stars, star => star.brightness)
-  Frame {
-    low: PerAxis { color: color.low, brightness: brightness.low },
-    width: PerAxis { color: color.width, brightness: brightness.width },
-    places: PerAxis { color: color.places, brightness: brightness.places },
+  claim if result is some(frame) {
+    every star in stars {
+      if is_inside(star, bounds) { frame.gives_back(star.point()) }
+    }
   }
+
+  color = try fit(bounds.color, stars, :color)
+  brightness = try fit(bounds.brightness, stars, :brightness)
+  frame = Frame.of(color, brightness)
+  prove every star in stars {
+    if is_inside(star, bounds) { frame.gives_back(star.point()) }
+  } by {
+    gives_back_both(frame, star.point())
+  }
+
+  frame
 }
 
-// One axis of a frame.
-data Fit { low: i32, width: u8, places: Places }
+// Uses the fewest places that will do.
+inline fn fit(range: Range, stars: [Star], axis: Axis) -> Fit? {
+  claim if result is some(fit) {
+    fit.is_narrow() and every star in stars {
+      if range.has(star.point().on(axis)) { fit.gives_back(star.point().on(axis)) }
+    }
+  }
 
-// Uses the fewest places that will do. A value that's exact with fewer is exact with those too,
-// because it's between the two ends, so its ticks fit as well.
-fn fit(range: Range, stars: [Star], coordinate: fn(Star) -> F64) -> Fit? {
-  var places = try places_for(range.high, try places_for(range.low, 0))
-  for star in stars { places = try places_for(coordinate(star), places) }
-  if not (is_exact(range.low, places) and is_exact(range.high, places)) { return none }
+  for count in 0..ticks_per_unit.size {
+    places = Places(count)
+    if is_exact(range.low, places)
+        and is_exact(range.high, places)
+        and stars.all(star => is_exact(star.point().on(axis), places)) {
+      low = nearest_ticks(range.low, places)
+      width = Int(nearest_ticks(range.high, places)) - low
+      if width > max_width { return none }
 
-  low = nearest_ticks(range.low, places)
-  width = Int(nearest_ticks(range.high, places)) - low
-  if width > max_width { none } else { Fit { low, width: u8(width), places } }
-}
+      fit = Fit { low, width: u8(width), places }
+      prove every star in stars {
+        if range.has(star.point().on(axis)) { fit.gives_back(star.point().on(axis)) }
+      } by {
+        exact_is_given_back(fit, star.point().on(axis))
+      }
 
-inline fn places_for(value: F64, at_least: Places) -> Places? {
-  var places = at_least
-  while not is_exact(value, places) { places = try Places.of(places + 1) }
-  places
+      return fit
+    }
+  }
+
+  none
 }
 
 pub inline fn Frame.bounds(self) -> Window {
-  Window {
-    color: range_of(@low.color, @width.color, @places.color),
-    brightness: range_of(@low.brightness, @width.brightness, @places.brightness),
+  claim every key: Key {
+    if @has(key) { is_within(@point(key), result) }
   }
+
+  bounds = Window { color: @color().range(), brightness: @brightness().range() }
+  prove every key: Key {
+    if @has(key) { is_within(@point(key), bounds) }
+  } by {
+    is_in_range(@color(), color_byte(key))
+    is_in_range(@brightness(), brightness_byte(key))
+  }
+
+  bounds
 }
 
-inline fn range_of(low: i32, width: u8, places: Places) -> Range {
-  Range { low: value_of(low, places), high: value_of(Int(low) + width, places) }
+inline fn Fit.range(self) -> Range {
+  Range { low: value_of(@low, @places), high: value_of(Int(@low) + @width, @places) }
 }
 
 // Returns the key of a point that the frame is known to hold.
 pub inline fn Frame.key_of(self, point: Point) -> Key {
-  key_from(
-    nearest_ticks(point.color, @places.color),
-    nearest_ticks(point.brightness, @places.brightness),
-  )
+  key_from(@color().byte_of(point.color), @brightness().byte_of(point.brightness))
 }
+
+inline fn Fit.byte_of(self, value: F64) -> u8 { u8.wrap(nearest_ticks(value, @places)) }
 
 // Whether a star of this frame could be at a point. Here minus zero is zero.
 pub inline fn Frame.holds(self, point: Point) -> Bool {
-  is_on_tick(point.color, @low.color, @width.color, @places.color)
-    & is_on_tick(point.brightness, @low.brightness, @width.brightness, @places.brightness)
+  @color().holds(point.color) & @brightness().holds(point.brightness)
 }
 
-inline fn is_on_tick(value: F64, low: i32, width: u8, places: Places) -> Bool {
-  ticks = nearest_ticks(value, places)
-  (value_of(ticks, places) == value) & (u64.wrap(Int(ticks) - low) <= width)
+inline fn Fit.holds(self, value: F64) -> Bool {
+  ticks = nearest_ticks(value, @places)
+  (value_of(ticks, @places) == value) & (u64.wrap(Int(ticks) - @low) <= @width)
 }
 
 // Widens the frame to hold a point and returns true, or returns false if it can't hold that.
 pub inline fn Frame.admit(edit self, point: Point) -> Bool {
-  if not (is_exact(point.color, @places.color) and is_exact(point.brightness, @places.brightness)) {
-    return false
+  claim if result { @gives_back(point) } else { self == old self }
+  claim every key: Key {
+    if (old self).has(key) { @agrees_on(key, old self) }
   }
 
-  color = Int(nearest_ticks(point.color, @places.color))
-  brightness = Int(nearest_ticks(point.brightness, @places.brightness))
-  low = PerAxis {
-    color: min(color, Int(@low.color)),
-    brightness: min(brightness, Int(@low.brightness)),
-  }
-
-  color_width = max(color, Int(@low.color) + @width.color) - low.color
-  brightness_width = max(brightness, Int(@low.brightness) + @width.brightness) - low.brightness
-  if color_width > max_width or brightness_width > max_width { return false }
-
-  @low = PerAxis { color: i32(low.color), brightness: i32(low.brightness) }
-  @width = PerAxis { color: u8(color_width), brightness: u8(brightness_width) }
+  color = @color().widened(point.color) else return false
+  brightness = @brightness().widened(point.brightness) else return false
+  self = Frame.of(color, brightness)
+  proof gives_back_both(self, point)
   true
+}
+
+inline fn Fit.widened(self, value: F64) -> Fit? {
+  proved require @is_narrow()
+  claim if result is some(wider) {
+    wider.is_narrow() and wider.gives_back(value) and every byte: u8 {
+      if @has(byte) { wider.agrees_on(byte, self) }
+    }
+  }
+
+  if not is_exact(value, @places) { return none }
+
+  ticks = nearest_ticks(value, @places)
+  low = min(ticks, @low)
+  width = max(Int(ticks), Int(@low) + @width) - low
+  if width > max_width { none } else { Fit { low, width: u8(width), places: @places } }
 }
 
 // Returns the smallest frame that has some of this one's keys. There has to be at least one.
 pub simd fn Frame.shrunk_to(self, keys: [Key]) -> Frame {
-  (color, color_width) = shrunk(@low.color, keys, key => key)
-  (brightness, brightness_width) = shrunk(@low.brightness, keys, key => key >> 8)
-  Frame {
-    low: PerAxis { color, brightness },
-    width: PerAxis { color: color_width, brightness: brightness_width },
-    places: @places,
+  require keys.size > 0
+  claim if every key in keys { @has(key) } {
+    every key in keys { result.agrees_on(key, self) }
   }
+
+  Frame.of(@color().shrunk(keys, color_byte), @brightness().shrunk(keys, brightness_byte))
 }
 
-inline fn shrunk(low: i32, keys: [Key], byte_of: fn(Key) -> u16) -> (i32, u8) {
-  var least: u16 = 255, most: u16 = 0
-  for key in keys {
-    offset = (byte_of(key) -% u16.wrap(low)) & 255
+inline fn Fit.shrunk(self, keys: [Key], byte_of: fn(Key) -> u8) -> Fit {
+  proved require @is_narrow() and keys.size > 0
+  claim result.is_narrow()
+  claim if every key in keys { @has(byte_of(key)) } {
+    every key in keys { result.agrees_on(byte_of(key), self) }
+  }
+
+  var least: u8 = 255, most: u8 = 0
+  for at, key in keys {
+    invariant every done in keys[..at] { least <= @offset_of(byte_of(done)) <= most }
+
+    offset = @offset_of(byte_of(key))
     (least, most) = (min(least, offset), max(most, offset))
   }
 
-  (low + i32(least), u8(most - least))
+  if most > @width { panic("a frame shrinks to keys that it has") }
+  Fit { low: @low + i32(least), width: most - least, places: @places }
 }
 
 pub inline fn Frame.point_of(self, key: Key) -> Point {
+  claim identical(result, @point(key))
+
   Point {
-    color: value_of(ticks_from(@low.color, u8.wrap(key)), @places.color),
-    brightness: value_of(ticks_from(@low.brightness, u8(key >> 8)), @places.brightness),
+    color: @color().value(color_byte(key)),
+    brightness: @brightness().value(brightness_byte(key)),
   }
 }
+
+inline fn Fit.value(self, byte: u8) -> F64 { value_of(@ticks(byte), @places) }
 
 // Returns the first tick count from `low` on that has this low byte.
-inline fn ticks_from(low: i32, byte: u8) -> Int { Int(low) + (byte -% u8.wrap(low)) }
+inline fn Fit.ticks(self, byte: u8) -> Int { Int(@low) + @offset_of(byte) }
 
-// The keys whose points are in a window. Each byte is at most `width` past `low`, wrapping around.
-pub type KeyRange { low: PerAxis<u16>, width: PerAxis<u16> }
+inline fn Fit.offset_of(self, byte: u8) -> u8 { byte -% u8.wrap(@low) }
 
-pub inline fn KeyRange.has(self, key: Key) -> Bool {
-  ((key -% @low.color) & 255 <= @width.color)
-    & (((key >> 8) -% @low.brightness) & 255 <= @width.brightness)
-}
+// The keys whose points are in a window.
+pub type KeyRange { color: ByteRange, brightness: ByteRange }
 
-// Returns none if the window falls between two ticks. It has to overlap the frame's bounds.
+// The bytes that are at most `width` past `low`, wrapping around. They're kept as wide as keys, so
+// that a vector of keys can be tested as it is.
+data ByteRange { low: u16, width: u16 }
+
+inline fn ByteRange.has(self, byte: u16) -> Bool { (byte -% @low) & 255 <= @width }
+
+pub inline fn KeyRange.has(self, key: Key) -> Bool { @color.has(key) & @brightness.has(key >> 8) }
+
+// Returns none if the window has none of the frame's ticks.
 pub inline fn Frame.keys_in(self, window: Window) -> KeyRange? {
-  bounds = @bounds()
-  color = try bytes_in(window.color, bounds.color, @places.color)
-  brightness = try bytes_in(window.brightness, bounds.brightness, @places.brightness)
-  KeyRange {
-    low: PerAxis { color: color.0, brightness: brightness.0 },
-    width: PerAxis { color: color.1, brightness: brightness.1 },
+  require window.color.low <= window.color.high, window.brightness.low <= window.brightness.high
+  claim every key: Key {
+    if @has(key) {
+      (result is some(range) and range.has(key)) == is_within(@point(key), window)
+    }
   }
+
+  color = try @color().bytes_in(window.color)
+  brightness = try @brightness().bytes_in(window.brightness)
+  KeyRange { color, brightness }
 }
 
-inline fn bytes_in(range: Range, bounds: Range, places: Places) -> (u16, u16)? {
-  low = if range.low > bounds.low { range.low } else { bounds.low }
-  high = if range.high < bounds.high { range.high } else { bounds.high }
-  (near_low, near_high) = (Int(nearest_ticks(low, places)), Int(nearest_ticks(high, places)))
-  first = near_low + Int(value_of(near_low, places) < low)
-  last = near_high - Int(value_of(near_high, places) > high)
-  if first > last { none } else { (u16(u8.wrap(first)), u16(last - first)) }
+inline fn Fit.bytes_in(self, range: Range) -> ByteRange? {
+  proved require @is_narrow() and range.low <= range.high
+  claim every byte: u16 {
+    if @has(u8.wrap(byte)) {
+      (result is some(bytes) and bytes.has(byte)) == range.has(@value(u8.wrap(byte)))
+    }
+  }
+
+  (near_low, near_high) = (@tick_near(range.low), @tick_near(range.high))
+  first = near_low + Int(value_of(near_low, @places) < range.low)
+  last = near_high - Int(value_of(near_high, @places) > range.high)
+  prove every ticks in Int(@low)..=Int(@low) + @width {
+    (first <= ticks <= last) == range.has(value_of(ticks, @places))
+  }
+
+  if first > last { return none }
+  ByteRange { low: u16(u8.wrap(first)), width: u16(last - first) }
+}
+
+// Returns one of the frame's ticks that has no other between it and a value. This doesn't use
+// `nearest_ticks`, since the prover can't tell that its trick with bits gives the nearest.
+inline fn Fit.tick_near(self, value: F64) -> Int {
+  proved require @is_narrow() and not value.is_nan()
+  claim @low <= result <= @low + @width
+  claim every ticks in Int(@low)..result { value_of(ticks, @places) < value }
+  claim every ticks in result + 1..=Int(@low) + @width { value_of(ticks, @places) > value }
+
+  near = Int(@low) + @steps_to(value).to_int_clamped(0, @width)
+  prove every ticks in Int(@low)..=Int(@low) + @width {
+    (ticks >= near or value_of(ticks, @places) < value)
+      and (ticks <= near or value_of(ticks, @places) > value)
+  } by {
+    rounding_keeps_order(self, value, u8(ticks - @low))
+  }
+
+  near
+}
+
+// The half makes truncation round to the nearest.
+inline fn Fit.steps_to(self, value: F64) -> F64 {
+  value * ticks_per_unit[@places] - F64(@low) + 0.5
 }
 
 // Turns many keys back into points, by a table of the value for each byte. Neighboring pages share
@@ -188,30 +306,108 @@ pub type Decoder { color: Values = Values {}, brightness: Values = Values {} }
 
 // `runs` says what's in each run of the table, as its first tick count plus the places.
 type Values { by_byte: [F64; 256] = [0.0; 256], runs: [Int; 16] = [-1; 16] }
+  claim every index, name in @runs { name == -1 or is_run(@by_byte, index, name) }
 
 pub fn Decoder.new() -> Decoder { Decoder {} }
 
 pub inline fn Decoder.load(edit self, frame: Frame) {
-  @color.load(frame.low.color, frame.width.color, frame.places.color)
-  @brightness.load(frame.low.brightness, frame.width.brightness, frame.places.brightness)
+  claim every key: Key {
+    if frame.has(key) { identical(@point(key), frame.point(key)) }
+  }
+
+  @color.load(frame.color())
+  @brightness.load(frame.brightness())
 }
 
-inline fn Values.load(edit self, low: i32, width: u8, places: Places) {
-  var first = Int(low) & -run
-  while first <= Int(low) + width {
-    index = (first >> 4) & 15
-    if @runs[index] != first + places {
-      @runs[index] = first + places
-      start = F64(first)
+inline fn Values.load(edit self, fit: Fit) {
+  proved require fit.is_narrow()
+  claim every byte: u8 {
+    if fit.has(byte) { identical(@by_byte[byte], fit.value(byte)) }
+  }
+
+  start = Int(fit.low) >> 4
+  for number in start..((Int(fit.low) + fit.width) >> 4) + 1 {
+    invariant every index, name in @runs { name == -1 or is_run(@by_byte, index, name) }
+    invariant every done in start..number { @runs[done & 15] == done * run + fit.places }
+
+    (index, first) = (number & 15, number * run)
+    if @runs[index] != first + fit.places {
+      spec before = @by_byte
+      @runs[index] = first + fit.places
       for k in 0..run {
-        @by_byte[index * run + k] = (start + F64(k)) / ticks_per_unit[places]
+        invariant every at in 0..256 {
+          identical(
+            @by_byte[at],
+            if index * run <= at < index * run + k {
+              value_of(first + at - index * run, fit.places)
+            } else {
+              before[at]
+            },
+          )
+        }
+
+        @by_byte[index * run + k] = (F64(first) + F64(k)) / ticks_per_unit[fit.places]
       }
     }
+  }
 
-    first += run
+  prove every byte: u8 {
+    if fit.has(byte) { identical(@by_byte[byte], fit.value(byte)) }
+  } by {
+    ticks = fit.ticks(byte)
+    prove start <= ticks >> 4 <= (fit.low + fit.width) >> 4
+    prove (ticks >> 4) & 15 == Int(byte) / run
+    name = @runs[(ticks >> 4) & 15]
+    prove name == (ticks >> 4) * run + fit.places
+    prove name.floor_mod(run) == fit.places
+    prove is_run(@by_byte, Int(byte) / run, name)
+    prove name - fit.places + Int(byte) % run == ticks
   }
 }
 
-pub inline fn Decoder.star(self, id: Int, key: Key) -> Star {
-  Star { id, color: @color.by_byte[key & 255], brightness: @brightness.by_byte[key >> 8] }
+pub inline fn Decoder.point(self, key: Key) -> Point {
+  Point {
+    color: @color.by_byte[color_byte(key)],
+    brightness: @brightness.by_byte[brightness_byte(key)],
+  }
+}
+
+pub inline fn Decoder.star(self, id: Int, key: Key) -> Star { plane.star_at(id, @point(key)) }
+
+// The claims above are written in terms of these definitions, which are never compiled.
+
+// Whether a key is one that the frame could have given a point.
+pub spec fn Frame.has(self, key: Key) -> Bool {
+  opaque
+
+  @color().has(color_byte(key)) and @brightness().has(brightness_byte(key))
+}
+
+// The point that a key stands for.
+pub spec fn Frame.point(self, key: Key) -> Point {
+  opaque
+
+  Point {
+    color: @color().value(color_byte(key)),
+    brightness: @brightness().value(brightness_byte(key)),
+  }
+}
+
+// Whether a point comes back from its key, bit for bit.
+pub spec fn Frame.gives_back(self, point: Point) -> Bool {
+  @has(@key_of(point)) and identical(@point(@key_of(point)), point)
+}
+
+pub spec fn Frame.agrees_on(self, key: Key, other: Frame) -> Bool {
+  @has(key) and identical(@point(key), other.point(key))
+}
+
+// A key is the one that's looked for just when its point is. That point has no minus zero.
+pub proof fn Frame.key_is_point(self, key: Key, point: Point) {
+  require @has(key)
+  claim (@point(key) == point) == (@holds(point) and @key_of(point) == key)
+  claim if @point(key) == point { identical(@point(key), plane.without_minus_zero(point)) }
+
+  byte_is_value(@color(), color_byte(key), point.color)
+  byte_is_value(@brightness(), brightness_byte(key), point.brightness)
 }

@@ -23,9 +23,19 @@ pub data Star { id: Int, color: F64, brightness: F64 }
 
 internal fn Star.point(self) -> Point { Point { color: @color, brightness: @brightness } }
 
-// Equal points have equal bits here, because adding zero turns minus zero into zero.
+pub inline fn star_at(id: Int, point: Point) -> Star {
+  Star { id, color: point.color, brightness: point.brightness }
+}
+
+// Adding zero turns minus zero into zero, and changes nothing else.
+pub inline fn without_minus_zero(point: Point) -> Point {
+  Point { color: point.color + 0.0, brightness: point.brightness + 0.0 }
+}
+
+// Equal points have equal bits here.
 pub fn bits_of(point: Point) -> (u64, u64) {
-  ((point.color + 0.0).bits(), (point.brightness + 0.0).bits())
+  Point { color, brightness } = without_minus_zero(point)
+  (color.bits(), brightness.bits())
 }
 
 // A line across the plane. A star that's exactly on it belongs to the high side.
@@ -106,4 +116,15 @@ pub fn widened(bounds: Window, star: Star) -> Window {
     color: bounds.color.with_value(star.color),
     brightness: bounds.brightness.with_value(star.brightness),
   }
+}
+
+// The rules are stated in terms of these, which share no code with the searches that they check.
+
+pub spec fn is_within(point: Point, window: Window) -> Bool {
+  window.color.low <= point.color <= window.color.high
+    and window.brightness.low <= point.brightness <= window.brightness.high
+}
+
+pub spec fn is_forward(window: Window) -> Bool {
+  window.color.low <= window.color.high and window.brightness.low <= window.brightness.high
 }

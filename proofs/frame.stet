@@ -1,0 +1,117 @@
+part of frame
+
+spec fn Fit.is_narrow(self) -> Bool { @width <= max_width and @low + @width <= i32.max_value() }
+
+spec fn Fit.has(self, byte: u8) -> Bool {
+  @offset_of(byte) <= @width and nearest_ticks(@value(byte), @places) == @ticks(byte)
+}
+
+spec fn Fit.gives_back(self, value: F64) -> Bool {
+  @has(@byte_of(value)) and identical(@value(@byte_of(value)), value)
+}
+
+spec fn Fit.agrees_on(self, byte: u8, other: Fit) -> Bool {
+  @has(byte) and @places == other.places and @ticks(byte) == other.ticks(byte)
+}
+
+// Whether a run of a decoder's table has the values that its name says.
+spec fn is_run(by_byte: [F64; 256], index: Int, name: Int) -> Bool {
+  places = name.floor_mod(run)
+  places <= 9 and name.abs() < 1 << 32 and every at, value in by_byte {
+    if at / run == index {
+      identical(value, value_of(name - places + at % run, Places(places)))
+    }
+  }
+}
+
+// No two ticks round to the same float.
+proof fn values_ascend(a: i32, b: i32, places: Places) {
+  claim (a < b) == (value_of(a, places) < value_of(b, places))
+  claim (a <= b) == (value_of(a, places) <= value_of(b, places))
+
+  if a < b { prove value_of(a, places) < value_of(b, places) }
+  if b < a { prove value_of(b, places) < value_of(a, places) }
+}
+
+proof fn is_in_range(fit: Fit, byte: u8) {
+  require fit.is_narrow(), fit.has(byte)
+  claim fit.range().has(fit.value(byte))
+
+  values_ascend(fit.low, i32(fit.ticks(byte)), fit.places)
+  values_ascend(i32(fit.ticks(byte)), i32(fit.low + fit.width), fit.places)
+}
+
+proof fn exact_is_given_back(fit: Fit, value: F64) {
+  require fit.is_narrow(), is_exact(value, fit.places), fit.range().has(value)
+  claim fit.gives_back(value)
+
+  ticks = nearest_ticks(value, fit.places)
+  values_ascend(fit.low, ticks, fit.places)
+  values_ascend(ticks, i32(fit.low + fit.width), fit.places)
+  prove fit.ticks(fit.byte_of(value)) == ticks
+}
+
+proof fn gives_back_both(frame: Frame, point: Point) {
+  require frame.color().gives_back(point.color), frame.brightness().gives_back(point.brightness)
+  claim frame.gives_back(point)
+}
+
+proof fn byte_is_value(fit: Fit, byte: u8, value: F64) {
+  require fit.is_narrow(), fit.has(byte)
+  claim (fit.value(byte) == value) == (fit.holds(value) and fit.byte_of(value) == byte)
+  claim if fit.value(byte) == value { identical(fit.value(byte), value + 0.0) }
+
+  no_minus_zero(i32(fit.ticks(byte)), fit.places)
+  if fit.value(byte) == value { equal_values(fit.value(byte), value, fit.places) }
+}
+
+proof fn equal_values(a: F64, b: F64, places: Places) {
+  require a == b
+  claim nearest_ticks(a, places) == nearest_ticks(b, places)
+  claim identical(a + 0.0, b + 0.0)
+}
+
+proof fn no_minus_zero(ticks: i32, places: Places) {
+  claim identical(value_of(ticks, places) + 0.0, value_of(ticks, places))
+
+  values_ascend(ticks, 0, places)
+  values_ascend(0, ticks, places)
+  prove identical(value_of(0, places), 0.0) by { cases places }
+}
+
+// A value on one side of a tick is never rounded to the other side.
+proof fn rounding_keeps_order(fit: Fit, value: F64, steps: u8) {
+  require fit.is_narrow(), not value.is_nan(), steps <= fit.width
+
+  spec tick = value_of(fit.low + steps, fit.places)
+  spec rounded = fit.steps_to(value).to_int_clamped(0, fit.width)
+
+  claim if value <= tick { rounded <= steps }
+  claim if value >= tick { rounded >= steps }
+
+  steps_ascend(fit, value, tick)
+  steps_ascend(fit, tick, value)
+  tick_rounds_to_itself(fit, steps)
+}
+
+proof fn steps_ascend(fit: Fit, a: F64, b: F64) {
+  claim if a <= b {
+    fit.steps_to(a).to_int_clamped(0, fit.width) <= fit.steps_to(b).to_int_clamped(0, fit.width)
+  }
+
+  scale = ticks_per_unit[fit.places]
+  prove 1.0 <= scale <= 1e9
+  prove if a <= b { a * scale <= b * scale }
+  prove if a <= b { fit.steps_to(a) <= fit.steps_to(b) }
+}
+
+proof fn tick_rounds_to_itself(fit: Fit, steps: u8) {
+  require fit.is_narrow(), steps <= fit.width
+  claim fit.steps_to(value_of(fit.low + steps, fit.places)).to_int_clamped(0, fit.width) == steps
+
+  scale = ticks_per_unit[fit.places]
+  tick = value_of(fit.low + steps, fit.places)
+  prove 1.0 <= scale <= 1e9
+  prove (tick * scale - F64(fit.low + steps)).abs() <= 0.1
+  prove F64(steps) + 0.25 <= fit.steps_to(tick) <= F64(steps) + 0.75
+}
