@@ -121,6 +121,7 @@ inline fn fit(range: Range, stars: [Star], axis: Axis) -> Fit? {
 }
 
 pub inline fn Frame.bounds(self) -> Window {
+  claim plane.has_no_nan(result)
   claim every key: Key {
     if @has(key) { is_within(@point(key), result) }
   }
@@ -245,7 +246,7 @@ pub inline fn KeyRange.has(self, key: Key) -> Bool { @color.has(key) & @brightne
 
 // Returns none if the window has none of the frame's ticks.
 pub inline fn Frame.keys_in(self, window: Window) -> KeyRange? {
-  require window.color.low <= window.color.high, window.brightness.low <= window.brightness.high
+  proved require plane.is_forward(window)
   claim every key: Key {
     if @has(key) {
       (result is some(range) and range.has(key)) == is_within(@point(key), window)

@@ -91,7 +91,7 @@ pub fn covers(outer: Window, inner: Window) -> Bool {
 // Adds the stars that are inside the window to `found`. Which those are is hard to predict, so this
 // stores every star, and moves on only from those that match.
 pub fn collect_inside(stars: [Star], window: Window, edit found: List<Star>) {
-  claim identical(found, old found + stars.filter(star => is_inside(star, window)))
+  claim identical(found, old found + within(stars, window))
 
   var size = found.size
   found.extend(stars)
@@ -105,9 +105,23 @@ pub fn collect_inside(stars: [Star], window: Window, edit found: List<Star>) {
 
 // Returns the smallest window that has all the stars. With no stars, it overlaps nothing.
 pub fn bounds_of(stars: [Star]) -> Window {
+  claim every star in stars {
+    if is_finite(star) { is_within(star.point(), result) }
+  }
+
+  claim has_no_nan(result)
+
   nothing = Range { low: F64.infinity(), high: -F64.infinity() }
   var bounds = Window { color: nothing, brightness: nothing }
-  for star in stars { bounds = widened(bounds, star) }
+  for at, star in stars {
+    invariant has_no_nan(bounds)
+    invariant every done in stars[..at] {
+      if is_finite(done) { is_within(done.point(), bounds) }
+    }
+
+    bounds = widened(bounds, star)
+  }
+
   bounds
 }
 
@@ -127,4 +141,40 @@ pub spec fn is_within(point: Point, window: Window) -> Bool {
 
 pub spec fn is_forward(window: Window) -> Bool {
   window.color.low <= window.color.high and window.brightness.low <= window.brightness.high
+}
+
+pub spec fn has_no_nan(window: Window) -> Bool {
+  not (window.color.low.is_nan() or window.color.high.is_nan())
+    and not (window.brightness.low.is_nan() or window.brightness.high.is_nan())
+}
+
+pub spec fn is_finite(star: Star) -> Bool { star.color.is_finite() and star.brightness.is_finite() }
+
+pub spec fn within(stars: [Star], window: Window) -> [Star] {
+  stars.filter(star => is_within(star.point(), window))
+}
+
+// The window that has just this point.
+pub spec fn window_at(point: Point) -> Window {
+  Window {
+    color: Range { low: point.color, high: point.color },
+    brightness: Range { low: point.brightness, high: point.brightness },
+  }
+}
+
+pub spec fn on_side(stars: [Star], cut: Cut, side: Side) -> [Star] {
+  stars.filter(star => cut.side_of(star) == side)
+}
+
+pub proof fn bits_stand_for_points(a: Point, b: Point) {
+  claim if a == b { bits_of(a) == bits_of(b) }
+  claim if bits_of(a) == bits_of(b) and not (a.color.is_nan() or a.brightness.is_nan()) { a == b }
+
+  bits_stand_for_values(a.color, b.color)
+  bits_stand_for_values(a.brightness, b.brightness)
+}
+
+proof fn bits_stand_for_values(a: F64, b: F64) {
+  claim if a == b { (a + 0.0).bits() == (b + 0.0).bits() }
+  claim if (a + 0.0).bits() == (b + 0.0).bits() and not a.is_nan() { a == b }
 }

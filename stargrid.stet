@@ -157,6 +157,8 @@ fn GridFile.has(edit self, head: PageId, star: Star) -> Bool {
 }
 
 fn GridFile.add_to_chain(edit self, head: PageId, star: Star) {
+  proved require plane.is_finite(star)
+
   overflow = @disk.overflow(head)
   may_join = overflow is none or @disk.star(head, 0).point() == star.point()
   if may_join and @disk.size(head) < @disk.capacity {
@@ -168,6 +170,8 @@ fn GridFile.add_to_chain(edit self, head: PageId, star: Star) {
 
 // Stores a head's stars and a newcomer on two pages.
 fn GridFile.make_room(edit self, id: PageId, newcomer: Star) {
+  proved require plane.is_finite(newcomer)
+
   var stars = @disk.stars(id)
   stars.push(newcomer)
   residents = stars[..stars.size - 1]
@@ -180,7 +184,7 @@ fn GridFile.make_room(edit self, id: PageId, newcomer: Star) {
   }
 
   given = @directory.split(id, cut, new_id)
-  @disk.divide(id, residents, new_id, star => cut.side_of(star) == given)
+  @disk.divide(id, residents, new_id, cut, given)
   @disk.append(if cut.side_of(newcomer) == given { new_id } else { id }, newcomer)
 }
 
@@ -208,6 +212,8 @@ pub fn GridFile.remove(edit self, star: Star) -> Bool {
 }
 
 fn GridFile.replace_overflowed(edit self, page: PageId, gone: Star, substitute: Star) {
+  proved require plane.is_finite(substitute)
+
   slot = @disk.find(page, gone, edit @update_reads) else panic("an overflowed star is on its page")
   @disk.overwrite(page, slot, substitute)
   _ = @overflowed.swap_remove(key_of(gone))
