@@ -1,4 +1,5 @@
 import random
+import ./plane { Range }
 
 fn point(color: F64, brightness: F64) -> Point { Point { color, brightness } }
 
@@ -142,5 +143,5 @@ test "pages can be dissolved in any order, down to one page and no cuts" (
 
   expect directory.heirs(pages[0]).is_empty()
   expect directory.cuts().color.is_empty() and directory.cuts().brightness.is_empty()
-  expect directory.cells.size() <= 4
+  expect directory.grid.cells.size() <= 4
 }

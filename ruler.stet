@@ -143,3 +143,11 @@ pub spec fn interval_of(cuts: [F64], value: F64) -> Int {
   if cuts.size == 0 or cuts[cuts.size - 1] <= value { return cuts.size }
   interval_of(cuts[..cuts.size - 1], value)
 }
+
+pub proof fn interval_is_unique(cuts: [F64], value: F64, interval: Int) {
+  require are_cuts(cuts), is_interval(cuts, value, interval)
+  claim interval == interval_of(cuts, value)
+
+  if interval > 0 { prove cuts[interval - 1] <= value }
+  if interval < cuts.size { prove not (cuts[interval] <= value) }
+}

@@ -1,0 +1,385 @@
+// A scale of cuts on each axis, and a flat table that gives the page for each cell.
+//
+// The table's rows and columns aren't in the order of the scales. Each interval of a scale says
+// where its line of cells is, so a new cut copies one line into spare room and moves nothing else.
+
+part proofs/grid
+
+import ./cells { Cells }
+import ./disk { PageId }
+import ./plane { Axis, Cut, PerAxis, Point, Range }
+import ./ruler { Ruler, are_cuts, interval_of }
+
+// A region's extent on one axis. It includes `low` but not `high`, and each is a cut or infinite.
+// Splits are numbered from 1, and each end has the number of the split that made it, or 0.
+pub data Span { low: F64, high: F64, low_split: Size = 0, high_split: Size = 0 }
+
+pub fn Span.whole() -> Span { Span { low: -F64.infinity(), high: F64.infinity() } }
+
+// Whether another span takes over at or before this value.
+pub fn Span.ends_by(self, value: F64) -> Bool { @high <= value and @high.is_finite() }
+
+// A rectangle of whole cells.
+pub type Region = PerAxis<Span>
+
+// Interval i lies between cuts i - 1 and i. A cell's place in the table is the sum of its two
+// intervals' offsets.
+pub type Scale {
+  ruler: Ruler = Ruler.new([]),
+  pub readonly offsets: List<Size> = [0],
+
+  // For each cut, how many splits were made at it and haven't been undone.
+  uses: List<Size> = [],
+
+  // The table has room for `line_limit` lines on this axis, `stride` cells apart.
+  lines_used: Size = 1,
+  line_limit: Size = 1,
+  stride: Size = 1,
+}
+  claim @offsets.size == @ruler.cuts().size + 1 and @lines_used <= @line_limit and @stride >= 1
+  claim are_apart(@offsets, @stride, @lines_used * @stride)
+
+pub type Grid { pub readonly scales: PerAxis<Scale>, pub readonly cells: Cells }
+  // A whole line of brightness fits between two lines of color.
+  claim @scales.brightness.stride == 1 and @scales.brightness.line_limit <= @scales.color.stride
+
+// Returns a grid of one cell.
+pub fn Grid.new(page: PageId) -> Grid {
+  claim every point: Point { result.owner(point) == page }
+
+  var cells = Cells.new(1)
+  cells.set(0, page)
+  Grid { scales: PerAxis { color: Scale {}, brightness: Scale {} }, cells }
+}
+
+pub fn Grid.cuts(self) -> PerAxis<[F64]> {
+  PerAxis { color: @scales.color.cuts(), brightness: @scales.brightness.cuts() }
+}
+
+pub inline fn Grid.page_at(self, point: Point) -> PageId {
+  claim result == @owner(point)
+
+  @cells.get(@scales.color.offset_at(point.color) + @scales.brightness.offset_at(point.brightness))
+}
+
+// Adds a cut to its scale, unless it's there. Each cell that it divides keeps its page on both
+// sides.
+pub fn Grid.use_cut(edit self, cut: Cut) {
+  proved require cut.at.is_finite()
+  claim every point: Point { @owner(point) == (old self).owner(point) }
+  claim every other: Cut {
+    @has_cut(other) == ((old self).has_cut(other) or other == cut)
+  }
+
+  interval = @scales.on(cut.axis).interval_at(cut.at)
+  if @scales.on(cut.axis).cuts().get(interval - 1) == cut.at {
+    @scales.on(cut.axis).uses[interval - 1] += 1
+    return
+  }
+
+  if @scales.on(cut.axis).is_full() { @repack() }
+  @add_line(cut)
+}
+
+fn Grid.add_line(edit self, cut: Cut) {
+  proved require cut.at.is_finite() and not @scales.on(cut.axis).is_full()
+  claim every point: Point { @owner(point) == (old self).owner(point) }
+  claim every other: Cut {
+    @has_cut(other) == ((old self).has_cut(other) or other == cut)
+  }
+
+  old_line = @scales.on(cut.axis).offset_at(cut.at)
+  new_line = @scales.on(cut.axis).spare_line()
+  proof @spare_line_is_unused(cut.axis)
+  copy_line(edit @cells, old_line, new_line, @scales.on(cut.axis.other()).offsets)
+  @scales.on(cut.axis).add(cut.at)
+  prove every point: Point { @owner(point) == (old self).owner(point) } by {
+    cases cut.axis
+    across = (old self).scales.on(cut.axis.other()).offset(point.on(cut.axis.other()))
+    line = (old self).scales.on(cut.axis).offset(point.on(cut.axis))
+    prove @cells.page(line + across) == (old self).cells.page(line + across)
+    prove @cells.page(new_line + across) == (old self).cells.page(old_line + across)
+  }
+}
+
+fn copy_line(edit cells: Cells, from: Size, to: Size, offsets: [Size]) {
+  proved require every offset in offsets { is_off_line(from + offset, to, offsets) }
+  claim every offset in offsets { cells.page(to + offset) == (old cells).page(from + offset) }
+  claim every at: Int {
+    if is_off_line(at, to, offsets) { cells.page(at) == (old cells).page(at) }
+  }
+
+  for done, offset in offsets {
+    invariant every other in offsets[..done] {
+      cells.page(to + other) == (old cells).page(from + other)
+    }
+
+    invariant every at: Int {
+      if is_off_line(at, to, offsets) { cells.page(at) == (old cells).page(at) }
+    }
+
+    cells.set(to + offset, cells.get(from + offset))
+  }
+}
+
+// Drops a cut once no split uses it. The lines on its two sides are then alike, so one can go.
+pub fn Grid.release_cut(edit self, cut: Cut) {
+  claim every point: Point { @owner(point) == (old self).owner(point) }
+
+  index = @scales.on(cut.axis).interval_at(cut.at) - 1
+  @scales.on(cut.axis).uses[index] -= 1
+  if @scales.on(cut.axis).uses[index] > 0 { return }
+
+  @drop_line(cut.axis, index)
+  if @scales.on(cut.axis).is_mostly_spare() { @repack() }
+}
+
+fn Grid.drop_line(edit self, axis: Axis, index: Int) {
+  claim every point: Point { @owner(point) == (old self).owner(point) }
+
+  (kept, gone) = (@scales.on(axis).offsets[index], @scales.on(axis).offsets[index + 1])
+  for done, offset in @scales.on(axis.other()).offsets {
+    invariant every other in @scales.on(axis.other()).offsets[..done] {
+      @cells.page(kept + other) == @cells.page(gone + other)
+    }
+
+    if @cells.get(kept + offset) != @cells.get(gone + offset) {
+      panic("no page ends at a cut that's dropped")
+    }
+  }
+
+  @scales.on(axis).remove(index)
+  prove every point: Point { @owner(point) == (old self).owner(point) } by {
+    cases axis
+    across = (old self).scales.on(axis.other()).offset(point.on(axis.other()))
+    prove @cells.page(kept + across) == @cells.page(gone + across)
+  }
+}
+
+// Builds the table again, in the order of the scales and with some spare room on each axis.
+fn Grid.repack(edit self) {
+  claim every point: Point { @owner(point) == (old self).owner(point) }
+  claim identical(@cuts(), (old self).cuts())
+  claim not @scales.color.is_full() and not @scales.brightness.is_full()
+
+  brightness = @scales.brightness.packed(1)
+  color = @scales.color.packed(brightness.line_limit)
+  var cells = Cells.new(color.line_limit * brightness.line_limit)
+  for i, old_line in @scales.color.offsets {
+    invariant every done in 0..i {
+      @is_copied(cells, done, color.offsets[done], brightness.offsets.size)
+    }
+
+    new_line = color.offsets[i]
+    for j, offset in @scales.brightness.offsets {
+      invariant every done in 0..i {
+        @is_copied(cells, done, color.offsets[done], brightness.offsets.size)
+      }
+
+      invariant @is_copied(cells, i, new_line, j)
+
+      cells.set(new_line + j, @cells.get(old_line + offset))
+    }
+  }
+
+  @scales = PerAxis { color, brightness }
+  @cells = cells
+  prove every point: Point { @owner(point) == (old self).owner(point) } by {
+    i = interval_of(@scales.color.cuts(), point.color)
+    j = interval_of(@scales.brightness.cuts(), point.brightness)
+    prove @cells.page(@scales.color.offsets[i] + j) == (old self).cell(i, j)
+  }
+}
+
+// Points each cell of a region at a page.
+pub fn Grid.assign(edit self, region: Region, page: PageId) {
+  proved require @fits(region)
+  claim identical(@scales, old @scales)
+  claim every point: Point {
+    @owner(point) == if is_in(point, region) { page } else { (old self).owner(point) }
+  }
+
+  lines = @scales.color.offsets_in(region.color)
+  offsets = @scales.brightness.offsets_in(region.brightness)
+  spec (left, bottom) =
+    (@scales.color.first(region.color), @scales.brightness.first(region.brightness))
+  proof @cells_are_apart()
+  for i, line in lines {
+    invariant is_painted(@scales, @cells, old @cells, page, left, bottom, i, 0, offsets.size)
+
+    for j, offset in offsets {
+      invariant is_painted(@scales, @cells, old @cells, page, left, bottom, i, j, offsets.size)
+
+      @cells.set(line + offset, page)
+    }
+  }
+
+  prove every point: Point {
+    @owner(point) == if is_in(point, region) { page } else { (old self).owner(point) }
+  } by {
+    @scales.color.span_is_intervals(region.color, point.color)
+    @scales.brightness.span_is_intervals(region.brightness, point.brightness)
+  }
+}
+
+pub fn Grid.cell_count(self, region: Region) -> Int {
+  @scales.color.offsets_in(region.color).size
+    * @scales.brightness.offsets_in(region.brightness).size
+}
+
+pub fn Scale.cuts(self) -> [F64] {
+  claim are_cuts(result) and result.size + 1 == @offsets.size
+
+  @ruler.cuts()
+}
+
+inline fn Scale.interval_at(self, value: F64) -> Int {
+  claim result == interval_of(@cuts(), value)
+
+  interval = @ruler.interval_at(value)
+  proof ruler.interval_is_unique(@cuts(), value, interval)
+  interval
+}
+
+pub inline fn Scale.offset_at(self, value: F64) -> Size {
+  claim result == @offset(value)
+
+  @offsets[@interval_at(value)]
+}
+
+pub fn Scale.offsets_meeting(self, range: Range) -> [Size] {
+  spec first = interval_of(@cuts(), range.low)
+  spec last = interval_of(@cuts(), range.high)
+  claim first <= last + 1 and result == @offsets[first..last + 1]
+
+  @offsets[@interval_at(range.low)..@interval_at(range.high) + 1]
+}
+
+// Returns the offsets of the intervals that make up a span.
+fn Scale.offsets_in(self, span: Span) -> [Size] {
+  claim @first(span) <= @end(span) and result == @offsets[@first(span)..@end(span)]
+
+  end = if span.high.is_finite() { @interval_at(span.high) } else { @offsets.size }
+  @offsets[@interval_at(span.low)..end]
+}
+
+fn Scale.is_full(self) -> Bool { @lines_used == @line_limit }
+
+fn Scale.is_mostly_spare(self) -> Bool { @offsets.size * 2 < @line_limit }
+
+fn Scale.spare_line(self) -> Size { @lines_used * @stride }
+
+// Adds a cut, and gives the interval above it the spare line.
+fn Scale.add(edit self, cut: F64) {
+  proved require cut.is_finite() and not @is_full()
+  claim @stride == old @stride and @line_limit == old @line_limit
+  claim every at: F64 { @cuts().has(at) == ((old self).cuts().has(at) or at == cut) }
+  claim every value: F64 {
+    @offset(value) == (old self).offset(value)
+      or (@offset(value) == (old self).spare_line()
+        and (old self).offset(value) == (old self).offset(cut))
+  }
+
+  (interval, line) = (@interval_at(cut), @spare_line())
+  @lines_used += 1
+  @ruler.add(cut)
+  @uses.insert(interval, 1)
+  @offsets.insert(interval + 1, line)
+  prove every value: F64 {
+    interval_of(@ruler.cuts(), value) == interval_of((old self).cuts(), value) + Int(cut <= value)
+  } by {
+    one_more_cut((old self).cuts(), @ruler.cuts(), interval, value)
+  }
+}
+
+// Removes a cut, and the line of the interval above it.
+fn Scale.remove(edit self, index: Int) {
+  claim @stride == old @stride and @line_limit == old @line_limit
+  claim 0 <= index < (old self).cuts().size
+  claim every value: F64 {
+    @offset(value) == (old self).offset(value)
+      or (@offset(value) == (old @offsets)[index]
+        and (old self).offset(value) == (old @offsets)[index + 1])
+  }
+
+  @ruler.remove(index)
+  @uses.remove(index)
+  @offsets.remove(index + 1)
+  prove every value: F64 {
+    interval_of((old self).cuts(), value)
+      == interval_of(@ruler.cuts(), value) + Int((old self).cuts()[index] <= value)
+  } by {
+    one_more_cut(@ruler.cuts(), (old self).cuts(), index, value)
+  }
+}
+
+// The spare room is in proportion to the size, so repacking costs each new cut a few lines' worth.
+fn Scale.packed(self, stride: Size) -> Scale {
+  proved require stride >= 1
+  claim identical(result.cuts(), @cuts()) and result.stride == stride
+  claim result.lines_used == @offsets.size < result.line_limit
+  claim every i, offset in result.offsets { offset == i * stride }
+
+  lines = @offsets.size
+  Scale {
+    ..self,
+    ruler: Ruler.new(@ruler.cuts()),
+    offsets: List.filled_by(lines, i => i * stride),
+    lines_used: lines,
+    line_limit: lines + lines / 4 + 1,
+    stride,
+  }
+}
+
+// The claims above are written in terms of these definitions, which are never compiled.
+
+// The page that the table gives for a point.
+pub spec fn Grid.owner(self, point: Point) -> PageId {
+  opaque
+
+  @cells.page(@scales.color.offset(point.color) + @scales.brightness.offset(point.brightness))
+}
+
+pub spec fn Grid.cell(self, i: Int, j: Int) -> PageId {
+  @cells.page((@scales.color.offsets.get(i) else 0) + (@scales.brightness.offsets.get(j) else 0))
+}
+
+pub spec fn Scale.offset(self, value: F64) -> Int {
+  claim any offset in @offsets { offset == result }
+
+  @offsets[interval_of(@cuts(), value)]
+}
+
+// A NaN is above no cut, so it counts as minus infinity.
+pub spec fn Span.has(self, value: F64) -> Bool {
+  (@low <= value or @low == -F64.infinity()) and not @ends_by(value)
+}
+
+pub spec fn is_in(point: Point, region: Region) -> Bool {
+  region.color.has(point.color) and region.brightness.has(point.brightness)
+}
+
+pub spec fn Grid.has_cut(self, cut: Cut) -> Bool { @scales.on(cut.axis).cuts().has(cut.at) }
+
+// Whether a region is a rectangle of one or more whole cells.
+pub spec fn Grid.fits(self, region: Region) -> Bool {
+  @scales.color.fits(region.color) and @scales.brightness.fits(region.brightness)
+}
+
+pub spec fn Scale.fits(self, span: Span) -> Bool {
+  span.low < span.high
+    and (not span.low.is_finite() or @cuts().has(span.low))
+    and (not span.high.is_finite() or @cuts().has(span.high))
+}
+
+// A span's intervals run from `first` up to `end`.
+pub spec fn Scale.first(self, span: Span) -> Int { interval_of(@cuts(), span.low) }
+
+pub spec fn Scale.end(self, span: Span) -> Int {
+  if span.high.is_finite() { interval_of(@cuts(), span.high) } else { @offsets.size }
+}
+
+pub proof fn Scale.span_is_intervals(self, span: Span, value: F64) {
+  require @fits(span)
+  claim span.has(value) == (@first(span) <= interval_of(@cuts(), value) < @end(span))
+}
