@@ -106,7 +106,7 @@ test "a dissolved page's neighbors stretch across it, and its cut goes" {
   _ = directory.split(1, Cut { axis: :brightness, at: 5.0 }, 2)
   expect directory.heirs(0) == [1, 2] and directory.heirs(1) == [2]
 
-  directory.dissolve(0)
+  directory.dissolve(0, [1, 2])
   expect directory.page_at(point(0.0, 4.0)) == 1 and directory.page_at(point(0.0, 5.0)) == 2
   expect directory.cuts().color.is_empty() and directory.cuts().brightness == [5.0]
 }
@@ -124,7 +124,7 @@ test "pages can be dissolved in any order, down to one page and no cuts" (
   while pages.size > 1 {
     gone = pages.swap_remove(rng.below(pages.size))
     heirs = directory.heirs(gone)
-    directory.dissolve(gone)
+    directory.dissolve(gone, heirs)
     for (x, y) in board.keys() {
       now = directory.page_at(point(F64(x), F64(y)))
       expect if page_on(board, x, y) == gone { heirs.has(now) } else { now == page_on(board, x, y) }

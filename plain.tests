@@ -112,7 +112,7 @@ fn PlainFile.merge_if_room(edit self, id: PageId) {
 
   if heirs.is_empty() or not (stars.is_empty() or have_room) { return }
 
-  @directory.dissolve(id)
+  @directory.dissolve(id, heirs)
   _ = @chains.swap_remove(id)
   @update_reads += Int(not stars.is_empty())
   for heir, moved in stars.group_by(star => @directory.page_at(point_of(star))) {

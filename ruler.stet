@@ -151,3 +151,8 @@ pub proof fn interval_is_unique(cuts: [F64], value: F64, interval: Int) {
   if interval > 0 { prove cuts[interval - 1] <= value }
   if interval < cuts.size { prove not (cuts[interval] <= value) }
 }
+
+pub proof fn intervals_ascend(cuts: [F64], a: F64, b: F64) {
+  require are_cuts(cuts)
+  claim if a <= b { interval_of(cuts, a) <= interval_of(cuts, b) }
+}

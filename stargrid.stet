@@ -239,7 +239,7 @@ fn GridFile.merge_if_room(edit self, id: PageId) {
 
   if heirs.is_empty() or (size > 0 and not have_room) { return }
 
-  @directory.dissolve(id)
+  @directory.dissolve(id, heirs)
   if size > 0 {
     stars = @disk.read(id, edit @update_reads)
     for heir, moved in stars.group_by(star => @directory.page_at(star.point())) {
