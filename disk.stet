@@ -848,6 +848,8 @@ pub spec fn Disk.is_divided(
 
 pub spec fn Page.plus(self, star: Star) -> Page { Page { ..self, stars: @stars + [star] } }
 
+pub spec fn Page.plus_all(self, more: [Star]) -> Page { Page { ..self, stars: @stars + more } }
+
 pub spec fn Page.with_star(self, slot: Int, star: Star) -> Page {
   if not 0 <= slot < @stars.size { return @plus(star) }
   Page { ..self, stars: @stars.with_item_at(slot, star) }

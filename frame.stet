@@ -188,32 +188,28 @@ inline fn Fit.widened(self, value: F64) -> Fit? {
   if width > max_width { none } else { Fit { low, width: u8(width), places: @places } }
 }
 
-// Returns the smallest frame that has some of this one's keys. There has to be at least one.
+// Returns the smallest frame that has some of this one's keys.
 pub simd fn Frame.shrunk_to(self, keys: [Key]) -> Frame {
-  require keys.size > 0
-  claim if every key in keys { @has(key) } {
-    every key in keys { result.agrees_on(key, self) }
-  }
+  proved require keys.size > 0, every key in keys { @has(key) }
+  claim every key in keys { result.agrees_on(key, self) }
 
   Frame.of(@color().shrunk(keys, color_byte), @brightness().shrunk(keys, brightness_byte))
 }
 
 inline fn Fit.shrunk(self, keys: [Key], byte_of: fn(Key) -> u8) -> Fit {
   proved require @is_narrow() and keys.size > 0
-  claim result.is_narrow()
-  claim if every key in keys { @has(byte_of(key)) } {
-    every key in keys { result.agrees_on(byte_of(key), self) }
-  }
+  proved require every key in keys { @has(byte_of(key)) }
+  claim result.is_narrow() and every key in keys { result.agrees_on(byte_of(key), self) }
 
   var least: u8 = 255, most: u8 = 0
   for at, key in keys {
+    invariant most <= @width
     invariant every done in keys[..at] { least <= @offset_of(byte_of(done)) <= most }
 
     offset = @offset_of(byte_of(key))
     (least, most) = (min(least, offset), max(most, offset))
   }
 
-  if most > @width { panic("a frame shrinks to keys that it has") }
   Fit { low: @low + i32(least), width: most - least, places: @places }
 }
 

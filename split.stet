@@ -21,14 +21,7 @@ pub fn choose(stars: [Star], cuts: PerAxis<[F64]>) -> Cut? {
     every star in stars { star.point() == stars[0].point() }
   }
 
-  // It's the most even of the existing cuts, or else of all the cuts that there could be.
-  claim if is_valid and result is some(cut) {
-    if none_exceeds(stars, cuts, 0) {
-      every other: Cut { evenness(stars, other) <= evenness(stars, cut) }
-    } else {
-      cuts.on(cut.axis).has(cut.at) and none_exceeds(stars, cuts, evenness(stars, cut))
-    }
-  }
+  claim if is_valid and result is some(cut) { is_most_even(stars, cuts, cut) }
 
   values = PerAxis {
     color: sorted_values(stars, :color),
@@ -167,12 +160,22 @@ fn offer_at(values: [F64], at: F64) -> Offer {
 
 // The claims above are written in terms of these definitions, which are never compiled.
 
-spec fn are_finite(stars: [Star]) -> Bool {
+// Whether a cut is the most even of the existing ones, or if none of those separates the stars, of
+// all the cuts that there could be.
+pub spec fn is_most_even(stars: [Star], cuts: PerAxis<[F64]>, cut: Cut) -> Bool {
+  if none_exceeds(stars, cuts, 0) {
+    every other: Cut { evenness(stars, other) <= evenness(stars, cut) }
+  } else {
+    cuts.on(cut.axis).has(cut.at) and none_exceeds(stars, cuts, evenness(stars, cut))
+  }
+}
+
+pub spec fn are_finite(stars: [Star]) -> Bool {
   every star in stars { star.color.is_finite() and star.brightness.is_finite() }
 }
 
 // How many stars a cut leaves on its emptier side.
-spec fn evenness(stars: [Star], cut: Cut) -> Int {
+pub spec fn evenness(stars: [Star], cut: Cut) -> Int {
   min(count_low(stars, cut), stars.size - count_low(stars, cut))
 }
 
@@ -184,7 +187,7 @@ spec fn none_exceeds(stars: [Star], cuts: PerAxis<[F64]>, limit: Int) -> Bool {
 }
 
 // This also rules out NaN, which isn't even at most itself.
-spec fn in_order(values: [F64]) -> Bool {
+pub spec fn in_order(values: [F64]) -> Bool {
   every i in 0..values.size {
     every j in i..values.size { values[i] <= values[j] }
   }

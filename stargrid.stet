@@ -7,9 +7,11 @@
 
 pub module
 
+part proofs/stargrid
+
 import ./directory { Directory }
 import ./disk { Disk, PageId }
-import ./plane { Point, Window, bits_of, overlap }
+import ./plane { Cut, Point, Window, bits_of, is_finite, is_within, overlap, window_at }
 import ./split
 
 pub type Axis = plane.Axis
@@ -56,14 +58,42 @@ pub type GridFile {
 
   // How many pages have been read in order to change the file. A query reports its own reads.
   pub readonly update_reads: Size = 0,
+
+  // The stars that were added and haven't been removed.
+  catalog: ProofOnly<SpecMap<StarKey, Star>> = proof_only(SpecMap()),
+
+  // The overflow pages of each point that has any, in the order of their chain.
+  chains: ProofOnly<SpecMap<(u64, u64), List<PageId>>> = proof_only(SpecMap()),
 }
+  // Each star of the catalog is on one page, once, and the pages have no others.
+  claim every page: PageId {
+    every star: Star { @is_counted(page, star) }
+  }
+  claim every star: Star {
+    if @stored(star) is some(kept) { kept == star and is_finite(kept) and kept.id <= @highest_id }
+  }
+  claim every star: Star { @is_indexed(star) }
+  claim every page: PageId {
+    if @directory.serves(page) { @is_head(page) }
+  }
+  claim every point: Point {
+    if @chain(point).size > 0 { @is_linked(point) }
+  }
+  claim every method { @disk.capacity == old @disk.capacity }
 
 type StarKey = (Int, (u64, u64))
 
-fn key_of(star: Star) -> StarKey { (star.id, bits_of(star.point())) }
+fn key_of(star: Star) -> StarKey {
+  claim result == name_of(star)
+
+  (star.id, bits_of(star.point()))
+}
 
 // Returns an empty file whose pages hold `capacity` stars each.
 pub fn GridFile.new(capacity: Capacity = default_capacity) -> GridFile {
+  claim result.disk.capacity == capacity
+  claim result.size == 0 and every star: Star { result.stored(star) is none }
+
   var pages = Disk.new(capacity)
   first = pages.allocate()
   GridFile { directory: Directory.new(first), disk: pages }
@@ -77,19 +107,42 @@ pub fn GridFile.cuts(self, axis: Axis) -> [F64] { @directory.cuts().on(axis) }
 
 // Finds the stars that have exactly this color and brightness.
 pub simd fn GridFile.lookup(self, color: F64, brightness: F64) -> Found {
-  claim every star in result.stars { star.color == color and star.brightness == brightness }
-  claim if @disk.overflow(@directory.page_at(Point { color, brightness })) is none {
-    result.pages_read == 1
+  claim every star: Star {
+    result.stars.count_of(star)
+      == Int(@holds(star) and star.color == color and star.brightness == brightness)
   }
 
+  // It reads one page, or as few as can hold the stars that it found.
+  claim result.pages_read >= 1 and result.stars.size <= result.pages_read * @disk.capacity
+  claim result.pages_read == 1 or result.stars.size > (result.pages_read - 1) * @disk.capacity
+
   point = Point { color, brightness }
+  head = @directory.page_at(point)
+  spec (window, pages) = (window_at(point), @pages_from(head))
+  proof @chain_is_whole(head)
+  proof @chain_matches_together(head, point)
   var stars = List<Star>(), pages_read: Size = 0
-  var next: PageId? = @directory.page_at(point)
+  var next: PageId? = head
   while next is some(id) {
+    invariant pages_read <= pages.size
+    invariant identical(stars, @disk.stars_within(pages[..pages_read], window))
+    invariant next == if pages_read > 0 and stars.size == 0 { none } else { pages.get(pages_read) }
+    invariant if pages_read > 1 { stars.size > 0 and @chain(point).size > 0 }
+    invariant if pages_read > 0 {
+      stars.size == plane.within(@on(head), window).size + (pages_read - 1) * @disk.capacity
+    }
+
     @disk.collect_at(id, point, edit stars, edit pages_read)
 
     // A chain's stars are all at one point, so the rest of it matches only if this page did.
     next = if @disk.overflow(id) is some(more) and not stars.is_empty() { more } else { none }
+  }
+
+  prove every star: Star {
+    stars.count_of(star) == Int(@holds(star) and is_within(star.point(), window))
+  } by {
+    @count_within(pages[..pages_read], window, star)
+    if star.point() == point { @directory.equal_points(star.point(), point) }
   }
 
   Found { stars, pages_read }
@@ -99,28 +152,89 @@ pub simd fn GridFile.lookup(self, color: F64, brightness: F64) -> Found {
 pub fn GridFile.search(self, color: Range = Range {}, brightness: Range = Range {}) -> Found
     fails BadRange {
   claim fails == not (color.low <= color.high and brightness.low <= brightness.high)
+  claim if succeeds {
+    every star: Star {
+      is_in_box = color.low <= star.color <= color.high
+        and brightness.low <= star.brightness <= brightness.high
+      result.stars.count_of(star) == Int(@holds(star) and is_in_box)
+    }
+  }
+
+  claim if succeeds {
+    result.pages_read == @pages_to_read(Window { color, brightness }).size
+  }
 
   if not (color.low <= color.high) { fail BadRange { axis: :color } }
   if not (brightness.low <= brightness.high) { fail BadRange { axis: :brightness } }
 
   window = Window { color, brightness }
+  pages = @pages_to_read(window)
+  var pages_read: Size = 0
+  stars = @disk.collect_inside(pages, window, edit pages_read)
+  prove every star: Star {
+    stars.count_of(star) == Int(@holds(star) and is_within(star.point(), window))
+  } by {
+    @count_within(pages, window, star)
+  }
+
+  Found { stars, pages_read }
+}
+
+// Lists each page that has a star in the window. It lists none twice, and none whose chain serves a
+// region outside the window.
+fn GridFile.pages_to_read(self, window: Window) -> List<PageId> {
+  proved require plane.is_forward(window)
+  claim every star: Star {
+    if @holds(star) and is_within(star.point(), window) { result.count_of(@home(star)) == 1 }
+  }
+
+  claim every page: PageId {
+    result.count_of(page) <= Int(@directory.meets(@head_of(page), window))
+  }
+
   heads = @directory.pages_in(window)
   for id in heads { @disk.prefetch_header(id) }
 
   var pages = List<PageId>()
   pages.reserve(heads.size)
-  for id in heads {
+  proof @directory.owners_meet(window)
+  for done, id in heads {
+    invariant every page: PageId {
+      pages.count_of(page) <= heads[..done].count_of(@head_of(page))
+    }
+
+    invariant every star: Star {
+      if @holds(star) and is_within(star.point(), window) {
+        pages.count_of(@home(star)) == heads[..done].count_of(@directory.owner(star.point()))
+      }
+    }
+
+    proof count_of_positive(heads, id)
+    proof @chain_is_whole(id)
+    spec (before, chain) = (pages, @pages_from(id))
+    spec var count = 0
+
     // Beside a narrow band, most of a page's region is empty sky.
-    var next: PageId? = if overlap(@disk.bounds(id), window) { id } else { none }
+    bounds = @disk.bounds(id)
+    if not overlap(bounds, window) {
+      proof @chain_is_outside(id, bounds, window)
+      continue
+    }
+
+    var next: PageId? = id
     while next is some(page) {
+      invariant 0 <= count <= chain.size and next == chain.get(count)
+      invariant pages == before + chain[..count]
+
       pages.push(page)
       next = @disk.overflow(page)
+      spec count += 1
     }
+
+    prove pages == before + chain
   }
 
-  var pages_read: Size = 0
-  stars = @disk.collect_inside(pages, window, edit pages_read)
-  Found { stars, pages_read }
+  pages
 }
 
 // Adds a star, and returns true. If the file already has one with the same id, color and
@@ -128,8 +242,13 @@ pub fn GridFile.search(self, color: Range = Range {}, brightness: Range = Range 
 pub fn GridFile.insert(edit self, star: Star) -> Bool fails NotFinite {
   claim fails == not (star.color.is_finite() and star.brightness.is_finite())
   claim if fails { identical(self, old self) }
+  claim if succeeds { result == ((old self).stored(star) is none) }
   claim if succeeds and not result {
     identical(self, GridFile { ..old self, update_reads: @update_reads })
+  }
+
+  claim if succeeds and result {
+    @has_gained(old self, star) and @size == old @size + 1 and @is_split_well(old self, star)
   }
 
   if not star.color.is_finite() { fail NotFinite { id: star.id, axis: :color } }
@@ -144,108 +263,519 @@ pub fn GridFile.insert(edit self, star: Star) -> Bool fails NotFinite {
     return false
   }
 
-  if not @disk.append_packed(id, star) { @add_to_chain(id, star) }
+  @add_to_chain(id, star)
   @size += 1
   true
 }
 
 fn GridFile.has(edit self, head: PageId, star: Star) -> Bool {
+  proved require head == @directory.owner(star.point())
   claim identical(self, GridFile { ..old self, update_reads: @update_reads })
+  claim result == (@stored(star) is not none)
 
+  proof @is_on_head(head, star)
   @disk.find(head, star, edit @update_reads) is not none
     or (@disk.overflow(head) is not none and @overflowed.has(key_of(star)))
 }
 
-fn GridFile.add_to_chain(edit self, head: PageId, star: Star) {
-  proved require plane.is_finite(star)
+inline fn GridFile.add_to_chain(edit self, head: PageId, star: Star) {
+  proved require @may_add(head, star)
+  claim @has_gained(old self, star) and @size == old @size and @is_split_well(old self, star)
 
-  overflow = @disk.overflow(head)
-  may_join = overflow is none or @disk.star(head, 0).point() == star.point()
-  if may_join and @disk.size(head) < @disk.capacity {
+  spec before = self
+  if not @disk.append_packed(head, star) {
+    may_join = @disk.overflow(head) is none or @disk.star(head, 0).point() == star.point()
+    if not may_join or @disk.size(head) == @disk.capacity { return @make_room(head, star) }
     @disk.append(head, star)
-  } else {
-    @make_room(head, star)
   }
+
+  @catalog = proof_only(@catalog.with_entry(name_of(star), star))
 }
 
 // Stores a head's stars and a newcomer on two pages.
 fn GridFile.make_room(edit self, id: PageId, newcomer: Star) {
-  proved require plane.is_finite(newcomer)
+  proved require @may_add(id, newcomer) and @is_crowded(id)
+  proved require @on(id).size == @disk.capacity or @on(id)[0].point() != newcomer.point()
+  claim @has_gained(old self, newcomer)
+    and @size == old @size
+    and @is_split_well(old self, newcomer)
 
   var stars = @disk.stars(id)
   stars.push(newcomer)
   residents = stars[..stars.size - 1]
-  new_id = @disk.allocate()
-  cut = split.choose(stars, @directory.cuts()) else {
-    for star in residents { @overflowed[key_of(star)] = new_id }
-    @disk.write(new_id, residents, @disk.overflow(id))
-    @disk.write(id, [newcomer], new_id)
-    return
+  proof @disk.pages_are_sound()
+  prove identical(residents, @on(id))
+  prove split.are_finite(stars)
+  prove split.in_order(@directory.cuts().color) and split.in_order(@directory.cuts().brightness)
+  match split.choose(stars, @directory.cuts()) {
+    some(cut) => {
+      proof some_are_apart(stars, cut)
+      proof if @disk.page(id).overflow is not none { @head_is_linked(id) }
+      @split_page(id, residents, newcomer, cut)
+    }
+    none => @overflow_page(id, residents, newcomer)
   }
+}
 
+fn GridFile.split_page(edit self, id: PageId, residents: [Star], newcomer: Star, cut: Cut) {
+  proved require @may_add(id, newcomer) and identical(residents, @on(id)) and residents.size > 0
+  proved require @disk.page(id).overflow is none
+    or cut.side_of(newcomer) != cut.side_of(residents[0])
+  claim @has_gained(old self, newcomer) and @size == old @size
+  claim @is_split_at(old self, newcomer, cut)
+
+  new_id = @disk.allocate()
   given = @directory.split(id, cut, new_id)
   @disk.divide(id, residents, new_id, cut, given)
   @disk.append(if cut.side_of(newcomer) == given { new_id } else { id }, newcomer)
+  @catalog = proof_only(@catalog.with_entry(name_of(newcomer), newcomer))
+  prove every page: PageId {
+    every star: Star { @is_counted(page, star) }
+  } by {
+    (old self).home_is_sound(star)
+    (old self).home_is_sound(newcomer)
+    count_on_side(residents, cut, given, star)
+    count_on_side(residents, cut, given.opposite(), star)
+    prove (old self).is_counted(id, star) and (old self).is_counted(new_id, star)
+    prove (old self).is_counted(page, star)
+    prove @holds(star) == ((old self).holds(star) or identical(star, newcomer))
+    cases page == id, page == new_id
+  }
+
+  spec first = residents[0]
+  proof {
+    if (old self).disk.page(id).overflow is not none {
+      (old self).head_is_linked(id)
+      side_has_all(residents, cut, first.point())
+    }
+  }
+
+  prove every page: PageId {
+    if @directory.serves(page) { @is_head(page) }
+  } by {
+    cases page == id, page == new_id
+  }
+
+  prove every point: Point {
+    if @chain(point).size > 0 { @is_linked(point) }
+  } by {
+    prove (old self).is_linked(point)
+    (old @directory).owners_serve()
+    prove every page in @chain(point) { page != id and page != new_id }
+    if (old @directory).owner(point) == id {
+      prove first.point() == point
+      prove @directory.owner(point) == if cut.side_of(first) == given { new_id } else { id }
+      prove identical(@on(@directory.owner(point)), residents)
+    } else {
+      prove identical(
+        @disk.page(@directory.owner(point)),
+        (old @disk).page(@directory.owner(point)),
+      )
+    }
+  }
+}
+
+// Moves a full head's stars, which are all at the newcomer's point, to a new overflow page.
+fn GridFile.overflow_page(edit self, id: PageId, residents: [Star], newcomer: Star) {
+  proved require @may_add(id, newcomer) and identical(residents, @on(id))
+  proved require residents.size == @disk.capacity and are_at(residents, newcomer.point())
+  claim @has_gained(old self, newcomer) and @size == old @size
+  claim identical(@directory, old @directory)
+
+  proof @chain_is_short(newcomer.point())
+  new_id = @disk.allocate()
+  for done, star in residents {
+    invariant every key: StarKey {
+      @overflowed.get(key)
+        == if is_named(residents[..done], key) { new_id } else { (old @overflowed).get(key) }
+    }
+
+    @overflowed[key_of(star)] = new_id
+  }
+
+  @disk.write(new_id, residents, @disk.overflow(id))
+  @disk.write(id, [newcomer], new_id)
+  @catalog = proof_only(@catalog.with_entry(name_of(newcomer), newcomer))
+  @chains = proof_only(
+    @chains.with_entry(spot_of(newcomer.point()), [new_id] + (old self).chain(newcomer.point()))
+  )
+
+  prove every page: PageId {
+    every star: Star { @is_counted(page, star) }
+  } by {
+    (old self).home_is_sound(star)
+    if (old self).holds(star) { (old self).is_named_at_home(id, star) }
+    (old self).is_unnamed(id, newcomer)
+    (old self).home_is_sound(newcomer)
+    prove (old self).is_counted(id, star) and (old self).is_counted(new_id, star)
+    prove (old self).is_counted(page, star)
+    prove @holds(star) == ((old self).holds(star) or identical(star, newcomer))
+    cases page == id, page == new_id
+  }
+
+  prove every point: Point {
+    if @chain(point).size > 0 { @is_linked(point) }
+  } by {
+    before = (old self).chain(point)
+    @directory.owners_serve()
+    prove if before.size > 0 { (old self).is_linked(point) }
+    prove every page in before { page != id and page != new_id }
+    if spot_of(point) == spot_of(newcomer.point()) {
+      @directory.equal_points(newcomer.point(), point)
+      prove (old @disk).page(id).overflow == before.get(0)
+      prove @chain(point) == [new_id] + before
+      prove are_at(@on(new_id), point) and are_at(@on(id), point)
+    } else {
+      prove @chain(point) == before
+      prove @directory.owner(point) != id
+    }
+  }
 }
 
 // Removes the star that has this id, color and brightness, and returns whether there was one.
 pub fn GridFile.remove(edit self, star: Star) -> Bool {
+  claim result == ((old self).stored(star) is not none)
   claim result or identical(self, GridFile { ..old self, update_reads: @update_reads })
+  claim if result { @has_lost(old self, star) and @size == old @size - 1 }
 
   id = @directory.page_at(star.point())
   (remaining, overflow) = (@disk.size(id) - 1, @disk.overflow(id))
-
-  // The head's last star fills the gap, so that overflow pages stay full.
-  if @disk.find(id, star, edit @update_reads) is some(slot) {
-    @disk.swap_remove(id, slot)
-  } else {
+  proof @is_on_head(id, star)
+  slot = @disk.find(id, star, edit @update_reads) else {
     page = @overflowed.get(key_of(star)) else return false
-    @replace_overflowed(page, star, @disk.star(id, remaining))
-    @disk.swap_remove(id, remaining)
+    @bring_to_head(id, page, star)
+    remaining
   }
 
-  if remaining == 0 and overflow is some(next) { @promote(next, id) }
+  if remaining == 0 and overflow is some(next) {
+    @promote(next, id, proof_only(star))
+  } else {
+    @remove_from_head(id, slot, proof_only(star))
+  }
+
   if overflow is none and remaining * 3 <= @disk.capacity { @merge_if_room(id) }
 
   @size -= 1
   true
 }
 
-fn GridFile.replace_overflowed(edit self, page: PageId, gone: Star, substitute: Star) {
-  proved require plane.is_finite(substitute)
+// Exchanges an overflowed star with its head's last one, so that overflow pages stay full when it's
+// removed.
+fn GridFile.bring_to_head(edit self, head: PageId, page: PageId, star: Star) {
+  proved require head == @directory.owner(star.point()) and @overflowed.get(name_of(star)) == page
+  claim identical(@catalog, old @catalog) and identical(@directory, old @directory)
+  claim @size == old @size and @disk.page(head).overflow == (old @disk).page(head).overflow
+  claim @on(head).size == (old self).on(head).size > 0 and @on(head)[@on(head).size - 1] == star
 
-  slot = @disk.find(page, gone, edit @update_reads) else panic("an overflowed star is on its page")
+  slot = @disk.find(page, star, edit @update_reads) else panic("an overflowed star is on its page")
+  last = @disk.size(head) - 1
+  (leaving, substitute) = (@disk.star(page, slot), @disk.star(head, last))
   @disk.overwrite(page, slot, substitute)
-  _ = @overflowed.swap_remove(key_of(gone))
+  @disk.overwrite(head, last, leaving)
+  _ = @overflowed.swap_remove(key_of(star))
   @overflowed[key_of(substitute)] = page
+  proof {
+    (old self).is_at_home(page, slot)
+    (old self).is_at_home(head, last)
+    (old self).home_is_sound(leaving)
+  }
+
+  prove page != head and @directory.owner(substitute.point()) == head
+  prove not (old @overflowed).has(name_of(substitute)) by { (old self).home_is_sound(substitute) }
+  prove every id: PageId {
+    every other: Star { @is_counted(id, other) }
+  } by {
+    prove (old self).is_counted(id, other)
+    count_with_star((old self).on(page), slot, substitute, other)
+    count_with_star((old self).on(head), last, leaving, other)
+    cases id == page, id == head
+  }
 }
 
-// Moves a chain's first overflow page into its empty head.
-fn GridFile.promote(edit self, next: PageId, head: PageId) {
+inline fn GridFile.remove_from_head(edit self, head: PageId, slot: Int, star: ProofOnly<Star>) {
+  proved require @directory.serves(head) and 0 <= slot < @on(head).size and @on(head)[slot] == star
+  proved require @on(head).size > 1 or @disk.page(head).overflow is none
+  claim @has_lost(old self, star) and @size == old @size and identical(@directory, old @directory)
+  claim @disk.page(head).overflow == (old @disk).page(head).overflow
+
+  @disk.swap_remove(head, slot)
+  @catalog = proof_only(@catalog.without(name_of(star)))
+}
+
+// Removes a head's only star, and moves the chain's first overflow page there.
+fn GridFile.promote(edit self, next: PageId, head: PageId, gone: ProofOnly<Star>) {
+  proved require @directory.serves(head) and @on(head).size == 1 and @on(head)[0] == gone
+  proved require @disk.page(head).overflow == next
+  claim @has_lost(old self, gone) and @size == old @size
+
   (stars, overflow) = (@disk.read(next, edit @update_reads), @disk.overflow(next))
-  for star in stars { _ = @overflowed.swap_remove(key_of(star)) }
+  for done, star in stars {
+    invariant every key: StarKey {
+      @overflowed.get(key)
+        == if is_named(stars[..done], key) { none } else { (old @overflowed).get(key) }
+    }
+
+    _ = @overflowed.swap_remove(key_of(star))
+  }
+
   @disk.write(head, stars, overflow)
   @disk.free(next)
+  @catalog = proof_only(@catalog.without(name_of(gone)))
+  @chains =
+    proof_only(@chains.with_entry(spot_of(gone.point()), (old self).chain(gone.point())[1..]))
+  proof { (old self).is_at_home(head, 0) }
+  prove every page: PageId {
+    every star: Star { @is_counted(page, star) }
+  } by {
+    (old self).home_is_sound(star)
+    if (old self).holds(star) { (old self).is_named_at_home(next, star) }
+    prove (old self).is_counted(page, star) and (old self).is_counted(head, star)
+    prove (old self).is_counted(next, star)
+    prove @holds(star) == ((old self).holds(star) and not identical(star, (old self).on(head)[0]))
+    if (old self).holds(star) and (old self).home(star) == next {
+      @directory.equal_points(star.point(), (old self).on(head)[0].point())
+      prove @home(star) == head
+    }
+
+    cases page == head, page == next
+  }
+
+  prove every star: Star { @is_indexed(star) } by {
+    prove (old self).is_indexed(star)
+    if (old self).stored(star) is some(kept) {
+      (old self).is_named_at_home(next, kept)
+      (old self).home_is_sound((old self).on(head)[0])
+      (old self).head_is_linked(head)
+      prove (old self).chain(gone.point()) == [next] + @chain(gone.point())
+    }
+  }
+
+  proof { (old self).head_is_linked(head) }
+  prove (old self).chain(gone.point()) == [next] + @chain(gone.point())
+  prove stars.size > 0
+    and stars[0].point() == gone.point()
+    and overflow == @chain(gone.point()).get(0)
+  prove every page: PageId {
+    if @directory.serves(page) { @is_head(page) }
+  } by {
+    prove (old self).is_head(page)
+    if page != head and @disk.page(page).overflow is not none {
+      (old self).head_is_linked(page)
+      prove @on(page)[0].point() != gone.point() by {
+        @directory.equal_points(@on(page)[0].point(), (old self).on(head)[0].point())
+      }
+    }
+  }
+
+  prove every point: Point {
+    if @chain(point).size > 0 { @is_linked(point) }
+  } by {
+    before = (old self).chain(point)
+    @directory.owners_serve()
+    prove (old self).is_linked(point)
+    if spot_of(point) == spot_of(gone.point()) {
+      @directory.equal_points((old self).on(head)[0].point(), point)
+      prove before == [next] + @chain(point)
+      prove every i, page in @chain(point) {
+        page == before[i + 1] and page != next and page != head
+      }
+    } else {
+      prove @chain(point) == before and @directory.owner(point) != head
+      prove every page in before { page != next and page != head }
+    }
+  }
 }
 
-// Hands a sparse page's region and stars to its neighbors. Each has to be left a quarter empty, so
-// that the next few insertions don't split it again.
+// Merges a sparse page into its neighbors. Each has to be left a quarter empty, so that the next
+// few insertions don't split it again.
 fn GridFile.merge_if_room(edit self, id: PageId) {
+  proved require @directory.serves(id) and @disk.page(id).overflow is none
+  claim identical(@catalog, old @catalog) and @size == old @size
+
   size = @disk.size(id)
   heirs = @directory.heirs(id)
   have_room = heirs.all(heir => {
     @disk.overflow(heir) is none and (@disk.size(heir) + size) * 4 <= @disk.capacity * 3
   })
 
-  if heirs.is_empty() or (size > 0 and not have_room) { return }
+  if not heirs.is_empty() and (size == 0 or have_room) { @merge(id, heirs) }
+}
+
+// Hands a page's region and stars to its heirs.
+fn GridFile.merge(edit self, id: PageId, heirs: [PageId]) {
+  proved require @directory.serves(id) and @disk.page(id).overflow is none
+  proved require @on(id).size == 0 or every heir in heirs { @disk.page(heir).overflow is none }
+  claim identical(@catalog, old @catalog) and @size == old @size
 
   @directory.dissolve(id, heirs)
-  if size > 0 {
+  proof @directory.owners_serve()
+  prove every slot, star in @on(id) { heirs.has(@directory.owner(star.point())) } by {
+    (old self).is_at_home(id, slot)
+    (old self).home_is_sound(star)
+  }
+
+  spec before = @disk
+  if @disk.size(id) > 0 {
     stars = @disk.read(id, edit @update_reads)
-    for heir, moved in stars.group_by(star => @directory.page_at(star.point())) {
-      @disk.write(heir, @disk.read(heir, edit @update_reads) + moved, none)
-    }
+    distribute(stars, @directory, edit @disk, edit @update_reads)
   }
 
   @disk.free(id)
+  prove every page: PageId {
+    every star: Star { @is_counted(page, star) }
+  } by {
+    (old self).home_is_sound(star)
+    prove (old self).is_counted(page, star) and (old self).is_counted(id, star)
+    count_served(before.page(id).stars, @directory, page, star)
+    cases page == id
+  }
+}
+
+// Adds each star to the page that serves it.
+fn distribute(stars: [Star], directory: Directory, edit pages: Disk, edit reads: Size) {
+  proved require every star in stars {
+    is_finite(star) and pages.page(directory.owner(star.point())).overflow is none
+  }
+
+  claim pages.capacity == old pages.capacity
+  claim every id: PageId {
+    identical(pages.page(id), (old pages).page(id).plus_all(served_by(stars, directory, id)))
+  }
+
+  groups = by_page(stars, directory)
+  for heir, moved in groups {
+    invariant pages.capacity == old pages.capacity
+    invariant every id: PageId {
+      identical(
+        pages.page(id),
+        if groups.has(id) and not _rest.has(id) {
+          (old pages).page(id).plus_all(served_by(stars, directory, id))
+        } else {
+          (old pages).page(id)
+        },
+      )
+    }
+
+    proof pages.pages_are_sound()
+    prove identical(moved, served_by(stars, directory, heir))
+    prove moved.size > 0 and directory.owner(moved[0].point()) == heir
+    pages.write(heir, pages.read(heir, edit reads) + moved, none)
+  }
+}
+
+// This is `group_by`, written out so that the prover can follow it.
+fn by_page(stars: [Star], directory: Directory) -> Map<PageId, List<Star>> {
+  claim every id: PageId { is_group(result.get(id), served_by(stars, directory, id)) }
+
+  var groups = Map<PageId, List<Star>>()
+  for done, star in stars {
+    invariant every id: PageId {
+      is_group(groups.get(id), served_by(stars[..done], directory, id))
+    }
+
+    groups.get_or_insert(directory.page_at(star.point()), []).push(star)
+  }
+
+  groups
+}
+
+// The claims above are written in terms of these definitions, which are never compiled.
+
+// The file's star that has this one's id, color and brightness.
+pub spec fn GridFile.stored(self, star: Star) -> Star? { @catalog.get(name_of(star)) }
+
+// Whether the file has this very star, down to the sign of a zero.
+pub spec fn GridFile.holds(self, star: Star) -> Bool {
+  @stored(star) is some(kept) and identical(kept, star)
+}
+
+pub spec fn GridFile.has_gained(self, before: GridFile, star: Star) -> Bool {
+  every other: Star {
+    identical(@stored(other), if other == star { some(star) } else { before.stored(other) })
+  }
+}
+
+pub spec fn GridFile.has_lost(self, before: GridFile, star: Star) -> Bool {
+  every other: Star {
+    identical(@stored(other), if other == star { none } else { before.stored(other) })
+  }
+}
+
+// An insertion splits a page just when that's crowded and its stars can be separated, and then it
+// uses the most even cut.
+spec fn GridFile.is_split_well(self, before: GridFile, star: Star) -> Bool {
+  head = before.directory.owner(star.point())
+  if not before.is_crowded(head) or are_at(before.on(head), star.point()) {
+    return identical(@directory, before.directory)
+  }
+
+  any cut: Cut {
+    split.is_most_even(before.on(head) + [star], before.directory.cuts(), cut)
+      and @is_split_at(before, star, cut)
+  }
+}
+
+// Whether a star's page now serves just its side of a cut, and one other page serves the rest.
+spec fn GridFile.is_split_at(self, before: GridFile, star: Star, cut: Cut) -> Bool {
+  head = before.directory.owner(star.point())
+  any given: plane.Side {
+    any new_page: PageId {
+      not before.directory.serves(new_page) and every point: Point {
+        is_given = before.directory.owner(point) == head
+          and (cut.at <= point.on(cut.axis)) == (given is :high)
+        @directory.owner(point) == if is_given { new_page } else { before.directory.owner(point) }
+      }
+    }
+  }
+}
+
+spec fn GridFile.is_crowded(self, head: PageId) -> Bool {
+  @on(head).size == @disk.capacity or @disk.page(head).overflow is not none
+}
+
+spec fn GridFile.on(self, page: PageId) -> [Star] { @disk.page(page).stars }
+
+spec fn GridFile.is_counted(self, page: PageId, star: Star) -> Bool {
+  @on(page).count_of(star) == Int(@holds(star) and @home(star) == page)
+}
+
+// The index has only stored stars, and gives each a page of its point's chain.
+spec fn GridFile.is_indexed(self, star: Star) -> Bool {
+  page = @overflowed.get(name_of(star)) else return true
+  @stored(star) is not none and @chain(star.point()).has(page)
+}
+
+// The page on which a star belongs.
+spec fn GridFile.home(self, star: Star) -> PageId {
+  @overflowed.get(name_of(star)) else @directory.owner(star.point())
+}
+
+spec fn GridFile.chain(self, point: Point) -> [PageId] { @chains.get(spot_of(point)) else [] }
+
+// A page that serves a region is in use, and continues only on the chain of its stars' point.
+spec fn GridFile.is_head(self, id: PageId) -> Bool {
+  page = @disk.page(id)
+  page.is_used
+    and (page.overflow is none or (page.stars.size > 0 and @chain(page.stars[0].point()).size > 0))
+}
+
+// A point's chain starts at the page that serves it, and goes through full pages of its stars.
+spec fn GridFile.is_linked(self, point: Point) -> Bool {
+  (head, chain) = (@disk.page(@directory.owner(point)), @chain(point))
+  head.stars.size > 0
+    and are_at(head.stars, point)
+    and head.overflow == chain.get(0)
+    and every i, id in chain {
+      page = @disk.page(id)
+      page.is_used
+        and not @directory.serves(id)
+        and page.stars.size == @disk.capacity
+        and are_at(page.stars, point)
+        and page.overflow == chain.get(i + 1)
+        and every earlier in 0..i { chain[earlier] != id }
+    }
+}
+
+spec fn are_at(stars: [Star], point: Point) -> Bool {
+  every star in stars { star.point() == point }
 }
