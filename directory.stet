@@ -88,14 +88,10 @@ fn Directory.sweep(self, lines: [Size], offsets: [Size], box: ProofOnly<Box>) ->
   for line in lines { @grid.cells.prefetch(line + offsets[0]) }
   for i, line in lines {
     invariant count == kept.size <= pages.size and pages[..count] == kept
-    invariant every page: PageId { kept.count_of(page) == Int(is_swept(@box(page), box, i, 0)) }
-    invariant previous_line.size == offsets.size
-    invariant every j, page in previous_line { page == @cell_in(box, i - 1, j) }
 
     pages.grow_to(count + offsets.size, 0)
     var previous = -1
     for j, offset in offsets {
-      invariant count == kept.size <= pages.size and pages[..count] == kept
       invariant every page: PageId { kept.count_of(page) == Int(is_swept(@box(page), box, i, j)) }
       invariant previous == @cell_in(box, i, j - 1) and previous_line.size == offsets.size
       invariant every k, page in previous_line {
@@ -104,7 +100,6 @@ fn Directory.sweep(self, lines: [Size], offsets: [Size], box: ProofOnly<Box>) ->
 
       page = @grid.cells.get(line + offset)
       is_first = (page != previous) & (page != previous_line[j])
-      prove page == @cell_in(box, i, j)
       proof @sweep_step(box, i, j)
       pages[count] = page
       count += Int(is_first)
@@ -127,19 +122,14 @@ fn Directory.walk(self, window: Window) -> List<PageId> {
 
   var pages = List<PageId>(), done = 0
   @add_column(edit pages, window, window.color.low, Span.whole())
-  prove every page: PageId { pages.count_of(page) == Int(@is_reached(page, window, [])) } by {
-    @first_column(page, window)
-  }
 
   while done < pages.size {
-    invariant 0 <= done <= pages.size
     invariant every page: PageId {
       pages.count_of(page) == Int(@is_reached(page, window, pages[..done]))
     }
 
     spec (before, parent) = (pages, pages[done])
     proof once_is_not_earlier(pages, done)
-    prove @meets(parent, window)
     region = @regions[pages[done]]
     if region.color.ends_by(window.color.high) {
       @add_column(edit pages, window, region.color.high, region.brightness)
@@ -174,6 +164,8 @@ fn Directory.add_column(self, edit pages: List<PageId>, window: Window, color: F
   var brightness = max(beside.low, window.brightness.low)
   loop {
     invariant (old pages).is_prefix_of(pages)
+
+    // The pages that have been added are those that begin below this brightness.
     invariant @is_step(window, color, beside, brightness)
     invariant every page: PageId {
       pages.count_of(page)
@@ -222,18 +214,6 @@ pub fn Directory.split(edit self, page: PageId, cut: Cut, new_page: PageId) -> S
   @regions[new_page] = given
   @regions[page] = kept
   @grid.assign(given, new_page)
-  prove every other: PageId {
-    identical(
-      @region(other),
-      if other == page {
-        kept
-      } else if other == new_page {
-        given
-      } else {
-        (old self).region(other)
-      },
-    )
-  }
 
   if is_low_smaller { :low } else { :high }
 }
@@ -262,8 +242,6 @@ pub fn Directory.heirs(self, page: PageId) -> List<PageId> {
   along = axis.other()
   var pages = List<PageId>(), at = region.on(along).low
   while at < region.on(along).high {
-    invariant every heir in pages { @serves(heir) }
-
     (color, brightness) = if axis is :color { (across, at) } else { (at, across) }
     heir = @page_at(Point { color, brightness })
     pages.push(heir)
@@ -323,22 +301,9 @@ fn Directory.hand_over(edit self, page: PageId, edge: Edge, heir: PageId) {
   (strip, stretched, rest) = stretch(own, region, edge)
   proof @region_fits(page)
   proof @region_fits(heir)
-  prove @grid.fits(strip) by { cases edge.axis }
   @grid.assign(strip, heir)
   @regions[heir] = stretched
   @regions[page] = rest
-  prove every other: PageId {
-    identical(
-      @region(other),
-      if other == page {
-        rest
-      } else if other == heir {
-        stretched
-      } else {
-        (old self).region(other)
-      },
-    )
-  }
 }
 
 // Whether a region touches a neighbor's edge, from that edge's low end and not past its high end.
@@ -362,8 +327,6 @@ fn stretch(own: Region, neighbor: Region, edge: Edge) -> (Region, Region, Region
     is_in(point, result.1) == (is_in(point, own) or is_in(point, result.0))
       and is_in(point, neighbor) == (is_in(point, result.0) or is_in(point, result.2))
       and not (is_in(point, result.0) and is_in(point, result.2))
-  } by {
-    cases edge.axis, edge.side
   }
 
   (axis, along) = (edge.axis, edge.axis.other())
@@ -444,6 +407,4 @@ pub proof fn Directory.owners_meet(self, window: Window) {
 pub proof fn Directory.equal_points(self, a: Point, b: Point) {
   require a == b
   claim @owner(a) == @owner(b)
-
-  prove is_in(b, @region(@owner(a)))
 }

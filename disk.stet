@@ -279,7 +279,6 @@ inline fn Disk.collect(
 
   var first = 0
   while first < size {
-    invariant first >= 0
     invariant identical(found, old found + within(stars[..min(first, size)], window))
 
     var wanted = @wanted_slots(page, first, size, is_wanted)
@@ -292,9 +291,6 @@ inline fn Disk.collect(
       }
 
       slot = first + masks.first_set_bit(wanted)
-      prove every skipped in next..slot { not is_within(stars[skipped].point(), window) } by {
-        prove not has_bit(wanted, skipped - first)
-      }
 
       proof skip_outside(stars, window, next, slot)
       proof within_next(stars, window, slot)
@@ -305,11 +301,8 @@ inline fn Disk.collect(
 
     prove every skipped in next..min(first + lanes, size) {
       not is_within(stars[skipped].point(), window)
-    } by {
-      prove not has_bit(wanted, skipped - first)
     }
 
-    proof skip_outside(stars, window, next, min(first + lanes, size))
     first += lanes
   }
 }
@@ -334,10 +327,7 @@ pub inline fn Disk.collect_at(
   match @headers[page] {
     :packed(size, frame) => {
       @prefetch(page)
-      if not frame.holds(point) {
-        proof skip_outside(@page(page).stars, window, 0, size)
-        return
-      }
+      if not frame.holds(point) { return }
 
       // A packed page has no minus zero.
       stored = plane.without_minus_zero(point)
@@ -386,13 +376,11 @@ pub simd fn Disk.collect_inside(
   most = pages.sum(page => @size(page))
   found.reserve_exact(most)
   for index, page in pages {
-    invariant reads == old reads + index
     invariant identical(found, @stars_within(pages[..index], window))
 
     if pages.get(index + pages_ahead) is some(later) { @prefetch(later) }
     reads += 1
     if covers(window, @bounds(page)) {
-      proof all_within(@page(page).stars, window)
       @add_all(page, edit decoder, edit found)
     } else {
       @add_inside(page, window, edit decoder, edit found)
@@ -430,14 +418,10 @@ simd fn Disk.add_all(self, page: PageId, edit decoder: Decoder, edit found: List
       for slot, key in keys {
         invariant identical(found, old found + stars[..slot])
 
-        prove identical(decoder.star(ids[slot], key), stars[slot])
         found.push(decoder.star(ids[slot], key))
       }
     }
-    :plain(block) => {
-      prove identical(@stars_in(block), stars)
-      found.extend(@stars_in(block))
-    }
+    :plain(block) => found.extend(@stars_in(block))
     :empty => {}
   }
 }
@@ -455,10 +439,7 @@ simd fn Disk.add_inside(
 
   match @headers[page] {
     :packed(size, frame) => {
-      range = frame.keys_in(window) else {
-        proof skip_outside(stars, window, 0, size)
-        return
-      }
+      range = frame.keys_in(window) else return
 
       decoder.load(frame)
       start = @start_of(page)
@@ -472,10 +453,7 @@ simd fn Disk.add_inside(
         edit found,
       )
     }
-    :plain(block) => {
-      prove identical(@stars_in(block), stars)
-      plane.collect_inside(@stars_in(block), window, edit found)
-    }
+    :plain(block) => plane.collect_inside(@stars_in(block), window, edit found)
     :empty => {}
   }
 }
@@ -581,7 +559,6 @@ pub fn Disk.swap_remove(edit self, page: PageId, slot: Size) {
 
   @keys[start + slot] = @keys[start + last]
   @contents = proof_only(@contents.with_item_at(page, before.minus(slot).stars))
-  prove @is_stored(page)
 }
 
 // Replaces all that a page holds.
@@ -650,8 +627,6 @@ inline fn Disk.divide_packed(
   for slot, star in stars {
     invariant identical(gone, on_side(stars[..slot], cut, side))
     invariant identical(kept, on_side(stars[..slot], cut, side.opposite()))
-    invariant gone.size == moved and kept.size == slot - moved
-    invariant @keys.size == keys.size and @ids.size == ids.size
     invariant every at in 0..keys.size {
       start <= at < start + slot or other_start <= at < other_start + slot or @keys[at] == keys[at]
     }
@@ -660,6 +635,7 @@ inline fn Disk.divide_packed(
       start <= at < start + slot or other_start <= at < other_start + slot or @ids[at] == ids[at]
     }
 
+    // Each side's stars so far are at the start of its page.
     invariant are_packed(gone, frame, @keys, @ids, other_start)
     invariant are_packed(kept, frame, @keys, @ids, start)
 
@@ -698,17 +674,7 @@ inline fn shrunk_header(
 
   if size == 0 { return :empty }
 
-  own = keys[start..][..size]
-  prove every slot, key in own { frame.has(key) } by {
-    prove is_packed(stars[slot], frame, keys, ids, start + slot)
-  }
-
-  shrunk = frame.shrunk_to(own)
-  prove every slot, star in stars { is_packed(star, shrunk, keys, ids, start + slot) } by {
-    prove shrunk.agrees_on(own[slot], frame)
-  }
-
-  :packed(u16(size), shrunk)
+  :packed(u16(size), frame.shrunk_to(keys[start..][..size]))
 }
 
 fn Disk.store(edit self, page: PageId, stars: [Star], overflow: PageId?, bounds: Window) {
@@ -735,20 +701,13 @@ inline fn Disk.store_packed(edit self, page: PageId, stars: [Star], frame: Frame
 
   start = @start_of(page)
   @ids.grow_to(start + @capacity, 0)
-  spec ids = @ids
   for slot, star in stars {
-    invariant same_outside(@keys, old @keys, start, @capacity)
-    invariant same_outside(@ids, ids, start, @capacity) and @ids.size == ids.size
-    invariant @keys.size == old @keys.size
-    invariant every done in 0..slot { is_packed(stars[done], frame, @keys, @ids, start + done) }
-
     @keys[start + slot] = frame.key_of(star.point())
     @ids[start + slot] = u32(star.id)
   }
 
   @headers[page] = :packed(u16(stars.size), frame)
   @contents = proof_only(@contents.with_item_at(page, stars))
-  prove @is_stored(page)
 }
 
 inline fn Disk.store_plain(edit self, page: PageId, stars: [Star], header: Block) {
@@ -762,20 +721,12 @@ inline fn Disk.store_plain(edit self, page: PageId, stars: [Star], header: Block
   })
 
   block = @allocate_block()
-  spec before = self
   (start, whole_start) = (@start_of(page), @start_of(block))
-  for slot, star in stars {
-    invariant same_outside(@keys, before.keys, start, @capacity) and @keys.size == before.keys.size
-    invariant every done in 0..slot { @keys[start + done] == hash_of(stars[done].point()) }
-
-    @keys[start + slot] = hash_of(star.point())
-  }
-
+  for slot, star in stars { @keys[start + slot] = hash_of(star.point()) }
   @whole_stars[whole_start..][..stars.size].copy_from(stars)
   @blocks[block] = header
   @headers[page] = :plain(block)
   @contents = proof_only(@contents.with_item_at(page, stars))
-  prove @is_stored(page)
 }
 
 fn Disk.allocate_block(edit self) -> BlockId {

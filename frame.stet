@@ -79,14 +79,7 @@ pub fn Frame.around(stars: [Star], bounds: Window) -> Frame? {
 
   color = try fit(bounds.color, stars, :color)
   brightness = try fit(bounds.brightness, stars, :brightness)
-  frame = Frame.of(color, brightness)
-  prove every star in stars {
-    if is_inside(star, bounds) { frame.gives_back(star.point()) }
-  } by {
-    gives_back_both(frame, star.point())
-  }
-
-  frame
+  Frame.of(color, brightness)
 }
 
 // Uses the fewest places that will do.
@@ -168,7 +161,6 @@ pub inline fn Frame.admit(edit self, point: Point) -> Bool {
   color = @color().widened(point.color) else return false
   brightness = @brightness().widened(point.brightness) else return false
   self = Frame.of(color, brightness)
-  proof gives_back_both(self, point)
   true
 }
 
@@ -202,9 +194,8 @@ inline fn Fit.shrunk(self, keys: [Key], byte_of: fn(Key) -> u8) -> Fit {
   claim result.is_narrow() and every key in keys { result.agrees_on(byte_of(key), self) }
 
   var least: u8 = 255, most: u8 = 0
-  for at, key in keys {
+  for key in keys {
     invariant most <= @width
-    invariant every done in keys[..at] { least <= @offset_of(byte_of(done)) <= most }
 
     offset = @offset_of(byte_of(key))
     (least, most) = (min(least, offset), max(most, offset))
@@ -265,9 +256,6 @@ inline fn Fit.bytes_in(self, range: Range) -> ByteRange? {
   (near_low, near_high) = (@tick_near(range.low), @tick_near(range.high))
   first = near_low + Int(value_of(near_low, @places) < range.low)
   last = near_high - Int(value_of(near_high, @places) > range.high)
-  prove every ticks in Int(@low)..=Int(@low) + @width {
-    (first <= ticks <= last) == range.has(value_of(ticks, @places))
-  }
 
   if first > last { return none }
   ByteRange { low: u16(u8.wrap(first)), width: u16(last - first) }
@@ -356,9 +344,6 @@ inline fn Values.load(edit self, fit: Fit) {
     prove (ticks >> 4) & 15 == Int(byte) / run
     name = @runs[(ticks >> 4) & 15]
     prove name == (ticks >> 4) * run + fit.places
-    prove name.floor_mod(run) == fit.places
-    prove is_run(@by_byte, Int(byte) / run, name)
-    prove name - fit.places + Int(byte) % run == ticks
   }
 }
 

@@ -93,13 +93,6 @@ fn Grid.add_line(edit self, cut: Cut) {
   proof @spare_line_is_unused(cut.axis)
   copy_line(edit @cells, old_line, new_line, @scales.on(cut.axis.other()).offsets)
   @scales.on(cut.axis).add(cut.at)
-  prove every point: Point { @owner(point) == (old self).owner(point) } by {
-    cases cut.axis
-    across = (old self).scales.on(cut.axis.other()).offset(point.on(cut.axis.other()))
-    line = (old self).scales.on(cut.axis).offset(point.on(cut.axis))
-    prove @cells.page(line + across) == (old self).cells.page(line + across)
-    prove @cells.page(new_line + across) == (old self).cells.page(old_line + across)
-  }
 }
 
 fn copy_line(edit cells: Cells, from: Size, to: Size, offsets: [Size]) {
@@ -109,11 +102,7 @@ fn copy_line(edit cells: Cells, from: Size, to: Size, offsets: [Size]) {
     if is_off_line(at, to, offsets) { cells.page(at) == (old cells).page(at) }
   }
 
-  for done, offset in offsets {
-    invariant every other in offsets[..done] {
-      cells.page(to + other) == (old cells).page(from + other)
-    }
-
+  for offset in offsets {
     invariant every at: Int {
       if is_off_line(at, to, offsets) { cells.page(at) == (old cells).page(at) }
     }
@@ -138,22 +127,13 @@ fn Grid.drop_line(edit self, axis: Axis, index: Int) {
   claim every point: Point { @owner(point) == (old self).owner(point) }
 
   (kept, gone) = (@scales.on(axis).offsets[index], @scales.on(axis).offsets[index + 1])
-  for done, offset in @scales.on(axis.other()).offsets {
-    invariant every other in @scales.on(axis.other()).offsets[..done] {
-      @cells.page(kept + other) == @cells.page(gone + other)
-    }
-
+  for offset in @scales.on(axis.other()).offsets {
     if @cells.get(kept + offset) != @cells.get(gone + offset) {
       panic("no page ends at a cut that's dropped")
     }
   }
 
   @scales.on(axis).remove(index)
-  prove every point: Point { @owner(point) == (old self).owner(point) } by {
-    cases axis
-    across = (old self).scales.on(axis.other()).offset(point.on(axis.other()))
-    prove @cells.page(kept + across) == @cells.page(gone + across)
-  }
 }
 
 // Builds the table again, in the order of the scales and with some spare room on each axis.
@@ -203,10 +183,7 @@ pub fn Grid.assign(edit self, region: Region, page: PageId) {
   offsets = @scales.brightness.offsets_in(region.brightness)
   spec (left, bottom) =
     (@scales.color.first(region.color), @scales.brightness.first(region.brightness))
-  proof @cells_are_apart()
   for i, line in lines {
-    invariant is_painted(@scales, @cells, old @cells, page, left, bottom, i, 0, offsets.size)
-
     for j, offset in offsets {
       invariant is_painted(@scales, @cells, old @cells, page, left, bottom, i, j, offsets.size)
 
@@ -236,9 +213,7 @@ pub fn Scale.cuts(self) -> [F64] {
 inline fn Scale.interval_at(self, value: F64) -> Int {
   claim result == interval_of(@cuts(), value)
 
-  interval = @ruler.interval_at(value)
-  proof ruler.interval_is_unique(@cuts(), value, interval)
-  interval
+  @ruler.interval_at(value)
 }
 
 pub inline fn Scale.offset_at(self, value: F64) -> Size {
@@ -287,8 +262,6 @@ fn Scale.add(edit self, cut: F64) {
   @offsets.insert(interval + 1, line)
   prove every value: F64 {
     interval_of(@ruler.cuts(), value) == interval_of((old self).cuts(), value) + Int(cut <= value)
-  } by {
-    one_more_cut((old self).cuts(), @ruler.cuts(), interval, value)
   }
 }
 
@@ -305,12 +278,6 @@ fn Scale.remove(edit self, index: Int) {
   @ruler.remove(index)
   @uses.remove(index)
   @offsets.remove(index + 1)
-  prove every value: F64 {
-    interval_of((old self).cuts(), value)
-      == interval_of(@ruler.cuts(), value) + Int((old self).cuts()[index] <= value)
-  } by {
-    one_more_cut(@ruler.cuts(), (old self).cuts(), index, value)
-  }
 }
 
 // The spare room is in proportion to the size, so repacking costs each new cut a few lines' worth.

@@ -73,6 +73,8 @@ pub inline fn Ruler.interval_at(self, value: F64) -> Int {
   bucket = @buckets.at(value)
   (first, end) = (Int(@cuts_before[bucket]), Int(@cuts_before[bucket + 1]))
   proof buckets_ascend(@buckets)
+
+  // Only the cuts in the value's own bucket can be on either side of it.
   prove every i in 0..first { @marks[i] <= value }
   prove every i in end..@marks.size { not (@marks[i] <= value) }
   if end - first > glance { return @search(value, first, end) }
@@ -101,7 +103,6 @@ pub fn Ruler.add(edit self, cut: F64) {
   @marks.insert(@interval_at(cut), cut)
   bucket = @buckets.at(cut)
   for edit count in @cuts_before[bucket + 1..] { count += 1 }
-  prove every b, count in @cuts_before { count == (old @cuts_before)[b] + Int(b > bucket) }
   prove every b, count in old @cuts_before {
     if b > bucket { count >= index } else { count <= index }
   }
@@ -111,7 +112,6 @@ pub fn Ruler.remove(edit self, index: Int) {
   require 0 <= index < @cuts().size
   claim identical(@cuts(), (old self).cuts().without(index))
 
-  proof buckets_ascend(@buckets)
   cut = @marks.remove(index)
   for edit count in @cuts_before[@buckets.at(cut) + 1..] { count -= 1 }
 }
@@ -147,9 +147,6 @@ pub spec fn interval_of(cuts: [F64], value: F64) -> Int {
 pub proof fn interval_is_unique(cuts: [F64], value: F64, interval: Int) {
   require are_cuts(cuts), is_interval(cuts, value, interval)
   claim interval == interval_of(cuts, value)
-
-  if interval > 0 { prove cuts[interval - 1] <= value }
-  if interval < cuts.size { prove not (cuts[interval] <= value) }
 }
 
 pub proof fn intervals_ascend(cuts: [F64], a: F64, b: F64) {

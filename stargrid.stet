@@ -124,7 +124,6 @@ pub simd fn GridFile.lookup(self, color: F64, brightness: F64) -> Found {
   var stars = List<Star>(), pages_read: Size = 0
   var next: PageId? = head
   while next is some(id) {
-    invariant pages_read <= pages.size
     invariant identical(stars, @disk.stars_within(pages[..pages_read], window))
     invariant next == if pages_read > 0 and stars.size == 0 { none } else { pages.get(pages_read) }
     invariant if pages_read > 1 { stars.size > 0 and @chain(point).size > 0 }
@@ -352,8 +351,6 @@ fn GridFile.split_page(edit self, id: PageId, residents: [Star], newcomer: Star,
 
   prove every page: PageId {
     if @directory.serves(page) { @is_head(page) }
-  } by {
-    cases page == id, page == new_id
   }
 
   prove every point: Point {
@@ -536,8 +533,6 @@ fn GridFile.promote(edit self, next: PageId, head: PageId, gone: ProofOnly<Star>
       @directory.equal_points(star.point(), (old self).on(head)[0].point())
       prove @home(star) == head
     }
-
-    cases page == head, page == next
   }
 
   prove every star: Star { @is_indexed(star) } by {
@@ -570,18 +565,9 @@ fn GridFile.promote(edit self, next: PageId, head: PageId, gone: ProofOnly<Star>
   prove every point: Point {
     if @chain(point).size > 0 { @is_linked(point) }
   } by {
-    before = (old self).chain(point)
-    @directory.owners_serve()
     prove (old self).is_linked(point)
     if spot_of(point) == spot_of(gone.point()) {
       @directory.equal_points((old self).on(head)[0].point(), point)
-      prove before == [next] + @chain(point)
-      prove every i, page in @chain(point) {
-        page == before[i + 1] and page != next and page != head
-      }
-    } else {
-      prove @chain(point) == before and @directory.owner(point) != head
-      prove every page in before { page != next and page != head }
     }
   }
 }
@@ -609,10 +595,6 @@ fn GridFile.merge(edit self, id: PageId, heirs: [PageId]) {
 
   @directory.dissolve(id, heirs)
   proof @directory.owners_serve()
-  prove every slot, star in @on(id) { heirs.has(@directory.owner(star.point())) } by {
-    (old self).is_at_home(id, slot)
-    (old self).home_is_sound(star)
-  }
 
   spec before = @disk
   if @disk.size(id) > 0 {
@@ -627,7 +609,6 @@ fn GridFile.merge(edit self, id: PageId, heirs: [PageId]) {
     (old self).home_is_sound(star)
     prove (old self).is_counted(page, star) and (old self).is_counted(id, star)
     count_served(before.page(id).stars, @directory, page, star)
-    cases page == id
   }
 }
 

@@ -42,11 +42,7 @@ proof fn Directory.cells_are_whole(self, page: PageId, axis: Axis, a: F64, b: F6
     Point { ..corner, brightness: b }
   }
 
-  prove @grid.owner(one) == @grid.owner(two) by { cases axis }
-  if region.on(axis).has(a) {
-    prove is_in(one, region)
-    prove is_in(two, region)
-  }
+  prove @grid.owner(one) == @grid.owner(two)
 }
 
 // The lowest value in an interval.
@@ -158,26 +154,16 @@ proof fn Directory.cell_is_in_box(self, i: Int, j: Int, page: PageId) {
   }
 
   prove @grid.owner(point) == @grid.cell(i, j)
-  prove (@grid.owner(point) == page) == is_in(point, @region(page))
   if is_proper(@region(page)) {
     @region_fits(page)
     scales.color.span_is_intervals(@region(page).color, point.color)
     scales.brightness.span_is_intervals(@region(page).brightness, point.brightness)
-  } else {
-    @nowhere_has_no_cells(page)
   }
 }
 
 proof fn Directory.nowhere_has_no_cells(self, page: PageId) {
   require not is_proper(@region(page))
   claim @box(page).left == @box(page).right
-
-  cuts = @grid.scales.color.cuts()
-  ruler.interval_is_unique(
-    cuts,
-    @region(page).color.low,
-    interval_of(cuts, @region(page).color.high),
-  )
 }
 
 proof fn Directory.sweep_step(self, box: Box, i: Int, j: Int) {
@@ -204,7 +190,6 @@ proof fn Directory.boxes_meet(self, page: PageId, window: Window) {
   if is_proper(@region(page)) {
     @region_fits(page)
     intervals_meet(@grid.scales.color, @region(page).color, window.color)
-    intervals_meet(@grid.scales.brightness, @region(page).brightness, window.brightness)
   } else {
     @nowhere_has_no_cells(page)
   }
@@ -218,14 +203,7 @@ proof fn intervals_meet(scale: grid.Scale, span: Span, range: plane.Range) {
 
   claim span_meets(span, range) == (max(scale.first(span), low) < min(scale.end(span), high + 1))
 
-  scale.span_is_intervals(span, span.low)
-  scale.span_is_intervals(span, range.low)
-  scale.span_is_intervals(span, range.high)
   ruler.intervals_ascend(scale.cuts(), range.low, range.high)
-  ruler.intervals_ascend(scale.cuts(), range.low, span.low)
-  ruler.intervals_ascend(scale.cuts(), span.low, range.high)
-  ruler.intervals_ascend(scale.cuts(), range.high, span.low)
-  ruler.intervals_ascend(scale.cuts(), span.high, range.low)
 }
 
 // Walking
@@ -278,17 +256,6 @@ proof fn Directory.column_step(self, window: Window, color: F64, beside: Span, b
   }
 
   claim is_last or @is_step(window, color, beside, span.high)
-
-  prove is_in(Point { color, brightness }, @region(here))
-  if not is_last {
-    next = @grid.owner(Point { color, brightness: span.high })
-    prove is_in(Point { color, brightness: span.high }, @region(next))
-    low = @region(next).brightness.low
-    shared = Point { color, brightness: if low > span.low { low } else { span.low } }
-    prove if low < span.high {
-      is_in(shared, @region(here)) and is_in(shared, @region(next))
-    }
-  }
 }
 
 // The page that's beside a page's lowest corner in a window.
@@ -316,11 +283,6 @@ spec fn just_below(value: F64) -> F64 {
 spec fn Directory.is_reached(self, page: PageId, window: Window, left: [PageId]) -> Bool {
   @meets(page, window)
     and (@region(page).color.low <= window.color.low or left.has(@parent(page, window)))
-}
-
-proof fn Directory.first_column(self, page: PageId, window: Window) {
-  require is_forward(window)
-  claim @is_in_column(page, window, window.color.low, Span.whole()) == @is_reached(page, window, [])
 }
 
 proof fn Directory.next_column(self, page: PageId, parent: PageId, window: Window) {
@@ -360,20 +322,11 @@ proof fn Directory.all_are_reached(self, page: PageId, window: Window, pages: [P
     )
     prove @meets(parent, window)
     @region_fits(page)
-    @grid.scales.color.span_is_intervals(span, @region(parent).color.low)
-    @grid.scales.color.span_is_intervals(span, span.low)
-    ruler.intervals_ascend(@grid.scales.color.cuts(), @region(parent).color.low, span.low)
     @all_are_reached(parent, window, pages)
-    count_of_positive(pages, parent)
   }
 }
 
 proof fn once_is_not_earlier(pages: [PageId], at: Int) {
   require 0 <= at < pages.size, pages.count_of(pages[at]) <= 1
   claim pages.count_of(pages[at]) == 1 and not pages[..at].has(pages[at])
-
-  prove pages == pages[..at] + pages[at..]
-
-  count_of_positive(pages[..at], pages[at])
-  count_of_positive(pages[at..], pages[at])
 }

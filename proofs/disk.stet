@@ -63,13 +63,6 @@ spec fn owns_blocks(headers: [Header], vacant: [BlockId]) -> Bool {
   }
 }
 
-// Whether a list has grown or changed only in one run of items.
-spec fn same_outside<T: Exact>(now: [T], before: [T], start: Int, count: Int) -> Bool {
-  now.size >= before.size and every at in 0..before.size {
-    start <= at < start + count or identical(now[at], before[at])
-  }
-}
-
 // Where the keys, ids or stars of a page or a block begin.
 spec fn run_start(number: Int, capacity: Int) -> Int {
   opaque
@@ -97,7 +90,6 @@ proof fn Disk.finds_by_key(self, page: PageId, point: Point) {
   }
 
   if page < @headers.size {
-    prove @is_stored(page)
     if @headers[page] is :packed(size, frame) {
       prove every slot, star in @page(page).stars {
         (star.point() == point) == (frame.holds(point) and frame.key_of(point) == @key(page, slot))
@@ -127,10 +119,7 @@ proof fn skip_outside(stars: [Star], window: Window, from: Int, to: Int) {
   require every slot in from..to { not is_within(stars[slot].point(), window) }
   claim identical(within(stars[..to], window), within(stars[..from], window))
 
-  if from < to {
-    skip_outside(stars, window, from, to - 1)
-    within_next(stars, window, to - 1)
-  }
+  if from < to { skip_outside(stars, window, from, to - 1) }
 }
 
 proof fn within_next(stars: [Star], window: Window, slot: Int) {
@@ -140,9 +129,4 @@ proof fn within_next(stars: [Star], window: Window, slot: Int) {
     within(stars[..slot], window)
       + if is_within(stars[slot].point(), window) { [stars[slot]] } else { [] },
   )
-}
-
-proof fn all_within(stars: [Star], window: Window) {
-  require every star in stars { is_within(star.point(), window) }
-  claim identical(within(stars, window), stars)
 }

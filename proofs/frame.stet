@@ -37,7 +37,6 @@ proof fn is_in_range(fit: Fit, byte: u8) {
   require fit.is_narrow(), fit.has(byte)
   claim fit.range().has(fit.value(byte))
 
-  values_ascend(fit.low, i32(fit.ticks(byte)), fit.places)
   values_ascend(i32(fit.ticks(byte)), i32(fit.low + fit.width), fit.places)
 }
 
@@ -48,12 +47,6 @@ proof fn exact_is_given_back(fit: Fit, value: F64) {
   ticks = nearest_ticks(value, fit.places)
   values_ascend(fit.low, ticks, fit.places)
   values_ascend(ticks, i32(fit.low + fit.width), fit.places)
-  prove fit.ticks(fit.byte_of(value)) == ticks
-}
-
-proof fn gives_back_both(frame: Frame, point: Point) {
-  require frame.color().gives_back(point.color), frame.brightness().gives_back(point.brightness)
-  claim frame.gives_back(point)
 }
 
 proof fn byte_is_value(fit: Fit, byte: u8, value: F64) {
@@ -75,8 +68,6 @@ proof fn no_minus_zero(ticks: i32, places: Places) {
   claim identical(value_of(ticks, places) + 0.0, value_of(ticks, places))
 
   values_ascend(ticks, 0, places)
-  values_ascend(0, ticks, places)
-  prove identical(value_of(0, places), 0.0) by { cases places }
 }
 
 // A value on one side of a tick is never rounded to the other side.

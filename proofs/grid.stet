@@ -9,21 +9,6 @@ spec fn are_apart(offsets: [Size], stride: Int, end: Int) -> Bool {
   }
 }
 
-proof fn Grid.cells_are_apart(self) {
-  spec lines = @scales.color.offsets
-  spec offsets = @scales.brightness.offsets
-  claim every offset in offsets { offset < @scales.color.stride }
-  claim every a in 0..lines.size {
-    every b in 0..lines.size {
-      a == b or (lines[a] - lines[b]).abs() >= @scales.color.stride
-    }
-  }
-
-  claim every a in 0..offsets.size {
-    every b in 0..offsets.size { a == b or offsets[a] != offsets[b] }
-  }
-}
-
 spec fn is_off_line(at: Int, line: Int, offsets: [Size]) -> Bool {
   every offset in offsets { at != line + offset }
 }
@@ -39,11 +24,7 @@ proof fn Grid.spare_line_is_unused(self, axis: Axis) {
     every offset in offsets {
       is_off_line(line + offset, scale.lines_used * scale.stride, offsets)
     }
-  } by {
-    cases axis
   }
-
-  @cells_are_apart()
 }
 
 // Whether the first cells of line i are in a new table, from `start` on.
@@ -70,15 +51,4 @@ spec fn is_painted(
       cells.page(line + offset) == if is_done { page } else { before.page(line + offset) }
     }
   }
-}
-
-proof fn one_more_cut(fewer: [F64], more: [F64], index: Int, value: F64) {
-  require are_cuts(fewer), are_cuts(more), 0 <= index < more.size
-  require identical(fewer, more.without(index))
-  claim interval_of(more, value) == interval_of(fewer, value) + Int(more[index] <= value)
-  claim (more[index] <= value) == (interval_of(more, value) > index)
-
-  interval = interval_of(more, value)
-  prove ruler.is_interval(fewer, value, interval - Int(more[index] <= value))
-  ruler.interval_is_unique(fewer, value, interval - Int(more[index] <= value))
 }

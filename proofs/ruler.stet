@@ -17,11 +17,11 @@ proof fn later_bucket(buckets: Buckets, a: F64, b: F64) {
 
   (x, y, scale) = (a - buckets.origin, b - buckets.origin, buckets.per_unit)
   prove x <= y
+
+  // Zero times infinity is NaN, but then the lesser value is in the first bucket.
   if scale == 0.0 {
     prove not (x * scale > 0.0)
-  } else if scale.is_finite() {
-    prove x * scale <= y * scale
-  } else if x > 0.0 {
+  } else if scale.is_finite() or x > 0.0 {
     prove x * scale <= y * scale
   } else {
     prove not (x * scale > 0.0)

@@ -81,21 +81,14 @@ proof fn GridFile.chain_matches_together(self, head: PageId, point: Point) {
   if on_head == 0 {
     prove every star: Star { not (@holds(star) and is_within(star.point(), window)) } by {
       @directory.equal_points(star.point(), point)
-      @home_is_sound(star)
       count_within_page(@on(head), window, star)
       if @chain(star.point()).size > 0 { all_are_at(@on(head), point) }
     }
   } else if pages.size > 1 {
     first = @on(head)[0].point()
-    @directory.owners_serve()
     @head_is_linked(head)
     prove first == point by { prove @on(head).has(plane.within(@on(head), window)[0]) }
-    prove every i in 1..pages.size {
-      plane.within(@on(pages[i]), window).size == @disk.capacity
-    } by {
-      prove pages[i] == @chain(first)[i - 1]
-      all_are_at(@on(pages[i]), point)
-    }
+    prove every i in 1..pages.size { plane.within(@on(pages[i]), window).size == @disk.capacity }
   }
 }
 
@@ -142,9 +135,6 @@ proof fn some_are_apart(stars: [Star], cut: Cut) {
 proof fn GridFile.is_at_home(self, page: PageId, slot: Int) {
   require 0 <= slot < @on(page).size
   claim @holds(@on(page)[slot]) and @home(@on(page)[slot]) == page
-
-  count_of_identical(@on(page), @on(page)[slot])
-  prove @is_counted(page, @on(page)[slot])
 }
 
 // A star's page is in use. It serves the star's point, or else it's on that point's chain.
@@ -155,8 +145,6 @@ proof fn GridFile.home_is_sound(self, star: Star) {
   claim if @overflowed.has(name_of(star)) {
     @chain(star.point()).has(home) and @is_linked(star.point()) and are_at(@on(home), star.point())
   }
-
-  @directory.owners_serve()
 }
 
 proof fn GridFile.is_named_at_home(self, page: PageId, star: Star) {
@@ -164,12 +152,6 @@ proof fn GridFile.is_named_at_home(self, page: PageId, star: Star) {
   claim is_named(@on(page), name_of(star)) == (@home(star) == page)
 
   count_of_identical(@on(page), star)
-  prove @is_counted(page, star)
-  prove every slot, other in @on(page) {
-    if name_of(other) == name_of(star) { identical(other, star) }
-  } by {
-    @is_at_home(page, slot)
-  }
 }
 
 // A head that has overflow pages is the start of its first star's chain.
@@ -178,9 +160,6 @@ proof fn GridFile.head_is_linked(self, head: PageId) {
   claim @on(head).size > 0
   claim @chain(@on(head)[0].point()).size > 0 and @is_linked(@on(head)[0].point())
   claim @directory.owner(@on(head)[0].point()) == head
-
-  @is_at_home(head, 0)
-  @home_is_sound(@on(head)[0])
 }
 
 proof fn GridFile.is_listed_once(self, head: PageId, page: PageId) {
@@ -190,12 +169,7 @@ proof fn GridFile.is_listed_once(self, head: PageId, page: PageId) {
   if @disk.page(head).overflow is not none {
     @head_is_linked(head)
     point = @on(head)[0].point()
-    distinct_count(@chain(point), page)
-    count_of_positive(@chain(point), page)
-    if @chain(point).has(page) {
-      prove not @directory.serves(page) and @on(page).size > 0 and @on(page)[0].point() == point
-      @directory.equal_points(@on(page)[0].point(), point)
-    }
+    if @chain(point).has(page) { @directory.equal_points(@on(page)[0].point(), point) }
   }
 }
 
@@ -207,32 +181,13 @@ proof fn GridFile.is_in_chain(self, head: PageId, star: Star) {
   @home_is_sound(star)
   @is_listed_once(head, home)
   count_of_positive(@pages_from(head), home)
-  if @overflowed.has(name_of(star)) {
-    prove @on(home).size > 0 and @on(home)[0].point() == star.point()
-    @directory.equal_points(@on(home)[0].point(), star.point())
-    if @directory.owner(star.point()) == head {
-      prove @pages_from(head) == [head] + @chain(star.point())
-    }
-  }
+  if @overflowed.has(name_of(star)) { @directory.equal_points(@on(home)[0].point(), star.point()) }
 }
 
 proof fn GridFile.chain_is_short(self, point: Point) {
   claim @chain(point).size <= 1 << 32
 
   pigeonhole_in_range(@chain(point), id => Int(id), 0, 1 << 32)
-}
-
-proof fn distinct_count(pages: [PageId], page: PageId) {
-  require every j, one in pages {
-    every i in 0..j { pages[i] != one }
-  }
-
-  claim pages.count_of(page) <= 1
-
-  if pages.size > 0 {
-    distinct_count(pages[..pages.size - 1], page)
-    count_of_positive(pages[..pages.size - 1], page)
-  }
 }
 
 proof fn all_are_at(stars: [Star], point: Point) {
@@ -276,10 +231,6 @@ spec fn is_group(group: List<Star>?, stars: [Star]) -> Bool {
 proof fn GridFile.is_unnamed(self, page: PageId, star: Star) {
   require @stored(star) is none
   claim not is_named(@on(page), name_of(star))
-
-  prove every slot, other in @on(page) { name_of(other) != name_of(star) } by {
-    @is_at_home(page, slot)
-  }
 }
 
 // No cut separates stars that are at one point.
