@@ -1,0 +1,170 @@
+// Stores a new star, and splits or overflows its page if that has no room.
+
+part of stargrid
+
+fn GridFile.has(edit self, head: PageId, star: Star) -> Bool {
+  proved require head == @directory.owner(star.point())
+  claim identical(self, GridFile { ..old self, update_reads: @update_reads })
+  claim result == (@stored(star) is not none)
+
+  proof @is_on_head(head, star)
+  @disk.find(head, star, edit @update_reads) is not none
+    or (@disk.overflow(head) is not none and @overflowed.has(key_of(star)))
+}
+
+inline fn GridFile.add_to_chain(edit self, head: PageId, star: Star) {
+  proved require @may_add(head, star)
+  claim @has_gained(old self, star) and @size == old @size and @is_split_well(old self, star)
+
+  if not @disk.append_packed(head, star) {
+    may_join = @disk.overflow(head) is none or @disk.star(head, 0).point() == star.point()
+    if not may_join or @disk.size(head) == @disk.capacity { return @make_room(head, star) }
+    @disk.append(head, star)
+  }
+
+  @catalog = proof_only(@catalog.with_entry(name_of(star), star))
+}
+
+// Stores a head's stars and a newcomer on two pages.
+fn GridFile.make_room(edit self, id: PageId, newcomer: Star) {
+  proved require @may_add(id, newcomer) and @is_crowded(id)
+  proved require @on(id).size == @disk.capacity or @on(id)[0].point() != newcomer.point()
+  claim @has_gained(old self, newcomer)
+    and @size == old @size
+    and @is_split_well(old self, newcomer)
+
+  var stars = @disk.stars(id)
+  stars.push(newcomer)
+  residents = stars[..stars.size - 1]
+  proof @disk.pages_are_sound()
+  prove identical(residents, @on(id))
+  prove split.are_finite(stars)
+  prove split.in_order(@directory.cuts().color) and split.in_order(@directory.cuts().brightness)
+  match split.choose(stars, @directory.cuts()) {
+    some(cut) => {
+      proof some_are_apart(stars, cut)
+      proof if @disk.page(id).overflow is not none { @head_is_linked(id) }
+      @split_page(id, residents, newcomer, cut)
+    }
+    none => @overflow_page(id, residents, newcomer)
+  }
+}
+
+fn GridFile.split_page(edit self, id: PageId, residents: [Star], newcomer: Star, cut: Cut) {
+  proved require @may_add(id, newcomer) and identical(residents, @on(id)) and residents.size > 0
+  proved require @disk.page(id).overflow is none
+    or cut.side_of(newcomer) != cut.side_of(residents[0])
+  claim @has_gained(old self, newcomer) and @size == old @size
+  claim @is_split_at(old self, newcomer, cut)
+
+  new_id = @disk.allocate()
+  given = @directory.split(id, cut, new_id)
+  @disk.divide(id, residents, new_id, cut, given)
+  @disk.append(if cut.side_of(newcomer) == given { new_id } else { id }, newcomer)
+  @catalog = proof_only(@catalog.with_entry(name_of(newcomer), newcomer))
+
+  // Each star is still on just its own page.
+  prove every page: PageId {
+    every star: Star { @is_counted(page, star) }
+  } by {
+    (old self).home_is_sound(star)
+    (old self).home_is_sound(newcomer)
+    count_on_side(residents, cut, given, star)
+    count_on_side(residents, cut, given.opposite(), star)
+    prove (old self).is_counted(id, star) and (old self).is_counted(new_id, star)
+    prove (old self).is_counted(page, star)
+    prove @holds(star) == ((old self).holds(star) or identical(star, newcomer))
+    cases page == id, page == new_id
+  }
+
+  // A head's overflow pages follow its stars, which are all on one side.
+  spec first = residents[0]
+  proof {
+    if (old self).disk.page(id).overflow is not none {
+      (old self).head_is_linked(id)
+      side_has_all(residents, cut, first.point())
+    }
+  }
+
+  prove every page: PageId {
+    if @directory.serves(page) { @is_head(page) }
+  }
+
+  // Each chain is still linked from its head.
+  prove every point: Point {
+    if @chain(point).size > 0 { @is_linked(point) }
+  } by {
+    prove (old self).is_linked(point)
+    (old @directory).owners_serve()
+    prove every page in @chain(point) { page != id and page != new_id }
+    if (old @directory).owner(point) == id {
+      prove first.point() == point
+      prove @directory.owner(point) == if cut.side_of(first) == given { new_id } else { id }
+      prove identical(@on(@directory.owner(point)), residents)
+    } else {
+      prove identical(
+        @disk.page(@directory.owner(point)),
+        (old @disk).page(@directory.owner(point)),
+      )
+    }
+  }
+}
+
+// Moves a full head's stars, which are all at the newcomer's point, to a new overflow page.
+fn GridFile.overflow_page(edit self, id: PageId, residents: [Star], newcomer: Star) {
+  proved require @may_add(id, newcomer) and identical(residents, @on(id))
+  proved require residents.size == @disk.capacity and are_at(residents, newcomer.point())
+  claim @has_gained(old self, newcomer) and @size == old @size
+  claim identical(@directory, old @directory)
+
+  proof @chain_is_short(newcomer.point())
+  new_id = @disk.allocate()
+  for done, star in residents {
+    invariant every key: StarKey {
+      @overflowed.get(key)
+        == if is_named(residents[..done], key) { new_id } else { (old @overflowed).get(key) }
+    }
+
+    @overflowed[key_of(star)] = new_id
+  }
+
+  @disk.write(new_id, residents, @disk.overflow(id))
+  @disk.write(id, [newcomer], new_id)
+  @catalog = proof_only(@catalog.with_entry(name_of(newcomer), newcomer))
+  @chains = proof_only(
+    @chains.with_entry(spot_of(newcomer.point()), [new_id] + (old self).chain(newcomer.point()))
+  )
+
+  // Each star is still on just its own page.
+  prove every page: PageId {
+    every star: Star { @is_counted(page, star) }
+  } by {
+    (old self).home_is_sound(star)
+    if (old self).holds(star) { (old self).is_named_at_home(id, star) }
+    (old self).is_unnamed(id, newcomer)
+    (old self).home_is_sound(newcomer)
+    prove (old self).is_counted(id, star) and (old self).is_counted(new_id, star)
+    prove (old self).is_counted(page, star)
+    prove @holds(star) == ((old self).holds(star) or identical(star, newcomer))
+    cases page == id, page == new_id
+  }
+
+  // Each chain is still linked from its head.
+  prove every point: Point {
+    if @chain(point).size > 0 { @is_linked(point) }
+  } by {
+    before = (old self).chain(point)
+    @directory.owners_serve()
+    prove if before.size > 0 { (old self).is_linked(point) }
+    prove every page in before { page != id and page != new_id }
+    if spot_of(point) == spot_of(newcomer.point()) {
+      @directory.equal_points(newcomer.point(), point)
+      prove (old @disk).page(id).overflow == before.get(0)
+      prove @chain(point) == [new_id] + before
+      prove are_at(@on(new_id), point) and are_at(@on(id), point)
+    } else {
+      prove @chain(point) == before
+      prove @directory.owner(point) != id
+    }
+  }
+}

@@ -1,0 +1,216 @@
+// Takes a star off its chain, and merges a page that has become sparse.
+
+part of stargrid
+
+// Exchanges an overflowed star with its head's last one, so that overflow pages stay full when it's
+// removed.
+fn GridFile.bring_to_head(edit self, head: PageId, page: PageId, star: Star) {
+  proved require head == @directory.owner(star.point()) and @overflowed.get(name_of(star)) == page
+  claim identical(@catalog, old @catalog) and identical(@directory, old @directory)
+  claim @size == old @size and @disk.page(head).overflow == (old @disk).page(head).overflow
+  claim @on(head).size == (old self).on(head).size > 0 and @on(head)[@on(head).size - 1] == star
+
+  slot = @disk.find(page, star, edit @update_reads) else panic("an overflowed star is on its page")
+  last = @disk.size(head) - 1
+  (leaving, substitute) = (@disk.star(page, slot), @disk.star(head, last))
+  @disk.overwrite(page, slot, substitute)
+  @disk.overwrite(head, last, leaving)
+  _ = @overflowed.swap_remove(key_of(star))
+  @overflowed[key_of(substitute)] = page
+  proof {
+    (old self).is_at_home(page, slot)
+    (old self).is_at_home(head, last)
+    (old self).home_is_sound(leaving)
+  }
+
+  prove page != head and @directory.owner(substitute.point()) == head
+  prove not (old @overflowed).has(name_of(substitute)) by { (old self).home_is_sound(substitute) }
+
+  // Each star is still on just its own page.
+  prove every id: PageId {
+    every other: Star { @is_counted(id, other) }
+  } by {
+    prove (old self).is_counted(id, other)
+    count_with_star((old self).on(page), slot, substitute, other)
+    count_with_star((old self).on(head), last, leaving, other)
+    cases id == page, id == head
+  }
+}
+
+inline fn GridFile.remove_from_head(edit self, head: PageId, slot: Int, star: ProofOnly<Star>) {
+  proved require @directory.serves(head) and 0 <= slot < @on(head).size and @on(head)[slot] == star
+  proved require @on(head).size > 1 or @disk.page(head).overflow is none
+  claim @has_lost(old self, star) and @size == old @size and identical(@directory, old @directory)
+  claim @disk.page(head).overflow == (old @disk).page(head).overflow
+
+  @disk.swap_remove(head, slot)
+  @catalog = proof_only(@catalog.without(name_of(star)))
+}
+
+// Removes a head's only star, and moves the chain's first overflow page there.
+fn GridFile.promote(edit self, next: PageId, head: PageId, gone: ProofOnly<Star>) {
+  proved require @directory.serves(head) and @on(head).size == 1 and @on(head)[0] == gone
+  proved require @disk.page(head).overflow == next
+  claim @has_lost(old self, gone) and @size == old @size
+
+  (stars, overflow) = (@disk.read(next, edit @update_reads), @disk.overflow(next))
+  for done, star in stars {
+    invariant every key: StarKey {
+      @overflowed.get(key)
+        == if is_named(stars[..done], key) { none } else { (old @overflowed).get(key) }
+    }
+
+    _ = @overflowed.swap_remove(key_of(star))
+  }
+
+  @disk.write(head, stars, overflow)
+  @disk.free(next)
+  @catalog = proof_only(@catalog.without(name_of(gone)))
+  @chains =
+    proof_only(@chains.with_entry(spot_of(gone.point()), (old self).chain(gone.point())[1..]))
+  proof { (old self).is_at_home(head, 0) }
+
+  // Each star is still on just its own page.
+  prove every page: PageId {
+    every star: Star { @is_counted(page, star) }
+  } by {
+    (old self).home_is_sound(star)
+    if (old self).holds(star) { (old self).is_named_at_home(next, star) }
+    prove (old self).is_counted(page, star) and (old self).is_counted(head, star)
+    prove (old self).is_counted(next, star)
+    prove @holds(star) == ((old self).holds(star) and not identical(star, (old self).on(head)[0]))
+    if (old self).holds(star) and (old self).home(star) == next {
+      @directory.equal_points(star.point(), (old self).on(head)[0].point())
+      prove @home(star) == head
+    }
+  }
+
+  // The index has lost just the stars of the page that left the chain.
+  prove every star: Star { @is_indexed(star) } by {
+    prove (old self).is_indexed(star)
+    if (old self).stored(star) is some(kept) {
+      (old self).is_named_at_home(next, kept)
+      (old self).home_is_sound((old self).on(head)[0])
+      (old self).head_is_linked(head)
+      prove (old self).chain(gone.point()) == [next] + @chain(gone.point())
+    }
+  }
+
+  // Any other head that has overflow pages is at another point.
+  proof { (old self).head_is_linked(head) }
+  prove (old self).chain(gone.point()) == [next] + @chain(gone.point())
+  prove stars.size > 0
+    and stars[0].point() == gone.point()
+    and overflow == @chain(gone.point()).get(0)
+  prove every page: PageId {
+    if @directory.serves(page) { @is_head(page) }
+  } by {
+    prove (old self).is_head(page)
+    if page != head and @disk.page(page).overflow is not none {
+      (old self).head_is_linked(page)
+      prove @on(page)[0].point() != gone.point() by {
+        @directory.equal_points(@on(page)[0].point(), (old self).on(head)[0].point())
+      }
+    }
+  }
+
+  // Each chain is still linked from its head.
+  prove every point: Point {
+    if @chain(point).size > 0 { @is_linked(point) }
+  } by {
+    prove (old self).is_linked(point)
+    if spot_of(point) == spot_of(gone.point()) {
+      @directory.equal_points((old self).on(head)[0].point(), point)
+    }
+  }
+}
+
+// Merges a sparse page into its neighbors. Each has to be left a quarter empty, so that the next
+// few insertions don't split it again.
+fn GridFile.merge_if_room(edit self, id: PageId) {
+  proved require @directory.serves(id) and @disk.page(id).overflow is none
+  claim identical(@catalog, old @catalog) and @size == old @size
+
+  size = @disk.size(id)
+  heirs = @directory.heirs(id)
+  have_room = heirs.all(heir => {
+    @disk.overflow(heir) is none and (@disk.size(heir) + size) * 4 <= @disk.capacity * 3
+  })
+
+  if not heirs.is_empty() and (size == 0 or have_room) { @merge(id, heirs) }
+}
+
+// Hands a page's region and stars to its heirs.
+fn GridFile.merge(edit self, id: PageId, heirs: [PageId]) {
+  proved require @directory.serves(id) and @disk.page(id).overflow is none
+  proved require @on(id).size == 0 or every heir in heirs { @disk.page(heir).overflow is none }
+  claim identical(@catalog, old @catalog) and @size == old @size
+
+  @directory.dissolve(id, heirs)
+  proof @directory.owners_serve()
+
+  spec before = @disk
+  if @disk.size(id) > 0 {
+    stars = @disk.read(id, edit @update_reads)
+    distribute(stars, @directory, edit @disk, edit @update_reads)
+  }
+
+  @disk.free(id)
+
+  // Each star is still on just its own page.
+  prove every page: PageId {
+    every star: Star { @is_counted(page, star) }
+  } by {
+    (old self).home_is_sound(star)
+    prove (old self).is_counted(page, star) and (old self).is_counted(id, star)
+    count_served(before.page(id).stars, @directory, page, star)
+  }
+}
+
+// Adds each star to the page that serves it.
+fn distribute(stars: [Star], directory: Directory, edit pages: Disk, edit reads: Size) {
+  proved require every star in stars {
+    is_finite(star) and pages.page(directory.owner(star.point())).overflow is none
+  }
+
+  claim pages.capacity == old pages.capacity
+  claim every id: PageId {
+    identical(pages.page(id), (old pages).page(id).plus_all(served_by(stars, directory, id)))
+  }
+
+  groups = by_page(stars, directory)
+  for heir, moved in groups {
+    invariant pages.capacity == old pages.capacity
+    invariant every id: PageId {
+      identical(
+        pages.page(id),
+        if groups.has(id) and not _rest.has(id) {
+          (old pages).page(id).plus_all(served_by(stars, directory, id))
+        } else {
+          (old pages).page(id)
+        },
+      )
+    }
+
+    proof pages.pages_are_sound()
+    prove identical(moved, served_by(stars, directory, heir))
+    prove moved.size > 0 and directory.owner(moved[0].point()) == heir
+    pages.write(heir, pages.read(heir, edit reads) + moved, none)
+  }
+}
+
+// This is `group_by`, written out so that the prover can follow it.
+fn by_page(stars: [Star], directory: Directory) -> Map<PageId, List<Star>> {
+  claim every id: PageId { is_group(result.get(id), served_by(stars, directory, id)) }
+
+  var groups = Map<PageId, List<Star>>()
+  for done, star in stars {
+    invariant every id: PageId {
+      is_group(groups.get(id), served_by(stars[..done], directory, id))
+    }
+
+    groups.get_or_insert(directory.page_at(star.point()), []).push(star)
+  }
+
+  groups
+}
