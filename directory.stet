@@ -3,7 +3,7 @@
 part proofs/directory
 
 import ./disk { PageId }
-import ./grid { Grid, Region, Span, is_in }
+import ./grid { Grid, Region, Span, begins_at, is_in }
 import ./plane { Axis, Cut, PerAxis, Point, Side, Window, is_forward, is_within }
 import ./ruler { are_cuts, interval_of }
 
@@ -25,6 +25,7 @@ pub type Directory {
     }
   }
   claim every region in @regions { is_proper(region) or region == nowhere() }
+  claim every cut: Cut { @grid.uses(cut) == uses_by(@regions, cut) }
 
 inline fn nowhere() -> Region {
   Region { color: Span { low: 0.0, high: 0.0 }, brightness: Span { low: 0.0, high: 0.0 } }
@@ -201,7 +202,7 @@ pub fn Directory.split(edit self, page: PageId, cut: Cut, new_page: PageId) -> S
   span = region.on(cut.axis)
   if not span.low < cut.at < span.high { panic("a page is split by a cut that crosses it") }
   proof @region_fits(page)
-  @grid.use_cut(cut)
+  @grid.add_cut(cut)
 
   @last_split += 1
   low = with_span(region, cut.axis, Span { ..span, high: cut.at, high_split: @last_split })
@@ -210,12 +211,33 @@ pub fn Directory.split(edit self, page: PageId, cut: Cut, new_page: PageId) -> S
   is_low_smaller = @grid.cell_count(low) < @grid.cell_count(high)
   (given, kept) = if is_low_smaller { (low, high) } else { (high, low) }
 
-  @regions.grow_to(Int(new_page) + 1, nowhere())
-  @regions[new_page] = given
-  @regions[page] = kept
   @grid.assign(given, new_page)
+  spec regions = @regions
+  @regions.grow_to(Int(new_page) + 1, nowhere())
+  prove every other: Cut { uses_by(@regions, other) == uses_by(regions, other) } by {
+    nowhere_uses_none(regions, @regions, other)
+  }
+
+  set_region(edit @regions, edit @grid, new_page, given)
+  set_region(edit @regions, edit @grid, page, kept)
 
   if is_low_smaller { :low } else { :high }
+}
+
+// Replaces a page's region, and keeps the cuts' counts in step.
+fn set_region(edit regions: List<Region>, edit layout: Grid, page: PageId, region: Region) {
+  proved require page < regions.size
+  proved require regions[page] == nowhere() or layout.fits(regions[page])
+  proved require region == nowhere() or layout.fits(region)
+  proved require every cut: Cut { layout.uses(cut) == uses_by(regions, cut) }
+  claim identical(regions, (old regions).with_item_at(page, region))
+  claim every cut: Cut { layout.uses(cut) == uses_by(regions, cut) }
+  claim every point: Point { layout.owner(point) == (old layout).owner(point) }
+  claim identical(layout.cuts(), (old layout).cuts())
+
+  if region != nowhere() { layout.tally(region, 1) }
+  if regions[page] != nowhere() { layout.tally(regions[page], -1) }
+  regions[page] = region
 }
 
 fn with_span(region: Region, axis: Axis, span: Span) -> Region {
@@ -281,10 +303,15 @@ pub fn Directory.dissolve(edit self, page: PageId, heirs: [PageId]) {
   if @regions[page] != nowhere() { panic("a page's heirs take all of its region") }
 
   span = region.on(edge.axis)
-  @grid.release_cut(Cut {
-    axis: edge.axis,
-    at: if edge.side is :low { span.low } else { span.high },
-  })
+  @drop_if_unused(Cut { axis: edge.axis, at: if edge.side is :low { span.low } else { span.high } })
+}
+
+fn Directory.drop_if_unused(edit self, cut: Cut) {
+  claim identical(@regions, old @regions)
+  claim every point: Point { @owner(point) == (old self).owner(point) }
+
+  proof if @grid.has_cut(cut) and @grid.uses(cut) <= 0 { @unused_is_idle(cut) }
+  @grid.drop_if_unused(cut)
 }
 
 // Stretches a page across the lowest part of a neighbor's region.
@@ -302,8 +329,8 @@ fn Directory.hand_over(edit self, page: PageId, edge: Edge, heir: PageId) {
   proof @region_fits(page)
   proof @region_fits(heir)
   @grid.assign(strip, heir)
-  @regions[heir] = stretched
-  @regions[page] = rest
+  set_region(edit @regions, edit @grid, heir, stretched)
+  set_region(edit @regions, edit @grid, page, rest)
 }
 
 // Whether a region touches a neighbor's edge, from that edge's low end and not past its high end.
@@ -322,6 +349,12 @@ fn can_stretch(own: Region, neighbor: Region, edge: Edge) -> Bool {
 fn stretch(own: Region, neighbor: Region, edge: Edge) -> (Region, Region, Region) {
   proved require is_proper(own) and is_proper(neighbor) and can_stretch(own, neighbor, edge)
   claim identical(result.0, with_span(own, edge.axis, neighbor.on(edge.axis)))
+  claim every other: Grid {
+    if other.fits(own) and other.fits(neighbor) {
+      other.fits(result.1) and (result.2 == nowhere() or other.fits(result.2))
+    }
+  }
+
   claim is_proper(result.1) and (is_proper(result.2) or result.2 == nowhere())
   claim every point: Point {
     is_in(point, result.1) == (is_in(point, own) or is_in(point, result.0))
@@ -357,6 +390,10 @@ fn newest_edge(region: Region) -> Edge? {
 
 spec fn Directory.region(self, page: PageId) -> Region {
   if page < @regions.size { @regions[page] } else { nowhere() }
+}
+
+spec fn uses_by(regions: [Region], cut: Cut) -> Int {
+  regions.count(region => begins_at(region, cut))
 }
 
 spec fn is_proper(region: Region) -> Bool {

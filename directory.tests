@@ -145,3 +145,39 @@ test "pages can be dissolved in any order, down to one page and no cuts" (
   expect directory.cuts().color.is_empty() and directory.cuts().brightness.is_empty()
   expect directory.grid.cells.size() <= 4
 }
+
+// The finite edges of all the regions, which are just the cuts that a scale should have.
+fn edges(directory: Directory, pages: [PageId], axis: Axis) -> List<F64> {
+  spans = pages.map(page => directory.regions[page].on(axis))
+  var ends = spans.flat_map(span => [span.low, span.high]).filter(end => end.is_finite())
+  ends.sort_by(end => end)
+  ends.dedup()
+  ends
+}
+
+// No proof shows that a page always has heirs that line its edge, so this tries many layouts.
+test "any page can be dissolved between splits, and just the cuts in use are kept" (seed: u32) {
+  var rng = random.new(seed), directory = Directory.new(0), pages: List<PageId> = [0]
+  values = [-F64.max_value(), -2.5, -5e-324, -0.0, 0.0, 5e-324, 1.0, 2.0, 3.0, F64.max_value()]
+  for step in 1..=300 {
+    at = rng.below(pages.size)
+    if pages.size > 1 and rng.chance(0.2) {
+      gone = pages.swap_remove(at)
+      directory.dissolve(gone, directory.heirs(gone))
+    } else {
+      cut = Cut { axis: Axis.all[rng.below(2)], at: values[rng.below(values.size)] }
+      span = directory.regions[pages[at]].on(cut.axis)
+      if not span.low < cut.at < span.high { continue }
+      _ = directory.split(pages[at], cut, PageId(step))
+      pages.push(PageId(step))
+    }
+
+    for axis in Axis.all {
+      expect directory.cuts().on(axis) == edges(directory, pages, axis)
+    }
+
+    everywhere = Window { color: Range {}, brightness: Range {} }
+    expect directory.pages_in(everywhere).sorted() == pages.sorted()
+    expect directory.walk(everywhere).sorted() == pages.sorted()
+  }
+}

@@ -28,7 +28,7 @@ pub type Scale {
   ruler: Ruler = Ruler.new([]),
   pub readonly offsets: List<Size> = [0],
 
-  // For each cut, how many splits were made at it and haven't been undone.
+  // For each cut, how many regions begin at it.
   uses: List<Size> = [],
 
   // The table has room for `line_limit` lines on this axis, `stride` cells apart.
@@ -38,6 +38,7 @@ pub type Scale {
 }
   claim @offsets.size == @ruler.cuts().size + 1 and @lines_used <= @line_limit and @stride >= 1
   claim are_apart(@offsets, @stride, @lines_used * @stride)
+  claim @uses.size == @ruler.cuts().size
 
 pub type Grid { pub readonly scales: PerAxis<Scale>, pub readonly cells: Cells }
   // A whole line of brightness fits between two lines of color.
@@ -46,6 +47,7 @@ pub type Grid { pub readonly scales: PerAxis<Scale>, pub readonly cells: Cells }
 // Returns a grid of one cell.
 pub fn Grid.new(page: PageId) -> Grid {
   claim every point: Point { result.owner(point) == page }
+  claim every cut: Cut { result.uses(cut) == 0 }
 
   var cells = Cells.new(1)
   cells.set(0, page)
@@ -64,25 +66,23 @@ pub inline fn Grid.page_at(self, point: Point) -> PageId {
 
 // Adds a cut to its scale, unless it's there. Each cell that it divides keeps its page on both
 // sides.
-pub fn Grid.use_cut(edit self, cut: Cut) {
+pub fn Grid.add_cut(edit self, cut: Cut) {
   proved require cut.at.is_finite()
+  claim every other: Cut { @uses(other) == (old self).uses(other) }
   claim every point: Point { @owner(point) == (old self).owner(point) }
   claim every other: Cut {
     @has_cut(other) == ((old self).has_cut(other) or other == cut)
   }
 
   interval = @scales.on(cut.axis).interval_at(cut.at)
-  if @scales.on(cut.axis).cuts().get(interval - 1) == cut.at {
-    @scales.on(cut.axis).uses[interval - 1] += 1
-    return
-  }
-
+  if @scales.on(cut.axis).cuts().get(interval - 1) == cut.at { return }
   if @scales.on(cut.axis).is_full() { @repack() }
   @add_line(cut)
 }
 
 fn Grid.add_line(edit self, cut: Cut) {
-  proved require cut.at.is_finite() and not @scales.on(cut.axis).is_full()
+  proved require cut.at.is_finite() and not @has_cut(cut) and not @scales.on(cut.axis).is_full()
+  claim every other: Cut { @uses(other) == (old self).uses(other) }
   claim every point: Point { @owner(point) == (old self).owner(point) }
   claim every other: Cut {
     @has_cut(other) == ((old self).has_cut(other) or other == cut)
@@ -111,33 +111,43 @@ fn copy_line(edit cells: Cells, from: Size, to: Size, offsets: [Size]) {
   }
 }
 
-// Drops a cut once no split uses it. The lines on its two sides are then alike, so one can go.
-pub fn Grid.release_cut(edit self, cut: Cut) {
+// Counts a region at the cuts where it begins, or with a change of -1, stops counting it.
+pub fn Grid.tally(edit self, region: Region, change: Int) {
+  proved require @fits(region)
   claim every point: Point { @owner(point) == (old self).owner(point) }
-
-  index = @scales.on(cut.axis).interval_at(cut.at) - 1
-  @scales.on(cut.axis).uses[index] -= 1
-  if @scales.on(cut.axis).uses[index] > 0 { return }
-
-  @drop_line(cut.axis, index)
-  if @scales.on(cut.axis).is_mostly_spare() { @repack() }
-}
-
-fn Grid.drop_line(edit self, axis: Axis, index: Int) {
-  claim every point: Point { @owner(point) == (old self).owner(point) }
-
-  (kept, gone) = (@scales.on(axis).offsets[index], @scales.on(axis).offsets[index + 1])
-  for offset in @scales.on(axis.other()).offsets {
-    if @cells.get(kept + offset) != @cells.get(gone + offset) {
-      panic("no page ends at a cut that's dropped")
-    }
+  claim identical(@cuts(), (old self).cuts())
+  claim every cut: Cut {
+    @uses(cut) == (old self).uses(cut) + if begins_at(region, cut) { change } else { 0 }
   }
 
-  @scales.on(axis).remove(index)
+  @scales.color.tally(region.color.low, change)
+  @scales.brightness.tally(region.brightness.low, change)
+}
+
+// Drops a cut if no region begins at it. The lines on its two sides are then alike, so one can go.
+pub fn Grid.drop_if_unused(edit self, cut: Cut) {
+  proved require not @has_cut(cut) or @uses(cut) > 0 or @is_idle(cut)
+  claim every point: Point { @owner(point) == (old self).owner(point) }
+  claim every other: Cut { @uses(other) == (old self).uses(other) }
+
+  index = @scales.on(cut.axis).interval_at(cut.at) - 1
+  if @scales.on(cut.axis).cuts()[index] != cut.at { panic("a cut that's dropped is on its scale") }
+  if @scales.on(cut.axis).uses[index] > 0 { return }
+
+  @scales.on(cut.axis).remove(index)
+  prove every point: Point { @owner(point) == (old self).owner(point) } by {
+    cases cut.axis
+    across = interval_of(@scales.on(cut.axis.other()).cuts(), point.on(cut.axis.other()))
+    prove (old self).cell_on(cut.axis, index, across)
+      == (old self).cell_on(cut.axis, index + 1, across)
+  }
+
+  if @scales.on(cut.axis).is_mostly_spare() { @repack() }
 }
 
 // Builds the table again, in the order of the scales and with some spare room on each axis.
 fn Grid.repack(edit self) {
+  claim every other: Cut { @uses(other) == (old self).uses(other) }
   claim every point: Point { @owner(point) == (old self).owner(point) }
   claim identical(@cuts(), (old self).cuts())
   claim not @scales.color.is_full() and not @scales.brightness.is_full()
@@ -244,9 +254,23 @@ fn Scale.is_mostly_spare(self) -> Bool { @offsets.size * 2 < @line_limit }
 
 fn Scale.spare_line(self) -> Size { @lines_used * @stride }
 
+fn Scale.tally(edit self, low: F64, change: Int) {
+  proved require not low.is_finite() or @cuts().has(low)
+  claim identical(self, Scale { ..old self, uses: @uses })
+  claim every at: F64 {
+    @uses_at(at) == (old self).uses_at(at) + if at == low and at.is_finite() { change } else { 0 }
+  }
+
+  if not low.is_finite() { return }
+
+  index = @interval_at(low) - 1
+  @uses[index] = @uses[index] + change
+}
+
 // Adds a cut, and gives the interval above it the spare line.
 fn Scale.add(edit self, cut: F64) {
-  proved require cut.is_finite() and not @is_full()
+  proved require cut.is_finite() and not @cuts().has(cut) and not @is_full()
+  claim every at: F64 { @uses_at(at) == (old self).uses_at(at) }
   claim @stride == old @stride and @line_limit == old @line_limit
   claim every at: F64 { @cuts().has(at) == ((old self).cuts().has(at) or at == cut) }
   claim every value: F64 {
@@ -258,7 +282,7 @@ fn Scale.add(edit self, cut: F64) {
   (interval, line) = (@interval_at(cut), @spare_line())
   @lines_used += 1
   @ruler.add(cut)
-  @uses.insert(interval, 1)
+  @uses.insert(interval, 0)
   @offsets.insert(interval + 1, line)
   prove every value: F64 {
     interval_of(@ruler.cuts(), value) == interval_of((old self).cuts(), value) + Int(cut <= value)
@@ -267,8 +291,9 @@ fn Scale.add(edit self, cut: F64) {
 
 // Removes a cut, and the line of the interval above it.
 fn Scale.remove(edit self, index: Int) {
+  proved require @uses.get(index) == 0
+  claim every at: F64 { @uses_at(at) == (old self).uses_at(at) }
   claim @stride == old @stride and @line_limit == old @line_limit
-  claim 0 <= index < (old self).cuts().size
   claim every value: F64 {
     @offset(value) == (old self).offset(value)
       or (@offset(value) == (old @offsets)[index]
@@ -284,6 +309,7 @@ fn Scale.remove(edit self, index: Int) {
 fn Scale.packed(self, stride: Size) -> Scale {
   proved require stride >= 1
   claim identical(result.cuts(), @cuts()) and result.stride == stride
+  claim result.uses == @uses
   claim result.lines_used == @offsets.size < result.line_limit
   claim every i, offset in result.offsets { offset == i * stride }
 
@@ -309,6 +335,32 @@ pub spec fn Grid.owner(self, point: Point) -> PageId {
 
 pub spec fn Grid.cell(self, i: Int, j: Int) -> PageId {
   @cells.page((@scales.color.offsets.get(i) else 0) + (@scales.brightness.offsets.get(j) else 0))
+}
+
+pub spec fn Grid.cell_on(self, axis: Axis, line: Int, across: Int) -> PageId {
+  if axis is :color { @cell(line, across) } else { @cell(across, line) }
+}
+
+// Whether each cell beside a cut has the same page as the one across it.
+pub spec fn Grid.is_idle(self, cut: Cut) -> Bool {
+  above = interval_of(@scales.on(cut.axis).cuts(), cut.at)
+  every across in 0..@scales.on(cut.axis.other()).offsets.size {
+    @cell_on(cut.axis, above - 1, across) == @cell_on(cut.axis, above, across)
+  }
+}
+
+pub spec fn Grid.uses(self, cut: Cut) -> Int { @scales.on(cut.axis).uses_at(cut.at) }
+
+spec fn Scale.uses_at(self, at: F64) -> Int {
+  opaque
+
+  index = interval_of(@cuts(), at) - 1
+  if @cuts().get(index) == at { @uses.get(index) else 0 } else { 0 }
+}
+
+pub spec fn begins_at(region: Region, cut: Cut) -> Bool {
+  span = region.on(cut.axis)
+  span.low == cut.at and cut.at.is_finite() and span.low < span.high
 }
 
 pub spec fn Scale.offset(self, value: F64) -> Int {

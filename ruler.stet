@@ -94,7 +94,7 @@ fn Ruler.search(self, value: F64, first: Int, end: Int) -> Int {
 
 // The buckets stay as they are, so make a new ruler when many cuts have changed.
 pub fn Ruler.add(edit self, cut: F64) {
-  require cut.is_finite(), not @cuts().has(cut)
+  proved require cut.is_finite(), not @cuts().has(cut)
   spec before = (old self).cuts()
   spec index = interval_of(before, cut)
   claim identical(@cuts(), before[..index] + [cut] + before[index..])

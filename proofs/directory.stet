@@ -97,6 +97,39 @@ proof fn halves_fit(
     or not region.brightness.high.is_finite()
 }
 
+proof fn nowhere_uses_none(before: [Region], after: [Region], cut: Cut) {
+  require before.size <= after.size, identical(after[..before.size], before)
+  require every page in before.size..after.size { after[page] == nowhere() }
+  decreases after.size
+  claim uses_by(after, cut) == uses_by(before, cut)
+
+  if after.size > before.size { nowhere_uses_none(before, after[..after.size - 1], cut) }
+}
+
+// A region that has a cell just above a cut, and doesn't begin there, has the cell below it too.
+proof fn Directory.unused_is_idle(self, cut: Cut) {
+  require @grid.has_cut(cut), @grid.uses(cut) <= 0
+  claim @grid.is_idle(cut)
+
+  above = interval_of(@grid.scales.on(cut.axis).cuts(), cut.at)
+  prove above > 0 and every region in @regions { not begins_at(region, cut) }
+  prove every across in 0..@grid.scales.on(cut.axis.other()).offsets.size {
+    @grid.cell_on(cut.axis, above - 1, across) == @grid.cell_on(cut.axis, above, across)
+  } by {
+    page = @grid.cell_on(cut.axis, above, across)
+    if cut.axis is :color {
+      @cell_is_in_box(above, across, page)
+      @cell_is_in_box(above - 1, across, page)
+    } else {
+      @cell_is_in_box(across, above, page)
+      @cell_is_in_box(across, above - 1, page)
+    }
+
+    @region_fits(page)
+    prove @grid.scales.on(cut.axis).first(@region(page).on(cut.axis)) != above
+  }
+}
+
 // Sweeping
 
 // The cells from `left` up to `right`, and from `bottom` up to `top`.
