@@ -55,7 +55,7 @@ fn GridFile.split_page(edit self, id: PageId, residents: [Star], newcomer: Star,
   proved require @disk.page(id).overflow is none
     or cut.side_of(newcomer) != cut.side_of(residents[0])
   claim @has_gained(old self, newcomer) and @size == old @size
-  claim @is_split_at(old self, newcomer, cut)
+  claim @is_split_at(old self, newcomer, cut) and @has_added(old self, cut)
 
   new_id = @disk.allocate()
   given = @directory.split(id, cut, new_id)

@@ -43,6 +43,7 @@ pub fn Directory.new(page: PageId) -> Directory {
 
 pub fn Directory.cuts(self) -> PerAxis<[F64]> {
   claim are_cuts(result.color) and are_cuts(result.brightness)
+  claim every cut: Cut { result.on(cut.axis).has(cut.at) == @has_cut(cut) }
 
   @grid.cuts()
 }
@@ -188,6 +189,10 @@ fn Directory.add_column(self, edit pages: List<PageId>, window: Window, color: F
 // which. That's the side with fewer cells, since each of them has to be rewritten.
 pub fn Directory.split(edit self, page: PageId, cut: Cut, new_page: PageId) -> Side {
   proved require not @serves(new_page)
+  claim every other: Cut {
+    @has_cut(other) == ((old self).has_cut(other) or other == cut)
+  }
+
   claim every other: PageId {
     @serves(other) == ((old self).serves(other) or other == new_page)
   }
@@ -405,6 +410,12 @@ pub spec fn Directory.owner(self, point: Point) -> PageId {
   opaque
 
   @grid.owner(point)
+}
+
+pub spec fn Directory.has_cut(self, cut: Cut) -> Bool {
+  opaque
+
+  @grid.has_cut(cut)
 }
 
 // Whether a page has a region.

@@ -12,6 +12,7 @@ part adding, removing, proofs/stargrid
 import ./directory { Directory }
 import ./disk { Disk, PageId }
 import ./plane { Cut, Point, Window, bits_of, is_finite, is_within, overlap, window_at }
+import ./ruler
 import ./split
 
 pub type Axis = plane.Axis
@@ -105,7 +106,12 @@ pub fn GridFile.new(capacity: Capacity = default_capacity) -> GridFile {
 pub fn GridFile.page_count(self) -> Size { @disk.pages_in_use() }
 
 // The points at which a scale is divided, in ascending order.
-pub fn GridFile.cuts(self, axis: Axis) -> [F64] { @directory.cuts().on(axis) }
+pub fn GridFile.cuts(self, axis: Axis) -> [F64] {
+  claim ruler.are_cuts(result)
+  claim every at: F64 { result.has(at) == @directory.has_cut(Cut { axis, at }) }
+
+  @directory.cuts().on(axis)
+}
 
 // Finds the stars that have exactly this color and brightness.
 pub simd fn GridFile.lookup(self, color: F64, brightness: F64) -> Found {
@@ -329,10 +335,11 @@ spec fn GridFile.is_split_well(self, before: GridFile, star: Star) -> Bool {
   any cut: Cut {
     split.is_most_even(before.on(head) + [star], before.directory.cuts(), cut)
       and @is_split_at(before, star, cut)
+      and @has_added(before, cut)
   }
 }
 
-// Whether a star's page now serves just its side of a cut, and one other page serves the rest.
+// Whether a star's page has given one side of a cut to a new page, and no other point has moved.
 spec fn GridFile.is_split_at(self, before: GridFile, star: Star, cut: Cut) -> Bool {
   head = before.directory.owner(star.point())
   any given: plane.Side {
@@ -343,6 +350,13 @@ spec fn GridFile.is_split_at(self, before: GridFile, star: Star, cut: Cut) -> Bo
         @directory.owner(point) == if is_given { new_page } else { before.directory.owner(point) }
       }
     }
+  }
+}
+
+// Whether the scales have this cut, and are otherwise as they were.
+spec fn GridFile.has_added(self, before: GridFile, cut: Cut) -> Bool {
+  every other: Cut {
+    @directory.has_cut(other) == (before.directory.has_cut(other) or other == cut)
   }
 }
 
