@@ -28,6 +28,21 @@ test "a freed page is used again, and comes back empty" {
   expect disk.pages_in_use() == 2
 }
 
+// The claims would hold of a disk that packed nothing.
+test "a page of decimals stays packed as it's added to, overwritten and divided" {
+  var disk = Disk.new(8)
+  (page, other) = (disk.allocate(), disk.allocate())
+  disk.append(page, star(1))
+  for id in 2..6 { expect disk.append_packed(page, star(id)) }
+  disk.overwrite(page, 0, star(6))
+  disk.divide(page, disk.stars(page), other, Cut { axis: :brightness, at: 4.0 }, :low)
+
+  expect disk.stars(other) == [star(2), star(3)] and disk.stars(page) == [star(6), star(4), star(5)]
+  for id in [page, other] {
+    expect disk.headers[id] is :packed(_, _) and disk.bounds(id) == bounds_of(disk.stars(id))
+  }
+}
+
 fn stars_at(disk: Disk, page: PageId, point: Point) -> List<Star> {
   var found = List<Star>(), reads: Size = 0
   disk.collect_at(page, point, edit found, edit reads)

@@ -69,6 +69,30 @@ test "a file agrees with the plain one over some nights at an observatory" {
   }
 }
 
+// Returns a range that leaves out at most 15 of the cuts at each end.
+fn most_of(cuts: [F64], edit rng: random.Rng) -> Range {
+  (low, high) = (cuts[rng.below(15)], cuts[cuts.size - 1 - rng.below(15)])
+  Range { low: min(low, end_near(low, edit rng)), high: max(high, end_near(high, edit rng)) }
+}
+
+// A box of more than 8,192 cells is listed by stepping from page to page, and not by a sweep.
+test "a file agrees with the plain one on large boxes of a fine grid" (seed: u32) {
+  set_time_limit(120s)
+  var rng = random.new(seed), twins = Twins.new(2)
+  for id in 0..600 {
+    along = F64(rng.below(100_000))
+    twins.insert(Star { id, color: along, brightness: along + F64(rng.below(50)) })
+  }
+
+  for _ in 0..100 { twins.remove(twins.stars[rng.below(twins.stars.size)]) }
+
+  (colors, brightnesses) = (twins.file.cuts(:color), twins.file.cuts(:brightness))
+  expect colors.size >= 130 and brightnesses.size >= 130
+  for _ in 0..10 {
+    twins.search(most_of(colors, edit rng), most_of(brightnesses, edit rng))
+  }
+}
+
 // How one coordinate is drawn: as one of some evenly spaced decimals, or now and then as an oddity.
 data Spread { first: Int, count: Int, divisor: F64, odd_chance: F64 }
 
