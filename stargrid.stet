@@ -124,6 +124,10 @@ pub simd fn GridFile.lookup(self, color: F64, brightness: F64) -> Found {
   claim result.pages_read >= 1 and result.stars.size <= result.pages_read * @disk.capacity
   claim result.pages_read == 1 or result.stars.size > (result.pages_read - 1) * @disk.capacity
 
+  // These two read a page without counting it.
+  claim never uses Disk.stars
+  claim never uses Disk.star
+
   point = Point { color, brightness }
   head = @directory.page_at(point)
   spec (window, pages) = (window_at(point), @pages_from(head))
@@ -170,6 +174,10 @@ pub fn GridFile.search(self, color: Range = Range {}, brightness: Range = Range 
   claim if succeeds {
     result.pages_read == @pages_to_read(Window { color, brightness }).size
   }
+
+  // These two read a page without counting it.
+  claim never uses Disk.stars
+  claim never uses Disk.star
 
   if not (color.low <= color.high) { fail BadRange { axis: :color } }
   if not (brightness.low <= brightness.high) { fail BadRange { axis: :brightness } }
