@@ -136,7 +136,6 @@ pub fn Grid.drop_if_unused(edit self, cut: Cut) {
 
   @scales.on(cut.axis).remove(index)
   prove every point: Point { @owner(point) == (old self).owner(point) } by {
-    cases cut.axis
     across = interval_of(@scales.on(cut.axis.other()).cuts(), point.on(cut.axis.other()))
     prove (old self).cell_on(cut.axis, index, across)
       == (old self).cell_on(cut.axis, index + 1, across)

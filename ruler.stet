@@ -75,8 +75,8 @@ pub inline fn Ruler.interval_at(self, value: F64) -> Int {
   proof buckets_ascend(@buckets)
 
   // Only the cuts in the value's own bucket can be on either side of it.
-  prove every i in 0..first { @marks[i] <= value }
-  prove every i in end..@marks.size { not (@marks[i] <= value) }
+  prove (every i in 0..first { @marks[i] <= value })
+    and every i in end..@marks.size { not (@marks[i] <= value) }
   if end - first > glance { return @search(value, first, end) }
 
   var interval = first

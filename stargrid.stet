@@ -245,8 +245,6 @@ fn GridFile.pages_to_read(self, window: Window) -> List<PageId> {
       next = @disk.overflow(page)
       spec count += 1
     }
-
-    prove pages == before + chain
   }
 
   pages

@@ -112,7 +112,6 @@ proof fn Directory.unused_is_idle(self, cut: Cut) {
   claim @grid.is_idle(cut)
 
   above = interval_of(@grid.scales.on(cut.axis).cuts(), cut.at)
-  prove above > 0 and every region in @regions { not begins_at(region, cut) }
   prove every across in 0..@grid.scales.on(cut.axis.other()).offsets.size {
     @grid.cell_on(cut.axis, above - 1, across) == @grid.cell_on(cut.axis, above, across)
   } by {
