@@ -33,9 +33,9 @@ fn main() {
 demo/main.stet follows a month at an observatory. Build it with `stet build demo/main.stet -o tmp/demo`, and run `tmp/demo`.
 
 ## How it works
-- Each scale is divided at cut points, and a flat directory gives the page for each cell of that grid. A page serves a rectangle of one or more cells (directory.stet). A table of buckets says which cuts a value lies between (ruler.stet).
+- Each scale is divided at cut points, and a flat directory gives the page for each cell of that grid (grid.stet). A page serves a rectangle of one or more cells (directory.stet). A table of buckets says which cuts a value lies between (ruler.stet).
 - A page that overfills is split at the existing cut, on either axis, that divides its stars most evenly. If none separates them, the most even new cut is added (split.stet).
-- Stars at one point can't be split, so they continue on overflow pages. A sparse page is merged into its neighbors, and a cut that no page needs is dropped (stargrid.stet).
+- Stars at one point can't be split, so they continue on overflow pages (adding.stet). A sparse page is merged into its neighbors, and a cut that no page needs is dropped (removing.stet).
 - The directory, each page's count and bounds, and an index of the overflowed stars are in memory, and aren't counted as reads. A search skips a page whose bounds miss its box (disk.stet).
 - A page is packed into 6 bytes a star if that loses nothing: its ids are from 0 to 2^32 - 1, and on each axis its stars are decimals that lie within 240 steps of their last place (frame.stet). Any other page takes 26 bytes a star. The answers and the reads are the same either way.
 - A star whose id is the highest so far can't be a duplicate, so it's added without searching its page.
@@ -58,9 +58,25 @@ bench/main.stet times other skies, most of which can't be packed and so take fou
 As in any grid file, a thinner band needs a larger directory. At worst it grows as the square of the number of pages: a million stars on one diagonal line, added in order, need about 100 MB for it. Larger pages reduce that.
 
 ## What's proved
-- Given finite stars and scales that are in order, the cut that's chosen for a split is the most even of the existing cuts. If none of those separates the stars, it's the most even of all possible cuts. It never leaves a side empty, and one is always found unless the stars are all at one point. That the file passes the right stars and scales, and then applies the cut, is only tested.
-- A lookup returns only stars at its point, and reports one read if that point's page has no overflow pages. That it finds all of them, and that only identical coordinates overflow, is only tested.
-- An insertion fails exactly when a coordinate isn't finite, and a search exactly when a range is backward or has a NaN.
-- An insertion that fails changes nothing. An insertion or a removal that returns false changes only the count of reads.
+These hold for every sequence of calls and every capacity, on packed and plain pages alike. The claims are on the calls in stargrid.stet, and on the type in directory.stet.
 
-The rest is tested, against a plain list and by auditing every cell and page: that no star is lost, that a packed star comes back exactly as it was stored, that a search returns each match once, and that every page serves one rectangle. twins.tests also compares the answers, reads and cuts with those of a plain grid file (plain.tests), which shares the directory and the choice of split. test/million.stet checks answers and reads for a million stars. Indexes and arithmetic are checked at run time where they aren't proved.
+- **No star is lost.** An insertion adds just its star, unless an equal one is there, and a removal takes just the star that equals its own. Each returns whether it did, and `size` keeps count. Splits, merges and overflow pages change nothing about which stars the file has.
+- **A search returns every stored star in its box once, and no others.** So does a lookup, for its point. Each star comes back bit for bit as it was stored.
+- **Every point is served by exactly one page, and each page serves one rectangle.** An overflow page serves none, and has only stars at one point.
+- **A lookup reads one page,** unless more stars are at its point than a page holds. It then reads as few as can hold them.
+- **A search's `pages_read` is the number of pages that it read.** It reads each page that has a match, none twice, and none whose region is outside the box.
+- **A split uses the most even cut.** An insertion splits a page just when that's full or has overflowed, and its stars and the newcomer aren't all at one point. Of the existing cuts, it uses the one that divides those stars most evenly, or if none separates them, the most even of all possible cuts. One side of that cut goes to a new page, no other point changes pages, and no other cut is added.
+- **A refusal changes nothing.** An insertion fails exactly when a coordinate isn't finite, and a search exactly when a range is backward or has a NaN. An insertion or a removal that returns false changes only the count of reads.
+
+The proofs cover the calls that return. That no call panics or runs forever is only tested.
+
+**Checked at run time,** with a panic if the check fails:
+- On each merge, that the neighbors which take over a page line its edge exactly. The proof that pages stay rectangles rests on this check.
+- That a split's cut crosses its page, and that the stars written to a page fit on it.
+- Indexes and arithmetic, where they aren't proved.
+
+**Only tested:**
+- That pages are packed when they can be, that a search skips a page whose bounds miss its box, and that `page_count()` and `update_reads` are right.
+- When a sparse page is merged, that unused cuts and pages are given up, and which cut wins a tie.
+
+The tests run a file beside a plain list, and audit its cells and pages. twins.tests also compares its answers, reads and cuts with those of a plain grid file (plain.tests), which shares the directory and the choice of split. test/million.stet checks answers and reads for a million stars.
