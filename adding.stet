@@ -69,6 +69,14 @@ fn GridFile.split_page(edit self, id: PageId, residents: [Star], newcomer: Star,
   } by {
     (old self).home_is_sound(star)
     (old self).home_is_sound(newcomer)
+
+    // A star's home moves just when it was this page, and the star is on the side that's given.
+    if (old self).holds(star) or identical(star, newcomer) {
+      moves = (old self).home(star) == id and cut.side_of(star) == given
+      prove is_finite(star)
+      prove @home(star) == if moves { new_id } else { (old self).home(star) }
+    }
+
     count_on_side(residents, cut, given, star)
     count_on_side(residents, cut, given.opposite(), star)
     prove (old self).is_counted(id, star) and (old self).is_counted(new_id, star)
