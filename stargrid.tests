@@ -185,6 +185,18 @@ test "a file that keeps only recent stars stays small" {
   }
 }
 
+test "a file that's thinned from one end doesn't keep a page for each star" {
+  // The first night leaves the pages half full, and the second fills them to seven eighths.
+  first_night = List.filled_by(3200, i => star(i, F64(i), 0.0))
+  second_night = first_night.filter(one => one.id % 4 != 0).map(one => Star { ..one, id: -one.id })
+  var file = file_of(64, first_night + second_night)
+  for one in (first_night + second_night).sorted_by(one => one.color) {
+    if one.id % 32 != 0 { expect file.remove(one) }
+  }
+
+  expect file.size == 100 and file.search().pages_read <= 6
+}
+
 test "stars that close in on an overflowed point don't get a page each" {
   var file = file_of(10, pile(30))
   (dx, dy) = (each(-1.0, 0.0, 1.0), each(-1.0, 1.0))
