@@ -98,3 +98,38 @@ test "a file agrees with a plain list over a long run" (
     if id % 50 == 0 { model.search_all() }
   }
 }
+
+type Order = as_found | by_color | by_brightness | shuffled
+
+fn Order.of(self, stars: [Star], edit rng: random.Rng) -> List<Star> {
+  match self {
+    :as_found => stars.list()
+    :by_color => stars.sorted_by(star => star.color)
+    :by_brightness => stars.sorted_by(star => star.brightness)
+    :shuffled => rng.sample(stars, stars.size)
+  }
+}
+
+// A page borders others on four sides, so one that's a third full can keep four sparse ones from
+// merging. That leaves a fifteenth at the very worst.
+test "pages stay a fifteenth full, in whatever order a file is filled and thinned" (
+  seed: u32,
+  sky: Sky,
+  filling: Order,
+) {
+  capacity = 64
+  var rng = random.new(seed), full = GridFile.new(capacity)
+  first_night = filling.of(List.filled_by(2000, id => sky.star(id, edit rng)), edit rng)
+  second_night =
+    first_night.filter(_ => rng.chance(0.75)).map(star => Star { ..star, id: -1 - star.id })
+  for star in first_night + second_night { expect full.insert(star) }
+
+  for thinning in Order.all {
+    var file = copy full
+    for star in thinning.of(full.search().stars, edit rng) {
+      if rng.chance(0.99) { expect file.remove(star) }
+    }
+
+    expect (file.page_count() - 1) * capacity <= file.size * 15
+  }
+}
