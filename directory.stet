@@ -54,6 +54,12 @@ pub inline fn Directory.page_at(self, point: Point) -> PageId {
   @grid.page_at(point)
 }
 
+pub fn Directory.has_region(self, page: PageId) -> Bool {
+  claim result == @serves(page)
+
+  page < @regions.size and @regions[page] != nowhere()
+}
+
 // Looking at a cell is about a hundred times as quick as stepping to a page, but one page may have
 // thousands of cells. A sweep of this many takes about 10 us.
 const most_cells_to_sweep = 8192
@@ -263,19 +269,42 @@ pub fn Directory.heirs(self, page: PageId) -> List<PageId> {
   claim every heir in result { @serves(heir) }
 
   region = @regions[page]
-  Edge { axis, side } = newest_edge(region) else return []
-  span = region.on(axis)
-  across = if side is :low { span.low.nextafter(-F64.infinity()) } else { span.high }
-  along = axis.other()
+  edge = newest_edge(region) else return []
+  along = edge.axis.other()
   var pages = List<PageId>(), at = region.on(along).low
   while at < region.on(along).high {
-    (color, brightness) = if axis is :color { (across, at) } else { (at, across) }
-    heir = @page_at(Point { color, brightness })
+    heir = @page_across(region, edge, at)
     pages.push(heir)
     at = @regions[heir].on(along).high
   }
 
   pages
+}
+
+// Returns the pages that have this one among their heirs. Each spans the whole of one of its edges.
+pub fn Directory.donors(self, page: PageId) -> List<PageId> {
+  region = @regions[page]
+  var pages = List<PageId>()
+  for axis in Axis.all {
+    for side in Side.all {
+      // At the plane's border this is the page itself, and its newest edge may be the one opposite.
+      neighbor = @page_across(region, Edge { axis, side }, region.on(axis.other()).low)
+      faces_page = newest_edge(@regions[neighbor]) == Edge { axis, side: side.opposite() }
+      if neighbor != page and faces_page { pages.push(neighbor) }
+    }
+  }
+
+  pages
+}
+
+// Returns the page just beyond a region's edge, at one place along that edge.
+fn Directory.page_across(self, region: Region, edge: Edge, at: F64) -> PageId {
+  claim @serves(result)
+
+  span = region.on(edge.axis)
+  across = if edge.side is :low { span.low.nextafter(-F64.infinity()) } else { span.high }
+  (color, brightness) = if edge.axis is :color { (across, at) } else { (at, across) }
+  @page_at(Point { color, brightness })
 }
 
 // Gives a page's region to its heirs, which undoes the last split that bounds it. That they cover

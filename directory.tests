@@ -176,6 +176,10 @@ test "any page can be dissolved between splits, and just the cuts in use are kep
       expect directory.cuts().on(axis) == edges(directory, pages, axis)
     }
 
+    page = pages[rng.below(pages.size)]
+    expect directory.donors(page).sorted()
+      == pages.filter(other => directory.heirs(other).has(page)).sorted()
+
     everywhere = Window { color: Range {}, brightness: Range {} }
     expect directory.pages_in(everywhere).sorted() == pages.sorted()
     expect directory.walk(everywhere).sorted() == pages.sorted()

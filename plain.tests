@@ -91,18 +91,30 @@ pub fn PlainFile.remove(edit self, star: Star) -> Bool {
     @update_reads += 1
   }
 
-  is_sparse = chain.overflow.is_empty() and chain.head.size * 3 <= @capacity
   if chain.head.is_empty() and chain.overflow.pop() is some(next) {
     chain = Chain(next, chain.overflow)
     @update_reads += 1
   }
 
+  was_sparse = @is_sparse(id)
   @chains[id] = chain
-  if is_sparse { @merge_if_room(id) }
+  var changed = @merge_if_room(id)
+  if changed.is_empty() and not was_sparse { changed.push(id) }
+  while changed.pop() is some(page) {
+    if not @is_sparse(page) { continue }
+    for candidate in [page] + @directory.donors(page) { changed.append(@merge_if_room(candidate)) }
+  }
+
   true
 }
 
-fn PlainFile.merge_if_room(edit self, id: PageId) {
+fn PlainFile.is_sparse(self, id: PageId) -> Bool {
+  @chains.get(id) is some(chain) and chain.overflow.is_empty() and chain.head.size * 3 <= @capacity
+}
+
+fn PlainFile.merge_if_room(edit self, id: PageId) -> List<PageId> {
+  if not @is_sparse(id) { return [] }
+
   stars = copy @chain(id).head
   heirs = @directory.heirs(id)
   have_room = heirs.all(heir => {
@@ -110,7 +122,7 @@ fn PlainFile.merge_if_room(edit self, id: PageId) {
     chain.overflow.is_empty() and (chain.head.size + stars.size) * 4 <= @capacity * 3
   })
 
-  if heirs.is_empty() or not (stars.is_empty() or have_room) { return }
+  if heirs.is_empty() or not (stars.is_empty() or have_room) { return [] }
 
   @directory.dissolve(id, heirs)
   _ = @chains.swap_remove(id)
@@ -119,4 +131,6 @@ fn PlainFile.merge_if_room(edit self, id: PageId) {
     @chains[heir] = Chain(@chain(heir).head + moved)
     @update_reads += 1
   }
+
+  heirs
 }

@@ -125,11 +125,33 @@ fn GridFile.promote(edit self, next: PageId, head: PageId, gone: ProofOnly<Star>
   }
 }
 
-// Merges a sparse page into its neighbors. Each has to be left a quarter empty, so that the next
-// few insertions don't split it again.
-fn GridFile.merge_if_room(edit self, id: PageId) {
-  proved require @directory.serves(id) and @disk.page(id).overflow is none
+inline fn GridFile.is_sparse(self, id: PageId) -> Bool {
+  claim if result { @directory.serves(id) and @disk.page(id).overflow is none }
+
+  @disk.size(id) * 3 <= @disk.capacity and @disk.overflow(id) is none and @directory.has_region(id)
+}
+
+// Merges a sparse page that has just lost a star, and any others that this makes room for. A page
+// whose heirs were too full may never lose another star, so they offer to take it over once they're
+// sparse themselves.
+fn GridFile.merge_around(edit self, id: PageId) {
   claim identical(@catalog, old @catalog) and @size == old @size
+
+  was_sparse = (@disk.size(id) + 1) * 3 <= @disk.capacity
+  var changed = @merge_if_room(id)
+  if changed.is_empty() and not was_sparse { changed.push(id) }
+  while changed.pop() is some(page) {
+    if not @is_sparse(page) { continue }
+    for candidate in [page] + @directory.donors(page) { changed.append(@merge_if_room(candidate)) }
+  }
+}
+
+// Merges a page into its heirs if it's sparse, and returns them if it did. Each has to be left a
+// quarter empty, so that the next few insertions don't split it again.
+fn GridFile.merge_if_room(edit self, id: PageId) -> List<PageId> {
+  claim identical(@catalog, old @catalog) and @size == old @size
+
+  if not @is_sparse(id) { return [] }
 
   size = @disk.size(id)
   heirs = @directory.heirs(id)
@@ -137,7 +159,10 @@ fn GridFile.merge_if_room(edit self, id: PageId) {
     @disk.overflow(heir) is none and (@disk.size(heir) + size) * 4 <= @disk.capacity * 3
   })
 
-  if not heirs.is_empty() and (size == 0 or have_room) { @merge(id, heirs) }
+  if heirs.is_empty() or not (size == 0 or have_room) { return [] }
+
+  @merge(id, heirs)
+  heirs
 }
 
 // Hands a page's region and stars to its heirs.

@@ -302,7 +302,7 @@ pub fn GridFile.remove(edit self, star: Star) -> Bool {
     @remove_from_head(id, slot, proof_only(star))
   }
 
-  if overflow is none and remaining * 3 <= @disk.capacity { @merge_if_room(id) }
+  if @is_sparse(id) { @merge_around(id) }
 
   @size -= 1
   true
