@@ -331,3 +331,20 @@ test "pages stay rectangles and splits are even, as a file grows and empties" (
     and file.cuts(:color).is_empty()
     and file.cuts(:brightness).is_empty()
 }
+
+// Each time that the page of a cell changes, the directory has to rewrite that cell.
+test "withdrawing one branch of stars doesn't hand the empty sky beside it from page to page" {
+  withdrawn = List.filled_by(1000, i => star(i, 2000.0 + F64(i), -1.0 - F64(i)))
+  kept = List.filled_by(1000, i => star(i, F64(i), F64(i)))
+  var file = file_of(2, withdrawn + kept), changes = 0
+
+  // The cuts of both branches cross here, so this corner has about a quarter of all the cells.
+  corner = Point { color: 2999.0, brightness: 999.0 }
+  for one in withdrawn[..500] {
+    before = file.directory.page_at(corner)
+    expect file.remove(one)
+    changes += Int(file.directory.page_at(corner) != before)
+  }
+
+  expect changes <= 10
+}
