@@ -60,6 +60,9 @@ pub fn Directory.has_region(self, page: PageId) -> Bool {
   page < @regions.size and @regions[page] != nowhere()
 }
 
+// How many cells name a page.
+pub fn Directory.cell_count(self, page: PageId) -> Int { @grid.cell_count(@regions[page]) }
+
 // Looking at a cell is about a hundred times as quick as stepping to a page, but one page may have
 // thousands of cells. A sweep of this many takes about 10 us.
 const most_cells_to_sweep = 8192

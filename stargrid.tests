@@ -1,5 +1,5 @@
 import random
-import ./tests/skies { Sky }
+import ./tests/skies { Order, Sky }
 
 fn star(id: Int, color: F64, brightness: F64) -> Star { Star { id, color, brightness } }
 
@@ -347,4 +347,48 @@ test "withdrawing one branch of stars doesn't hand the empty sky beside it from 
   }
 
   expect changes <= 10
+}
+
+type Unit = Int where -1 <= it <= 1
+
+// A thin line of stars, in one of nine parts of the plane. A double one is two lines side by side.
+data Branch { place: (Unit, Unit), direction: (Unit, Unit), is_double: Bool }
+
+fn Branch.stars(self, first_id: Int, count: Size) -> List<Star> {
+  List.filled_by(count, i => {
+    beside = if @is_double { i % 2 * count / 2 } else { 0 }
+    color = @place.0 * 3 * count + @direction.0 * i - @direction.1 * beside
+    brightness = @place.1 * 3 * count + @direction.1 * i + @direction.0 * beside
+    star(first_id + i, F64(color), F64(brightness))
+  })
+}
+
+fn cell_counts(file: GridFile) -> List<(PageId, Int)> {
+  pages = file.directory.pages_in(Window { color: Range {}, brightness: Range {} })
+  pages.map(page => (page, file.directory.cell_count(page)))
+}
+
+// A page that's merged has all its cells rewritten. The directory itself can grow as the square of
+// the number of pages, so that's as much as can be asked of the time that it takes to shrink.
+test "emptying a file rewrites at most a quadratic number of cells" (
+  seed: u32,
+  branches: [Branch; 2],
+  filling: Order,
+  emptying: Order,
+) {
+  var rng = random.new(seed), rewritten = 0
+  (first, second) = (branches[0].stars(0, 600), branches[1].stars(600, 600))
+  var file = file_of(1, filling.of(first, edit rng) + filling.of(second, edit rng))
+  pages = file.page_count()
+  for one in emptying.of(first, edit rng) + emptying.of(second, edit rng) {
+    before = cell_counts(file)
+    expect file.remove(one)
+    rewritten += before.sum(((page, cells)) => if file.directory.has_region(page) {
+      0
+    } else {
+      cells
+    })
+  }
+
+  expect rewritten <= 4 * pages * pages and file.page_count() == 1
 }

@@ -2,7 +2,7 @@
 
 import random
 import stargrid { GridFile, Range, Star }
-import ./skies { Sky }
+import ./skies { Order, Sky }
 
 type Model { file: GridFile, capacity: Int, stars: List<Star> = [] }
 
@@ -96,17 +96,6 @@ test "a file agrees with a plain list over a long run" (
     model.lookup(other.color, other.brightness)
     if id % 5 == 0 { model.search(star, other) }
     if id % 50 == 0 { model.search_all() }
-  }
-}
-
-type Order = as_found | by_color | by_brightness | shuffled
-
-fn Order.of(self, stars: [Star], edit rng: random.Rng) -> List<Star> {
-  match self {
-    :as_found => stars.list()
-    :by_color => stars.sorted_by(star => star.color)
-    :by_brightness => stars.sorted_by(star => star.brightness)
-    :shuffled => rng.sample(stars, stars.size)
   }
 }
 

@@ -19,3 +19,15 @@ pub fn Sky.star(self, id: Int, edit rng: random.Rng) -> Star {
 
   Star { id, color: F64(color), brightness: F64(brightness) }
 }
+
+// An order in which to add or remove stars.
+pub type Order = as_found | by_color | by_brightness | shuffled
+
+pub fn Order.of(self, stars: [Star], edit rng: random.Rng) -> List<Star> {
+  match self {
+    :as_found => stars.list()
+    :by_color => stars.sorted_by(star => star.color)
+    :by_brightness => stars.sorted_by(star => star.brightness)
+    :shuffled => rng.sample(stars, stars.size)
+  }
+}
