@@ -19,5 +19,6 @@
 - A star that's exactly on a cut belongs to the side above it.
 - If the best cuts on the two axes are equally even, the scale with fewer cuts is used, or color if they have as many.
 - A removal that leaves a page at most a third full merges it, if each neighbor that would take over has room for all its stars with a quarter to spare, and hasn't overflowed. If not, it's tried again when one of those neighbors falls to a third full, so one removal can merge several pages.
-- An empty page is always merged, so only an empty file has one.
+- An empty page is merged whether or not its neighbors have room.
+- No page is merged while it has more than 4,096 cells of the directory, and more than twice as many as the neighbors that would take over. So a large file may have a few empty pages, but an emptied file has just one page.
 - Freed pages are used again, but their memory is kept until the file is dropped.

@@ -284,6 +284,17 @@ pub fn Directory.heirs(self, page: PageId) -> List<PageId> {
   pages
 }
 
+// Rewriting this many cells takes about as long as the rest of a merge.
+const few_cells = 4096
+
+// Whether a page has too many cells to give to these heirs. Dissolving it rewrites them all, so if
+// they went from one small page to the next, a run of merges would take cubic time. Of two pages
+// that are each other's only heir, at most one is too large.
+pub fn Directory.dwarfs(self, page: PageId, heirs: [PageId]) -> Bool {
+  cells = @cell_count(page)
+  cells > few_cells and cells > 2 * heirs.sum(heir => @cell_count(heir))
+}
+
 // Returns the pages that have this one among their heirs. Each spans the whole of one of its edges.
 pub fn Directory.donors(self, page: PageId) -> List<PageId> {
   region = @regions[page]

@@ -123,6 +123,7 @@ fn PlainFile.merge_if_room(edit self, id: PageId) -> List<PageId> {
   })
 
   if heirs.is_empty() or not (stars.is_empty() or have_room) { return [] }
+  if @directory.dwarfs(id, heirs) { return [] }
 
   @directory.dissolve(id, heirs)
   _ = @chains.swap_remove(id)

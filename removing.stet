@@ -161,6 +161,9 @@ fn GridFile.merge_if_room(edit self, id: PageId) -> List<PageId> {
 
   if heirs.is_empty() or not (size == 0 or have_room) { return [] }
 
+  // Such a page stays, even if it's empty, until its heirs have grown or are merged into it.
+  if @directory.dwarfs(id, heirs) { return [] }
+
   @merge(id, heirs)
   heirs
 }

@@ -336,7 +336,7 @@ test "pages stay rectangles and splits are even, as a file grows and empties" (
 test "withdrawing one branch of stars doesn't hand the empty sky beside it from page to page" {
   withdrawn = List.filled_by(1000, i => star(i, 2000.0 + F64(i), -1.0 - F64(i)))
   kept = List.filled_by(1000, i => star(i, F64(i), F64(i)))
-  var file = file_of(2, withdrawn + kept), changes = 0
+  var file = file_of(each(2, 6), withdrawn + kept), changes = 0
 
   // The cuts of both branches cross here, so this corner has about a quarter of all the cells.
   corner = Point { color: 2999.0, brightness: 999.0 }
@@ -347,6 +347,14 @@ test "withdrawing one branch of stars doesn't hand the empty sky beside it from 
   }
 
   expect changes <= 10
+
+  // The corner's page is left empty. It still takes stars, and goes when the rest do.
+  expect file.disk.size(file.directory.page_at(corner)) == 0
+  visitor = star(-1, corner.color, corner.brightness)
+  expect file.insert(visitor)
+  expect file.lookup(corner.color, corner.brightness) == Found { stars: [visitor], pages_read: 1 }
+  for one in [visitor] + withdrawn[500..] + kept { expect file.remove(one) }
+  expect file.page_count() == 1
 }
 
 type Unit = Int where -1 <= it <= 1
