@@ -369,6 +369,7 @@ pub simd fn Disk.collect_inside(
 ) -> List<Star> {
   proved require is_forward(window)
   claim reads == old reads + pages.size
+  claim Disk.add_all.calls.size + Disk.add_inside.calls.size == pages.size
   claim identical(result, @stars_within(pages, window))
 
   for page in pages.first_items(pages_ahead) { @prefetch(page) }
@@ -377,6 +378,7 @@ pub simd fn Disk.collect_inside(
   found.reserve_exact(most)
   for index, page in pages {
     invariant identical(found, @stars_within(pages[..index], window))
+    invariant Disk.add_all.calls.size + Disk.add_inside.calls.size == index
 
     if pages.get(index + pages_ahead) is some(later) { @prefetch(later) }
     reads += 1

@@ -124,8 +124,11 @@ pub simd fn GridFile.lookup(self, color: F64, brightness: F64) -> Found {
   claim result.pages_read >= 1 and result.stars.size <= result.pages_read * @disk.capacity
   claim result.pages_read == 1 or result.stars.size > (result.pages_read - 1) * @disk.capacity
 
-  // These two read a page without counting it.
-  claim never uses Disk.stars
+  // It counts each time that it looks at a page's stars, and uses no other way to see them.
+  claim Disk.collect_at.calls.size == result.pages_read
+  claim never uses Disk.add_all
+  claim never uses Disk.add_inside
+  claim never uses Disk.find
   claim never uses Disk.star
 
   point = Point { color, brightness }
@@ -138,6 +141,7 @@ pub simd fn GridFile.lookup(self, color: F64, brightness: F64) -> Found {
   while next is some(id) {
     invariant identical(stars, @disk.stars_within(pages[..pages_read], window))
     invariant next == if pages_read > 0 and stars.size == 0 { none } else { pages.get(pages_read) }
+    invariant Disk.collect_at.calls.size == pages_read
     invariant if pages_read > 1 { stars.size > 0 and @chain(point).size > 0 }
     invariant if pages_read > 0 {
       stars.size == plane.within(@on(head), window).size + (pages_read - 1) * @disk.capacity
@@ -175,8 +179,13 @@ pub fn GridFile.search(self, color: Range = Range {}, brightness: Range = Range 
     result.pages_read == @pages_to_read(Window { color, brightness }).size
   }
 
-  // These two read a page without counting it.
-  claim never uses Disk.stars
+  // It counts each time that it looks at a page's stars, and uses no other way to see them.
+  claim if succeeds {
+    Disk.add_all.calls.size + Disk.add_inside.calls.size == result.pages_read
+  }
+
+  claim never uses Disk.collect_at
+  claim never uses Disk.find
   claim never uses Disk.star
 
   if not (color.low <= color.high) { fail BadRange { axis: :color } }
