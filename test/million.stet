@@ -91,9 +91,37 @@ fn check_one_point() {
   check(file.size == 0 and file.page_count() == 1, "an emptied file has one page")
 }
 
+// One sparse page borders thousands of others, as when a few stars have a brightness and the rest
+// have a placeholder. Removals there and beside it should take about as long as the loading did.
+fn check_long_edge() {
+  var rng = random.new(9), file = GridFile.new()
+  start = Clock.monotonic()
+  known = List.filled_by(100, id => Star { id, color: 0.0, brightness: 9.0 })
+  unknown = List.filled_by(1_000_000, id => Star {
+    id,
+    color: if id < 100 { 0.0 } else { rng.normal() },
+    brightness: 99.99,
+  })
+
+  for star in known + unknown { check(file.insert(star), "a new star is added") }
+  loaded = Clock.monotonic()
+
+  for star in known[5..] { check(file.remove(star), "a stored star is removed") }
+  for _ in 0..100_000 {
+    check(file.remove(known[0]) and file.insert(known[0]), "a star comes back")
+  }
+
+  for star in file.search().stars {
+    if star.id % 10 >= 3 { check(file.remove(star), "a stored star is removed") }
+  }
+
+  check(Clock.monotonic() - loaded < (loaded - start) * 30, "a long edge doesn't slow removals")
+}
+
 fn main() {
   check_realistic_sky()
   check_thousandths(stargrid.default_capacity)
   check_thousandths(16)
   check_one_point()
+  check_long_edge()
 }
