@@ -2,6 +2,7 @@
 
 part proofs/directory
 
+import cost
 import ./disk { PageId }
 import ./grid { Grid, Region, Span, begins_at, is_in }
 import ./plane { Axis, Cut, PerAxis, Point, Side, Window, is_forward, is_within }
@@ -270,6 +271,9 @@ fn with_span(region: Region, axis: Axis, span: Span) -> Region {
 // exactly, and are still rectangles when they're stretched across this one.
 pub fn Directory.heirs(self, page: PageId) -> List<PageId> {
   claim every heir in result { @serves(heir) }
+
+  // Any removal from a sparse page asks this, so its work mustn't grow with the file.
+  claim cost.steps() <= 20_000
 
   region = @regions[page]
   edge = newest_edge(region) else return []
