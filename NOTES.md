@@ -20,5 +20,5 @@
 - If the best cuts on the two axes are equally even, the scale with fewer cuts is used, or color if they have as many.
 - A removal that leaves a page at most a third full merges it, if each neighbor that would take over has room for all its stars with a quarter to spare, and hasn't overflowed. If not, it's tried again when one of those neighbors falls to a third full, so one removal can merge several pages.
 - An empty page is merged whether or not its neighbors have room.
-- No page is merged while it has more than 4,096 cells of the directory, and more than twice as many as the neighbors that would take over. So a large file may have a few empty pages, but an emptied file has just one page.
+- No page is merged while more than 64 neighbors would take over, or while it has more than 4,096 cells of the directory and more than twice as many as they do. So a large file may have a few empty pages, but an emptied file has just one page.
 - Freed pages are used again, but their memory is kept until the file is dropped.

@@ -263,8 +263,11 @@ fn with_span(region: Region, axis: Axis, span: Span) -> Region {
   }
 }
 
+// A page with more heirs than this stays. That's rare, since no page is an heir of more than four.
+const most_heirs = 64
+
 // Returns the pages that would take over this one's region if it were dissolved. There are none
-// only if it serves the whole plane.
+// only if it serves the whole plane, or if there would be too many.
 //
 // They're the pages across its newest edge. The split that made that edge divided a rectangle, of
 // which this page has one side and other pages have the rest. So those that touch the edge cover it
@@ -280,6 +283,8 @@ pub fn Directory.heirs(self, page: PageId) -> List<PageId> {
   along = edge.axis.other()
   var pages = List<PageId>(), at = region.on(along).low
   while at < region.on(along).high {
+    if pages.size == most_heirs { return [] }
+
     heir = @page_across(region, edge, at)
     pages.push(heir)
     at = @regions[heir].on(along).high

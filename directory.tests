@@ -111,6 +111,21 @@ test "a dissolved page's neighbors stretch across it, and its cut goes" {
   expect directory.cuts().color.is_empty() and directory.cuts().brightness == [5.0]
 }
 
+test "a page has no heirs while too many would take over" {
+  var directory = Directory.new(0)
+  _ = directory.split(0, Cut { axis: :brightness, at: 0.0 }, 1)
+  for i in 1..=most_heirs {
+    expect directory.heirs(0).size == i
+    _ = directory.split(
+      directory.page_at(point(F64(i), 0.0)),
+      Cut { axis: :color, at: F64(i) },
+      PageId(i + 1),
+    )
+  }
+
+  expect directory.heirs(0).is_empty()
+}
+
 test "pages can be dissolved in any order, down to one page and no cuts" (
   splits: List<Split>,
   seed: u32,
