@@ -4,6 +4,8 @@
 - **Which cuts are "available" to a split?** We take them to be the cuts that the two scales already have, as in the classic grid file. A new cut is made only when none of those separates the page's stars, and it goes wherever it divides them most evenly. The other reading allows a new cut at every split. In a trial on a million stars, that filled the pages no better (70% against 69%) and made the directory about 80 times as large.
 - **Who adjusts the cut points?** We take it that the file does, as stars come and go. A caller can read the cuts, but can't set them.
 - **When are two stars the same?** We take it to be when their id, color and brightness are all equal. So a batch that's loaded twice adds nothing, and a second measurement of one id is a second record.
+- **How large may the directory get for a very thin band?** On a diagonal line the two axes divide a page equally well, and we share the cuts between them, so the flat directory grows as the square of the number of pages. It takes about 1.7 GB for four million stars. Putting those cuts on one axis would keep it small, but a search on the other axis would then have to look at every page's bounds.
+- **Is there a largest page?** We set none, so `GridFile.new` runs out of memory if one page doesn't fit. A limit would refuse such a capacity instead.
 
 ## Rules that must always hold
 1. A star that I added is there until I remove it, and removing it removes nothing else.

@@ -23,7 +23,7 @@ fn main() {
 
 | Call | What it does |
 |-|-|
-| `GridFile.new(capacity)` | Makes an empty file. A page holds `capacity` stars, and the default of 163 whole stars fills 4 KiB. |
+| `GridFile.new(capacity)` | Makes an empty file. A page holds `capacity` stars, and the default of 163 whole stars fills 4 KiB. Each page is given all its room at once, so a capacity in the billions runs out of memory. |
 | `insert(star)` | Adds a star, or returns false if one with the same id, color and brightness is there. It fails with `NotFinite` for a NaN or an infinity. |
 | `remove(star)` | Removes the star that has this id, color and brightness, and returns whether there was one. |
 | `lookup(color, brightness)` | Finds the stars at exactly this point. It reads one page, unless more stars are there than a page holds. |
@@ -35,13 +35,13 @@ demo/main.stet follows a month at an observatory. Build it with `stet build demo
 ## How it works
 - Each scale is divided at cut points, and a flat directory gives the page for each cell of that grid (grid.stet). A page serves a rectangle of one or more cells (directory.stet). A table of buckets says which cuts a value lies between (ruler.stet).
 - A page that overfills is split at the existing cut, on either axis, that divides its stars most evenly. If none separates them, the most even new cut is added (split.stet).
-- Stars at one point can't be split, so they continue on overflow pages (adding.stet). A sparse page is merged into its neighbors, and a cut that no page needs is dropped (removing.stet).
-- The directory, each page's count and bounds, and an index of the overflowed stars are in memory, and aren't counted as reads. A search skips a page whose bounds miss its box (disk.stet).
-- A page is packed into 6 bytes a star if that loses nothing: its ids are from 0 to 2^32 - 1, and on each axis its stars are decimals that lie within 240 steps of their last place (frame.stet). Any other page takes 26 bytes a star. The answers and the reads are the same either way.
+- Stars at one point can't be split, so they continue on overflow pages (adding.stet). A sparse page is merged into its neighbors when they have room, unless that would take too much work, and a cut that no page needs is dropped (removing.stet).
+- The directory, each page's count and bounds, and an index of the overflowed stars are in memory, and aren't counted as reads. A search skips a page whose bounds miss its box (disk.stet). Bounds don't shrink as stars are removed, so it may still read a page for a star that's gone.
+- A page is packed into 6 bytes a star if that loses nothing: its ids are from 0 to 2^32 - 1, and on each axis its stars are decimals of up to nine digits that lie within 240 steps of their last place (frame.stet). Any other page takes 26 bytes a star, and isn't tried again until it's split or takes in a neighbor's stars. So does a page that continues on an overflow page, and every page if the capacity is over 65,535. The answers and the reads are the same either way.
 - A star whose id is the highest so far can't be a duplicate, so it's added without searching its page.
 
 ## Speed
-bench/nights.stet runs 200 nights at an observatory, with colors and brightnesses given to thousandths and nine tenths of the stars in a narrow band. It ends with 3.6 million stars on 32,123 pages, which take about 45 MB. The calls below took 1.4 s in all on a shared machine, much of it in waiting for memory.
+bench/nights.stet runs 200 nights at an observatory, with colors and brightnesses given to thousandths and nine tenths of the stars in a narrow band. It ends with 3.6 million stars on 32,121 pages, which take about 45 MB. The calls below took 1.4 s in all on a shared machine, much of it in waiting for memory.
 
 | Operation | Calls | Time | Pages read | Stars found |
 |-|-:|-:|-:|-:|
@@ -51,11 +51,11 @@ bench/nights.stet runs 200 nights at an observatory, with colors and brightnesse
 | Search 0.01 of color by 0.05 of brightness | 60,000 | 2.8 µs | 11 | 640 |
 | Search 0.05 by 0.5 | 4,000 | 85 µs | 275 | 27,000 |
 | Search 0.002 of color alone | 2,000 | 32 µs | 118 | 3,500 |
-| Search 0.01 of brightness alone | 2,000 | 38 µs | 95 | 2,500 |
+| Search 0.01 of brightness alone | 2,000 | 38 µs | 99 | 2,500 |
 
 bench/main.stet times other skies, most of which can't be packed and so take four times the memory. To get packed pages, parse your measurements from decimal text or use `round_to`. Multiplying a whole number by 0.001 often gives a slightly different float.
 
-As in any grid file, a thinner band needs a larger directory. At worst it grows as the square of the number of pages: a million stars on one diagonal line, added in order, need about 100 MB for it. Larger pages reduce that.
+As in any grid file, a thinner band needs a larger directory. At worst it grows as the square of the number of pages: a million stars on one diagonal line, added in order, need about 100 MB for it, and four million about 1.7 GB. A placeholder such as 99.99 for a missing color or brightness makes such a line too. Larger pages reduce that.
 
 ## What's proved
 These hold for every sequence of calls and every capacity, on packed and plain pages alike. The claims are on the calls in stargrid.stet, and on the type in directory.stet.
@@ -68,6 +68,8 @@ These hold for every sequence of calls and every capacity, on packed and plain p
 - **A split uses the most even cut.** An insertion splits a page just when that's full or has overflowed, and its stars and the newcomer aren't all at one point. Of the existing cuts, it uses the one that divides those stars most evenly, or if none separates them, the most even of all possible cuts. One side of that cut goes to a new page, no other point changes pages, and no other cut is added.
 - **A refusal changes nothing.** An insertion fails exactly when a coordinate isn't finite, and a search exactly when a range is backward or has a NaN. An insertion or a removal that returns false changes only the count of reads.
 
+Finding the neighbors that would take over a page is also proved to take a bounded number of steps, however large the file is.
+
 The proofs cover the calls that return. That no call panics or runs forever is only tested.
 
 **Checked at run time,** with a panic if the check fails:
@@ -78,5 +80,6 @@ The proofs cover the calls that return. That no call panics or runs forever is o
 **Only tested:**
 - That pages are packed when they can be, that a search skips a page whose bounds miss its box, and that `page_count()` and `update_reads` are right.
 - When a sparse page is merged, that unused cuts and pages are given up, and which cut wins a tie.
+- That a thinned file's pages aren't left nearly empty, and that emptying a file takes at most quadratic work in the directory.
 
 The tests run a file beside a plain list, and audit its cells and pages. twins.tests also compares its answers, reads and cuts with those of a plain grid file (plain.tests), which shares the directory and the choice of split. test/million.stet checks answers and reads for a million stars.
