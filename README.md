@@ -37,7 +37,7 @@ demo/main.stet follows a month at an observatory. Build it with `stet build demo
 - A page that overfills is split at the existing cut, on either axis, that divides its stars most evenly. If none separates them, the most even new cut is added (split.stet).
 - Stars at one point can't be split, so they continue on overflow pages (adding.stet). A sparse page is merged into its neighbors when they have room, unless that would take too much work, and a cut that no page needs is dropped (removing.stet).
 - The directory, each page's count and bounds, and an index of the overflowed stars are in memory, and aren't counted as reads. A search skips a page whose bounds miss its box (disk.stet). Bounds don't shrink as stars are removed, so it may still read a page for a star that's gone.
-- A page is packed into 6 bytes a star if that loses nothing: its ids are from 0 to 2^32 - 1, and on each axis its stars are decimals of up to nine digits that lie within 240 steps of their last place (frame.stet). Any other page takes 26 bytes a star, and isn't tried again until it's split or takes in a neighbor's stars. So does a page that continues on an overflow page, and every page if the capacity is over 65,535. The answers and the reads are the same either way.
+- A page is packed into 6 bytes a star if that loses nothing: its ids are from 0 to 2^32 - 1, and on each axis its stars are decimals of up to nine digits that lie within 240 steps of their last place (frame.stet). Any other page takes 26 bytes a star, and isn't tried again until it's split or takes in a neighbor's stars. A page that continues on an overflow page is never packed, and nor is any if the capacity is over 65,535. The answers and the reads are the same either way.
 - A star whose id is the highest so far can't be a duplicate, so it's added without searching its page.
 
 ## Speed
