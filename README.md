@@ -68,7 +68,7 @@ These hold for every sequence of calls and every capacity, on packed and plain p
 - **A split uses the most even cut.** An insertion splits a page just when that's full or has overflowed, and its stars and the newcomer aren't all at one point. Of the existing cuts, it uses the one that divides those stars most evenly, or if none separates them, the most even of all possible cuts. One side of that cut goes to a new page, no other point changes pages, and no other cut is added.
 - **A refusal changes nothing.** An insertion fails exactly when a coordinate isn't finite, and a search exactly when a range is backward or has a NaN. An insertion or a removal that returns false changes only the count of reads.
 
-Finding the neighbors that would take over a page is also proved to take a bounded number of steps, however large the file is.
+Finding the neighbors that would take over a page is also proved to look across its edge at most 64 times, however large the file is.
 
 The proofs cover the calls that return. That no call panics or runs forever is only tested.
 

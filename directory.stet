@@ -2,7 +2,6 @@
 
 part proofs/directory
 
-import cost
 import ./disk { PageId }
 import ./grid { Grid, Region, Span, begins_at, is_in }
 import ./plane { Axis, Cut, PerAxis, Point, Side, Window, is_forward, is_within }
@@ -276,13 +275,15 @@ pub fn Directory.heirs(self, page: PageId) -> List<PageId> {
   claim every heir in result { @serves(heir) }
 
   // Any removal from a sparse page asks this, so its work mustn't grow with the file.
-  claim cost.steps() <= 20_000
+  claim Directory.page_across.calls.size <= 64
 
   region = @regions[page]
   edge = newest_edge(region) else return []
   along = edge.axis.other()
   var pages = List<PageId>(), at = region.on(along).low
   while at < region.on(along).high {
+    invariant Directory.page_across.calls.size == pages.size <= most_heirs
+
     if pages.size == most_heirs { return [] }
 
     heir = @page_across(region, edge, at)
