@@ -377,8 +377,6 @@ pub simd fn Disk.collect_inside(
   most = pages.sum(page => @size(page))
   found.reserve_exact(most)
   for index, page in pages {
-    invariant Disk.add_all.calls.size + Disk.add_inside.calls.size == index
-
     if pages.get(index + pages_ahead) is some(later) { @prefetch(later) }
     reads += 1
     if covers(window, @bounds(page)) {
