@@ -377,6 +377,10 @@ pub simd fn Disk.collect_inside(
   most = pages.sum(page => @size(page))
   found.reserve_exact(most)
   for index, page in pages {
+    // Each page so far has been looked at once, and has given its matches.
+    invariant identical(found, @stars_within(pages[..index], window))
+      and Disk.add_all.calls.size + Disk.add_inside.calls.size == index
+
     if pages.get(index + pages_ahead) is some(later) { @prefetch(later) }
     reads += 1
     if covers(window, @bounds(page)) {
