@@ -1,11 +1,8 @@
 # Notes
 
 ## Open questions about the spec
-- **Which cuts are "available" to a split?** We take them to be the cuts that the two scales already have, as in the classic grid file. A new cut is made only when none of those separates the page's stars, and it goes wherever it divides them most evenly. The other reading allows a new cut at every split. In a trial on a million stars, that filled the pages no better (70% against 69%) and made the directory about 80 times as large.
-- **Who adjusts the cut points?** We take it that the file does, as stars come and go. A caller can read the cuts, but can't set them.
-- **When are two stars the same?** We take it to be when their id, color and brightness are all equal. So a batch that's loaded twice adds nothing, and a second measurement of one id is a second record.
-- **How large may the directory get for a very thin band?** On a diagonal line the two axes divide a page equally well, and we share the cuts between them, so the flat directory grows as the square of the number of pages. It takes about 1.7 GB for four million stars. Putting those cuts on one axis would keep it small, but a search on the other axis would then have to look at every page's bounds.
-- **Is there a largest page?** We set none, so `GridFile.new` runs out of memory if one page doesn't fit. A limit would refuse such a capacity instead.
+- **Is a save sound if its pages are emptier than this package would have left them?** We take it to be, since another program may split and merge differently, and refusing it would lose its stars. The one exception is a save that has no stars and several pages, which is damaged.
+- **What if a save's count of update reads is too high to go on counting?** Only a made-up save could come near the limit of 2^56. We open it, and the count stops there. A lower limit on opening would let a file count past it, and then its own save would be refused.
 
 ## Rules that must always hold
 1. A star that I added is there until I remove it, and removing it removes nothing else.
@@ -14,8 +11,16 @@
 4. An exact lookup reads one page, unless more stars have those very coordinates than a page holds.
 5. A split uses the available cut that divides the page's stars most evenly.
 6. A star or a search that's refused changes nothing.
+7. A file that I save and open has exactly my stars, and carries on as the original would.
+8. Bytes are either refused or give a file that keeps every rule.
+9. Saving changes nothing.
+10. Later versions open today's saves.
 
 ## Other rules
+- The cuts that are available to a split are those that the two scales already have. A new one is made only when none of those separates the page's stars.
+- The file adjusts its own cuts. A caller can read them, but can't set them.
+- A record is its id with both coordinates, so a second measurement of one id is a second record.
+- A very thin band may have a large directory, and only memory limits a page's capacity.
 - Minus zero and zero are the same coordinate, but a star comes back with the one that it was stored with.
 - A lookup or a removal with a NaN or an infinity finds nothing, and doesn't fail.
 - A star that's exactly on a cut belongs to the side above it.
@@ -24,3 +29,8 @@
 - An empty page is merged whether or not its neighbors have room.
 - No page is merged while more than 64 neighbors would take over, or while it has more than 4,096 cells of the directory and more than twice as many as they do. So a large file may have a few empty pages, but an emptied file has just one page.
 - Freed pages are used again, but their memory is kept until the file is dropped.
+- A save takes at most 24 bytes a star, plus 128 for each page in use, plus 128.
+- An opened file that's saved at once gives the same bytes, if this package wrote them. A search of it may read fewer pages than in the original, but never more.
+- Bytes that don't begin with a save's whole signature are not a star file. Any others whose length or checksum is wrong are damaged, whatever version they name.
+- Bytes that describe no sound file are refused before any memory is taken for its pages or its directory.
+- A summary refuses a capacity of 0 or a number above 2^56 as damaged, and judges nothing else of a file's soundness.
