@@ -1,6 +1,6 @@
 // Says which page serves each point, and which rectangle each page serves.
 
-part proofs/directory
+part outline, proofs/directory
 
 import ./disk { PageId }
 import ./grid { Grid, Region, Span, begins_at, is_in }

@@ -200,3 +200,54 @@ test "any page can be dissolved between splits, and just the cuts in use are kep
     expect directory.walk(everywhere).sorted() == pages.sorted()
   }
 }
+
+fn splits_of(directory: Directory) -> List<Cut?> {
+  directory.outline().map(node => if node is :split(cut) { some(cut) } else { none })
+}
+
+test "an outline lists each split before its low side and its high side" {
+  (first, second) = (Cut { axis: :color, at: 1.0 }, Cut { axis: :brightness, at: 5.0 })
+  var directory = Directory.new(0)
+  expect directory.outline() == [:page(0)]
+
+  _ = directory.split(0, first, 1)
+  _ = directory.split(0, second, 2)
+  expect directory.outline() == [:split(first), :split(second), :page(0), :page(2), :page(1)]
+
+  directory.dissolve(1, [0, 2])
+  expect directory.outline() == [:split(second), :page(0), :page(2)]
+}
+
+// A page's lowest corner names it in both directories, though its numbers in them differ.
+fn corner_of(directory: Directory, page: PageId) -> Point {
+  point(directory.regions[page].color.low, directory.regions[page].brightness.low)
+}
+
+test "a directory that's made from an outline has the same regions and heirs" (seed: u32) {
+  var rng = random.new(seed), directory = Directory.new(0), pages: List<PageId> = [0]
+  values = [-F64.max_value(), -2.5, -5e-324, -0.0, 0.0, 5e-324, 1.0, 2.0, 3.0, F64.max_value()]
+  for step in 1..=200 {
+    at = rng.below(pages.size)
+    cut = Cut { axis: Axis.all[rng.below(2)], at: values[rng.below(values.size)] }
+    span = directory.regions[pages[at]].on(cut.axis)
+    if pages.size > 1 and rng.chance(0.2) {
+      gone = pages.swap_remove(at)
+      directory.dissolve(gone, directory.heirs(gone))
+    } else if span.low < cut.at < span.high {
+      _ = directory.split(pages[at], cut, PageId(step))
+      pages.push(PageId(step))
+    }
+
+    if step % 10 != 0 { continue }
+
+    twin = Directory.from_outline(directory.cuts(), splits_of(directory))
+    expect twin.regions.size == pages.size and splits_of(twin) == splits_of(directory)
+    for page in pages {
+      same = twin.page_at(corner_of(directory, page))
+      expect corner_of(twin, same) == corner_of(directory, page)
+      expect twin.cell_count(same) == directory.cell_count(page)
+      expect twin.heirs(same).map(heir => corner_of(twin, heir))
+        == directory.heirs(page).map(heir => corner_of(directory, heir))
+    }
+  }
+}

@@ -54,6 +54,19 @@ pub fn Grid.new(page: PageId) -> Grid {
   Grid { scales: PerAxis { color: Scale {}, brightness: Scale {} }, cells }
 }
 
+// Returns a grid that has these cuts, and page 0 in each cell. Adding them one at a time could take
+// quadratic time, even on one axis.
+pub fn Grid.with_cuts(cuts: PerAxis<[F64]>) -> Grid {
+  proved require are_cuts(cuts.color) and are_cuts(cuts.brightness)
+  claim every point: Point { result.owner(point) == 0 }
+  claim every cut: Cut { result.uses(cut) == 0 }
+
+  brightness = Scale.with_cuts(cuts.brightness, 1)
+  color = Scale.with_cuts(cuts.color, brightness.line_limit)
+  cells = Cells.new(color.line_limit * brightness.line_limit)
+  Grid { scales: PerAxis { color, brightness }, cells }
+}
+
 pub fn Grid.cuts(self) -> PerAxis<[F64]> {
   PerAxis { color: @scales.color.cuts(), brightness: @scales.brightness.cuts() }
 }
@@ -304,7 +317,6 @@ fn Scale.remove(edit self, index: Int) {
   @offsets.remove(index + 1)
 }
 
-// The spare room is in proportion to the size, so repacking costs each new cut a few lines' worth.
 fn Scale.packed(self, stride: Size) -> Scale {
   proved require stride >= 1
   claim identical(result.cuts(), @cuts()) and result.stride == stride
@@ -312,11 +324,22 @@ fn Scale.packed(self, stride: Size) -> Scale {
   claim result.lines_used == @offsets.size < result.line_limit
   claim every i, offset in result.offsets { offset == i * stride }
 
-  lines = @offsets.size
+  Scale { ..Scale.with_cuts(@cuts(), stride), uses: @uses }
+}
+
+// The spare room is in proportion to the size, so repacking costs each new cut a few lines' worth.
+fn Scale.with_cuts(cuts: [F64], stride: Size) -> Scale {
+  proved require are_cuts(cuts) and stride >= 1
+  claim identical(result.cuts(), cuts) and result.stride == stride
+  claim every count in result.uses { count == 0 }
+  claim result.lines_used == cuts.size + 1 < result.line_limit
+  claim every i, offset in result.offsets { offset == i * stride }
+
+  lines = cuts.size + 1
   Scale {
-    ..self,
-    ruler: Ruler.new(@ruler.cuts()),
+    ruler: Ruler.new(cuts),
     offsets: List.filled_by(lines, i => i * stride),
+    uses: List.filled(cuts.size, Size(0)),
     lines_used: lines,
     line_limit: lines + lines / 4 + 1,
     stride,

@@ -1,0 +1,66 @@
+// Lists a directory as the splits that would make it, and makes one from such a list.
+//
+// The regions always form a tree. A split divides a leaf, and dissolving a page removes a leaf
+// along with its parent. Page numbers and split numbers don't matter beyond that, so the tree is
+// all that a save has to keep. An outline lists each split, then its low side, and then its high
+// side.
+
+part of directory
+
+pub type Node = split(Cut) | page(PageId)
+
+// Takes one step for each page, however many cells there are. It works backward from the highest
+// corner of the plane, and joins the two sides of each split once it has listed both.
+pub fn Directory.outline(self) -> List<Node> {
+  var nodes = List<Node>(), high_sides = List<Region>()
+  var corner = Point { color: F64.infinity(), brightness: F64.infinity() }
+  loop {
+    page = @page_at(corner)
+    nodes.push(:page(page))
+
+    // The parent of this region, or of several that are joined, is the split at its newest edge.
+    var region = @regions[page]
+    while newest_edge(region) is some(Edge { axis, side: :high }) {
+      above = (high_sides.pop() else panic("a split's high side is listed first")).on(axis)
+      nodes.push(:split(Cut { axis, at: above.low }))
+      joined = Span { ..region.on(axis), high: above.high, high_split: above.high_split }
+      region = with_span(region, axis, joined)
+    }
+
+    edge = newest_edge(region) else break
+    high_sides.push(region)
+    corner = highest_corner_below(region, edge.axis)
+  }
+
+  nodes.reverse()
+  nodes
+}
+
+// Returns the highest point that's across a region's low edge on one axis.
+fn highest_corner_below(region: Region, axis: Axis) -> Point {
+  var end = Point { color: region.color.high, brightness: region.brightness.high }
+  end.on(axis) = region.on(axis).low
+  Point {
+    color: end.color.nextafter(-F64.infinity()),
+    brightness: end.brightness.nextafter(-F64.infinity()),
+  }
+}
+
+// Returns the directory of an outline, in which none stands for a page. `cuts` are those that its
+// splits use. The pages are numbered from 0.
+pub fn Directory.from_outline(cuts: PerAxis<[F64]>, outline: [Cut?]) -> Directory {
+  proved require are_cuts(cuts.color) and are_cuts(cuts.brightness)
+
+  plane = Region { color: Span.whole(), brightness: Span.whole() }
+  var directory = Directory { grid: Grid.with_cuts(cuts), regions: [plane] }
+  var waiting: List<PageId> = [0]
+  for node in outline {
+    page = waiting.pop() else panic("an outline ends with its last page")
+    cut = node else continue
+    new_page = PageId(directory.regions.size)
+    given = directory.split(page, cut, new_page)
+    waiting.extend(if given is :high { [new_page, page] } else { [page, new_page] })
+  }
+
+  directory
+}
