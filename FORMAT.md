@@ -18,3 +18,35 @@ A reader checks these in order:
 3. A higher version is **from a newer version**, and version 0 is damaged.
 
 Any change to what follows needs a new version, and its readers still have to open this one.
+
+## The header
+
+| Offset | Type | Field |
+|-:|-|-|
+| 20 | u64 | The capacity of a page, which is at least 1 |
+| 28 | u64 | The number of stars |
+| 36 | u64 | The number of pages in use, counting overflow pages |
+| 44 | u64 | The number of cuts in color |
+| 52 | u64 | The number of cuts in brightness |
+| 60 | u64 | The count of update reads |
+
+None of them is above 2^56. The first five are the summary.
+
+## The scales
+From offset 68 come the cuts in color and then those in brightness, each an f64, in ascending order.
+
+## The outline
+The rest of the contents is a tree that divides the plane into regions. It's one entry, for the whole plane, and an entry begins with a u8:
+
+| First byte | Entry | What follows |
+|-:|-|-|
+| 0 | A region | A u64 count of its stars, a u8 for their form, and the stars |
+| 1 | A split in color | A u64 index into the cuts in color, from 0. Then the entry for the side below that cut, and then the entry for the side at or above it |
+| 2 | A split in brightness | The same, with the cuts in brightness |
+
+The tree's shape matters as well as its regions. A page that's merged goes to its neighbors across the split that's its parent.
+
+A region's stars fill pages in the order that they're listed. If there are more than the capacity, the last page is the head of a chain, and each page overflows to the one before it. An empty region has one page.
+
+### Form 0: whole stars
+Each star takes 24 bytes: an i64 id, an f64 color and an f64 brightness.

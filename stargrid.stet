@@ -7,10 +7,12 @@
 
 pub module
 
-part adding, removing, proofs/stargrid
+part adding, removing, saving, proofs/stargrid
 
 import ./directory { Directory }
 import ./disk { Disk, PageId }
+import ./envelope
+import ./layout
 import ./plane { Cut, Point, Window, bits_of, is_finite, is_within, overlap, window_at }
 import ./ruler
 import ./split
@@ -19,6 +21,8 @@ pub type Axis = plane.Axis
 pub type Star = plane.Star
 pub type Range = plane.Range
 pub type Capacity = disk.Capacity
+pub type Summary = layout.Summary
+pub type BadSave = envelope.BadSave
 
 // A 4 KiB page has room for this many whole stars of 24 bytes, and a header.
 pub const default_capacity = 163
@@ -316,6 +320,31 @@ pub fn GridFile.remove(edit self, star: Star) -> Bool {
   @size -= 1
   true
 }
+
+// Returns the file as bytes, which FORMAT.md describes.
+pub fn GridFile.save(self) -> List<u8> {
+  cuts = @directory.cuts()
+  var out = layout.begin(@summary(), @update_reads, cuts), written = 0
+  for node in @directory.outline() {
+    match node {
+      :split(cut) => layout.put_split(edit out, cut, cuts)
+      :page(head) => {
+        stars = @chain_stars(head)
+        layout.put_region(edit out, stars)
+        written += stars.size
+      }
+    }
+  }
+
+  // That the outline has each page isn't proved, and the caller may store this over its only copy.
+  if written != @size { panic("a save has all of a file's stars") }
+
+  envelope.seal(edit out)
+  out
+}
+
+// Returns how large a saved file is, without building it or judging whether it's sound.
+pub fn summary(bytes: [u8]) -> Summary fails BadSave { layout.summary_of(bytes) }
 
 // The claims above are written in terms of these definitions, which are never compiled.
 
