@@ -58,6 +58,21 @@ pub fn Disk.new(capacity: Capacity) -> Disk {
   Disk { capacity }
 }
 
+// Returns a disk whose first pages are in use, and empty.
+pub fn Disk.with_pages(capacity: Capacity, count: Size) -> Disk {
+  claim result.capacity == capacity
+  claim every id: PageId {
+    identical(result.page(id), Page { ..unused_page(), is_used: id < count })
+  }
+
+  Disk {
+    capacity,
+    headers: List.filled(count, Header.empty),
+    keys: List.filled(count * capacity + lanes, Key(0)),
+    contents: proof_only(List.filled(count, List<Star>())),
+  }
+}
+
 pub fn Disk.pages_in_use(self) -> Size { @headers.size - @vacant.size }
 
 // Returns a page that wasn't in use.

@@ -6,15 +6,7 @@ import ./disk { Capacity }
 import ./envelope { BadSave }
 import ./plane { Axis, Cut, PerAxis, Star }
 import ./records
-
-// What a save says that it holds. `size` is the number of stars.
-pub data Summary {
-  capacity: Capacity,
-  size: Size,
-  page_count: Size,
-  color_cuts: Size,
-  brightness_cuts: Size,
-}
+import ./snapshot { Entry, Snapshot, Summary }
 
 // The first byte of each entry of the outline.
 const region_tag = 0
@@ -51,6 +43,24 @@ pub fn summary_of(bytes: [u8]) -> Summary fails BadSave {
   read_summary(edit input) catch cursor.Error(_) { fail BadSave.damaged }
 }
 
+// This takes time and memory in proportion to the bytes, whatever numbers they have.
+pub fn snapshot_of(bytes: [u8]) -> Snapshot fails BadSave {
+  var input = cursor.new(envelope.contents(bytes))
+  read_snapshot(edit input) catch cursor.Error(_) { fail BadSave.damaged }
+}
+
+fn read_snapshot(edit input: Cursor) -> Snapshot {
+  summary = read_summary(edit input)
+  update_reads = read_size(edit input)
+  color = read_scale(edit input, summary.color_cuts)
+  brightness = read_scale(edit input, summary.brightness_cuts)
+  cuts = PerAxis { color, brightness }
+
+  var outline = List<Entry>()
+  while not input.is_at_end() { outline.push(read_entry(edit input, cuts)) }
+  Snapshot { summary, update_reads, cuts, outline }
+}
+
 fn read_summary(edit input: Cursor) -> Summary {
   capacity = Capacity.of(input.le64()) else fail BadSave.damaged
   size = read_size(edit input)
@@ -58,6 +68,23 @@ fn read_summary(edit input: Cursor) -> Summary {
   color_cuts = read_size(edit input)
   brightness_cuts = read_size(edit input)
   Summary { capacity, size, page_count, color_cuts, brightness_cuts }
+}
+
+fn read_scale(edit input: Cursor, count: Size) -> List<F64> {
+  bytes = input.bytes(count * 8)
+  List.filled_by(count, i => F64.from_bits(bytes.load_le64(i * 8)))
+}
+
+fn read_entry(edit input: Cursor, cuts: PerAxis<List<F64>>) -> Entry {
+  axis: Axis = match input.u8() {
+    layout.region_tag => return :region(records.read(edit input))
+    layout.color_tag => :color
+    layout.brightness_tag => :brightness
+    else => fail BadSave.damaged
+  }
+
+  at = cuts.on(axis).get(read_size(edit input)) else fail BadSave.damaged
+  :split(Cut { axis, at })
 }
 
 fn read_size(edit input: Cursor) -> Size { Size.of(input.le64()) else fail BadSave.damaged }

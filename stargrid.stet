@@ -7,7 +7,7 @@
 
 pub module
 
-part adding, removing, saving, proofs/stargrid
+part adding, removing, saving, opening, proofs/stargrid
 
 import ./directory { Directory }
 import ./disk { Disk, PageId }
@@ -15,13 +15,14 @@ import ./envelope
 import ./layout
 import ./plane { Cut, Point, Window, bits_of, is_finite, is_within, overlap, window_at }
 import ./ruler
+import ./snapshot { Snapshot }
 import ./split
 
 pub type Axis = plane.Axis
 pub type Star = plane.Star
 pub type Range = plane.Range
 pub type Capacity = disk.Capacity
-pub type Summary = layout.Summary
+pub type Summary = snapshot.Summary
 pub type BadSave = envelope.BadSave
 
 // A 4 KiB page has room for this many whole stars of 24 bytes, and a header.
@@ -341,6 +342,11 @@ pub fn GridFile.save(self) -> List<u8> {
 
   envelope.seal(edit out)
   out
+}
+
+// Returns the file that was saved as these bytes. It carries on as the original would.
+pub fn GridFile.open(bytes: [u8]) -> GridFile fails BadSave {
+  GridFile.restore(layout.snapshot_of(bytes))
 }
 
 // Returns how large a saved file is, without building it or judging whether it's sound.

@@ -1,7 +1,9 @@
 // Saves and opens files, through the package's public calls alone.
 
-import stargrid { BadSave, GridFile, Star, Summary }
+import random
+import stargrid { BadSave, Found, GridFile, Range, Star, Summary }
 import ./foreign { Save, mended }
+import ./skies { Sky }
 
 fn star(id: Int, color: F64, brightness: F64) -> Star { Star { id, color, brightness } }
 
@@ -15,8 +17,19 @@ fn nth(n: Int) -> Star { star(n, F64(n), F64(n)) }
 
 fn four_stars() -> GridFile { file_of(2, [1, 2, 3, 4].map(nth)) }
 
-test "a new file's save is small" {
+fn reopened(file: GridFile) -> GridFile { GridFile.open(file.save()) }
+
+fn ids(found: Found) -> List<Int> { found.stars.map(one => one.id).sorted() }
+
+fn bits(stars: [Star]) -> List<(Int, u64, u64)> {
+  stars.map(one => (one.id, one.color.bits(), one.brightness.bits())).sorted()
+}
+
+test "a new file's save is small, and opens as a new file" {
   bytes = GridFile.new().save()
+  file = GridFile.open(bytes)
+  expect file.size == 0 and file.page_count() == 1 and file.update_reads == 0
+  expect file.cuts(:color).is_empty() and file.cuts(:brightness).is_empty()
   expect bytes.size <= 256
   expect stargrid.summary(bytes)
     == Summary { capacity: 163, size: 0, page_count: 1, color_cuts: 0, brightness_cuts: 0 }
@@ -27,6 +40,108 @@ test "a summary has the file's numbers, and saving changes none of them" {
   expect stargrid.summary(file.save())
     == Summary { capacity: 2, size: 4, page_count: 3, color_cuts: 1, brightness_cuts: 1 }
   expect file.size == 4 and file.update_reads == 4
+}
+
+test "an opened file carries on, and the original is left alone" {
+  original = four_stars()
+  var file = reopened(original)
+  expect file.cuts(:color) == [2.0] and file.cuts(:brightness) == [3.0] and file.update_reads == 4
+  expect not file.insert(nth(2)) and file.insert(nth(5))
+  expect file.page_count() == 4 and file.cuts(:color) == [2.0, 4.0] and file.update_reads == 6
+  expect ids(original.search()) == [1, 2, 3, 4]
+}
+
+test "an opened file merges its pages as the original would" {
+  var original = four_stars(), file = reopened(original)
+  for (n, pages) in [(4, 3), (3, 2), (2, 1), (1, 1)] {
+    expect original.remove(nth(n)) and file.remove(nth(n))
+    file = reopened(file)
+    expect original.page_count() == pages and file.page_count() == pages
+  }
+
+  expect file.cuts(:color).is_empty() and file.cuts(:brightness).is_empty()
+}
+
+test "an overflowed point is opened with its chain" {
+  pile = [1, 2, 3, 4, 5].map(id => star(id, 0.5, 9.0))
+  var file = reopened(file_of(2, pile))
+  expect file.lookup(0.5, 9.0).stars.size == 5 and file.lookup(0.5, 9.0).pages_read == 3
+  expect not file.insert(pile[0]) and file.remove(pile[0])
+  expect ids(file.lookup(0.5, 9.0)) == [2, 3, 4, 5] and file.lookup(0.5, 9.0).pages_read == 2
+}
+
+const odd_stars: List<Star> = [
+  star(Int.min_value(), -0.0, 5e-324),
+  star(Int.max_value(), 0.30000000000000004, F64.max_value()),
+  star(7, 0.65, 4.83),
+  star(7, 0.66, 4.81),
+]
+
+test "stars come back bit for bit" {
+  file = reopened(file_of(each(1, 2, 163), odd_stars))
+  expect bits(file.search().stars) == bits(odd_stars)
+}
+
+fn expect_alike(original: GridFile, file: GridFile) {
+  expect file.size == original.size and file.page_count() == original.page_count()
+  expect file.update_reads == original.update_reads
+  for axis in stargrid.Axis.all {
+    expect file.cuts(axis).map(at => at.bits()) == original.cuts(axis).map(at => at.bits())
+  }
+}
+
+fn expect_no_worse(original: Found, found: Found) {
+  expect bits(found.stars) == bits(original.stars) and found.pages_read <= original.pages_read
+}
+
+fn between(a: F64, b: F64) -> Range { Range { low: min(a, b), high: max(a, b) } }
+
+// Whole numbers are packed, in memory and in a save, and thirds aren't. Zeros get either sign.
+fn scaled(value: F64, divisor: F64, edit rng: random.Rng) -> F64 {
+  if value == 0.0 and rng.chance(0.1) { -0.0 } else { value / divisor }
+}
+
+test "a file that's reopened now and then keeps step with one that never is" (seed: u32, sky: Sky) {
+  var rng = random.new(seed), stars = List<Star>()
+  capacity = [1, 2, 3, 4, 8, 12, 30][rng.below(7)]
+  divisor = [1.0, 1000.0, 3.0][rng.below(3)]
+  var original = GridFile.new(capacity), file = GridFile.new(capacity)
+  for step in 0..600 {
+    drawn = sky.star(step, edit rng)
+    fresh = Star {
+      id: if rng.chance(0.8) { step } else { rng.below(40) - 2 },
+      color: scaled(drawn.color, divisor, edit rng),
+      brightness: scaled(drawn.brightness, divisor, edit rng),
+    }
+
+    stored = rng.choice(stars) else fresh
+    if rng.chance(if step % 300 < 170 { 0.9 } else { 0.1 }) {
+      target = if rng.chance(0.9) { fresh } else { stored }
+      is_new = original.insert(target)
+      expect file.insert(target) == is_new
+      if is_new { stars.push(target) }
+    } else {
+      target = if rng.chance(0.9) { stored } else { fresh }
+      expect file.remove(target) == original.remove(target)
+      stars.retain(other => other != target)
+    }
+
+    if rng.chance(0.05) {
+      bytes = file.save()
+      expect bytes == original.save()
+        and bytes.size <= 24 * file.size + 128 * file.page_count() + 128
+      file = GridFile.open(bytes)
+      expect file.save() == bytes and bits(file.search().stars) == bits(stars)
+    }
+
+    expect_alike(original, file)
+    if step % 4 == 0 {
+      Star { color, brightness, .. } = stored
+      (colors, brightnesses) = (between(color, fresh.color), between(brightness, fresh.brightness))
+      expect_no_worse(original.lookup(color, brightness), file.lookup(color, brightness))
+      expect_no_worse(original.search(colors, brightnesses), file.search(colors, brightnesses))
+    }
+  }
 }
 
 test "a save is laid out as FORMAT.md says" {
@@ -50,6 +165,11 @@ test "a save is laid out as FORMAT.md says" {
   }
 
   expect file_of(2, [low, middle].list() + pile).save() == expected.bytes()
+}
+
+fn refusal(bytes: [u8]) -> BadSave? {
+  _ = GridFile.open(bytes) catch reason { return reason }
+  none
 }
 
 fn summary_refusal(bytes: [u8]) -> BadSave? {
