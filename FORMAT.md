@@ -50,3 +50,15 @@ A region's stars fill pages in the order that they're listed. If there are more 
 
 ### Form 0: whole stars
 Each star takes 24 bytes: an i64 id, an f64 color and an f64 brightness.
+
+## Soundness
+Contents are **damaged** unless all of this holds:
+- The outline ends where the checksum begins, and has only the first bytes and forms above.
+- Each scale's cuts are finite and strictly ascend, and some split uses each of them.
+- Each split's cut lies strictly inside the part of the plane that it divides.
+- Each star's coordinates are finite and within its region, which includes its low edges and not its high ones.
+- A region has more stars than the capacity only if they're all at one point.
+- No two stars have the same id, color and brightness.
+- The header has the right numbers of stars and pages.
+
+Minus zero equals zero in each of these.

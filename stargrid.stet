@@ -346,7 +346,10 @@ pub fn GridFile.save(self) -> List<u8> {
 
 // Returns the file that was saved as these bytes. It carries on as the original would.
 pub fn GridFile.open(bytes: [u8]) -> GridFile fails BadSave {
-  GridFile.restore(layout.snapshot_of(bytes))
+  saved = layout.snapshot_of(bytes)
+  if not saved.is_sound() { fail :damaged }
+
+  GridFile.restore(saved)
 }
 
 // Returns how large a saved file is, without building it or judging whether it's sound.

@@ -2,7 +2,7 @@
 
 import random
 import stargrid { BadSave, Found, GridFile, Range, Star, Summary }
-import ./foreign { Save, mended }
+import ./foreign { Save, mended, whole }
 import ./skies { Sky }
 
 fn star(id: Int, color: F64, brightness: F64) -> Star { Star { id, color, brightness } }
@@ -201,4 +201,17 @@ test "other text isn't a star file, and a higher version is newer" {
   var bytes = four_stars().save()
   bytes[8] += 1
   expect_refused(mended(bytes), :newer_version)
+}
+
+test "a save that's been tampered with is damaged, though its checksum is right" {
+  var bytes = file_of(163, odd_stars).save()
+  third = bytes.find_bytes(whole(odd_stars[2])) else panic("these stars are saved whole")
+  match each(0..4) {
+    0 => bytes.store_le64(third + 8, F64.nan().bits())
+    1 => bytes[third..][..24].copy_from(whole(odd_stars[3]))
+    2 => bytes.store_le64(20, 0)
+    else => bytes.store_le64(28, each(u64.max_value(), u64(1 << 56)))
+  }
+
+  expect refusal(mended(bytes)) == :damaged
 }
