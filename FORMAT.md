@@ -60,5 +60,6 @@ Contents are **damaged** unless all of this holds:
 - A region has more stars than the capacity only if they're all at one point.
 - No two stars have the same id, color and brightness.
 - The header has the right numbers of stars and pages.
+- A file with no stars has just one region. Any other file may have empty ones.
 
 Minus zero equals zero in each of these.

@@ -140,6 +140,12 @@ fn GridFile.merge_around(edit self, id: PageId) {
   was_sparse = (@disk.size(id) + 1) * 3 <= @disk.capacity
   var changed = @merge_if_room(id)
   if changed.is_empty() and not was_sparse { changed.push(id) }
+
+  // An opened file may have empty pages that no removal has been near. They go with its last star.
+  if @size == 1 {
+    changed = @directory.pages_in(Window { color: Range {}, brightness: Range {} })
+  }
+
   while changed.pop() is some(page) {
     if not @is_sparse(page) { continue }
     for candidate in [page] + @directory.donors(page) { changed.append(@merge_if_room(candidate)) }

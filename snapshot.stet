@@ -30,6 +30,7 @@ pub data Snapshot {
 pub fn Snapshot.is_sound(self) -> Bool {
   is_scale(@cuts.color)
     and is_scale(@cuts.brightness)
+    and (@summary.size > 0 or @summary.page_count == 1)
     and @has_its_numbers()
     and @uses_every_cut()
     and @divides_the_plane()

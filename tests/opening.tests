@@ -50,6 +50,15 @@ fn unsound_saves() -> List<Save> {
     Save { ..sound, pages: 5 },
     Save { ..sound, update_reads: (1 << 56) + 1 },
 
+    // A file with no stars has more than one page.
+    Save {
+      ..sound,
+      stars: 0,
+      pages: 2,
+      brightness_cuts: [],
+      outline: [:color_split(0), empty, empty],
+    },
+
     // A scale has a cut that's unused, repeated, out of order or not finite.
     Save { ..sound, color_cuts: [0.0, 1.0] },
     Save {
@@ -108,4 +117,22 @@ test "a save that's too large for memory has a summary, and is refused if it's u
   var spoiled = huge
   spoiled.outline[4] = :region([star(3, 0.0, 5.0), star(4, 0.0, 5.0), star(4, 0.0, 5.0)])
   expect refusal(spoiled.bytes()) == :damaged
+}
+
+// The one star's page has too many heirs to be merged, and no removal ever visits them.
+test "an opened file has one page when it's emptied, however many were empty before" {
+  only = star(1, 0.0, -1.0)
+  columns = List.filled_by(100, i => [Entry.color_split(u64(i)), :region([])].list()).flatten()
+  save = Save {
+    capacity: each(u64(1), 163),
+    stars: 1,
+    pages: 102,
+    color_cuts: List.filled_by(100, i => F64(i)),
+    brightness_cuts: [0.0],
+    outline: [Entry.brightness_split(0), :region([only])] + columns + [:region([])],
+  }
+
+  var file = GridFile.open(save.bytes())
+  expect file.remove(only) and file.page_count() == 1
+  expect file.cuts(:color).is_empty() and file.cuts(:brightness).is_empty()
 }
