@@ -137,11 +137,12 @@ pub inline fn Disk.bounds(self, page: PageId) -> Window {
   }
 }
 
+// This and `find` add to a file's running count, which a save can start at its limit.
 pub fn Disk.read(self, page: PageId, edit reads: Size) -> List<Star> {
-  claim reads == old reads + 1
+  claim reads == min(old reads + 1, Size.largest())
   claim identical(result, @page(page).stars)
 
-  reads += 1
+  reads.increment_capped()
   @stars(page)
 }
 
@@ -245,14 +246,14 @@ inline fn Disk.first_slot(
 // Returns the slot that has this star.
 pub simd fn Disk.find(self, page: PageId, star: Star, edit reads: Size) -> Int? {
   spec stored = @page(page).stars
-  claim reads == old reads + 1
+  claim reads == min(old reads + 1, Size.largest())
   claim if result is some(slot) {
     0 <= slot < stored.size and stored[slot] == star
   } else {
     every other in stored { other != star }
   }
 
-  reads += 1
+  reads.increment_capped()
   proof @finds_by_key(page, star.point())
   match @headers[page] {
     :packed(size, frame) => {

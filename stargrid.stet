@@ -63,6 +63,7 @@ pub type GridFile {
   pub readonly size: Size = 0,
 
   // How many pages have been read in order to change the file. A query reports its own reads.
+  // The count stops at 2^56, which only a made-up save could bring it near.
   pub readonly update_reads: Size = 0,
 
   // The stars that were added and haven't been removed.
@@ -285,7 +286,7 @@ pub fn GridFile.insert(edit self, star: Star) -> Bool fails NotFinite {
   id = @directory.page_at(star.point())
   if star.id > @highest_id {
     @highest_id = star.id
-    @update_reads += 1
+    @update_reads.increment_capped()
   } else if @has(id, star) {
     return false
   }

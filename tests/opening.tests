@@ -136,3 +136,11 @@ test "an opened file has one page when it's emptied, however many were empty bef
   expect file.remove(only) and file.page_count() == 1
   expect file.cuts(:color).is_empty() and file.cuts(:brightness).is_empty()
 }
+
+test "a count of update reads stops at its limit, and the file can still be saved and opened" {
+  var file = GridFile.open(Save { ..sample(), update_reads: (1 << 56) - 1 }.bytes())
+  expect file.insert(star(6, 2.0, 1.0)) and file.update_reads == 1 << 56
+  expect file.insert(star(7, 3.0, 1.0)) and not file.insert(star(7, 3.0, 1.0))
+  for one in file.search().stars { expect file.remove(one) }
+  expect GridFile.open(file.save()).update_reads == 1 << 56
+}
