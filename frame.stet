@@ -9,7 +9,7 @@ part proofs/frame
 import ./plane { Axis, PerAxis, Point, Range, Star, Window, is_inside, is_within }
 
 // A tick count is an i32, which has room for at most nine places of a number near 1.
-type Places = u8 where it <= 9
+pub type Places = u8 where it <= 9
 
 const ticks_per_unit: [F64; 10] = [1.0, 1e1, 1e2, 1e3, 1e4, 1e5, 1e6, 1e7, 1e8, 1e9]
 
@@ -46,16 +46,16 @@ inline fn Frame.of(color: Fit, brightness: Fit) -> Frame {
   }
 }
 
-inline fn value_of(ticks: Int, places: Places) -> F64 { F64(ticks) / ticks_per_unit[places] }
+pub inline fn value_of(ticks: Int, places: Places) -> F64 { F64(ticks) / ticks_per_unit[places] }
 
 // Adding 1.5 * 2^52 rounds a float to a whole number, and leaves that in its low bits. The answer
 // means nothing if it's too large for an i32, which callers find out by converting it back.
-inline fn nearest_ticks(value: F64, places: Places) -> i32 {
+pub inline fn nearest_ticks(value: F64, places: Places) -> i32 {
   i32.wrap((value * ticks_per_unit[places] + 6_755_399_441_055_744.0).bits())
 }
 
 // This compares bits, since a minus zero has to come back as it was stored.
-inline fn is_exact(value: F64, places: Places) -> Bool {
+pub inline fn is_exact(value: F64, places: Places) -> Bool {
   value_of(nearest_ticks(value, places), places).bits() == value.bits()
 }
 

@@ -1,29 +1,56 @@
-// One region's stars, as a save has them (FORMAT.md).
+// One region's stars, as a save has them (FORMAT.md). They take 8 bytes each if they're decimals
+// that lie close together, and otherwise 24.
+//
+// The form depends on the stars alone. How a page is packed in memory also depends on its history,
+// so saving that would let a reopened file give other bytes.
 
 import cursor { Cursor }
 import ./envelope { BadSave }
-import ./plane { Star }
+import ./frame { Places, is_exact, nearest_ticks, value_of }
+import ./plane { Axis, PerAxis, Star }
 
 const whole_form = 0
 const whole_size = 24
+const decimal_form = 1
+const decimal_size = 8
+
+// Gives each coordinate on one axis as a number of ticks above the lowest.
+data Ticks { places: Places, lowest: i32 }
 
 pub fn put(edit out: List<u8>, stars: [Star]) {
   out.put_le64(u64(stars.size))
-  out.push(whole_form)
-  for star in stars {
-    out.put_le_i64(star.id)
-    out.put_le64(star.color.bits())
-    out.put_le64(star.brightness.bits())
+  if decimal_ticks(stars) is some(ticks) {
+    out.push(decimal_form)
+    put_ticks(edit out, ticks.color)
+    put_ticks(edit out, ticks.brightness)
+    for star in stars { put_decimal(edit out, star, ticks) }
+  } else {
+    out.push(whole_form)
+    for star in stars { put_whole(edit out, star) }
   }
 }
 
+// This takes the stars' bytes before it makes their list, so a false count takes no memory.
 pub fn read(edit input: Cursor) -> List<Star> {
   count = Size.of(input.le64()) else fail BadSave.damaged
-  if input.u8() != whole_form { fail BadSave.damaged }
+  form = input.u8()
+  if form == whole_form {
+    bytes = input.bytes(count * whole_size)
+    return List.filled_by(count, i => whole_star(bytes[i * whole_size..][..whole_size]))
+  }
 
-  // Taking the bytes first means that a false count takes no memory.
-  bytes = input.bytes(count * whole_size)
-  List.filled_by(count, i => whole_star(bytes[i * whole_size..][..whole_size]))
+  if form != decimal_form { fail BadSave.damaged }
+
+  color = read_ticks(edit input)
+  ticks = PerAxis { color, brightness: read_ticks(edit input) }
+  bytes = input.bytes(count * decimal_size)
+  List.filled_by(count, i => decimal_star(bytes[i * decimal_size..][..decimal_size], ticks))
+}
+
+fn put_whole(edit out: List<u8>, star: Star) {
+  out.put_le_i64(star.id)
+  out.put_le64(star.color.bits())
+  out.put_le64(star.brightness.bits())
 }
 
 fn whole_star(record: [u8]) -> Star {
@@ -35,3 +62,59 @@ fn whole_star(record: [u8]) -> Star {
     brightness: F64.from_bits(record.load_le64(16)),
   }
 }
+
+// Returns none if the decimal form would lose anything.
+fn decimal_ticks(stars: [Star]) -> PerAxis<Ticks>? {
+  if stars.is_empty() or stars.any(star => u32.of(star.id) is none) { return none }
+
+  color = try ticks_on(:color, stars)
+  PerAxis { color, brightness: try ticks_on(:brightness, stars) }
+}
+
+// Uses the fewest places that will do.
+fn ticks_on(axis: Axis, stars: [Star]) -> Ticks? {
+  for count in 0..=9 {
+    places = Places(count)
+    if not stars.all(star => is_exact(star.point().on(axis), places)) { continue }
+
+    var lowest = i32.max_value(), highest = i32.min_value()
+    for star in stars {
+      at = nearest_ticks(star.point().on(axis), places)
+      (lowest, highest) = (min(lowest, at), max(highest, at))
+    }
+
+    return if Int(highest) - lowest <= u16.max_value() { Ticks { places, lowest } } else { none }
+  }
+
+  none
+}
+
+fn put_ticks(edit out: List<u8>, ticks: Ticks) {
+  out.push(ticks.places)
+  out.put_le32(u32.wrap(ticks.lowest))
+}
+
+fn read_ticks(edit input: Cursor) -> Ticks {
+  places = Places.of(input.u8()) else fail BadSave.damaged
+  Ticks { places, lowest: i32.wrap(input.le32()) }
+}
+
+fn put_decimal(edit out: List<u8>, star: Star, ticks: PerAxis<Ticks>) {
+  out.put_le32(u32(star.id))
+  out.put_le16(ticks.color.steps_to(star.color))
+  out.put_le16(ticks.brightness.steps_to(star.brightness))
+}
+
+fn decimal_star(record: [u8], ticks: PerAxis<Ticks>) -> Star {
+  require record.size == decimal_size
+
+  Star {
+    id: record.load_le32(0),
+    color: ticks.color.value(record.load_le16(4)),
+    brightness: ticks.brightness.value(record.load_le16(6)),
+  }
+}
+
+fn Ticks.steps_to(self, value: F64) -> u16 { u16(Int(nearest_ticks(value, @places)) - @lowest) }
+
+fn Ticks.value(self, steps: u16) -> F64 { value_of(Int(@lowest) + steps, @places) }

@@ -95,7 +95,8 @@ fn unsound_saves() -> List<Save> {
     // A chain's stars aren't at one point.
     sample_with(4, :region([star(3, 0.0, 5.0), star(4, 0.0, 5.0), star(5, 0.0, 6.0)])),
 
-    // A region has an unknown form, or far fewer stars than it says.
+    // A region has an unknown form, too many places, or far fewer stars than it says.
+    Save { ..sample_with(1, :raw([u8(0); 9] + [1, 10] + [u8(0); 9])), stars: 5 },
     Save { ..sample_with(1, :raw([0, 0, 0, 0, 0, 0, 0, 0, 0, 9])), stars: 5 },
     sample_with(1, :raw([0, 0, 0, 0, 0, 0, 0, 0, 1, 0])),
   ]

@@ -1,5 +1,6 @@
 // Saves and opens files, through the package's public calls alone.
 
+import codec
 import random
 import stargrid { BadSave, Found, GridFile, Range, Star, Summary }
 import ./foreign { Save, mended, whole }
@@ -165,6 +166,26 @@ test "a save is laid out as FORMAT.md says" {
   }
 
   expect file_of(2, [low, middle].list() + pile).save() == expected.bytes()
+}
+
+// These bytes were worked out from FORMAT.md. Every later version has to open them.
+test "FORMAT.md's example, of version 1, is written and opened" {
+  example = [
+    "5354415247524944 01000000 9f00000000000000",
+    "0200000000000000 0300000000000000 0200000000000000",
+    "0100000000000000 0000000000000000 0300000000000000",
+    "000000000000e83f",
+    "01 0000000000000000",
+    "00 0100000000000000 00 ffffffffffffffff 000000000000e03f 0000000000000040",
+    "00 0200000000000000 01 024b000000 026effffff 0200000000007502 0300000019000000",
+    "7fed6191",
+  ]
+
+  bytes = codec.from_hex(example.join("").replace(" ", "")) else panic("it's hex")
+  stars = [star(-1, 0.5, 2.0), star(2, 0.75, 4.83), star(3, 1.0, -1.46)]
+  expect bits(GridFile.open(bytes).search().stars) == bits(stars)
+  expect_alike(file_of(2, stars), GridFile.open(bytes))
+  expect file_of(2, stars).save() == bytes
 }
 
 fn refusal(bytes: [u8]) -> BadSave? {
