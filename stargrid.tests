@@ -324,6 +324,7 @@ test "pages stay rectangles and splits are even, as a file grows and empties" (
     }
 
     if id % 20 == 0 { expect_sound(file) }
+    if id % 100 == 0 { expect_sound(GridFile.open(file.save())) }
   }
 
   for one in stars { expect file.remove(one) }
@@ -350,6 +351,7 @@ test "withdrawing one branch of stars doesn't hand the empty sky beside it from 
 
   // The corner's page is left empty. It still takes stars, and goes when the rest do.
   expect file.disk.size(file.directory.page_at(corner)) == 0
+  expect GridFile.open(file.save()).page_count() == file.page_count()
   visitor = star(-1, corner.color, corner.brightness)
   expect file.insert(visitor)
   expect file.lookup(corner.color, corner.brightness) == Found { stars: [visitor], pages_read: 1 }

@@ -2,6 +2,7 @@
 
 import random
 import stargrid { GridFile, Range, Star }
+import ./foreign
 import ./skies { Order, Sky }
 
 type Model { file: GridFile, capacity: Int, stars: List<Star> = [] }
@@ -52,7 +53,7 @@ type Level = Int where 0 <= it < 4
 type SmallCapacity = Int where 1 <= it <= 4
 
 data Sample { id: Level, color: Level, brightness: Level }
-type Step = insert(Sample) | remove(Sample) | remove_stored(u8) | search(Sample, Sample)
+type Step = insert(Sample) | remove(Sample) | remove_stored(u8) | search(Sample, Sample) | reopen
 
 fn Sample.star(self) -> Star {
   Star { id: @id, color: F64(@color), brightness: F64(@brightness) }
@@ -68,6 +69,7 @@ test "a file agrees with a plain list" (capacity: SmallCapacity, steps: List<Ste
         model.remove(model.stars[Int(pick) % model.stars.size])
       }
       :search(a, b) => model.search(a.star(), b.star())
+      :reopen => model.file = GridFile.open(model.file.save())
     }
 
     model.search_all()
@@ -120,5 +122,49 @@ test "pages stay a fifteenth full, in whatever order a file is filled and thinne
     }
 
     expect (file.page_count() - 1) * capacity <= file.size * 15
+  }
+}
+
+// Opens bytes that were tampered with, unless they're refused or could fill the memory.
+fn Model.open(bytes: [u8]) -> Model? {
+  summary = stargrid.summary(bytes) catch _ { return none }
+  if summary.capacity > 1000 { return none }
+
+  file = GridFile.open(bytes) catch _ { return none }
+  expect file.size == summary.size and file.page_count() == summary.page_count
+  expect file.cuts(:color).size == summary.color_cuts
+  expect file.cuts(:brightness).size == summary.brightness_cuts
+
+  stars = file.search().stars
+  expect stars.size == file.size and stars.all(star => stars.count(other => other == star) == 1)
+  Model { file, capacity: summary.capacity, stars }
+}
+
+test "whatever opens after tampering agrees with a plain list, until it's emptied" (
+  seed: u32,
+  sky: Sky,
+  capacity: SmallCapacity,
+) {
+  var rng = random.new(seed), original = GridFile.new(capacity)
+  for id in 0..12 { _ = original.insert(sky.star(id - 3, edit rng)) }
+
+  for _ in 0..60 {
+    var bytes = original.save()
+    for _ in 0..=rng.below(2) {
+      at = 20 + rng.below(bytes.size - 24)
+      bytes[at] = [bytes[at] +% 1, bytes[at] -% 1, u8(rng.below(256))][rng.below(3)]
+    }
+
+    var model = Model.open(foreign.mended(bytes)) else continue
+    for id in 0..6 { model.insert(sky.star(id, edit rng)) }
+    expect GridFile.open(model.file.save()).save() == model.file.save()
+    for star in rng.sample(model.stars, model.stars.size) {
+      model.lookup(star.color, star.brightness)
+      model.remove(star)
+    }
+
+    model.search_all()
+    expect model.file.page_count() == 1
+    expect model.file.cuts(:color).is_empty() and model.file.cuts(:brightness).is_empty()
   }
 }
