@@ -1,0 +1,107 @@
+// Saves and opens large files, and prints how long that took.
+
+import random
+import stargrid { GridFile, Star, Summary }
+import ../demo/sky
+
+data Wrong { what: Text }
+
+fn check(is_right: Bool, what: Str) {
+  if not is_right { fail Wrong { what } }
+}
+
+fn summary_of(file: GridFile, capacity: Int) -> Summary {
+  Summary {
+    capacity,
+    size: file.size,
+    page_count: file.page_count(),
+    color_cuts: file.cuts(:color).size,
+    brightness_cuts: file.cuts(:brightness).size,
+  }
+}
+
+fn reopen(name: Str, file: GridFile, capacity: Int = stargrid.default_capacity) -> GridFile {
+  start = Clock.monotonic()
+  bytes = file.save()
+  saved = Clock.monotonic()
+  opened = GridFile.open(bytes)
+  end = Clock.monotonic()
+  Console.print(
+    "{name}: {bytes.size} bytes, saved in {(saved - start).ms()} ms and opened in {(end - saved).ms()} ms"
+  )
+
+  // Each takes under a second. The limit is to catch quadratic work, even on a slow machine.
+  check(end - start < 20s, "saving and opening are quick")
+  check(bytes.size <= 24 * file.size + 128 * file.page_count() + 128, "a save is small")
+  check(stargrid.summary(bytes) == summary_of(file, capacity), "a summary has the file's numbers")
+  check(stargrid.summary(bytes) == summary_of(opened, capacity), "it opens with those numbers")
+  check(opened.search().stars == file.search().stars, "it opens with the same stars")
+  check(opened.save() == bytes, "it gives the same bytes")
+  opened
+}
+
+// Adds and removes as many stars as a night of bench/nights.stet does.
+fn observe_night(night: Int, edit file: GridFile, edit catalog: List<Star>) {
+  var rng = random.new(night)
+  for id in night * 20_000..(night + 1) * 20_000 {
+    Star { color, brightness, .. } = sky.observe(id, edit rng)
+    star = Star { id, color: color.round_to(3), brightness: brightness.round_to(3) }
+    check(file.insert(star), "a new star is added")
+    catalog.push(star)
+  }
+
+  for _ in 0..2000 {
+    check(file.remove(catalog.swap_remove(rng.below(catalog.size))), "a stored star is removed")
+  }
+}
+
+fn check_nights() {
+  var file = GridFile.new(), catalog = List<Star>()
+  for night in 0..200 { observe_night(night, edit file, edit catalog) }
+  check(file.size == 3_600_000 and file.save().size <= 10 * file.size, "a star takes 10 bytes")
+
+  var opened = reopen("200 nights", file), same_catalog = copy catalog
+  for night in 200..210 {
+    observe_night(night, edit file, edit catalog)
+    observe_night(night, edit opened, edit same_catalog)
+  }
+
+  check(opened.save() == file.save(), "an opened file carries on as the original does")
+}
+
+fn check_diagonal() {
+  stars =
+    List.filled_by(1_000_000, i => Star { id: i + 1, color: F64(i + 1), brightness: F64(i + 1) })
+  var file = GridFile.new()
+  for star in stars { check(file.insert(star), "a new star is added") }
+  check(file.save().size <= 25_561_088, "a save leaves out the directory's cells")
+
+  file = reopen("a diagonal", file)
+  check(file.page_count() == 12_195, "a diagonal keeps its pages")
+  check(file.cuts(:color).size == 6097 and file.cuts(:brightness).size == 6097, "and its cuts")
+  for star in stars { check(file.remove(star), "a stored star is removed") }
+  check(file.page_count() == 1 and file.save().size <= 256, "an emptied file's save is small")
+}
+
+// A long chain, a very large page, and a very deep tree of splits.
+fn check_extremes() {
+  for (name, capacity, spacing) in [
+    ("a chain", 1, 0.0),
+    ("one page", 1_000_000, 0.0),
+    ("a row", 1, 1.0),
+  ] {
+    var file = GridFile.new(capacity)
+    for id in 0..1_000_000 {
+      star = Star { id, color: F64(id) * spacing, brightness: 1.0 / 3.0 }
+      check(file.insert(star), "a new star is added")
+    }
+
+    _ = reopen(name, file, capacity)
+  }
+}
+
+fn main() {
+  check_nights()
+  check_diagonal()
+  check_extremes()
+}
