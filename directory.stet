@@ -198,6 +198,7 @@ fn Directory.add_column(self, edit pages: List<PageId>, window: Window, color: F
 // which. That's the side with fewer cells, since each of them has to be rewritten.
 pub fn Directory.split(edit self, page: PageId, cut: Cut, new_page: PageId) -> Side {
   proved require not @serves(new_page)
+  claim @regions.size == max(old @regions.size, new_page + 1)
   claim every other: Cut {
     @has_cut(other) == ((old self).has_cut(other) or other == cut)
   }

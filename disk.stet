@@ -69,7 +69,7 @@ pub fn Disk.with_pages(capacity: Capacity, count: Size) -> Disk {
     capacity,
     headers: List.filled(count, Header.empty),
     keys: List.filled(count * capacity + lanes, Key(0)),
-    contents: proof_only(List.filled(count, List<Star>())),
+    contents: proof_only(range_list(0, count).map(_ => List<Star>())),
   }
 }
 

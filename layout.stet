@@ -45,6 +45,10 @@ pub fn summary_of(bytes: [u8]) -> Summary fails BadSave {
 
 // This takes time and memory in proportion to the bytes, whatever numbers they have.
 pub fn snapshot_of(bytes: [u8]) -> Snapshot fails BadSave {
+  claim never panics
+  claim terminates
+  claim if succeeds { result.summary == summary_of(bytes) }
+
   var input = cursor.new(envelope.contents(bytes))
   read_snapshot(edit input) catch cursor.Error(_) { fail BadSave.damaged }
 }

@@ -6,6 +6,11 @@
 part of stargrid
 
 fn GridFile.restore(saved: Snapshot) -> GridFile {
+  proved require saved.can_be_built()
+  claim every star: Star { result.holds(star) == snapshot.lists(saved.outline, star) }
+  claim result.size == snapshot.star_count(saved.outline)
+  claim result.disk.capacity == saved.summary.capacity
+
   splits = saved.outline.map(entry => if entry is :split(cut) { some(cut) } else { none })
   cuts = plane.PerAxis { color: saved.cuts.color[..], brightness: saved.cuts.brightness[..] }
   var file = GridFile {
@@ -14,7 +19,15 @@ fn GridFile.restore(saved: Snapshot) -> GridFile {
     update_reads: saved.update_reads,
   }
 
-  for entry in saved.outline {
+  for done, entry in saved.outline {
+    invariant every star: Star {
+      file.holds(star) == snapshot.lists(saved.outline[..done], star)
+    }
+
+    invariant file.size == snapshot.star_count(saved.outline[..done])
+    invariant file.disk.capacity == saved.summary.capacity
+
+    proof file.stored_are_held()
     if entry is :region(stars) { file.fill(stars) }
   }
 
@@ -24,7 +37,22 @@ fn GridFile.restore(saved: Snapshot) -> GridFile {
 // Adds one region's stars. `insert` would search the page for each, which takes quadratic time if
 // the capacity is large.
 fn GridFile.fill(edit self, stars: [Star]) {
-  for star in stars {
+  proved require snapshot.are_distinct(stars)
+  proved require every star in stars { is_finite(star) and @stored(star) is none }
+  claim every star: Star {
+    @holds(star) == ((old self).holds(star) or is_among(star, stars))
+  }
+
+  claim @size == old @size + stars.size
+
+  for done, star in stars {
+    invariant every other: Star {
+      @holds(other) == ((old self).holds(other) or is_among(other, stars[..done]))
+    }
+
+    invariant every i in done..stars.size { @stored(stars[i]) is none }
+    invariant @size == old @size + done and @disk.capacity == old @disk.capacity
+
     @highest_id = max(@highest_id, star.id)
     @add_to_chain(@directory.page_at(star.point()), star)
     @size += 1

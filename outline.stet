@@ -50,11 +50,16 @@ fn highest_corner_below(region: Region, axis: Axis) -> Point {
 // splits use. The pages are numbered from 0.
 pub fn Directory.from_outline(cuts: PerAxis<[F64]>, outline: [Cut?]) -> Directory {
   proved require are_cuts(cuts.color) and are_cuts(cuts.brightness)
+  claim every page: PageId {
+    if result.serves(page) { page <= outline.count(node => node is not none) }
+  }
 
   plane = Region { color: Span.whole(), brightness: Span.whole() }
   var directory = Directory { grid: Grid.with_cuts(cuts), regions: [plane] }
   var waiting: List<PageId> = [0]
-  for node in outline {
+  for done, node in outline {
+    invariant directory.regions.size == outline[..done].count(earlier => earlier is not none) + 1
+
     page = waiting.pop() else panic("an outline ends with its last page")
     cut = node else continue
     new_page = PageId(directory.regions.size)

@@ -6,7 +6,8 @@
 
 import ./disk { Capacity }
 import ./grid { Region, Span }
-import ./plane { Cut, PerAxis, Star, bits_of }
+import ./plane { Cut, PerAxis, Star, bits_of, is_finite }
+import ./ruler { are_cuts }
 
 // What a save says that it holds. `size` is the number of stars.
 pub data Summary {
@@ -28,6 +29,10 @@ pub data Snapshot {
 }
 
 pub fn Snapshot.is_sound(self) -> Bool {
+  claim never panics
+  claim terminates
+  claim if result { @can_be_built() and star_count(@outline) == @summary.size }
+
   is_scale(@cuts.color)
     and is_scale(@cuts.brightness)
     and (@summary.size > 0 or @summary.page_count == 1)
@@ -37,7 +42,11 @@ pub fn Snapshot.is_sound(self) -> Bool {
 }
 
 fn is_scale(cuts: [F64]) -> Bool {
+  claim result == are_cuts(cuts)
+
   for i, at in cuts {
+    invariant are_cuts(cuts[..i])
+
     if not at.is_finite() or (i > 0 and cuts[i - 1] >= at) { return false }
   }
 
@@ -45,8 +54,12 @@ fn is_scale(cuts: [F64]) -> Bool {
 }
 
 fn Snapshot.has_its_numbers(self) -> Bool {
+  claim if result { star_count(@outline) == @summary.size }
+
   var stars_left: Size = @summary.size, pages_left: Size = @summary.page_count
-  for entry in @outline {
+  for done, entry in @outline {
+    invariant stars_left == @summary.size - star_count(@outline[..done])
+
     :region(stars) = entry else continue
     pages = max(stars.size.ceil_div(@summary.capacity), 1)
     stars_left = Size.of(stars_left - stars.size) else return false
@@ -69,8 +82,23 @@ fn Snapshot.uses_every_cut(self) -> Bool {
 // Whether the outline is one whole tree, each split crosses its region, and each region can have
 // its stars.
 fn Snapshot.divides_the_plane(self) -> Bool {
+  claim if result { has_each_star_once(@outline) }
+
   var waiting: List<Region> = [Region { color: Span.whole(), brightness: Span.whole() }]
-  for entry in @outline {
+  for done, entry in @outline {
+    invariant has_each_star_once(@outline[..done])
+
+    // Each waiting region lies beyond the stars so far, and the regions that come before it.
+    invariant every later in waiting {
+      every earlier in @outline[..done] {
+        every star in earlier.stars() { is_before(star, later) }
+      }
+    }
+
+    invariant every j, earlier in waiting {
+      every i in 0..j { ends_before(earlier, waiting[i]) }
+    }
+
     region = waiting.pop() else return false
     match entry {
       :split(Cut { axis, at }) => {
@@ -89,6 +117,13 @@ fn Snapshot.divides_the_plane(self) -> Bool {
 }
 
 fn can_hold(region: Region, stars: [Star], capacity: Capacity) -> Bool {
+  claim if result { are_distinct(stars) }
+  claim if result {
+    every star in stars {
+      spans(region.color, star.color) and spans(region.brightness, star.brightness)
+    }
+  }
+
   stars.all(star => spans(region.color, star.color) and spans(region.brightness, star.brightness))
     and (stars.size <= capacity or stars.all(star => star.point() == stars[0].point()))
     and has_no_repeat(stars)
@@ -97,11 +132,67 @@ fn can_hold(region: Region, stars: [Star], capacity: Capacity) -> Bool {
 fn spans(span: Span, value: F64) -> Bool { value.is_finite() and span.low <= value < span.high }
 
 fn has_no_repeat(stars: [Star]) -> Bool {
+  claim if result { are_distinct(stars) }
+
   var seen = Set<(Int, (u64, u64))>()
   seen.reserve(stars.size)
-  for star in stars {
+  for done, star in stars {
+    invariant are_distinct(stars[..done])
+    invariant every earlier in stars[..done] { seen.has((earlier.id, bits_of(earlier.point()))) }
+
+    prove every earlier in stars[..done] {
+      if earlier == star { bits_of(earlier.point()) == bits_of(star.point()) }
+    } by {
+      plane.bits_stand_for_points(earlier.point(), star.point())
+    }
+
     if not seen.add((star.id, bits_of(star.point()))) { return false }
   }
 
   true
+}
+
+// The claims above are written in terms of these definitions, which are never compiled.
+
+pub spec fn Snapshot.can_be_built(self) -> Bool {
+  are_cuts(@cuts.color) and are_cuts(@cuts.brightness) and has_each_star_once(@outline)
+}
+
+pub spec fn Entry.stars(self) -> [Star] {
+  if self is :region(stars) { stars } else { [] }
+}
+
+pub spec fn star_count(outline: [Entry]) -> Int { outline.sum(entry => entry.stars().size) }
+
+// Whether an outline has this very star, down to the sign of a zero.
+pub spec fn lists(outline: [Entry], star: Star) -> Bool {
+  any entry in outline { is_among(star, entry.stars()) }
+}
+
+pub spec fn is_among(star: Star, stars: [Star]) -> Bool {
+  any other in stars { identical(other, star) }
+}
+
+pub spec fn are_distinct(stars: [Star]) -> Bool {
+  every j, star in stars {
+    every i in 0..j { stars[i] != star }
+  }
+}
+
+pub spec fn has_each_star_once(outline: [Entry]) -> Bool {
+  every j, entry in outline {
+    are_distinct(entry.stars()) and every star in entry.stars() {
+      is_finite(star) and every i in 0..j {
+        every other in outline[i].stars() { other != star }
+      }
+    }
+  }
+}
+
+spec fn is_before(star: Star, region: Region) -> Bool {
+  star.color < region.color.low or star.brightness < region.brightness.low
+}
+
+spec fn ends_before(a: Region, b: Region) -> Bool {
+  a.color.high <= b.color.low or a.brightness.high <= b.brightness.low
 }

@@ -15,7 +15,7 @@ import ./envelope
 import ./layout
 import ./plane { Cut, Point, Window, bits_of, is_finite, is_within, overlap, window_at }
 import ./ruler
-import ./snapshot { Snapshot }
+import ./snapshot { Snapshot, is_among }
 import ./split
 
 pub type Axis = plane.Axis
@@ -347,6 +347,19 @@ pub fn GridFile.save(self) -> List<u8> {
 
 // Returns the file that was saved as these bytes. It carries on as the original would.
 pub fn GridFile.open(bytes: [u8]) -> GridFile fails BadSave {
+  claim if succeeds {
+    every star: Star {
+      result.holds(star) == snapshot.lists(layout.snapshot_of(bytes).outline, star)
+    }
+  }
+
+  claim if succeeds {
+    result.size == summary(bytes).size and result.disk.capacity == summary(bytes).capacity
+  }
+
+  // Nothing is built of a file that isn't sound, since it might not fit in memory.
+  claim before GridFile.restore(built) { Snapshot.is_sound(built) returned true }
+
   saved = layout.snapshot_of(bytes)
   if not saved.is_sound() { fail :damaged }
 
@@ -354,7 +367,12 @@ pub fn GridFile.open(bytes: [u8]) -> GridFile fails BadSave {
 }
 
 // Returns how large a saved file is, without building it or judging whether it's sound.
-pub fn summary(bytes: [u8]) -> Summary fails BadSave { layout.summary_of(bytes) }
+pub fn summary(bytes: [u8]) -> Summary fails BadSave {
+  claim never panics
+  claim terminates
+
+  layout.summary_of(bytes)
+}
 
 // The claims above are written in terms of these definitions, which are never compiled.
 

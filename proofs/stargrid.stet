@@ -238,3 +238,9 @@ proof fn side_has_all(stars: [Star], cut: Cut, point: Point) {
   require stars.size > 0, are_at(stars, point)
   claim identical(plane.on_side(stars, cut, cut.side_of(stars[0])), stars)
 }
+
+proof fn GridFile.stored_are_held(self) {
+  claim every star: Star {
+    if @stored(star) is some(kept) { kept == star and @holds(kept) }
+  }
+}
