@@ -41,6 +41,8 @@ pub fn seal(edit out: List<u8>) {
 
 // Returns the contents of a whole save of this version.
 pub fn contents(bytes: [u8]) -> [u8] fails BadSave {
+  claim if succeeds { is_intact(bytes) }
+
   if not bytes.starts_with(signature) { fail :not_a_star_file }
 
   // A checksum alone would pass one in four billion of the saves that were cut short.
@@ -53,4 +55,31 @@ pub fn contents(bytes: [u8]) -> [u8] fails BadSave {
   if written_by != version { fail :damaged }
 
   bytes[contents_at..end]
+}
+
+// The claims are written in terms of this definition, which is never compiled.
+pub spec fn is_intact(bytes: [u8]) -> Bool {
+  bytes.size >= 24
+    and bytes.le64(12) is some(length)
+    and length == bytes.size
+    and bytes.le32(bytes.size - 4) == crc.crc32_of(0, bytes[..bytes.size - 4])
+}
+
+// No save is the start of another, so one that's cut short or added to is always refused.
+pub proof fn length_is_checked(short: [u8], long: [u8]) {
+  require short.is_prefix_of(long), short.size < long.size
+  claim not (is_intact(short) and is_intact(long))
+}
+
+pub proof fn each_byte_is_checked(bytes: [u8], at: Int, byte: u8) {
+  require is_intact(bytes), 0 <= at < bytes.size, byte != bytes[at]
+  claim not is_intact(bytes.with_item_at(at, byte))
+
+  (changed, end) = (bytes.with_item_at(at, byte), bytes.size - 4)
+  if at < end {
+    crc.crc32_shows_change(0, bytes[..end], at, byte)
+    prove changed[..end] == bytes[..end].with_item_at(at, byte)
+  } else {
+    prove changed[..end] == bytes[..end]
+  }
 }

@@ -357,6 +357,8 @@ pub fn GridFile.open(bytes: [u8]) -> GridFile fails BadSave {
     result.size == summary(bytes).size and result.disk.capacity == summary(bytes).capacity
   }
 
+  claim if succeeds { envelope.is_intact(bytes) }
+
   // Nothing is built of a file that isn't sound, since it might not fit in memory.
   claim before GridFile.restore(built) { Snapshot.is_sound(built) returned true }
 
@@ -370,6 +372,7 @@ pub fn GridFile.open(bytes: [u8]) -> GridFile fails BadSave {
 pub fn summary(bytes: [u8]) -> Summary fails BadSave {
   claim never panics
   claim terminates
+  claim if succeeds { envelope.is_intact(bytes) }
 
   layout.summary_of(bytes)
 }
