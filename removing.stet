@@ -142,7 +142,7 @@ fn GridFile.merge_around(edit self, id: PageId) {
   if changed.is_empty() and not was_sparse { changed.push(id) }
 
   // An opened file may have empty pages that no removal has been near. They go with its last star.
-  if @size == 1 {
+  if @size == 1 and @page_count() > 1 {
     changed = @directory.pages_in(Window { color: Range {}, brightness: Range {} })
   }
 
