@@ -100,8 +100,36 @@ fn check_extremes() {
   }
 }
 
+// Two thin branches side by side leave pages that are too large to merge, and a row of placeholders
+// leaves one with too many heirs. Each has to stay, and go, when it does in the original.
+fn check_thinning(capacity: Int) {
+  var rng = random.new(capacity), original = GridFile.new(capacity), stars = List<Star>()
+  for i in 0..1500 {
+    stars.push(Star { id: i, color: F64(3000 + i), brightness: F64(-1 - i) })
+  }
+
+  for i in 0..1500 {
+    stars.push(Star { id: i, color: F64(i), brightness: F64(i) })
+  }
+
+  for i in 0..1500 {
+    stars.push(Star { id: i, color: rng.normal(), brightness: 9999.0 })
+  }
+
+  for star in stars { check(original.insert(star), "a new star is added") }
+
+  var file = copy original
+  for done, star in stars {
+    if done % 50 == 0 { file = GridFile.open(file.save()) }
+    check(original.remove(star) and file.remove(star), "a stored star is removed")
+    check(summary_of(file, capacity) == summary_of(original, capacity), "the same pages merge")
+    check(file.update_reads == original.update_reads, "the same pages are read")
+  }
+}
+
 fn main() {
   check_nights()
   check_diagonal()
   check_extremes()
+  for capacity in [1, 2, 6] { check_thinning(capacity) }
 }
