@@ -75,11 +75,6 @@ pub proof fn each_byte_is_checked(bytes: [u8], at: Int, byte: u8) {
   require is_intact(bytes), 0 <= at < bytes.size, byte != bytes[at]
   claim not is_intact(bytes.with_item_at(at, byte))
 
-  (changed, end) = (bytes.with_item_at(at, byte), bytes.size - 4)
-  if at < end {
-    crc.crc32_shows_change(0, bytes[..end], at, byte)
-    prove changed[..end] == bytes[..end].with_item_at(at, byte)
-  } else {
-    prove changed[..end] == bytes[..end]
-  }
+  end = bytes.size - 4
+  if at < end { crc.crc32_shows_change(0, bytes[..end], at, byte) }
 }

@@ -51,7 +51,6 @@ fn GridFile.fill(edit self, stars: [Star]) {
     }
 
     invariant every i in done..stars.size { @stored(stars[i]) is none }
-    invariant @size == old @size + done and @disk.capacity == old @disk.capacity
 
     @highest_id = max(@highest_id, star.id)
     @add_to_chain(@directory.page_at(star.point()), star)

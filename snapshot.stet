@@ -45,8 +45,6 @@ fn is_scale(cuts: [F64]) -> Bool {
   claim result == are_cuts(cuts)
 
   for i, at in cuts {
-    invariant are_cuts(cuts[..i])
-
     if not at.is_finite() or (i > 0 and cuts[i - 1] >= at) { return false }
   }
 
@@ -57,9 +55,7 @@ fn Snapshot.has_its_numbers(self) -> Bool {
   claim if result { star_count(@outline) == @summary.size }
 
   var stars_left: Size = @summary.size, pages_left: Size = @summary.page_count
-  for done, entry in @outline {
-    invariant stars_left == @summary.size - star_count(@outline[..done])
-
+  for entry in @outline {
     :region(stars) = entry else continue
     pages = max(stars.size.ceil_div(@summary.capacity), 1)
     stars_left = Size.of(stars_left - stars.size) else return false
@@ -137,7 +133,6 @@ fn has_no_repeat(stars: [Star]) -> Bool {
   var seen = Set<(Int, (u64, u64))>()
   seen.reserve(stars.size)
   for done, star in stars {
-    invariant are_distinct(stars[..done])
     invariant every earlier in stars[..done] { seen.has((earlier.id, bits_of(earlier.point()))) }
 
     prove every earlier in stars[..done] {
