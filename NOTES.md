@@ -33,4 +33,4 @@
 - An opened file that's saved at once gives the same bytes, if this package wrote them. A search of it may read fewer pages than in the original, but never more.
 - Bytes that don't begin with a save's whole signature are not a star file. Any others whose length or checksum is wrong are damaged, whatever version they name.
 - Bytes that describe no sound file are refused before any memory is taken for its pages or its directory.
-- A summary refuses a capacity of 0 or a number above 2^56 as damaged, and judges nothing else of a file's soundness.
+- A summary refuses a save as damaged if its capacity is 0 or one of its five numbers is above 2^56, and judges nothing else of a file's soundness.

@@ -29,8 +29,46 @@ fn main() {
 | `lookup(color, brightness)` | Finds the stars at exactly this point. It reads one page, unless more stars are there than a page holds. |
 | `search(color, brightness)` | Finds the stars in two ranges, in no particular order. A range includes its ends, and an end or a range that you leave out is open. It fails with `BadRange` if `low` is above `high`, or either is NaN. |
 | `size`, `page_count()`, `cuts(axis)`, `update_reads` | The number of stars and of pages, a scale's cut points, and the pages that insertions and removals have read. |
+| `save()` | Returns the file as bytes, for you to store, and changes nothing. |
+| `GridFile.open(bytes)` | Returns the file that was saved, which carries on as the original would. It fails with a `BadSave`, which is `not_a_star_file`, `newer_version` or `damaged`, and can be shown. |
+| `stargrid.summary(bytes)` | Returns a save's `capacity`, `size`, `page_count`, `color_cuts` and `brightness_cuts`, without building the file. It fails as `open` does, but doesn't judge whether the file is sound. |
 
 demo/main.stet follows a month at an observatory. Build it with `stet build demo/main.stet -o tmp/demo`, and run `tmp/demo`.
+
+## From one night to the next
+This job opens yesterday's save from disk, adds a night and stores the result. demo/nightly.stet has it with a `main`.
+
+```stet
+import io
+import astro/stargrid { GridFile, Star, Summary }
+
+data TooLarge {}
+
+// Allows about 4 GB. A save can give any numbers, so this doesn't multiply them as Ints.
+fn fits_in_memory(summary: Summary) -> Bool {
+  slots = F64(summary.page_count) * F64(summary.capacity)
+  cells = F64(summary.color_cuts + 1) * F64(summary.brightness_cuts + 1)
+  30.0 * slots + 7.0 * cells + 300.0 * F64(summary.page_count) + 100.0 * F64(summary.size) < 4e9
+}
+
+fn open_checked(bytes: [u8]) -> GridFile {
+  if not fits_in_memory(stargrid.summary(bytes)) { fail TooLarge {} }
+  GridFile.open(bytes)
+}
+
+// `io.update` replaces the save all at once, and leaves it as it was if anything fails.
+fn add_night(path: Path, stars: [Star]) {
+  io.update(path, yesterday => {
+    var file = if yesterday is some(bytes) { open_checked(bytes) } else { GridFile.new() }
+    for star in stars { _ = file.insert(star) }
+    file.save()
+  })
+}
+```
+
+**A sound file can be too large for memory,** even if its save is tiny, and opening it then ends the program. Each page is given room for its whole capacity, and the directory has a cell for each pair of intervals on the two scales. So look at the summary of a save from elsewhere first, as this job does. Bytes that describe no sound file are refused before any of that is built, using memory in proportion to their own size.
+
+A save takes at most 24 bytes a star, plus 128 for each page in use, plus 128. The stars of a region take 8 bytes each if their ids are from 0 to 2^32 - 1, and on each axis they're decimals of up to nine digits that lie within 65,535 steps of their last place. The bytes are the same on every machine, and later versions will open them. FORMAT.md has the layout, for other programs to read or write.
 
 ## How it works
 - Each scale is divided at cut points, and a flat directory gives the page for each cell of that grid (grid.stet). A page serves a rectangle of one or more cells (directory.stet). A table of buckets says which cuts a value lies between (ruler.stet).
@@ -39,6 +77,7 @@ demo/main.stet follows a month at an observatory. Build it with `stet build demo
 - The directory, each page's count and bounds, and an index of the overflowed stars are in memory, and aren't counted as reads. A search skips a page whose bounds miss its box (disk.stet). Bounds don't shrink as stars are removed, so it may still read a page for a star that's gone.
 - A page is packed into 6 bytes a star if that loses nothing: its ids are from 0 to 2^32 - 1, and on each axis its stars are decimals of up to nine digits that lie within 240 steps of their last place (frame.stet). Any other page takes 26 bytes a star, and isn't tried again until it's split or takes in a neighbor's stars. A page that continues on an overflow page is never packed, and nor is any if the capacity is over 65,535. The answers and the reads are the same either way.
 - A star whose id is the highest so far can't be a duplicate, so it's added without searching its page.
+- A save has the tree of splits (outline.stet) and each region's stars in order (records.stet), but no cells, bounds or page numbers. Opening checks the envelope (envelope.stet), reads the contents (layout.stet), judges them (snapshot.stet) and only then builds the file (opening.stet).
 
 ## Speed
 bench/nights.stet runs 200 nights at an observatory, with colors and brightnesses given to thousandths and nine tenths of the stars in a narrow band. It ends with 3.6 million stars on 32,121 pages, which take about 45 MB. The calls below took 1.4 s in all on a shared machine, much of it in waiting for memory.
@@ -53,12 +92,14 @@ bench/nights.stet runs 200 nights at an observatory, with colors and brightnesse
 | Search 0.002 of color alone | 2,000 | 32 µs | 118 | 3,500 |
 | Search 0.01 of brightness alone | 2,000 | 38 µs | 99 | 2,500 |
 
+Such a file saves in 0.1 s, as 30 MB or 8.3 bytes a star, and opens in 0.4 s (test/saves.stet). While it's being opened, each star takes another 24 bytes.
+
 bench/main.stet times other skies, most of which can't be packed and so take four times the memory. To get packed pages, parse your measurements from decimal text or use `round_to`. Multiplying a whole number by 0.001 often gives a slightly different float.
 
 As in any grid file, a thinner band needs a larger directory. At worst it grows as the square of the number of pages: a million stars on one diagonal line, added in order, need about 100 MB for it, and four million about 1.7 GB. A placeholder such as 99.99 for a missing color or brightness makes such a line too. Larger pages reduce that.
 
 ## What's proved
-These hold for every sequence of calls and every capacity, on packed and plain pages alike. The claims are on the calls in stargrid.stet, and on the type in directory.stet.
+These hold for every sequence of calls and every capacity, on packed and plain pages alike, and whether the file was new or opened from any bytes at all. The claims are on the calls in stargrid.stet, and on the type in directory.stet.
 
 - **No star is lost.** An insertion adds just its star, unless an equal one is there, and a removal takes just the star that equals its own. Each returns whether it did, and `size` keeps count. Splits, merges and overflow pages change nothing about which stars the file has.
 - **A search returns every stored star in its box once, and no others.** So does a lookup, for its point. Each star comes back bit for bit as it was stored.
@@ -67,19 +108,28 @@ These hold for every sequence of calls and every capacity, on packed and plain p
 - **A search's `pages_read` is the number of pages that it read.** It reads each page that has a match, none twice, and none whose region is outside the box.
 - **A split uses the most even cut.** An insertion splits a page just when that's full or has overflowed, and its stars and the newcomer aren't all at one point. Of the existing cuts, it uses the one that divides those stars most evenly, or if none separates them, the most even of all possible cuts. One side of that cut goes to a new page, no other point changes pages, and no other cut is added.
 - **A refusal changes nothing.** An insertion fails exactly when a coordinate isn't finite, and a search exactly when a range is backward or has a NaN. An insertion or a removal that returns false changes only the count of reads.
+- **An opened file has just the stars that were read from its save,** bit for bit, and the capacity and the number of stars that its summary gives.
+- **If some bytes open or have a summary, they're refused by both once they're cut short, added to or changed in one byte** (envelope.stet).
+- **Reading the bytes that were written for one region's stars gives those stars,** bit for bit and in order (records.stet).
+- **A summary never panics or runs forever, and nor does reading a save and judging it.** Nothing is built until that has passed.
+
+Saving changes nothing, since the compiler doesn't let `save` edit the file.
 
 Finding the neighbors that would take over a page is also proved to look across its edge at most 64 times, however large the file is.
 
-The proofs cover the calls that return. That no call panics or runs forever is only tested.
+The other proofs cover the calls that return. That no other call panics or runs forever is only tested.
 
 **Checked at run time,** with a panic if the check fails:
 - On each merge, that the neighbors which take over a page line its edge exactly. The proof that pages stay rectangles rests on this check.
 - That a split's cut crosses its page, and that the stars written to a page fit on it.
+- On each save, that as many stars were written as the file has.
 - Indexes and arithmetic, where they aren't proved.
 
 **Only tested:**
 - That pages are packed when they can be, that a search skips a page whose bounds miss its box, and that `page_count()` and `update_reads` are right.
 - When a sparse page is merged, that unused cuts and pages are given up, and which cut wins a tie.
 - That a thinned file's pages aren't left nearly empty, and that emptying a file takes at most quadratic work in the directory.
+- That a whole file's save opens, with the same stars, cuts, pages and count of reads, and then carries on alike and gives the same bytes.
+- That a save is as small as promised and follows FORMAT.md, that each kind of unsound save is refused and with which reason, and that a summary has the right numbers of pages and cuts.
 
-The tests run a file beside a plain list, and audit its cells and pages. twins.tests also compares its answers, reads and cuts with those of a plain grid file (plain.tests), which shares the directory and the choice of split. test/million.stet checks answers and reads for a million stars.
+The tests run a file beside a plain list, and audit its cells and pages. twins.tests also compares its answers, reads and cuts with those of a plain grid file (plain.tests), which shares the directory and the choice of split. test/million.stet checks answers and reads for a million stars. tests/saving.tests runs a file that's reopened now and then beside one that never is, and tests/opening.tests opens sound and unsound saves from a separate writer. test/saves.stet reopens the largest files.
