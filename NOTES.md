@@ -1,8 +1,8 @@
 # Notes
 
 ## Open questions about the spec
-- **Is a save sound if its pages are emptier than this package would have left them?** We take it to be, since another program may split and merge differently, and refusing it would lose its stars. The one exception is a save that has no stars and several pages, which is damaged.
-- **What if a save's count of update reads is too high to go on counting?** Only a made-up save could come near the limit of 2^56. We open it, and the count stops there. A lower limit on opening would let a file count past it, and then its own save would be refused.
+- **What if a shift would make two records the same?** That happens when a star lands on another with its id and color that isn't in the box, or when two such stars' sums round to one value. A file can't hold both, and merging them would lose a star (rule 1), so we refuse the whole shift.
+- **Do the pages that a refused shift read count as update reads?** We take it that they don't, since the count is part of a save, and a refused shift changes nothing (rule 12).
 
 ## Rules that must always hold
 1. A star that I added is there until I remove it, and removing it removes nothing else.
@@ -15,6 +15,8 @@
 8. Bytes are either refused or give a file that keeps every rule.
 9. Saving changes nothing.
 10. Later versions open today's saves.
+11. A shift moves each star in the box once, and no other star.
+12. A shift that's refused changes nothing.
 
 ## Other rules
 - The cuts that are available to a split are those that the two scales already have. A new one is made only when none of those separates the page's stars.
@@ -31,6 +33,13 @@
 - Freed pages are used again, but their memory is kept until the file is dropped.
 - A save takes at most 24 bytes a star, plus 128 for each page in use, plus 128.
 - An opened file that's saved at once gives the same bytes, if this package wrote them. A search of it may read fewer pages than in the original, but never more.
+- A save may have emptier pages than this package would leave, unless it has no stars and several pages.
+- The count of update reads stops at 2^56, and a save that has reached it still opens.
 - Bytes that don't begin with a save's whole signature are not a star file. Any others whose length or checksum is wrong are damaged, whatever version they name.
 - Bytes that describe no sound file are refused before any memory is taken for its pages or its directory.
 - A summary refuses a save as damaged if its capacity is 0 or one of its five numbers is above 2^56, and judges nothing else of a file's soundness.
+- A shift is refused if a star's new brightness wouldn't be finite.
+- A shift by zero, or minus zero, reads nothing, but is still refused for a bad range. If the offset and a range are both bad, the offset is the reason.
+- Any other offset, however small, rounds each star in the box. A star counts as shifted even if its brightness comes out the same.
+- From 2^23 (about 8 million) up, floats are too far apart to have nine places, so a sum of that size is just the nearest float.
+- A shift counts a read of every page whose region meets its box, even one that a search would skip. Which ones a search skips can change when a file is reopened, and the count mustn't (rule 7).
