@@ -7,13 +7,14 @@
 
 pub module
 
-part adding, removing, saving, opening, proofs/stargrid
+part adding, removing, shifting, saving, opening, proofs/stargrid
 
 import ./directory { Directory }
 import ./disk { Disk, PageId }
 import ./envelope
 import ./layout
 import ./plane { Cut, Point, Window, bits_of, is_finite, is_within, overlap, window_at }
+import ./rounding { rounded_sum }
 import ./ruler
 import ./snapshot { Snapshot, is_among }
 import ./split
@@ -44,6 +45,20 @@ pub data BadRange { axis: Axis }
 
 BadRange is Shown {
   fn text(self) -> Text { "the range of {@axis.name} doesn't run from low to high" }
+}
+
+// Why a shift was refused. A star is given as the file has it.
+pub type BadShift = offset_not_finite | bad_range(BadRange) | too_far(Star) | collision(Star)
+
+BadShift is Shown {
+  fn text(self) -> Text {
+    match self {
+      :offset_not_finite => "the offset isn't a finite number"
+      :bad_range(range) => range.text()
+      :too_far(star) => "the brightness of star {star.id} would no longer be a finite number"
+      :collision(star) => "star {star.id} would become the same as another measurement of it"
+    }
+  }
 }
 
 // The page that the directory names is the head of its chain. If it has overflow pages, they're
@@ -194,10 +209,7 @@ pub fn GridFile.search(self, color: Range = Range {}, brightness: Range = Range 
   claim never uses Disk.find
   claim never uses Disk.star
 
-  if not (color.low <= color.high) { fail BadRange { axis: :color } }
-  if not (brightness.low <= brightness.high) { fail BadRange { axis: :brightness } }
-
-  window = Window { color, brightness }
+  window = checked_window(color, brightness)
   pages = @pages_to_read(window)
   var pages_read: Size = 0
   stars = @disk.collect_inside(pages, window, edit pages_read)
@@ -208,6 +220,13 @@ pub fn GridFile.search(self, color: Range = Range {}, brightness: Range = Range 
   }
 
   Found { stars, pages_read }
+}
+
+inline fn checked_window(color: Range, brightness: Range) -> Window fails BadRange {
+  if not (color.low <= color.high) { fail BadRange { axis: :color } }
+  if not (brightness.low <= brightness.high) { fail BadRange { axis: :brightness } }
+
+  Window { color, brightness }
 }
 
 // Lists each page that has a star in the window. It lists none twice, and none whose chain serves a
@@ -321,6 +340,30 @@ pub fn GridFile.remove(edit self, star: Star) -> Bool {
 
   @size -= 1
   true
+}
+
+// Adds an offset to the brightness of each star that's within both ranges, and returns how many
+// stars that was. Each sum is rounded to nine decimal places. An offset of zero shifts nothing.
+pub fn GridFile.shift(
+  edit self,
+  offset: F64,
+  color: Range = Range {},
+  brightness: Range = Range {},
+) -> Size fails BadShift {
+  if not offset.is_finite() { fail :offset_not_finite }
+  window = checked_window(color, brightness) catch range { fail :bad_range(range) }
+  if offset == 0.0 { return 0 }
+
+  // The count of reads is part of a save, so a refusal has to leave that as it was too.
+  reads_before = @update_reads
+  stars = @read_for_update(window)
+  if @obstacle(stars, offset, window) is some(reason) {
+    @update_reads = reads_before
+    fail reason
+  }
+
+  @move_all(stars, offset)
+  stars.size
 }
 
 // Returns the file as bytes, which FORMAT.md describes.

@@ -145,3 +145,8 @@ test "a count of update reads stops at its limit, and the file can still be save
   for one in file.search().stars { expect file.remove(one) }
   expect GridFile.open(file.save()).update_reads == 1 << 56
 }
+
+test "a shift's reads stop at that limit too" {
+  var file = GridFile.open(Save { ..sample(), update_reads: (1 << 56) - each(0, 1, 7) }.bytes())
+  expect file.shift(0.5) == file.size and GridFile.open(file.save()).update_reads == 1 << 56
+}
