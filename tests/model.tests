@@ -33,14 +33,45 @@ fn Model.lookup(self, color: F64, brightness: F64) {
     == if expected.size <= @capacity { 1 } else { expected.size.ceil_div(@capacity) }
 }
 
-fn Model.search(self, a: Star, b: Star) {
+// Returns the ranges of the box that has these stars at its corners.
+fn box_of(a: Star, b: Star) -> (Range, Range) {
   color = Range { low: min(a.color, b.color), high: max(a.color, b.color) }
   brightness = Range { low: min(a.brightness, b.brightness), high: max(a.brightness, b.brightness) }
-  expected = @stars.filter(star => {
-    color.low <= star.color <= color.high and brightness.low <= star.brightness <= brightness.high
-  })
+  (color, brightness)
+}
 
+fn is_in(star: Star, color: Range, brightness: Range) -> Bool {
+  color.low <= star.color <= color.high and brightness.low <= star.brightness <= brightness.high
+}
+
+fn Model.search(self, a: Star, b: Star) {
+  (color, brightness) = box_of(a, b)
+  expected = @stars.filter(star => is_in(star, color, brightness))
   expect in_order(@file.search(color, brightness).stars) == in_order(expected)
+}
+
+fn to_nine_places(value: F64) -> F64 { value.to_fixed(9).to_float() else panic("it's a number") }
+
+fn Model.shift(edit self, offset: F64, a: Star, b: Star) {
+  (color, brightness) = box_of(a, b)
+  var after = copy @stars, count = 0
+  for edit star in after {
+    if offset != 0.0 and is_in(star, color, brightness) {
+      star.brightness = to_nine_places(star.brightness + offset)
+      count += 1
+    }
+  }
+
+  if after.any(star => after.count(other => other == star) > 1) {
+    before = @file.save()
+    expect @file.shift(offset, color, brightness) fails :collision(_)
+    expect @file.save() == before
+  } else {
+    expect @file.shift(offset, color, brightness) == count
+    @stars = after
+  }
+
+  expect @file.size == @stars.size
 }
 
 fn Model.search_all(self) {
@@ -53,7 +84,15 @@ type Level = Int where 0 <= it < 4
 type SmallCapacity = Int where 1 <= it <= 4
 
 data Sample { id: Level, color: Level, brightness: Level }
-type Step = insert(Sample) | remove(Sample) | remove_stored(u8) | search(Sample, Sample) | reopen
+type Offset = Int where -2 <= it <= 2
+
+type Step =
+  | insert(Sample)
+  | remove(Sample)
+  | remove_stored(u8)
+  | search(Sample, Sample)
+  | shift(Offset, Sample, Sample)
+  | reopen
 
 fn Sample.star(self) -> Star {
   Star { id: @id, color: F64(@color), brightness: F64(@brightness) }
@@ -69,6 +108,7 @@ test "a file agrees with a plain list" (capacity: SmallCapacity, steps: List<Ste
         model.remove(model.stars[Int(pick) % model.stars.size])
       }
       :search(a, b) => model.search(a.star(), b.star())
+      :shift(offset, a, b) => model.shift(F64(offset), a.star(), b.star())
       :reopen => model.file = GridFile.open(model.file.save())
     }
 
@@ -98,6 +138,28 @@ test "a file agrees with a plain list over a long run" (
     model.lookup(other.color, other.brightness)
     if id % 5 == 0 { model.search(star, other) }
     if id % 50 == 0 { model.search_all() }
+  }
+}
+
+// Ids repeat, so stars get in each other's way. Some have a tenth decimal place, for a shift to
+// lose.
+test "a file agrees with a plain list over many shifts" (seed: u32, sky: Sky) {
+  var rng = random.new(seed), model = Model.new([1, 2, 3, 8, 30][rng.below(5)])
+  (id_count, divisor) = ([2, 20, 200][rng.below(3)], [1.0, 10.0, 1000.0][rng.below(3)])
+  for step in 0..150 {
+    drawn = sky.star(step, edit rng)
+    hair = if rng.chance(0.1) { 1e-10 } else { 0.0 }
+    star = Star { ..drawn, id: rng.below(id_count), brightness: drawn.brightness / divisor + hair }
+    model.insert(star)
+    if step % 5 != 0 { continue }
+
+    other = rng.choice(model.stars) else star
+    offset = [1.0, -1.0, 2.0, -3.0, 0.25, 500.0, 1e-12, 0.0][rng.below(8)] / divisor
+    model.shift(offset, star, other)
+    model.search_all()
+    for one in rng.sample(model.stars, min(model.stars.size, 5)) {
+      model.lookup(one.color, one.brightness)
+    }
   }
 }
 

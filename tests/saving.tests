@@ -145,6 +145,32 @@ test "a file that's reopened now and then keeps step with one that never is" (se
   }
 }
 
+// Removals leave a page's bounds wide, and opening makes them tight again.
+test "a shift counts the same reads in an opened file, though a search may read fewer" {
+  var original = file_of(163, [nth(1), nth(9)])
+  expect original.remove(nth(9))
+  var file = reopened(original)
+  colors = between(8.0, 9.0)
+  expect original.search(colors).pages_read == 1 and file.search(colors).pages_read == 0
+
+  expect original.shift(1.0, colors) == 0 and file.shift(1.0, colors) == 0
+  expect file.update_reads == 4 and file.save() == original.save()
+}
+
+test "an opened file keeps step with the original through shifts" (seed: u32, sky: Sky) {
+  var rng = random.new(seed), original = GridFile.new([1, 2, 3, 8, 30][rng.below(5)])
+  for id in 0..150 { expect original.insert(sky.star(id, edit rng)) }
+
+  for step in 0..20 {
+    var file = reopened(original)
+    (a, b) = (sky.star(step, edit rng), sky.star(step * 7, edit rng))
+    (colors, brightnesses) = (between(a.color, b.color), between(a.brightness, b.brightness))
+    offset = [1.0, -2.0, 0.02, -50.0][rng.below(4)]
+    expect file.shift(offset, colors, brightnesses) == original.shift(offset, colors, brightnesses)
+    expect file.save() == original.save()
+  }
+}
+
 test "a save is laid out as FORMAT.md says" {
   low = star(-1, 1.0, 1.0)
   middle = star(-2, 2.0, 2.0)

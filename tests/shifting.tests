@@ -72,6 +72,27 @@ test "an overflowed point is shifted onto another star's" {
   }
 }
 
+test "a shift counts its reads to find, check, remove and add each star" {
+  // A star that stays in the box needs no check of where it lands.
+  var file = three_stars()
+  expect file.shift(0.02) == 3 and file.update_reads == 3 + 1 + 3 * 2
+  expect file.shift(1.0, brightness: Range { high: 4.85 }) == 1 and file.update_reads == 10 + 1 + 3
+}
+
+test "a shift reads overflow pages only if their stars are in its box" {
+  var file = file_of(2, List.filled_by(5, id => star(id, 0.5, 9.0)))
+  expect file.shift(1.0, color: Range { low: 0.6 }) == 0 and file.update_reads == 5 + 1
+
+  var by_hand = copy file
+  found = by_hand.search()
+  for one in found.stars {
+    expect by_hand.remove(one) and by_hand.insert(Star { ..one, brightness: 10.0 })
+  }
+
+  expect file.shift(1.0) == 5 and found.pages_read == 3
+  expect file.update_reads == by_hand.update_reads + 3
+}
+
 test "a shift is refused for an offset that isn't finite" {
   var file = three_stars()
   offset = each(F64.nan(), F64.infinity(), -F64.infinity())
