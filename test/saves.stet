@@ -4,9 +4,9 @@ import random
 import stargrid { GridFile, Star, Summary }
 import ../demo/sky
 
-data Wrong { what: Text }
+pub data Wrong { what: Text }
 
-fn check(is_right: Bool, what: Str) {
+pub fn check(is_right: Bool, what: Str) {
   if not is_right { fail Wrong { what } }
 }
 
@@ -41,7 +41,7 @@ fn reopen(name: Str, file: GridFile, capacity: Int = stargrid.default_capacity) 
 }
 
 // Adds and removes as many stars as a night of bench/nights.stet does.
-fn observe_night(night: Int, edit file: GridFile, edit catalog: List<Star>) {
+pub fn observe_night(night: Int, edit file: GridFile, edit catalog: List<Star>) {
   var rng = random.new(night)
   for id in night * 20_000..(night + 1) * 20_000 {
     Star { color, brightness, .. } = sky.observe(id, edit rng)

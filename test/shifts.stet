@@ -1,0 +1,103 @@
+// Shifts the stars of large files, and prints how long that took beside doing it by hand.
+
+import random
+import stargrid { GridFile, Range, Star }
+import ./saves { check, observe_night }
+
+data Shift { offset: F64, color: Range = Range {}, brightness: Range = Range {} }
+
+fn shift_by_hand(edit file: GridFile, shift: Shift) -> Size {
+  stars = file.search(shift.color, shift.brightness).stars
+  for star in stars {
+    moved = Star { ..star, brightness: (star.brightness + shift.offset).round_to(9) }
+    check(file.remove(star) and file.insert(moved), "a star is moved by hand")
+  }
+
+  stars.size
+}
+
+fn by_id(file: GridFile) -> List<Star> {
+  var stars = file.search().stars
+  stars.sort_by_int(star => star.id)
+  stars
+}
+
+// Makes the shifts, and returns how many stars they moved.
+fn shift_all(name: Str, edit file: GridFile, shifts: [Shift]) -> Int {
+  var by_hand = copy file, count = 0, count_by_hand = 0
+  start = Clock.monotonic()
+  for shift in shifts {
+    count += file.shift(shift.offset, shift.color, shift.brightness)
+  }
+
+  middle = Clock.monotonic()
+  for shift in shifts { count_by_hand += shift_by_hand(edit by_hand, shift) }
+  (time, time_by_hand) = (middle - start, Clock.monotonic() - middle)
+  Console.print("{name}: {count} stars in {time.ms()} ms, and {time_by_hand.ms()} ms by hand")
+
+  // It takes under three times as long. The rest of the limit allows for a busy machine.
+  check(time < time_by_hand * 5 + 2s, "a shift takes a few times as long as doing it by hand")
+  check(count == count_by_hand and by_id(file) == by_id(by_hand), "and gives the same stars")
+  count
+}
+
+fn box_around(star: Star, offset: F64) -> Shift {
+  Shift {
+    offset,
+    color: Range { low: star.color - 0.001, high: star.color + 0.001 },
+    brightness: Range { low: star.brightness - 0.005, high: star.brightness + 0.005 },
+  }
+}
+
+fn check_nights() {
+  var file = GridFile.new(), catalog = List<Star>()
+  for night in 0..200 { observe_night(night, edit file, edit catalog) }
+
+  check(shift_all("200 nights", edit file, [Shift { offset: 0.02 }]) == 3_600_000, "all stars move")
+  check(file.save().size <= 10 * file.size, "a shifted star still takes 10 bytes")
+  check(file.shift(-0.02) == 3_600_000 and file.size == 3_600_000, "all stars move back")
+  for star in catalog {
+    check(file.lookup(star.color, star.brightness).stars.has(star), "a star is where it first was")
+  }
+
+  var rng = random.new(1)
+  boxes = rng.sample(catalog, 20_000).map(star => box_around(star, 0.02))
+  reads = file.update_reads
+  count = shift_all("small boxes", edit file, boxes)
+  check(file.update_reads - reads <= 4 * count + 5 * boxes.size, "a small box reads few pages")
+}
+
+// A long chain, a row of placeholders, and a diagonal, whose directory is very large.
+fn check_extremes() {
+  for (name, color_step, brightness_step) in [
+    ("a chain", 0.0, 0.0),
+    ("a row", 1.0, 0.0),
+    ("a diagonal", 1.0, 1.0),
+  ] {
+    var file = GridFile.new()
+    for id in 0..1_000_000 {
+      star = Star { id, color: F64(id) * color_step, brightness: F64(id) * brightness_step }
+      check(file.insert(star), "a new star is added")
+    }
+
+    check(shift_all(name, edit file, [Shift { offset: 0.5 }]) == file.size, "all stars move")
+  }
+}
+
+// Each measurement lands where the next one is, which doing it by hand would get wrong.
+fn check_one_star() {
+  var file = GridFile.new()
+  for i in 0..1_000_000 {
+    check(file.insert(Star { id: 7, color: 0.5, brightness: F64(i) }), "a new star is added")
+  }
+
+  check(file.shift(1.0) == 1_000_000, "all measurements move")
+  levels = file.search().stars.map(star => star.brightness).sorted()
+  check(levels == List.filled_by(1_000_000, i => F64(i + 1)), "each moves once")
+}
+
+fn main() {
+  check_nights()
+  check_extremes()
+  check_one_star()
+}
