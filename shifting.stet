@@ -3,16 +3,29 @@
 part of stargrid
 
 fn shifted(star: Star, offset: F64) -> Star {
+  claim identical(result, plus(star, offset)) by { unfold plus(star, offset) }
+  claim result.id == star.id and identical(result.color, star.color)
+
   Star { ..star, brightness: rounded_sum(star.brightness, offset) }
 }
 
 // Returns the stars in a window. A page that serves part of it counts as read even if its bounds
 // let it be skipped. Those aren't saved, so otherwise a reopened file would count fewer reads.
 fn GridFile.read_for_update(edit self, window: Window) -> List<Star> {
+  proved require plane.is_forward(window)
+  claim identical(self, GridFile { ..old self, update_reads: @update_reads })
+  claim (old self).are_in_box(result, window)
+
   pages = @pages_to_read(window)
   var reads: Size =
     @directory.pages_in(window).size - pages.count(page => @directory.has_region(page))
   stars = @disk.collect_inside(pages, window, edit reads)
+  prove every star: Star {
+    stars.count_of(star) == Int(@holds(star) and is_within(star.point(), window))
+  } by {
+    @count_within(pages, window, star)
+  }
+
   @update_reads = min(@update_reads + reads, Size.largest())
   stars
 }
@@ -20,9 +33,19 @@ fn GridFile.read_for_update(edit self, window: Window) -> List<Star> {
 // Returns why the window's stars can't be shifted, if they can't. Two records that became the same
 // would be kept as one, and so a star would be lost.
 fn GridFile.obstacle(edit self, stars: [Star], offset: F64, window: Window) -> BadShift? {
+  proved require every star in stars { is_finite(star) }
+  claim identical(self, GridFile { ..old self, update_reads: @update_reads })
+  claim (result is none) == (old self).are_clear(stars, offset, window)
+
   var targets = Set<StarKey>()
   targets.reserve(stars.size)
-  for star in stars {
+  for done, star in stars {
+    invariant identical(self, GridFile { ..old self, update_reads: @update_reads })
+    invariant (old self).are_clear(stars[..done], offset, window)
+    invariant every key: StarKey {
+      targets.has(key) == any i in 0..done { name_of(plus(stars[i], offset)) == key }
+    }
+
     target = shifted(star, offset)
     if not target.brightness.is_finite() { return :too_far(star) }
     if not targets.add(key_of(target)) { return :collision(star) }
@@ -39,16 +62,60 @@ fn GridFile.obstacle(edit self, stars: [Star], offset: F64, window: Window) -> B
 // Each star is added again as soon as it's removed, unless one that has yet to move is in its way.
 // Removing them all first would merge their pages, only to split them again.
 fn GridFile.move_all(edit self, stars: [Star], offset: F64) {
+  proved require every star: Star { stars.count_of(star) <= Int(@holds(star)) }
+  proved require every star in stars { is_finite(plus(star, offset)) }
+  proved require @stay_apart(stars, offset)
+  claim every star: Star {
+    Int(@holds(star)) == (old self).count_after(stars, offset, star)
+  }
+
+  claim @size == old @size
+
   var waiting = List<Star>()
-  for star in stars {
+  for done, star in stars {
+    invariant every other: Star { stars[done..].count_of(other) <= Int(@holds(other)) }
+    invariant every other: Star {
+      Int(@holds(other)) + waiting.count_of(other)
+        == (old self).count_after(stars[..done], offset, other)
+    }
+
+    invariant every other in waiting { is_finite(other) }
+    invariant @size + waiting.size == old @size
+
     target = shifted(star, offset)
-    _ = @remove(star)
+    proof { (old self).count_after_next(stars, done, offset) }
+    @take_out(star)
     if not @put_back(target) { waiting.push(target) }
   }
 
-  for target in waiting { _ = @put_back(target) }
+  for done, target in waiting {
+    invariant every other: Star {
+      Int(@holds(other)) + waiting[done..].count_of(other)
+        == (old self).count_after(stars, offset, other)
+    }
+
+    invariant @size + waiting.size - done == old @size
+
+    proof @stored_are_held()
+    _ = @put_back(target)
+  }
+}
+
+fn GridFile.take_out(edit self, star: Star) {
+  proved require @holds(star)
+  claim @size == old @size - 1
+  claim every other: Star {
+    Int(@holds(other)) == Int((old self).holds(other)) - Int(identical(other, star))
+  }
+
+  _ = @remove(star)
 }
 
 fn GridFile.put_back(edit self, star: Star) -> Bool {
+  claim result == ((old self).stored(star) is none) and @size == old @size + Int(result)
+  claim every other: Star {
+    Int(@holds(other)) == Int((old self).holds(other)) + Int(result and identical(other, star))
+  }
+
   @insert(star) catch _ { panic("a shift has checked that its stars are finite") }
 }

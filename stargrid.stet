@@ -7,7 +7,7 @@
 
 pub module
 
-part adding, removing, shifting, saving, opening, proofs/stargrid
+part adding, removing, shifting, saving, opening, proofs/stargrid, proofs/shifting
 
 import ./directory { Directory }
 import ./disk { Disk, PageId }
@@ -350,6 +350,21 @@ pub fn GridFile.shift(
   color: Range = Range {},
   brightness: Range = Range {},
 ) -> Size fails BadShift {
+  spec box = Window { color, brightness }
+  claim succeeds
+    == (offset.is_finite()
+      and plane.is_forward(box)
+      and (offset == 0.0 or (old self).can_shift(offset, box)))
+  claim if fails { identical(self, old self) }
+  claim if succeeds and offset == 0.0 { result == 0 and identical(self, old self) }
+  claim if succeeds and offset != 0.0 {
+    @has_shifted(old self, offset, box)
+      and any moved: List<Star> { (old self).are_in_box(moved, box) and result == moved.size }
+  }
+
+  // No star is lost.
+  claim @size == old @size
+
   if not offset.is_finite() { fail :offset_not_finite }
   window = checked_window(color, brightness) catch range { fail :bad_range(range) }
   if offset == 0.0 { return 0 }
@@ -357,12 +372,15 @@ pub fn GridFile.shift(
   // The count of reads is part of a save, so a refusal has to leave that as it was too.
   reads_before = @update_reads
   stars = @read_for_update(window)
+  proof { (old self).clear_means_can_shift(stars, offset, window) }
   if @obstacle(stars, offset, window) is some(reason) {
     @update_reads = reads_before
     fail reason
   }
 
+  proof @targets_are_apart(stars, offset, window)
   @move_all(stars, offset)
+  proof @counts_give_shift(old self, stars, offset, window)
   stars.size
 }
 
@@ -439,6 +457,45 @@ pub spec fn GridFile.has_gained(self, before: GridFile, star: Star) -> Bool {
 pub spec fn GridFile.has_lost(self, before: GridFile, star: Star) -> Bool {
   every other: Star {
     identical(@stored(other), if other == star { none } else { before.stored(other) })
+  }
+}
+
+// Whether these are the file's stars in a box, each once.
+spec fn GridFile.are_in_box(self, stars: [Star], box: Window) -> Bool {
+  every star: Star {
+    stars.count_of(star) == Int(@holds(star) and is_within(star.point(), box))
+  }
+}
+
+// What a shift makes of a star.
+spec fn after_shift(star: Star, offset: F64, box: Window) -> Star {
+  if is_within(star.point(), box) { plus(star, offset) } else { star }
+}
+
+spec fn plus(star: Star, offset: F64) -> Star {
+  opaque
+
+  Star { id: star.id, color: star.color, brightness: rounded_sum(star.brightness, offset) }
+}
+
+// Whether a shift would leave each star finite, and no two the same.
+spec fn GridFile.can_shift(self, offset: F64, box: Window) -> Bool {
+  every star: Star {
+    if @holds(star) {
+      is_finite(after_shift(star, offset, box)) and every other: Star {
+        if @holds(other) and other != star {
+          after_shift(other, offset, box) != after_shift(star, offset, box)
+        }
+      }
+    }
+  }
+}
+
+spec fn GridFile.has_shifted(self, before: GridFile, offset: F64, box: Window) -> Bool {
+  every star: Star {
+    @holds(star) == any source: Star {
+      before.holds(source) and identical(after_shift(source, offset, box), star)
+    }
   }
 }
 
