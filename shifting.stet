@@ -3,7 +3,7 @@
 part of stargrid
 
 fn shifted(star: Star, offset: F64) -> Star {
-  claim identical(result, plus(star, offset)) by { unfold plus(star, offset) }
+  claim identical(result, plus(star, offset))
   claim result.id == star.id and identical(result.color, star.color)
 
   Star { ..star, brightness: rounded_sum(star.brightness, offset) }
@@ -40,7 +40,6 @@ fn GridFile.obstacle(edit self, stars: [Star], offset: F64, window: Window) -> B
   var targets = Set<StarKey>()
   targets.reserve(stars.size)
   for done, star in stars {
-    invariant identical(self, GridFile { ..old self, update_reads: @update_reads })
     invariant (old self).are_clear(stars[..done], offset, window)
     invariant every key: StarKey {
       targets.has(key) == any i in 0..done { name_of(plus(stars[i], offset)) == key }

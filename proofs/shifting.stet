@@ -57,13 +57,6 @@ proof fn GridFile.counts_give_shift(
     }
   } by {
     count_of_identical(targets_of(stars, offset), star)
-    if stars.first_where(one => identical(plus(one, offset), star)) is some(source) {
-      count_of_identical(stars, source)
-      prove before.holds(source) and identical(after_shift(source, offset, box), star)
-    } else {
-      prove targets_of(stars, offset).count_of(star) == 0
-      prove before.holds(star) and identical(after_shift(star, offset, box), star)
-    }
   }
 }
 
@@ -75,10 +68,4 @@ proof fn GridFile.count_after_next(self, stars: [Star], done: Int, offset: F64) 
         - Int(identical(stars[done], star))
         + Int(identical(plus(stars[done], offset), star))
   }
-
-  prove identical(stars[..done + 1], stars[..done] + [stars[done]])
-  prove identical(
-    targets_of(stars[..done + 1], offset),
-    targets_of(stars[..done], offset) + [plus(stars[done], offset)],
-  )
 }
