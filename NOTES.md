@@ -38,7 +38,6 @@
 - Bytes that don't begin with a save's whole signature are not a star file. Any others whose length or checksum is wrong are damaged, whatever version they name.
 - Bytes that describe no sound file are refused before any memory is taken for its pages or its directory.
 - A summary refuses a save as damaged if its capacity is 0 or one of its five numbers is above 2^56, and judges nothing else of a file's soundness.
-- A shift is refused if a star's new brightness wouldn't be finite.
 - A shift by zero, or minus zero, reads nothing, but is still refused for a bad range. If the offset and a range are both bad, the offset is the reason.
 - Any other offset, however small, rounds each star in the box. A star counts as shifted even if its brightness comes out the same.
 - From 2^23 (about 8 million) up, floats are too far apart to have nine places, so a sum of that size is just the nearest float.

@@ -28,12 +28,30 @@ fn main() {
 | `remove(star)` | Removes the star that has this id, color and brightness, and returns whether there was one. |
 | `lookup(color, brightness)` | Finds the stars at exactly this point. It reads one page, unless more stars are there than a page holds. |
 | `search(color, brightness)` | Finds the stars in two ranges, in no particular order. A range includes its ends, and an end or a range that you leave out is open. It fails with `BadRange` if `low` is above `high`, or either is NaN. |
-| `size`, `page_count()`, `cuts(axis)`, `update_reads` | The number of stars and of pages, a scale's cut points, and the pages that insertions and removals have read. |
+| `shift(offset, color, brightness)` | Adds `offset` to the brightness of each star in a box, given as for a search, and returns how many stars that was. It fails with a `BadShift`, and then changes nothing. See "Recalibrating". |
+| `size`, `page_count()`, `cuts(axis)`, `update_reads` | The number of stars and of pages, a scale's cut points, and the pages that insertions, removals and shifts have read. |
 | `save()` | Returns the file as bytes, for you to store, and changes nothing. |
 | `GridFile.open(bytes)` | Returns the file that was saved, which carries on as the original would. It fails with a `BadSave`, which is `not_a_star_file`, `newer_version` or `damaged`, and can be shown. |
 | `stargrid.summary(bytes)` | Returns a save's `capacity`, `size`, `page_count`, `color_cuts` and `brightness_cuts`, without building the file. It fails as `open` does, but doesn't judge whether the file is sound. |
 
 demo/main.stet follows a month at an observatory. Build it with `stet build demo/main.stet -o tmp/demo`, and run `tmp/demo`.
+
+## Recalibrating
+```stet
+count = file.shift(0.02, color: Range { low: 0.5, high: 0.7 }) catch reason {
+  Console.print("not shifted: {reason}")
+  return
+}
+```
+
+Each star that's in the box when you call is shifted once, and keeps its id and color. Its sum is rounded to nine decimal places, so 0.1 shifted by 0.2 is found at 0.3, and decimals stay small in a save. A sum that's about halfway may go either way, and one that rounds to zero is plain zero. An offset of zero shifts nothing, and returns 0.
+
+| `BadShift` | Why the shift was refused |
+|-|-|
+| `offset_not_finite` | The offset is a NaN or an infinity. |
+| `bad_range(range)` | A search would fail with this `BadRange`. |
+| `too_far(star)` | This star's brightness would no longer be finite. |
+| `collision(star)` | This star would end up with the same id, color and brightness as another, so one would be lost. Remove one of the two, and shift again. |
 
 ## From one night to the next
 This job opens yesterday's save from disk, adds a night and stores the result. demo/nightly.stet has it with a `main`.
@@ -77,6 +95,7 @@ A save takes at most 24 bytes a star, plus 128 for each page in use, plus 128. T
 - The directory, each page's count and bounds, and an index of the overflowed stars are in memory, and aren't counted as reads. A search skips a page whose bounds miss its box (disk.stet). Bounds don't shrink as stars are removed, so it may still read a page for a star that's gone.
 - A page is packed into 6 bytes a star if that loses nothing: its ids are from 0 to 2^32 - 1, and on each axis its stars are decimals of up to nine digits that lie within 240 steps of their last place (frame.stet). Any other page takes 26 bytes a star, and isn't tried again until it's split or takes in a neighbor's stars. A page that continues on an overflow page is never packed, and nor is any if the capacity is over 65,535. The answers and the reads are the same either way.
 - A star whose id is the highest so far can't be a duplicate, so it's added without searching its page.
+- A shift finds its stars, checks that each has a place to go, and only then removes and adds them one by one (shifting.stet, rounding.stet).
 - A save has the tree of splits (outline.stet) and each region's stars in order (records.stet), but no cells, bounds or page numbers. Opening checks the envelope (envelope.stet), reads the contents (layout.stet), judges them (snapshot.stet) and only then builds the file (opening.stet).
 
 ## Speed
@@ -94,6 +113,8 @@ bench/nights.stet runs 200 nights at an observatory, with colors and brightnesse
 
 Such a file saves in 0.1 s, as 30 MB or 8.3 bytes a star, and opens in 0.4 s (test/saves.stet). While it's being opened, each star takes another 24 bytes.
 
+Shifting all its stars takes 1 s, and about 60 bytes a star while it runs. A box of 70 stars takes 17 µs. On the skies that were tried, a shift took one to three times as long as searching and then removing and adding each star (test/shifts.stet).
+
 bench/main.stet times other skies, most of which can't be packed and so take four times the memory. To get packed pages, parse your measurements from decimal text or use `round_to`. Multiplying a whole number by 0.001 often gives a slightly different float.
 
 As in any grid file, a thinner band needs a larger directory. At worst it grows as the square of the number of pages: a million stars on one diagonal line, added in order, need about 100 MB for it, and four million about 1.7 GB. A placeholder such as 99.99 for a missing color or brightness makes such a line too. Larger pages reduce that.
@@ -107,7 +128,9 @@ These hold for every sequence of calls and every capacity, on packed and plain p
 - **A lookup reads one page,** unless more stars are at its point than a page holds. It then reads as few as can hold them.
 - **A search's `pages_read` is the number of pages that it read.** It reads each page that has a match, none twice, and none whose region is outside the box.
 - **A split uses the most even cut.** An insertion splits a page just when that's full or has overflowed, and its stars and the newcomer aren't all at one point. Of the existing cuts, it uses the one that divides those stars most evenly, or if none separates them, the most even of all possible cuts. One side of that cut goes to a new page, no other point changes pages, and no other cut is added.
-- **A refusal changes nothing.** An insertion fails exactly when a coordinate isn't finite, and a search exactly when a range is backward or has a NaN. An insertion or a removal that returns false changes only the count of reads.
+- **A shift moves each star in its box once, and no other star.** Each keeps its id and color, `size` stays the same, and the call returns how many were in the box. An offset of zero changes nothing. A new brightness is never minus zero, and if the old one and the offset are between -1,000 and 1,000, it's within 1.1 billionths of their sum. That it's the nearest decimal of nine places is only tested.
+- **A shift that's refused changes nothing,** not even the count of reads. It's refused exactly when its offset isn't finite, a search would refuse its box, or it would leave a brightness that isn't finite or two records the same.
+- **Other refusals change nothing.** An insertion fails exactly when a coordinate isn't finite, and a search exactly when a range is backward or has a NaN. An insertion or a removal that returns false changes only the count of reads.
 - **An opened file has just the stars that were read from its save,** bit for bit, and the capacity and the number of stars that its summary gives.
 - **If some bytes open or have a summary, they're refused by both once they're cut short, added to or changed in one byte** (envelope.stet).
 - **Reading the bytes that were written for one region's stars gives those stars,** bit for bit and in order (records.stet).
@@ -127,9 +150,10 @@ The other proofs cover the calls that return. That no other call panics or runs 
 
 **Only tested:**
 - That pages are packed when they can be, that a search skips a page whose bounds miss its box, and that `page_count()` and `update_reads` are right.
+- Which reason a refused shift gives, that rounding never makes a finite sum infinite, and that a shift counts the same reads in a reopened file.
 - When a sparse page is merged, that unused cuts and pages are given up, and which cut wins a tie.
 - That a thinned file's pages aren't left nearly empty, and that emptying a file takes at most quadratic work in the directory.
 - That a whole file's save opens, with the same stars, cuts, pages and count of reads, and then carries on alike and gives the same bytes.
 - That a save is as small as promised and follows FORMAT.md, that each kind of unsound save is refused and with which reason, and that a summary has the right numbers of pages and cuts.
 
-The tests run a file beside a plain list, and audit its cells and pages. twins.tests also compares its answers, reads and cuts with those of a plain grid file (plain.tests), which shares the directory and the choice of split. test/million.stet checks answers and reads for a million stars. tests/saving.tests runs a file that's reopened now and then beside one that never is, and tests/opening.tests opens sound and unsound saves from a separate writer. test/saves.stet reopens the largest files.
+The tests run a file beside a plain list, and audit its cells and pages. twins.tests also compares its answers, reads and cuts with those of a plain grid file (plain.tests), which shares the directory and the choice of split. test/million.stet checks answers and reads for a million stars. tests/saving.tests runs a file that's reopened now and then beside one that never is, and tests/opening.tests opens sound and unsound saves from a separate writer. test/saves.stet reopens the largest files, and test/shifts.stet shifts them. Shifts are compared with the plain list, but not with the plain grid file.
