@@ -10,7 +10,6 @@ const too_coarse = 8_388_608.0
 // The fractions are added apart from the whole numbers, so the count of billionths is exact.
 // `(a + b).round_to(9)` can be a billionth off in the millions, and overflows near 1e300.
 pub fn rounded_sum(a: F64, b: F64) -> F64 {
-  tested claim result.is_finite() == (a + b).is_finite()
   claim result.bits() != (-0.0).bits()
 
   // The error is really about half of this, but that's only tested.

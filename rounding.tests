@@ -21,6 +21,12 @@ test "a sum that's too large to have nine places is left as it is" {
   expect rounded_sum(sign * F64.max_value(), sign * 1e300) == sign * F64.infinity()
 }
 
+test "rounding never makes a finite sum infinite" (a: F64, b: F64) {
+  for other in [b, -a, -a.nextafter(0.0), 0.02] {
+    expect rounded_sum(a, other).is_finite() == (a + other).is_finite()
+  }
+}
+
 // Returns a number of either sign, and as often a short one as a long one.
 fn digits_below(limit: Int, edit rng: random.Rng) -> Int {
   rng.below(limit >> rng.below(30)) * [1, -1][rng.below(2)]
