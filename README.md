@@ -120,30 +120,28 @@ bench/main.stet times other skies, most of which can't be packed and so take fou
 As in any grid file, a thinner band needs a larger directory. At worst it grows as the square of the number of pages: a million stars on one diagonal line, added in order, need about 100 MB for it, and four million about 1.7 GB. A placeholder such as 99.99 for a missing color or brightness makes such a line too. Larger pages reduce that.
 
 ## What's proved
-These hold for every sequence of calls and every capacity, on packed and plain pages alike, and whether the file was new or opened from any bytes at all. The claims are on the calls in stargrid.stet, and on the type in directory.stet.
+These hold for every sequence of calls and every capacity, on packed and plain pages alike, and whether the file was new or opened from any bytes at all. They say what a call has done once it returns or is refused. That it won't panic or run forever instead is only tested, except where a rule says so. The claims are on the calls in stargrid.stet, and on the type in directory.stet.
 
 - **No star is lost.** An insertion adds just its star, unless an equal one is there, and a removal takes just the star that equals its own. Each returns whether it did, and `size` keeps count. Splits, merges and overflow pages change nothing about which stars the file has.
 - **A search returns every stored star in its box once, and no others.** So does a lookup, for its point. Each star comes back bit for bit as it was stored.
-- **Every point is served by exactly one page, and each page serves one rectangle.** An overflow page serves none, and has only stars at one point.
+- **Every point is served by exactly one page, and each page serves one rectangle.** An overflow page serves none, and has only stars at one point. For a merge, this rests on a check that's made each time: the program panics unless the neighbors that take over a page line its edge exactly.
 - **A lookup reads one page,** unless more stars are at its point than a page holds. It then reads as few as can hold them.
 - **A search's `pages_read` is the number of pages that it read.** It reads each page that has a match, none twice, and none whose region is outside the box.
-- **A split uses the most even cut.** An insertion splits a page just when that's full or has overflowed, and its stars and the newcomer aren't all at one point. Of the existing cuts, it uses the one that divides those stars most evenly, or if none separates them, the most even of all possible cuts. One side of that cut goes to a new page, no other point changes pages, and no other cut is added.
-- **A shift moves each star in its box once, and no other star.** Each keeps its id and color, `size` stays the same, and the call returns how many were in the box. An offset of zero changes nothing. A new brightness is never minus zero, and if the old one and the offset are between -1,000 and 1,000, it's within 1.1 billionths of their sum. That it's the nearest decimal of nine places is only tested.
+- **A split uses the most even cut.** An insertion splits a page exactly when the page is full or has overflowed, unless its stars and the new one are all at one point. It uses the existing cut that divides those stars most evenly. If none separates them, it adds the most even of all possible cuts. One side of that cut goes to a new page, no other point changes pages, and no other cut is added.
+- **A shift moves each star in its box once, and no other star.** Each keeps its id and color, `size` stays the same, and the call returns how many were in the box. An offset of zero changes nothing, and returns 0.
+- **A shifted brightness is within 1.1 billionths of the old one plus the offset,** if both are between -1,000 and 1,000. It's never minus zero. That larger sums are right, and that a sum is rounded to the nearest ninth place, are only tested.
 - **A shift that's refused changes nothing,** not even the count of reads. It's refused exactly when its offset isn't finite, a search would refuse its box, or it would leave a brightness that isn't finite or two records the same.
 - **Other refusals change nothing.** An insertion fails exactly when a coordinate isn't finite, and a search exactly when a range is backward or has a NaN. An insertion or a removal that returns false changes only the count of reads.
-- **An opened file has just the stars that were read from its save,** bit for bit, and the capacity and the number of stars that its summary gives.
-- **If some bytes open or have a summary, they're refused by both once they're cut short, added to or changed in one byte** (envelope.stet).
-- **Reading the bytes that were written for one region's stars gives those stars,** bit for bit and in order (records.stet).
-- **A summary never panics or runs forever, and nor does reading a save and judging it.** Nothing is built until that has passed.
+- **Before a merge, the search for neighbors to take over the page looks at no more than 64,** however large the file is.
 
-Saving changes nothing, since the compiler doesn't let `save` edit the file.
+**That a file you save will open again with the same stars is only tested.** These parts of saving and opening are proved:
+- **Saving changes nothing,** since the compiler doesn't let `save` edit the file.
+- **The stars written for one region read back the same,** bit for bit and in order (records.stet).
+- **Opening keeps every star that it reads from a save, and adds none.** The file has the capacity and the number of stars that the save's summary gives.
+- **A good save is refused once it's cut short, added to or changed in one byte,** by both `open` and `summary` (envelope.stet).
+- **No bytes can make `summary` panic or run forever, nor the part of `open` that reads and checks them.** The file is built only after that check. Building it can still end the program, if it's too large for memory (see "From one night to the next").
 
-Finding the neighbors that would take over a page is also proved to look across its edge at most 64 times, however large the file is.
-
-The other proofs cover the calls that return. That no other call panics or runs forever is only tested.
-
-**Checked at run time,** with a panic if the check fails:
-- On each merge, that the neighbors which take over a page line its edge exactly. The proof that pages stay rectangles rests on this check.
+**Also checked at run time,** with a panic if the check fails:
 - That a split's cut crosses its page, and that the stars written to a page fit on it.
 - On each save, that as many stars were written as the file has.
 - Indexes and arithmetic, where they aren't proved.
@@ -153,7 +151,7 @@ The other proofs cover the calls that return. That no other call panics or runs 
 - Which reason a refused shift gives, that rounding never makes a finite sum infinite, and that a shift counts the same reads in a reopened file.
 - When a sparse page is merged, that unused cuts and pages are given up, and which cut wins a tie.
 - That a thinned file's pages aren't left nearly empty, and that emptying a file takes at most quadratic work in the directory.
-- That a whole file's save opens, with the same stars, cuts, pages and count of reads, and then carries on alike and gives the same bytes.
+- That a reopened file has the same cuts, pages and count of reads, carries on as the original would, and saves as the same bytes.
 - That a save is as small as promised and follows FORMAT.md, that each kind of unsound save is refused and with which reason, and that a summary has the right numbers of pages and cuts.
 
 The tests run a file beside a plain list, and audit its cells and pages. twins.tests also compares its answers, reads and cuts with those of a plain grid file (plain.tests), which shares the directory and the choice of split. test/million.stet checks answers and reads for a million stars. tests/saving.tests runs a file that's reopened now and then beside one that never is, and tests/opening.tests opens sound and unsound saves from a separate writer. test/saves.stet reopens the largest files, and test/shifts.stet shifts them. Shifts are compared with the plain list, but not with the plain grid file.
