@@ -1,0 +1,78 @@
+// Adds stars at and beside a crowd, through the package's public calls alone.
+
+import stargrid { GridFile, Range, Star }
+
+fn star(id: Int, color: F64, brightness: F64) -> Star { Star { id, color, brightness } }
+
+// Returns a file that has stars 0 to count - 1 at (-99, -99).
+fn crowd_of(count: Size, capacity: Int = stargrid.default_capacity) -> GridFile {
+  var file = GridFile.new(capacity)
+  for id in 0..count { expect file.insert(star(id, -99.0, -99.0)) }
+  file
+}
+
+type Line = row | column
+
+// Adds 100,000 stars that close in on the crowd from above, and checks that they share pages.
+fn expect_pages_shared(take file: GridFile, line: Line, reopens: Bool = false) {
+  crowd = file.size
+  for k in reverse 1..=100_000 {
+    if reopens and k % 10_000 == 0 { file = GridFile.open(file.save()) }
+    value = F64(k) / 100_000.0
+    (color, brightness) = if line is :row { (value, -99.0) } else { (-99.0, value) }
+    expect file.insert(star(1000 + k, color, brightness)) and file.page_count() <= 1300
+  }
+
+  if reopens { file = GridFile.open(file.save()) }
+  expect file.size == crowd + 100_000 and file.page_count() <= 1300
+
+  tenth = Range { low: 0.5, high: 0.6 }
+  found = if line is :row { file.search(color: tenth) } else { file.search(brightness: tenth) }
+  expect found.stars.size == 10_001 and found.pages_read <= 130
+
+  at_crowd = file.lookup(-99.0, -99.0)
+  expect at_crowd.stars.size == crowd and at_crowd.pages_read == if crowd == 327 { 3 } else { 2 }
+}
+
+test "a row or a column that closes in on a crowd shares pages" {
+  expect_pages_shared(crowd_of(each(164, 327)), each(Line.all))
+}
+
+test "a row shares pages beside a crowd that has lost a star" {
+  var file = crowd_of(165)
+  expect file.remove(star(0, -99.0, -99.0))
+  expect_pages_shared(file, :row)
+}
+
+test "a row shares pages beside a crowd, in a file that's reopened now and then" {
+  expect_pages_shared(crowd_of(164), :row, reopens: true)
+}
+
+test "a thin band that closes in on a crowd shares pages" {
+  var file = crowd_of(164)
+  for k in reverse 1..=20_000 {
+    expect file.insert(star(1000 + k, F64(k) / 100_000.0, F64(k) / 10_000.0))
+    expect file.page_count() <= 260
+  }
+
+  expect file.size == 20_164
+}
+
+test "a row shares pages beside a crowd, in a file that has many cuts already" {
+  var file = crowd_of(164)
+  expect file.insert(star(500, -99.0, 5.0))
+  for k in 1..=100_000 { expect file.insert(star(1000 + k, F64(k) / 100_000.0, 5.0)) }
+  for k in reverse 1..=1000 {
+    expect file.insert(star(1_000_000 + k, F64(k) / 1000.0, -99.0))
+  }
+
+  found = file.search(brightness: Range { low: -99.0, high: -99.0 })
+  expect found.stars.size == 1164 and found.pages_read <= 20
+}
+
+test "a row shares pages of two beside a crowd of three" {
+  var file = GridFile.new(2)
+  for id in 1..=3 { expect file.insert(star(id, 0.0, 0.0)) }
+  for k in reverse 1..=100 { expect file.insert(star(100 + k, F64(k), 0.0)) }
+  expect file.size == 103 and file.page_count() <= 55
+}
