@@ -76,3 +76,55 @@ test "a row shares pages of two beside a crowd of three" {
   for k in reverse 1..=100 { expect file.insert(star(100 + k, F64(k), 0.0)) }
   expect file.size == 103 and file.page_count() <= 55
 }
+
+type SmallCapacity = Int where 2 <= it <= 9
+type Unit = Int where -1 <= it <= 1
+type Side = (Unit, Unit) where it != (0, 0)
+type Sides = List<Side> where 1 <= it.size <= 3
+
+// Stars close in on a crowd from each of some sides in turn. Before that, the file may get many
+// cuts from stars that are far away, and the crowd may have been larger.
+data Approach {
+  capacity: SmallCapacity,
+  sides: Sides,
+  has_cuts: Bool,
+  departed: Unit,
+  reopens: Bool,
+}
+
+const steps = 100
+
+// Returns how many pages the approaching stars add to a file whose crowd has this size.
+fn Approach.pages_added(self, crowd: Size) -> Int {
+  largest = crowd + (@departed + 1) * (@capacity - 1)
+  var file = crowd_of(largest, @capacity)
+  for id in crowd..largest { expect file.remove(star(id - crowd, -99.0, -99.0)) }
+  if @has_cuts {
+    for k in -steps..=steps {
+      at = -99.0 + F64(k)
+      expect file.insert(star(k, at, 1000.0)) and file.insert(star(k, 1000.0, at))
+    }
+  }
+
+  before = file.page_count()
+  for id, (dx, dy) in @sides {
+    if @reopens { file = GridFile.open(file.save()) }
+    for k in reverse 1..=steps {
+      distance = F64(k) / 4.0
+      expect file.insert(star(id, -99.0 + F64(dx) * distance, -99.0 + F64(dy) * distance))
+    }
+  }
+
+  file.page_count() - before
+}
+
+test "stars that close in on a crowd share pages, whatever its size" (approach: Approach) {
+  capacity = approach.capacity
+  added = List.filled_by(2 * capacity + 1, more => approach.pages_added(capacity + 1 + more))
+  expect added.all(count => count == added[0])
+
+  // A split leaves half a page on each side, unless it has to make do with an existing cut.
+  if not approach.has_cuts and approach.sides.size == 1 {
+    expect added[0] <= steps / ((capacity + 1) / 2) + 2
+  }
+}
