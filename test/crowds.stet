@@ -1,5 +1,6 @@
 // Times updates at crowds of nearby sizes, which should all take about as long.
 
+import random
 import stargrid { GridFile, Star }
 import ./saves { check }
 
@@ -56,7 +57,72 @@ fn time_shifting(size: Int, capacity: Int) -> Duration {
   })
 }
 
+type Pick = oldest | newest | any_one
+
+// A turn removes some stars and adds as many, in either order. Those have new ids or old ones.
+data Turn { pick: Pick, count: Int, adds_first: Bool, reuses_ids: Bool }
+
+fn time_turns(file: GridFile, turn: Turn) -> Duration {
+  best_time(file, (edit fresh) => {
+    var rng = random.new(1), stored = Deque<Int>(), spare = Deque<Int>(), next_id = file.size
+    for id in 0..file.size { stored.push_back(id) }
+    for step in 0..40_000 {
+      if (step / turn.count % 2 == 0) == turn.adds_first {
+        id = spare.pop_front() else next_id
+        check(fresh.insert(star_at(id, 99.99)), "a new star is added")
+        stored.push_back(id)
+        next_id += 1
+      } else {
+        if turn.pick is :any_one {
+          (at, last) = (rng.below(stored.size), stored.size - 1)
+          (picked, newest) = (stored[at], stored[last])
+          stored[at] = newest
+          stored[last] = picked
+        }
+
+        leaving = if turn.pick is :oldest { stored.pop_front() } else { stored.pop_back() }
+        id = leaving else panic("a crowd outlasts a turn")
+        check(fresh.remove(star_at(id, 99.99)), "a stored star is removed")
+        if turn.reuses_ids { spare.push_back(id) }
+      }
+    }
+  })
+}
+
+// Each visit splits the crowd's page, and then merges it again.
+fn time_visits(file: GridFile, visitor: Star) -> Duration {
+  best_time(file, (edit fresh) => {
+    for _ in 0..500 {
+      check(fresh.insert(visitor) and fresh.remove(visitor), "a star visits")
+    }
+  })
+}
+
+// Tries each kind of turn on the crowds that are within a few stars of filling some pages.
+fn check_sizes_near(pages: Int, capacity: Int) {
+  sizes = [-1, 0, 1, 2, 3].map(more => pages * capacity + more).filter(size => size > capacity)
+  files = sizes.map(size => crowd_of(size, capacity, 99.99))
+  for pick in Pick.all {
+    for count in 1..=2 {
+      for adds_first in [false, true] {
+        for reuses_ids in [false, true] {
+          turn = Turn { pick, count, adds_first, reuses_ids }
+          check_alike("{turn} at {sizes}", files.map(file => time_turns(file, turn)))
+        }
+      }
+    }
+  }
+
+  for visitor in [star_at(0, 0.0), star_at(0, 100.0)] {
+    check_alike("visits to {sizes}", files.map(file => time_visits(file, visitor)))
+  }
+}
+
 fn main() {
+  for capacity in [163, 4000] {
+    for pages in [1, 2, 10] { check_sizes_near(pages, capacity) }
+  }
+
   check_alike("replacing the oldest stars", [200_001, 200_002].map(time_replacing))
   check_alike("a shift", [200_001, 200_002].map(size => time_shifting(size, 4000)))
   check_alike("a large shift", [1_000_006, 1_000_007].map(size => time_shifting(size, 163)))
