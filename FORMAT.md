@@ -46,7 +46,7 @@ The rest of the contents is a tree that divides the plane into regions. It's one
 
 The tree's shape matters as well as its regions. A page that's merged goes to its neighbors across the split that's its parent.
 
-A region's stars fill pages in the order that they're listed. If there are more than the capacity, the last page is the head of a chain, and each page overflows to the one before it. An empty region has one page.
+A region's stars fill pages in the order that they're listed. If there are more than the capacity, those pages form a chain, and all but the last are full. An empty region has one page.
 
 ### Form 0: whole stars
 Each star takes 24 bytes: an i64 id, an f64 color and an f64 brightness.

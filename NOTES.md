@@ -17,6 +17,8 @@
 10. Later versions open today's saves.
 11. A shift moves each star in the box once, and no other star.
 12. A shift that's refused changes nothing.
+13. Stars that close in on a crowd share pages, whatever the crowd's size. A crowd is more stars at one point than a page holds.
+14. One star more or fewer in a crowd never makes a run of updates many times slower.
 
 ## Other rules
 - The cuts that are available to a split are those that the two scales already have. A new one is made only when none of those separates the page's stars.
@@ -27,6 +29,8 @@
 - A lookup or a removal with a NaN or an infinity finds nothing, and doesn't fail.
 - A star that's exactly on a cut belongs to the side above it.
 - If the best cuts on the two axes are equally even, the scale with fewer cuts is used, or color if they have as many.
+- Every cut between a crowd and one other star is equally even. On each axis the one that's nearest the crowd is tried, unless the capacity is 1.
+- An insertion at a crowd counts one read. A removal counts two, or one if its star is on the crowd's newest page or isn't there.
 - A removal that leaves a page at most a third full merges it, if each neighbor that would take over has room for all its stars with a quarter to spare, and hasn't overflowed. If not, it's tried again when one of those neighbors falls to a third full, so one removal can merge several pages.
 - An empty page is merged whether or not its neighbors have room.
 - No page is merged while more than 64 neighbors would take over, or while it has more than 4,096 cells of the directory and more than twice as many as they do. So a large file may have a few empty pages, but an emptied file has just one page.

@@ -7,9 +7,14 @@ fn GridFile.has(edit self, head: PageId, star: Star) -> Bool {
   claim identical(self, GridFile { ..old self, update_reads: @update_reads })
   claim result == (@stored(star) is not none)
 
+  // As in `insert`, the page that would take the star counts as read even if it isn't searched.
+  if @crowds.has(star.point()) {
+    @update_reads.increment_capped()
+    return @crowds.find(star) is not none
+  }
+
   proof @is_on_head(head, star)
   @disk.find(head, star, edit @update_reads) is not none
-    or (@disk.overflow(head) is not none and @overflowed.has(key_of(star)))
 }
 
 inline fn GridFile.add_to_chain(edit self, head: PageId, star: Star) {
@@ -17,21 +22,27 @@ inline fn GridFile.add_to_chain(edit self, head: PageId, star: Star) {
   claim @has_gained(old self, star) and @size == old @size and @is_split_well(old self, star)
 
   if not @disk.append_packed(head, star) {
-    may_join = @disk.overflow(head) is none or @disk.star(head, 0).point() == star.point()
-    if not may_join or @disk.size(head) == @disk.capacity { return @make_room(head, star) }
+    if @disk.size(head) == @disk.capacity { return @make_room(head, star) }
     @disk.append(head, star)
+  }
+
+  if @crowds.has(star.point()) {
+    @crowds.put(star, Place { overflow_page: none, slot: @disk.size(head) - 1 })
   }
 
   @catalog = proof_only(@catalog.with_entry(name_of(star), star))
 }
 
-// Stores a head's stars and a newcomer on two pages.
+// Stores a newcomer whose head is full.
 fn GridFile.make_room(edit self, id: PageId, newcomer: Star) {
-  proved require @may_add(id, newcomer) and @is_crowded(id)
-  proved require @on(id).size == @disk.capacity or @on(id)[0].point() != newcomer.point()
+  proved require @may_add(id, newcomer) and @is_full(id)
   claim @has_gained(old self, newcomer)
     and @size == old @size
     and @is_split_well(old self, newcomer)
+
+  if @crowds.has(newcomer.point()) and @disk.is_confined_to(id, newcomer.point()) {
+    return @add_to_crowd(id, newcomer)
+  }
 
   var stars = @disk.stars(id)
   stars.push(newcomer)
@@ -46,7 +57,10 @@ fn GridFile.make_room(edit self, id: PageId, newcomer: Star) {
       proof if @disk.page(id).overflow is not none { @head_is_linked(id) }
       @split_page(id, residents, newcomer, cut)
     }
-    none => @overflow_page(id, residents, newcomer)
+    none => {
+      @start_crowd(id, residents, proof_only(newcomer.point()))
+      @add_to_crowd(id, newcomer)
+    }
   }
 }
 
@@ -60,7 +74,9 @@ fn GridFile.split_page(edit self, id: PageId, residents: [Star], newcomer: Star,
   new_id = @disk.allocate()
   given = @directory.split(id, cut, new_id)
   @disk.divide(id, residents, new_id, cut, given)
-  @disk.append(if cut.side_of(newcomer) == given { new_id } else { id }, newcomer)
+  head = if cut.side_of(newcomer) == given { new_id } else { id }
+  @crowds.update(newcomer, Place { overflow_page: none, slot: @disk.size(head) })
+  @disk.append(head, newcomer)
   @catalog = proof_only(@catalog.with_entry(name_of(newcomer), newcomer))
 
   // Each star is still on just its own page.
@@ -118,26 +134,59 @@ fn GridFile.split_page(edit self, id: PageId, residents: [Star], newcomer: Star,
   }
 }
 
-// Moves a full head's stars, which are all at the newcomer's point, to a new overflow page.
-fn GridFile.overflow_page(edit self, id: PageId, residents: [Star], newcomer: Star) {
-  proved require @may_add(id, newcomer) and identical(residents, @on(id))
-  proved require residents.size == @disk.capacity and are_at(residents, newcomer.point())
+// Indexes a head's stars, which are all at one point, and shrinks its bounds to that point. A
+// search goes by those bounds for the whole chain.
+fn GridFile.start_crowd(edit self, id: PageId, residents: [Star], point: ProofOnly<Point>) {
+  proved require id == @directory.owner(point) and identical(residents, @on(id))
+  proved require residents.size > 0 and are_at(residents, point)
+  claim identical(self, GridFile { ..old self, disk: @disk, crowds: @crowds })
+  claim identical(@on(id), residents) and @crowds.lists(spot_of(point))
+
+  for slot, star in residents {
+    invariant every key: StarKey {
+      if is_named(residents[..slot], key) {
+        @crowds.place(key) is some(place) and place.overflow_page is none
+      } else {
+        @crowds.place(key) == (old @crowds).place(key)
+      }
+    }
+
+    invariant every spot: Spot {
+      @crowds.lists(spot) == ((old @crowds).lists(spot) or (slot > 0 and spot == spot_of(point)))
+    }
+
+    @crowds.put(star, Place { overflow_page: none, slot })
+  }
+
+  @disk.write(id, residents, @disk.overflow(id))
+}
+
+// Adds a star to the newest overflow page of its point, or starts another if that's full.
+fn GridFile.add_to_crowd(edit self, id: PageId, newcomer: Star) {
+  proved require @may_overflow(id, newcomer)
+  claim @has_gained(old self, newcomer) and @size == old @size
+  claim identical(@directory, old @directory)
+
+  newest = @disk.overflow(id) else id
+  slot = @disk.size(newest)
+  if slot == @disk.capacity { return @overflow_page(id, newcomer) }
+
+  @disk.append(newest, newcomer)
+  @crowds.put(newcomer, Place { overflow_page: newest, slot })
+  @catalog = proof_only(@catalog.with_entry(name_of(newcomer), newcomer))
+}
+
+// Gives a newcomer a new overflow page, which comes right after the head.
+fn GridFile.overflow_page(edit self, id: PageId, newcomer: Star) {
+  proved require @may_overflow(id, newcomer) and @is_full(@disk.page(id).overflow else id)
   claim @has_gained(old self, newcomer) and @size == old @size
   claim identical(@directory, old @directory)
 
   proof @chain_is_short(newcomer.point())
   new_id = @disk.allocate()
-  for done, star in residents {
-    invariant every key: StarKey {
-      @overflowed.get(key)
-        == if is_named(residents[..done], key) { new_id } else { (old @overflowed).get(key) }
-    }
-
-    @overflowed[key_of(star)] = new_id
-  }
-
-  @disk.write(new_id, residents, @disk.overflow(id))
-  @disk.write(id, [newcomer], new_id)
+  @disk.write(new_id, [newcomer], @disk.overflow(id))
+  @disk.link(id, new_id)
+  @crowds.put(newcomer, Place { overflow_page: new_id, slot: 0 })
   @catalog = proof_only(@catalog.with_entry(name_of(newcomer), newcomer))
   @chains = proof_only(
     @chains.with_entry(spot_of(newcomer.point()), [new_id] + (old self).chain(newcomer.point()))
@@ -148,8 +197,6 @@ fn GridFile.overflow_page(edit self, id: PageId, residents: [Star], newcomer: St
     every star: Star { @is_counted(page, star) }
   } by {
     (old self).home_is_sound(star)
-    if (old self).holds(star) { (old self).is_named_at_home(id, star) }
-    (old self).is_unnamed(id, newcomer)
     (old self).home_is_sound(newcomer)
     prove (old self).is_counted(id, star) and (old self).is_counted(new_id, star)
     prove (old self).is_counted(page, star)

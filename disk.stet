@@ -137,6 +137,16 @@ pub inline fn Disk.bounds(self, page: PageId) -> Window {
   }
 }
 
+// Whether a page's bounds show that it has no star but at this point.
+pub fn Disk.is_confined_to(self, page: PageId, point: Point) -> Bool {
+  claim if result {
+    every star in @page(page).stars { star.point() == point }
+  }
+
+  Window { color, brightness } = @bounds(page)
+  color.low == point.color == color.high and brightness.low == point.brightness == brightness.high
+}
+
 // This and `find` add to a file's running count, which a save can start at its limit.
 pub fn Disk.read(self, page: PageId, edit reads: Size) -> List<Star> {
   claim reads == min(old reads + 1, Size.largest())
@@ -268,6 +278,23 @@ pub simd fn Disk.find(self, page: PageId, star: Star, edit reads: Size) -> Int? 
     }
     :empty => none
   }
+}
+
+// Does what `find` does, but tries a likely slot first. Stars at one point all have the same key,
+// so `find` has to look at each of them.
+pub fn Disk.find_from(self, page: PageId, likely: Size, star: Star, edit reads: Size) -> Int? {
+  spec stored = @page(page).stars
+  claim reads == min(old reads + 1, Size.largest())
+  claim if result is some(slot) {
+    0 <= slot < stored.size and stored[slot] == star
+  } else {
+    every other in stored { other != star }
+  }
+
+  if likely >= @size(page) or @star(page, likely) != star { return @find(page, star, edit reads) }
+
+  reads.increment_capped()
+  likely
 }
 
 // Adds a page's stars that are in a window to `found`. Their keys are wanted, and for a slot whose
@@ -587,6 +614,17 @@ pub fn Disk.write(edit self, page: PageId, stars: [Star], overflow: PageId?) {
   claim @is_after(old self, page, Page { ..(old self).page(page), stars, overflow })
 
   @store(page, stars, overflow, bounds_of(stars))
+}
+
+// Sets the page that continues this one. A plain page stays plain, so doing it again is quick.
+pub fn Disk.link(edit self, page: PageId, overflow: PageId?) {
+  claim @is_after(old self, page, Page { ..(old self).page(page), overflow })
+
+  if @headers[page] is :plain(block) {
+    @blocks[block].overflow = overflow
+  } else {
+    @write(page, @stars(page), overflow)
+  }
 }
 
 // Moves a page's stars that are on one side of a cut to an empty page, and shrinks its bounds. Any

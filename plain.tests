@@ -7,14 +7,11 @@ import ./disk { PageId }
 import ./plane { Point, Window, bounds_of, is_inside, overlap, widened }
 import ./split
 
-// A head page's stars, its overflow pages with the newest last, and bounds that never shrink.
-data Chain { head: List<Star>, overflow: List<List<Star>>, bounds: Window }
+// A region's stars, which fill pages in this order, and bounds that don't shrink as they're
+// removed.
+data Chain { stars: List<Star>, bounds: Window }
 
-fn Chain.new(take head: List<Star>, take overflow: List<List<Star>> = []) -> Chain {
-  Chain { bounds: bounds_of(head), head, overflow }
-}
-
-fn Chain.stars(self) -> List<Star> { @head + @overflow.flatten() }
+fn Chain.new(take stars: List<Star>) -> Chain { Chain { bounds: bounds_of(stars), stars } }
 
 pub type PlainFile {
   capacity: Int,
@@ -32,15 +29,16 @@ fn point_of(star: Star) -> Point { Point { color: star.color, brightness: star.b
 
 fn PlainFile.chain(self, id: PageId) -> edit Chain { @chains.get(id) else panic("no such page") }
 
+fn PlainFile.pages_for(self, stars: [Star]) -> Int { max(stars.size.ceil_div(@capacity), 1) }
+
 pub fn PlainFile.page_count(self) -> Int {
-  @chains.map((_, chain) => 1 + chain.overflow.size).sum()
+  @chains.map((_, chain) => @pages_for(chain.stars)).sum()
 }
 
 pub fn PlainFile.lookup(self, color: F64, brightness: F64) -> Found {
   point = Point { color, brightness }
-  chain = @chain(@directory.page_at(point))
-  stars = chain.stars().filter(star => point_of(star) == point)
-  Found { pages_read: if stars.is_empty() { 1 } else { 1 + chain.overflow.size }, stars }
+  stars = @chain(@directory.page_at(point)).stars.filter(star => point_of(star) == point)
+  Found { pages_read: @pages_for(stars), stars }
 }
 
 pub fn PlainFile.search(self, color: Range, brightness: Range) -> Found {
@@ -48,8 +46,8 @@ pub fn PlainFile.search(self, color: Range, brightness: Range) -> Found {
   var found = Found { stars: [], pages_read: 0 }
   for _, chain in @chains {
     if overlap(chain.bounds, window) {
-      found.stars.append(chain.stars().filter(star => is_inside(star, window)))
-      found.pages_read += 1 + chain.overflow.size
+      found.stars.append(chain.stars.filter(star => is_inside(star, window)))
+      found.pages_read += @pages_for(chain.stars)
     }
   }
 
@@ -59,21 +57,19 @@ pub fn PlainFile.search(self, color: Range, brightness: Range) -> Found {
 pub fn PlainFile.insert(edit self, star: Star) -> Bool {
   @update_reads += 1
   id = @directory.page_at(point_of(star))
-  Chain { head, overflow, bounds } = copy @chain(id)
-  if @chain(id).stars().has(star) { return false }
+  if @chain(id).stars.has(star) { return false }
 
-  stars = head + [star]
-  if head.size < @capacity and (overflow.is_empty() or point_of(head[0]) == point_of(star)) {
-    @chains[id] = Chain { head: stars, overflow, bounds: widened(bounds, star) }
-  } else if split.choose(stars, @directory.cuts()) is some(cut) {
+  stars = @chain(id).stars + [star]
+  if stars.size <= @capacity {
+    @chains[id] = Chain { stars, bounds: widened(@chain(id).bounds, star) }
+  } else if split.choose(@chain(id).stars[..@capacity] + [star], @directory.cuts()) is some(cut) {
     @last_page += 1
     given = @directory.split(id, cut, @last_page)
     for (page, side) in [(@last_page, given), (id, given.opposite())] {
-      half = stars.filter(one => cut.side_of(one) == side)
-      @chains[page] = if cut.side_of(head[0]) == side { Chain(half, overflow) } else { Chain(half) }
+      @chains[page] = Chain(stars.filter(one => cut.side_of(one) == side))
     }
   } else {
-    @chains[id] = Chain([star], overflow + [head])
+    @chains[id] = Chain(stars)
   }
 
   true
@@ -82,22 +78,12 @@ pub fn PlainFile.insert(edit self, star: Star) -> Bool {
 pub fn PlainFile.remove(edit self, star: Star) -> Bool {
   @update_reads += 1
   id = @directory.page_at(point_of(star))
-  var chain = copy @chain(id)
-  if chain.head.find(star) is some(slot) {
-    chain.head.swap_remove(slot)
-  } else {
-    edit page = chain.overflow.first_where(stars => stars.has(star)) else return false
-    page[page.find(star) else panic("it's there")] = chain.head.remove(chain.head.size - 1)
-    @update_reads += 1
-  }
+  at = @chain(id).stars.find(star) else return false
 
-  if chain.head.is_empty() and chain.overflow.pop() is some(next) {
-    chain = Chain(next, chain.overflow)
-    @update_reads += 1
-  }
-
+  // The last star takes its place, and may be on another page.
+  @update_reads += Int(at / @capacity != (@chain(id).stars.size - 1) / @capacity)
   was_sparse = @is_sparse(id)
-  @chains[id] = chain
+  @chain(id).stars.swap_remove(at)
   var changed = @merge_if_room(id)
   if changed.is_empty() and not was_sparse { changed.push(id) }
   while changed.pop() is some(page) {
@@ -109,18 +95,15 @@ pub fn PlainFile.remove(edit self, star: Star) -> Bool {
 }
 
 fn PlainFile.is_sparse(self, id: PageId) -> Bool {
-  @chains.get(id) is some(chain) and chain.overflow.is_empty() and chain.head.size * 3 <= @capacity
+  @chains.get(id) is some(chain) and chain.stars.size * 3 <= @capacity
 }
 
 fn PlainFile.merge_if_room(edit self, id: PageId) -> List<PageId> {
   if not @is_sparse(id) { return [] }
 
-  stars = copy @chain(id).head
+  stars = copy @chain(id).stars
   heirs = @directory.heirs(id)
-  have_room = heirs.all(heir => {
-    chain = @chain(heir)
-    chain.overflow.is_empty() and (chain.head.size + stars.size) * 4 <= @capacity * 3
-  })
+  have_room = heirs.all(heir => (@chain(heir).stars.size + stars.size) * 4 <= @capacity * 3)
 
   if heirs.is_empty() or not (stars.is_empty() or have_room) { return [] }
   if @directory.dwarfs(id, heirs) { return [] }
@@ -129,7 +112,7 @@ fn PlainFile.merge_if_room(edit self, id: PageId) -> List<PageId> {
   _ = @chains.swap_remove(id)
   @update_reads += Int(not stars.is_empty())
   for heir, moved in stars.group_by(star => @directory.page_at(point_of(star))) {
-    @chains[heir] = Chain(@chain(heir).head + moved)
+    @chains[heir] = Chain(@chain(heir).stars + moved)
     @update_reads += 1
   }
 

@@ -2,127 +2,87 @@
 
 part of stargrid
 
-// Exchanges an overflowed star with its head's last one, so that overflow pages stay full when it's
-// removed.
-fn GridFile.bring_to_head(edit self, head: PageId, page: PageId, star: Star) {
-  proved require head == @directory.owner(star.point()) and @overflowed.get(name_of(star)) == page
-  claim identical(@catalog, old @catalog) and identical(@directory, old @directory)
-  claim @size == old @size and @disk.page(head).overflow == (old @disk).page(head).overflow
-  claim @on(head).size == (old self).on(head).size > 0 and @on(head)[@on(head).size - 1] == star
-
-  slot = @disk.find(page, star, edit @update_reads) else panic("an overflowed star is on its page")
-  last = @disk.size(head) - 1
-  (leaving, substitute) = (@disk.star(page, slot), @disk.star(head, last))
-  @disk.overwrite(page, slot, substitute)
-  @disk.overwrite(head, last, leaving)
-  _ = @overflowed.swap_remove(key_of(star))
-  @overflowed[key_of(substitute)] = page
-  proof {
-    (old self).is_at_home(page, slot)
-    (old self).is_at_home(head, last)
-    (old self).home_is_sound(leaving)
-  }
-
-  prove page != head and @directory.owner(substitute.point()) == head
-  prove not (old @overflowed).has(name_of(substitute)) by { (old self).home_is_sound(substitute) }
-
-  // Each star is still on just its own page.
-  prove every id: PageId {
-    every other: Star { @is_counted(id, other) }
-  } by {
-    prove (old self).is_counted(id, other)
-    count_with_star((old self).on(page), slot, substitute, other)
-    count_with_star((old self).on(head), last, leaving, other)
-    cases id == page, id == head
-  }
-}
-
 inline fn GridFile.remove_from_head(edit self, head: PageId, slot: Int, star: ProofOnly<Star>) {
   proved require @directory.serves(head) and 0 <= slot < @on(head).size and @on(head)[slot] == star
-  proved require @on(head).size > 1 or @disk.page(head).overflow is none
-  claim @has_lost(old self, star) and @size == old @size and identical(@directory, old @directory)
-  claim @disk.page(head).overflow == (old @disk).page(head).overflow
+  proved require not @crowds.lists(spot_of(star.point()))
+  claim @has_lost(old self, star) and @size == old @size
 
   @disk.swap_remove(head, slot)
   @catalog = proof_only(@catalog.without(name_of(star)))
 }
 
-// Removes a head's only star, and moves the chain's first overflow page there.
-fn GridFile.promote(edit self, next: PageId, head: PageId, gone: ProofOnly<Star>) {
-  proved require @directory.serves(head) and @on(head).size == 1 and @on(head)[0] == gone
-  proved require @disk.page(head).overflow == next
-  claim @has_lost(old self, gone) and @size == old @size
+// Removes a star whose point is indexed, and returns whether there was one. It leaves from the end
+// of the newest page, so that the others stay full.
+fn GridFile.remove_from_crowd(edit self, head: PageId, star: Star) -> Bool {
+  proved require head == @directory.owner(star.point()) and @crowds.lists(spot_of(star.point()))
+  claim result == ((old self).stored(star) is not none) and @size == old @size
+  claim result or identical(self, GridFile { ..old self, update_reads: @update_reads })
+  claim if result { @has_lost(old self, star) }
 
-  (stars, overflow) = (@disk.read(next, edit @update_reads), @disk.overflow(next))
-  for done, star in stars {
-    invariant every key: StarKey {
-      @overflowed.get(key)
-        == if is_named(stars[..done], key) { none } else { (old @overflowed).get(key) }
-    }
-
-    _ = @overflowed.swap_remove(key_of(star))
+  // A reopened file may not have indexed this point, and would read its page to find out.
+  place = @crowds.find(star) else {
+    @update_reads.increment_capped()
+    return false
   }
 
-  @disk.write(head, stars, overflow)
-  @disk.free(next)
+  newest = @disk.overflow(head) else head
+  @bring_to_end(head, newest, star, place)
+  if newest != head and @disk.size(newest) == 1 {
+    @drop_page(head, newest, star)
+  } else {
+    @remove_last(head, newest, star)
+  }
+
+  true
+}
+
+// Exchanges a star with the last one on its chain's newest page.
+fn GridFile.bring_to_end(edit self, head: PageId, newest: PageId, star: Star, place: Place) {
+  proved require head == @directory.owner(star.point()) and @crowds.place(name_of(star)) == place
+  proved require newest == (@disk.page(head).overflow else head)
+  claim identical(@catalog, old @catalog) and identical(@directory, old @directory)
+  claim @size == old @size and @disk.page(head).overflow == (old @disk).page(head).overflow
+  claim @on(newest).size > 0 and @on(newest)[@on(newest).size - 1] == star
+
+  page = place.overflow_page else head
+  slot = @disk.find_from(page, place.slot, star, edit @update_reads)
+    else panic("an indexed star is on its page")
+  if page != newest { @update_reads.increment_capped() }
+
+  last = @disk.size(newest) - 1
+  (leaving, substitute) = (@disk.star(page, slot), @disk.star(newest, last))
+  @disk.overwrite(page, slot, substitute)
+  @disk.overwrite(newest, last, leaving)
+  @crowds.update(substitute, Place { ..place, slot })
+  @crowds.update(leaving, Place { overflow_page: @disk.overflow(head), slot: last })
+}
+
+// Removes the last star of a chain's newest page, which has others unless it's the head.
+fn GridFile.remove_last(edit self, head: PageId, newest: PageId, star: Star) {
+  proved require head == @directory.owner(star.point())
+  proved require newest == (@disk.page(head).overflow else head)
+  proved require @on(newest).size > Int(newest != head)
+    and @on(newest)[@on(newest).size - 1] == star
+  claim @has_lost(old self, star) and @size == old @size
+
+  @disk.swap_remove(newest, @disk.size(newest) - 1)
+  remaining = @crowds.remove(star)
+  if newest == head and remaining * 4 <= @disk.capacity * 3 { @crowds.drop(star.point()) }
+  @catalog = proof_only(@catalog.without(name_of(star)))
+}
+
+// Removes the only star of a chain's newest overflow page, and the page with it.
+fn GridFile.drop_page(edit self, head: PageId, newest: PageId, gone: Star) {
+  proved require head == @directory.owner(gone.point()) and @disk.page(head).overflow == newest
+  proved require @on(newest).size == 1 and @on(newest)[0] == gone
+  claim @has_lost(old self, gone) and @size == old @size
+
+  @disk.link(head, @disk.overflow(newest))
+  @disk.free(newest)
+  _ = @crowds.remove(gone)
   @catalog = proof_only(@catalog.without(name_of(gone)))
   @chains =
     proof_only(@chains.with_entry(spot_of(gone.point()), (old self).chain(gone.point())[1..]))
-  proof { (old self).is_at_home(head, 0) }
-
-  // Each star is still on just its own page.
-  prove every page: PageId {
-    every star: Star { @is_counted(page, star) }
-  } by {
-    (old self).home_is_sound(star)
-    if (old self).holds(star) { (old self).is_named_at_home(next, star) }
-    prove (old self).is_counted(page, star) and (old self).is_counted(head, star)
-    prove (old self).is_counted(next, star)
-    prove @holds(star) == ((old self).holds(star) and not identical(star, (old self).on(head)[0]))
-    if (old self).holds(star) and (old self).home(star) == next {
-      @directory.equal_points(star.point(), (old self).on(head)[0].point())
-      prove @home(star) == head
-    }
-  }
-
-  // The index has lost just the stars of the page that left the chain.
-  prove every star: Star { @is_indexed(star) } by {
-    prove (old self).is_indexed(star)
-    if (old self).stored(star) is some(kept) {
-      (old self).is_named_at_home(next, kept)
-      (old self).home_is_sound((old self).on(head)[0])
-      (old self).head_is_linked(head)
-      prove (old self).chain(gone.point()) == [next] + @chain(gone.point())
-    }
-  }
-
-  // Any other head that has overflow pages is at another point.
-  proof { (old self).head_is_linked(head) }
-  prove (old self).chain(gone.point()) == [next] + @chain(gone.point())
-  prove stars.size > 0
-    and stars[0].point() == gone.point()
-    and overflow == @chain(gone.point()).get(0)
-  prove every page: PageId {
-    if @directory.serves(page) { @is_head(page) }
-  } by {
-    prove (old self).is_head(page)
-    if page != head and @disk.page(page).overflow is not none {
-      (old self).head_is_linked(page)
-      prove @on(page)[0].point() != gone.point() by {
-        @directory.equal_points(@on(page)[0].point(), (old self).on(head)[0].point())
-      }
-    }
-  }
-
-  // Each chain is still linked from its head.
-  prove every point: Point {
-    if @chain(point).size > 0 { @is_linked(point) }
-  } by {
-    prove (old self).is_linked(point)
-    if spot_of(point) == spot_of(gone.point()) {
-      @directory.equal_points((old self).on(head)[0].point(), point)
-    }
-  }
 }
 
 inline fn GridFile.is_sparse(self, id: PageId) -> Bool {

@@ -9,6 +9,7 @@ pub module
 
 part adding, removing, shifting, saving, opening, proofs/stargrid, proofs/shifting
 
+import ./crowds { Crowds, Place, Spot, StarKey, name_of, spot_of }
 import ./directory { Directory }
 import ./disk { Disk, PageId }
 import ./envelope
@@ -61,15 +62,17 @@ BadShift is Shown {
   }
 }
 
-// The page that the directory names is the head of its chain. If it has overflow pages, they're
-// full, the head isn't empty, and all the chain's stars are at one point.
+// The page that the directory names is the head of its chain. If it has overflow pages, all the
+// chain's stars are at one point. Those pages are linked from the newest to the oldest, and all but
+// the newest are full, as the head is. So a chain grows and shrinks without moving a page's stars,
+// and a split sees the same full head whatever the size of the crowd.
 pub type GridFile {
   directory: Directory,
   disk: Disk,
 
-  // The page of each star that's on an overflow page. Without this, an update would read the whole
-  // chain, and loading a catalog that puts all its unknowns at one point would take quadratic time.
-  overflowed: Map<StarKey, PageId> = Map(),
+  // Without this, an update would read the whole chain, and loading a catalog that puts all its
+  // unknowns at one point would take quadratic time.
+  crowds: Crowds = Crowds.new(),
 
   // No stored star has a greater id. Ids usually ascend, and then a newcomer can't be a duplicate.
   highest_id: Int = Int.min_value(),
@@ -85,7 +88,7 @@ pub type GridFile {
   catalog: ProofOnly<SpecMap<StarKey, Star>> = proof_only(SpecMap()),
 
   // The overflow pages of each point that has any, in the order of their chain.
-  chains: ProofOnly<SpecMap<(u64, u64), List<PageId>>> = proof_only(SpecMap()),
+  chains: ProofOnly<SpecMap<Spot, List<PageId>>> = proof_only(SpecMap()),
 }
   // Each star of the catalog is on one page, once, and the pages have no others.
   claim every page: PageId {
@@ -104,8 +107,6 @@ pub type GridFile {
     if @chain(point).size > 0 { @is_linked(point) }
   }
   claim every method { @disk.capacity == old @disk.capacity }
-
-type StarKey = (Int, (u64, u64))
 
 fn key_of(star: Star) -> StarKey {
   claim result == name_of(star)
@@ -165,7 +166,9 @@ pub simd fn GridFile.lookup(self, color: F64, brightness: F64) -> Found {
     invariant Disk.collect_at.calls.size == pages_read
     invariant if pages_read > 1 { stars.size > 0 and @chain(point).size > 0 }
     invariant if pages_read > 0 {
-      stars.size == plane.within(@on(head), window).size + (pages_read - 1) * @disk.capacity
+      stars.size
+        == plane.within(@on(head), window).size
+          + if pages_read > 1 { @on(pages[1]).size + (pages_read - 2) * @disk.capacity } else { 0 }
     }
 
     @disk.collect_at(id, point, edit stars, edit pages_read)
@@ -261,7 +264,7 @@ fn GridFile.pages_to_read(self, window: Window) -> List<PageId> {
     proof count_of_positive(heads, id)
     proof @chain_is_whole(id)
     spec (before, chain) = (pages, @pages_from(id))
-    spec var count = 0
+    spec var count = 1
 
     // Beside a narrow band, most of a page's region is empty sky.
     bounds = @disk.bounds(id)
@@ -270,15 +273,18 @@ fn GridFile.pages_to_read(self, window: Window) -> List<PageId> {
       continue
     }
 
-    var next: PageId? = id
+    // The head comes last, so that a shift takes a crowd's stars off its newest page as it goes.
+    var next = @disk.overflow(id)
     while next is some(page) {
-      invariant 0 <= count <= chain.size and next == chain.get(count)
-      invariant pages == before + chain[..count]
+      invariant 1 <= count <= chain.size and next == chain.get(count)
+      invariant pages == before + chain[1..count]
 
       pages.push(page)
       next = @disk.overflow(page)
       spec count += 1
     }
+
+    pages.push(id)
   }
 
   pages
@@ -322,17 +328,11 @@ pub fn GridFile.remove(edit self, star: Star) -> Bool {
   claim if result { @has_lost(old self, star) and @size == old @size - 1 }
 
   id = @directory.page_at(star.point())
-  (remaining, overflow) = (@disk.size(id) - 1, @disk.overflow(id))
-  proof @is_on_head(id, star)
-  slot = @disk.find(id, star, edit @update_reads) else {
-    page = @overflowed.get(key_of(star)) else return false
-    @bring_to_head(id, page, star)
-    remaining
-  }
-
-  if remaining == 0 and overflow is some(next) {
-    @promote(next, id, proof_only(star))
+  if @crowds.has(star.point()) {
+    if not @remove_from_crowd(id, star) { return false }
   } else {
+    proof @is_on_head(id, star)
+    slot = @disk.find(id, star, edit @update_reads) else return false
     @remove_from_head(id, slot, proof_only(star))
   }
 
@@ -499,11 +499,11 @@ spec fn GridFile.has_shifted(self, before: GridFile, offset: F64, box: Window) -
   }
 }
 
-// An insertion splits a page just when that's crowded and its stars can be separated, and then it
+// An insertion splits a page just when that's full and its stars can be separated, and then it
 // uses the most even cut.
 spec fn GridFile.is_split_well(self, before: GridFile, star: Star) -> Bool {
   head = before.directory.owner(star.point())
-  if not before.is_crowded(head) or are_at(before.on(head), star.point()) {
+  if not before.is_full(head) or are_at(before.on(head), star.point()) {
     return identical(@directory, before.directory)
   }
 
@@ -535,9 +535,7 @@ spec fn GridFile.has_added(self, before: GridFile, cut: Cut) -> Bool {
   }
 }
 
-spec fn GridFile.is_crowded(self, head: PageId) -> Bool {
-  @on(head).size == @disk.capacity or @disk.page(head).overflow is not none
-}
+spec fn GridFile.is_full(self, page: PageId) -> Bool { @on(page).size == @disk.capacity }
 
 spec fn GridFile.on(self, page: PageId) -> [Star] { @disk.page(page).stars }
 
@@ -545,15 +543,21 @@ spec fn GridFile.is_counted(self, page: PageId, star: Star) -> Bool {
   @on(page).count_of(star) == Int(@holds(star) and @home(star) == page)
 }
 
-// The index has only stored stars, and gives each a page of its point's chain.
+// The index has just the stored stars of the points that it lists. An overflow page that it gives
+// is on the chain of the star's point.
 spec fn GridFile.is_indexed(self, star: Star) -> Bool {
-  page = @overflowed.get(name_of(star)) else return true
-  @stored(star) is not none and @chain(star.point()).has(page)
+  (@crowds.place(name_of(star)) is not none)
+      == (@stored(star) is not none and @crowds.lists(spot_of(star.point())))
+    and if @overflowed(name_of(star)) is some(page) { @chain(star.point()).has(page) }
+}
+
+spec fn GridFile.overflowed(self, key: StarKey) -> PageId? {
+  (try @crowds.place(key)).overflow_page
 }
 
 // The page on which a star belongs.
 spec fn GridFile.home(self, star: Star) -> PageId {
-  @overflowed.get(name_of(star)) else @directory.owner(star.point())
+  @overflowed(name_of(star)) else @directory.owner(star.point())
 }
 
 spec fn GridFile.chain(self, point: Point) -> [PageId] { @chains.get(spot_of(point)) else [] }
@@ -565,17 +569,18 @@ spec fn GridFile.is_head(self, id: PageId) -> Bool {
     and (page.overflow is none or (page.stars.size > 0 and @chain(page.stars[0].point()).size > 0))
 }
 
-// A point's chain starts at the page that serves it, and goes through full pages of its stars.
+// A point's chain starts at the page that serves it, and goes through pages of its stars. Only the
+// first overflow page may have room.
 spec fn GridFile.is_linked(self, point: Point) -> Bool {
   (head, chain) = (@disk.page(@directory.owner(point)), @chain(point))
-  head.stars.size > 0
+  head.stars.size == @disk.capacity
     and are_at(head.stars, point)
     and head.overflow == chain.get(0)
     and every i, id in chain {
       page = @disk.page(id)
       page.is_used
         and not @directory.serves(id)
-        and page.stars.size == @disk.capacity
+        and (if i == 0 { page.stars.size > 0 } else { page.stars.size == @disk.capacity })
         and are_at(page.stars, point)
         and page.overflow == chain.get(i + 1)
         and every earlier in 0..i { chain[earlier] != id }

@@ -51,7 +51,7 @@ test "stars at one point overflow, and only a lookup of that point pays for it" 
   expect ids(file.lookup(1.0, 5.0)) == [0, 1, 2, 3, 4] and file.lookup(1.0, 5.0).pages_read == 3
   expect file.lookup(1.0, 6.0) == Found { stars: [], pages_read: 1 }
 
-  // The head of the chain has room, but a star at another point gets a page of its own.
+  // The chain's newest page has room, but a star at another point gets a page of its own.
   reads = file.update_reads
   neighbor = star(9, 1.0, each(4.0, 6.0))
   expect file.insert(neighbor) and file.update_reads == reads + 1
@@ -213,8 +213,16 @@ test "an update doesn't read along a chain of overflow pages" {
   expect file.update_reads == 300
   for i in 0..300 {
     before = file.update_reads
-    expect file.remove(star(i * 7 % 300, 1.0, 5.0)) and file.update_reads <= before + 3
+    expect file.remove(star(i * 7 % 300, 1.0, 5.0)) and file.update_reads <= before + 2
   }
+}
+
+test "a crowd is indexed until it leaves a quarter of a page empty" {
+  stars = pile(9)
+  var file = file_of(8, stars[..8])
+  expect not file.crowds.has(stars[0].point()) and file.insert(stars[8])
+  for one in stars[..3] { expect file.crowds.has(one.point()) and file.remove(one) }
+  expect not file.crowds.has(stars[0].point()) and ids(file.lookup(1.0, 5.0)) == [3, 4, 5, 6, 7, 8]
 }
 
 test "minus zero is zero on an overflow page too" {
@@ -260,7 +268,7 @@ fn expect_rectangle(cells: [(Int, Int)]) {
 }
 
 fn expect_sound(file: GridFile) {
-  var star_count = 0, page_count = 0, overflowed_count = 0
+  var star_count = 0, page_count = 0
   for head, cells in cells_by_page(file) {
     expect_rectangle(cells)
     pages = chain(file, head)
@@ -271,11 +279,15 @@ fn expect_sound(file: GridFile) {
     expect stars.all(one => plane.is_inside(one, file.disk.bounds(head)))
     star_count += stars.size
     page_count += pages.size
-    overflowed_count += stars.size - pages[0].size
+    for i, page in pages {
+      expect i == 1 or pages.size == 1 or page.size == file.disk.capacity
+      expect page.all(one => (file.crowds.find(one) is not none) == file.crowds.has(one.point()))
+    }
+
+    expect pages.size == 1 or file.crowds.has(stars[0].point())
   }
 
   expect star_count == file.size and page_count == file.page_count()
-  expect overflowed_count == file.overflowed.size
 }
 
 // The most stars that any of these cuts leaves on its emptier side.

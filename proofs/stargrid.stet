@@ -1,21 +1,5 @@
 part of stargrid
 
-spec fn spot_of(point: Point) -> (u64, u64) {
-  opaque
-
-  bits_of(point)
-}
-
-spec fn name_of(star: Star) -> StarKey { (star.id, spot_of(star.point())) }
-
-proof fn spots_stand_for_points(a: Point, b: Point) {
-  about spot_of(a), spot_of(b)
-  claim if a == b { spot_of(a) == spot_of(b) }
-  claim if spot_of(a) == spot_of(b) and not (a.color.is_nan() or a.brightness.is_nan()) { a == b }
-
-  plane.bits_stand_for_points(a, b)
-}
-
 spec fn is_named(stars: [Star], key: StarKey) -> Bool {
   any star in stars { name_of(star) == key }
 }
@@ -25,6 +9,13 @@ spec fn GridFile.may_add(self, head: PageId, star: Star) -> Bool {
     and star.id <= @highest_id
     and @stored(star) is none
     and head == @directory.owner(star.point())
+}
+
+spec fn GridFile.may_overflow(self, head: PageId, star: Star) -> Bool {
+  @may_add(head, star)
+    and @is_full(head)
+    and are_at(@on(head), star.point())
+    and @crowds.lists(spot_of(star.point()))
 }
 
 // A head and its overflow pages.
@@ -71,7 +62,10 @@ proof fn GridFile.chain_matches_together(self, head: PageId, point: Point) {
   claim on_head <= @disk.capacity
   claim if pages.size > 1 and on_head > 0 {
     @chain(point).size > 0
-      and every i in 1..pages.size { plane.within(@on(pages[i]), window).size == @disk.capacity }
+      and on_head == @disk.capacity
+      and 0 < @on(pages[1]).size <= @disk.capacity
+      and plane.within(@on(pages[1]), window).size == @on(pages[1]).size
+      and every i in 2..pages.size { plane.within(@on(pages[i]), window).size == @disk.capacity }
   }
 
   claim if on_head == 0 {
@@ -88,7 +82,9 @@ proof fn GridFile.chain_matches_together(self, head: PageId, point: Point) {
     first = @on(head)[0].point()
     @head_is_linked(head)
     prove first == point by { prove @on(head).has(plane.within(@on(head), window)[0]) }
-    prove every i in 1..pages.size { plane.within(@on(pages[i]), window).size == @disk.capacity }
+    prove every i in 0..pages.size {
+      plane.within(@on(pages[i]), window).size == @on(pages[i]).size
+    }
   }
 }
 
@@ -115,7 +111,7 @@ proof fn GridFile.count_within(self, pages: [PageId], window: Window, star: Star
 proof fn GridFile.is_on_head(self, head: PageId, star: Star) {
   require head == @directory.owner(star.point())
 
-  spec is_overflowed = @overflowed.has(name_of(star))
+  spec is_overflowed = @overflowed(name_of(star)) is not none
 
   claim if is_overflowed {
     @disk.page(head).overflow is not none and @stored(star) is not none
@@ -141,8 +137,8 @@ proof fn GridFile.is_at_home(self, page: PageId, slot: Int) {
 proof fn GridFile.home_is_sound(self, star: Star) {
   spec home = @home(star)
   claim @disk.page(home).is_used and @directory.serves(@directory.owner(star.point()))
-  claim @overflowed.has(name_of(star)) == not @directory.serves(home)
-  claim if @overflowed.has(name_of(star)) {
+  claim (@overflowed(name_of(star)) is not none) == not @directory.serves(home)
+  claim if @overflowed(name_of(star)) is not none {
     @chain(star.point()).has(home) and @is_linked(star.point()) and are_at(@on(home), star.point())
   }
 }
@@ -181,7 +177,9 @@ proof fn GridFile.is_in_chain(self, head: PageId, star: Star) {
   @home_is_sound(star)
   @is_listed_once(head, home)
   count_of_positive(@pages_from(head), home)
-  if @overflowed.has(name_of(star)) { @directory.equal_points(@on(home)[0].point(), star.point()) }
+  if @overflowed(name_of(star)) is not none {
+    @directory.equal_points(@on(home)[0].point(), star.point())
+  }
 }
 
 proof fn GridFile.chain_is_short(self, point: Point) {

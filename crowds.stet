@@ -1,0 +1,121 @@
+// Says where each star of a crowd is, so that an update needn't search the crowd's pages.
+//
+// A point is listed from when its stars first overflow a page until they'd leave a quarter of one
+// empty. If it were dropped as soon as they fit, one star that came and went would have that whole
+// page indexed each time.
+
+import ./disk { PageId }
+import ./plane { Point, Star, bits_of }
+
+// A star is on an overflow page, or else on the page that serves its point. The slot is only where
+// to look first, since a split or a merge may have moved the star.
+pub data Place { overflow_page: PageId?, slot: Size }
+
+// A point, and a star's id with its point, as keys.
+pub type Spot = (u64, u64)
+pub type StarKey = (Int, Spot)
+
+// Each point's stars are listed by id.
+pub type Crowds { places: Map<Spot, Map<Int, Place>> }
+
+pub fn Crowds.new() -> Crowds {
+  claim every spot: Spot { not result.lists(spot) }
+
+  Crowds { places: Map() }
+}
+
+pub inline fn Crowds.has(self, point: Point) -> Bool {
+  claim result == @lists(spot_of(point))
+
+  not @places.is_empty() and @places.has(bits_of(point))
+}
+
+pub fn Crowds.find(self, star: Star) -> Place? {
+  claim result == @place(name_of(star))
+
+  (try @places.get(bits_of(star.point()))).get(star.id)
+}
+
+// Notes where a star is, and lists its point if that's new.
+pub fn Crowds.put(edit self, star: Star, place: Place) {
+  claim every key: StarKey {
+    @place(key) == if key == name_of(star) { place } else { (old self).place(key) }
+  }
+
+  claim every spot: Spot {
+    @lists(spot) == ((old self).lists(spot) or spot == spot_of(star.point()))
+  }
+
+  edit crowd = @places.get_or_insert_by(bits_of(star.point()), () => Map())
+  crowd[star.id] = place
+}
+
+// Notes where a star is, if its point is listed.
+pub inline fn Crowds.update(edit self, star: Star, place: Place) {
+  claim every key: StarKey {
+    is_noted = key == name_of(star) and (old self).lists(key.1)
+    @place(key) == if is_noted { place } else { (old self).place(key) }
+  }
+
+  claim every spot: Spot { @lists(spot) == (old self).lists(spot) }
+
+  if @has(star.point()) { @put(star, place) }
+}
+
+// Forgets a star, and returns how many are left at its point.
+pub fn Crowds.remove(edit self, star: Star) -> Size {
+  claim every key: StarKey {
+    @place(key) == if key == name_of(star) { none } else { (old self).place(key) }
+  }
+
+  claim every spot: Spot { @lists(spot) == (old self).lists(spot) }
+
+  edit crowd = @places.get(bits_of(star.point())) else return 0
+  _ = crowd.swap_remove(star.id)
+  crowd.size
+}
+
+// Forgets a point, and all its stars.
+pub fn Crowds.drop(edit self, point: Point) {
+  claim every key: StarKey {
+    @place(key) == if key.1 == spot_of(point) { none } else { (old self).place(key) }
+  }
+
+  claim every spot: Spot {
+    @lists(spot) == ((old self).lists(spot) and spot != spot_of(point))
+  }
+
+  _ = @places.swap_remove(bits_of(point))
+}
+
+// The claims above are written in terms of these definitions, which are never compiled.
+
+pub spec fn Crowds.lists(self, spot: Spot) -> Bool {
+  opaque
+
+  @places.has(spot)
+}
+
+pub spec fn Crowds.place(self, key: StarKey) -> Place? {
+  opaque
+
+  claim result is none or @lists(key.1)
+
+  (try @places.get(key.1)).get(key.0)
+}
+
+pub spec fn spot_of(point: Point) -> Spot {
+  opaque
+
+  bits_of(point)
+}
+
+pub spec fn name_of(star: Star) -> StarKey { (star.id, spot_of(star.point())) }
+
+pub proof fn spots_stand_for_points(a: Point, b: Point) {
+  about spot_of(a), spot_of(b)
+  claim if a == b { spot_of(a) == spot_of(b) }
+  claim if spot_of(a) == spot_of(b) and not (a.color.is_nan() or a.brightness.is_nan()) { a == b }
+
+  plane.bits_stand_for_points(a, b)
+}
