@@ -2,6 +2,7 @@
 
 import random
 import stargrid { GridFile, Range, Star }
+import ./crowds { best_time }
 import ./saves { check, observe_night }
 
 data Shift { offset: F64, color: Range = Range {}, brightness: Range = Range {} }
@@ -96,7 +97,40 @@ fn check_one_star() {
   check(levels == List.filled_by(1_000_000, i => F64(i + 1)), "each moves once")
 }
 
+// The 20 ms allow for a busy machine.
+fn check_as_quick_as_reloading(name: Str, file: GridFile, shift: Shift) {
+  stars = file.search(shift.color, shift.brightness).stars
+  time = best_time(file, (edit fresh) => {
+    check(fresh.shift(shift.offset, shift.color, shift.brightness) == stars.size, "all stars move")
+  })
+
+  reloading = best_time(file, (edit fresh) => {
+    for star in stars { check(fresh.remove(star), "a stored star is removed") }
+    for star in stars {
+      moved = Star { ..star, brightness: (star.brightness + shift.offset).round_to(9) }
+      check(fresh.insert(moved), "a moved star is added")
+    }
+  })
+
+  check(time < reloading * 3 + 20ms, "{name} took {time}, and {reloading} to reload")
+}
+
+fn check_row_of_small_pages() {
+  var file = GridFile.new(1)
+  for id in 0..40_000 {
+    check(file.insert(Star { id, color: F64(id), brightness: 5.0 }), "a new star is added")
+  }
+
+  check_as_quick_as_reloading("a row", file, Shift { offset: 0.02 })
+  check(file.shift(0.02) == 40_000, "all stars move")
+  for id in 0..40_000 {
+    found = file.lookup(F64(id), 5.02)
+    check(found.stars.map(star => star.id) == [id] and found.pages_read == 1, "each is found")
+  }
+}
+
 fn main() {
+  check_row_of_small_pages()
   check_nights()
   check_extremes()
   check_one_star()
