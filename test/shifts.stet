@@ -129,7 +129,45 @@ fn check_row_of_small_pages() {
   }
 }
 
+// Stars along one line or two, which have about a cut for each page.
+data Lines { capacity: Int, step: (Int, Int), count: Int, per_point: Int, is_shuffled: Bool }
+
+fn Lines.any(edit rng: random.Rng) -> Lines {
+  Lines {
+    capacity: [1, 1, 2, 3, 4, 8, 30][rng.below(7)],
+    step: [(1, 0), (-1, 0), (0, 1), (0, -1), (1, 0), (1, -1)][rng.below(6)],
+    count: 1 + rng.below(2),
+    per_point: [1, 1, 2, 5][rng.below(4)],
+    is_shuffled: rng.chance(0.3),
+  }
+}
+
+fn Lines.file(self, edit rng: random.Rng) -> GridFile {
+  (dx, dy) = @step
+  pages = if dx != 0 and dy != 0 { 1000 } else { 5000 }
+  var stars = List.filled_by(pages * max((@capacity + 1) / 2, @per_point), id => {
+    (along, across) = (id / @per_point / @count, id / @per_point % @count)
+    Star { id, color: F64(dx * along + dy * across), brightness: F64(dy * along + dx * across) }
+  })
+
+  if @is_shuffled { rng.shuffle(edit stars) }
+  var file = GridFile.new(@capacity)
+  for star in stars { check(file.insert(star), "a new star is added") }
+  file
+}
+
+fn check_any_lines() {
+  var rng = random.new(1)
+  for _ in 0..80 {
+    lines = Lines.any(edit rng)
+    part = if rng.chance(0.7) { Range {} } else { Range { low: -1000.0, high: 1000.0 } }
+    shift = Shift { offset: [0.02, -0.02, 3.5, -1e6][rng.below(4)], color: part, brightness: part }
+    check_as_quick_as_reloading("{shift} of {lines}", lines.file(edit rng), shift)
+  }
+}
+
 fn main() {
+  check_any_lines()
   check_row_of_small_pages()
   check_nights()
   check_extremes()
