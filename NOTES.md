@@ -46,3 +46,4 @@
 - Any other offset, however small, rounds each star in the box. A star counts as shifted even if its brightness comes out the same.
 - From 2^23 (about 8 million) up, floats are too far apart to have nine places, so a sum of that size is just the nearest float.
 - A shift counts a read of every page whose region meets its box, even one that a search would skip. Which ones a search skips can change when a file is reopened, and the count mustn't (rule 7).
+- A shift takes at most a few times as long as removing all its stars and then adding them all.

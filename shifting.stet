@@ -58,8 +58,15 @@ fn GridFile.obstacle(edit self, stars: [Star], offset: F64, window: Window) -> B
   none
 }
 
+// Moving a star takes about as long as dropping and adding a cut does, if there are this many cuts.
+const cuts_per_move = 16
+
 // Each star is added again as soon as it's removed, unless one that has yet to move is in its way.
 // Removing them all first would merge their pages, only to split them again.
+//
+// But where pages have few stars, each move may drop a cut and add another, which takes time in
+// proportion to all the cuts. Once that has cost as much as the moves will, the rest of the stars
+// are all removed before any is added.
 fn GridFile.move_all(edit self, stars: [Star], offset: F64) {
   proved require every star: Star { stars.count_of(star) <= Int(@holds(star)) }
   proved require every star in stars { is_finite(plus(star, offset)) }
@@ -70,7 +77,7 @@ fn GridFile.move_all(edit self, stars: [Star], offset: F64) {
 
   claim @size == old @size
 
-  var waiting = List<Star>()
+  var waiting = List<Star>(), allowance = stars.size * cuts_per_move
   for done, star in stars {
     invariant every other: Star { stars[done..].count_of(other) <= Int(@holds(other)) }
     invariant every other: Star {
@@ -83,8 +90,10 @@ fn GridFile.move_all(edit self, stars: [Star], offset: F64) {
 
     target = shifted(star, offset)
     proof { (old self).count_after_next(stars, done, offset) }
+    cuts = @cut_count()
     @take_out(star)
-    if not @put_back(target) { waiting.push(target) }
+    allowance -= (cuts - @cut_count()) * cuts
+    if allowance < 0 or not @put_back(target) { waiting.push(target) }
   }
 
   for done, target in waiting {
@@ -99,6 +108,8 @@ fn GridFile.move_all(edit self, stars: [Star], offset: F64) {
     _ = @put_back(target)
   }
 }
+
+fn GridFile.cut_count(self) -> Int { @cuts(:color).size + @cuts(:brightness).size }
 
 fn GridFile.take_out(edit self, star: Star) {
   proved require @holds(star)
