@@ -159,6 +159,15 @@ fn GridFile.start_crowd(edit self, id: PageId, residents: [Star], point: ProofOn
   }
 
   @disk.write(id, residents, @disk.overflow(id))
+  prove every star: Star { @is_indexed(star) } by {
+    prove (old self).is_indexed(star)
+    if (old self).stored(star) is some(kept) {
+      (old self).is_named_at_home(id, kept)
+      if kept.point() == point { @directory.equal_points(kept.point(), point) }
+    } else {
+      (old self).is_unnamed(id, star)
+    }
+  }
 }
 
 // Adds a star to the newest overflow page of its point, or starts another if that's full.
@@ -171,9 +180,22 @@ fn GridFile.add_to_crowd(edit self, id: PageId, newcomer: Star) {
   slot = @disk.size(newest)
   if slot == @disk.capacity { return @overflow_page(id, newcomer) }
 
+  proof @head_is_linked(id)
+  prove @is_linked(newcomer.point()) and @chain(newcomer.point())[0] == newest
   @disk.append(newest, newcomer)
   @crowds.put(newcomer, Place { overflow_page: newest, slot })
   @catalog = proof_only(@catalog.with_entry(name_of(newcomer), newcomer))
+
+  // Each chain is still linked from its head.
+  prove every point: Point {
+    if @chain(point).size > 0 { @is_linked(point) }
+  } by {
+    prove (old self).is_linked(point)
+    @directory.owners_serve()
+    if spot_of(point) != spot_of(newcomer.point()) {
+      prove every page in @chain(point) { page != newest }
+    }
+  }
 }
 
 // Gives a newcomer a new overflow page, which comes right after the head.

@@ -7,6 +7,10 @@ inline fn GridFile.remove_from_head(edit self, head: PageId, slot: Int, star: Pr
   proved require not @crowds.lists(spot_of(star.point()))
   claim @has_lost(old self, star) and @size == old @size
 
+  proof @is_on_head(head, star)
+  proof if @disk.page(head).overflow is not none { @chain_is_listed(head) }
+  proof @is_at_home(head, slot)
+  prove @disk.page(head).overflow is none
   @disk.swap_remove(head, slot)
   @catalog = proof_only(@catalog.without(name_of(star)))
 }
@@ -44,6 +48,7 @@ fn GridFile.bring_to_end(edit self, head: PageId, newest: PageId, star: Star, pl
   claim @size == old @size and @disk.page(head).overflow == (old @disk).page(head).overflow
   claim @on(newest).size > 0 and @on(newest)[@on(newest).size - 1] == star
 
+  proof if @disk.page(head).overflow is not none { @head_is_linked(head) }
   page = place.overflow_page else head
   slot = @disk.find_from(page, place.slot, star, edit @update_reads)
     else panic("an indexed star is on its page")
@@ -55,6 +60,29 @@ fn GridFile.bring_to_end(edit self, head: PageId, newest: PageId, star: Star, pl
   @disk.overwrite(newest, last, leaving)
   @crowds.update(substitute, Place { ..place, slot })
   @crowds.update(leaving, Place { overflow_page: @disk.overflow(head), slot: last })
+  proof {
+    (old self).is_at_home(page, slot)
+    (old self).is_at_home(newest, last)
+    (old self).home_is_sound(leaving)
+    (old self).home_is_sound(substitute)
+  }
+
+  prove @directory.owner(substitute.point()) == head
+  prove @home(leaving) == newest and @home(substitute) == page
+
+  // Each star is still on just its own page.
+  prove every id: PageId {
+    every other: Star { @is_counted(id, other) }
+  } by {
+    prove (old self).is_counted(id, other)
+    count_with_star((old self).on(page), slot, substitute, other)
+    count_with_star((old self).on(newest), last, leaving, other)
+    if page == newest {
+      count_with_star((old self).on(page).with_item_at(slot, substitute), last, leaving, other)
+    }
+
+    cases id == page, id == newest
+  }
 }
 
 // Removes the last star of a chain's newest page, which has others unless it's the head.
@@ -77,12 +105,41 @@ fn GridFile.drop_page(edit self, head: PageId, newest: PageId, gone: Star) {
   proved require @on(newest).size == 1 and @on(newest)[0] == gone
   claim @has_lost(old self, gone) and @size == old @size
 
+  proof @head_is_linked(head)
+  proof @is_at_home(newest, 0)
+  prove @on(head)[0].point() == gone.point()
   @disk.link(head, @disk.overflow(newest))
   @disk.free(newest)
   _ = @crowds.remove(gone)
   @catalog = proof_only(@catalog.without(name_of(gone)))
   @chains =
     proof_only(@chains.with_entry(spot_of(gone.point()), (old self).chain(gone.point())[1..]))
+  prove (old self).chain(gone.point()) == [newest] + @chain(gone.point())
+
+  // The index has lost the only star of the page that left the chain.
+  prove every star: Star { @is_indexed(star) } by {
+    prove (old self).is_indexed(star)
+    if (old self).stored(star) is some(kept) { (old self).is_named_at_home(newest, kept) }
+  }
+
+  // Any other head that has overflow pages is at another point.
+  prove every page: PageId {
+    if @directory.serves(page) { @is_head(page) }
+  } by {
+    prove (old self).is_head(page)
+    if page != head and @disk.page(page).overflow is not none {
+      (old self).head_is_linked(page)
+      @directory.equal_points(@on(page)[0].point(), gone.point())
+    }
+  }
+
+  // Each chain is still linked from its head.
+  prove every point: Point {
+    if @chain(point).size > 0 { @is_linked(point) }
+  } by {
+    prove (old self).is_linked(point)
+    if spot_of(point) == spot_of(gone.point()) { @directory.equal_points(gone.point(), point) }
+  }
 }
 
 inline fn GridFile.is_sparse(self, id: PageId) -> Bool {

@@ -158,6 +158,18 @@ proof fn GridFile.head_is_linked(self, head: PageId) {
   claim @directory.owner(@on(head)[0].point()) == head
 }
 
+// The index lists a point that has overflow pages, since it has their stars.
+proof fn GridFile.chain_is_listed(self, head: PageId) {
+  require @directory.serves(head), @disk.page(head).overflow is not none
+  claim @on(head).size > 0 and are_at(@on(head), @on(head)[0].point())
+  claim @crowds.lists(spot_of(@on(head)[0].point()))
+
+  @head_is_linked(head)
+  newest = @chain(@on(head)[0].point())[0]
+  @is_at_home(newest, 0)
+  @home_is_sound(@on(newest)[0])
+}
+
 proof fn GridFile.is_listed_once(self, head: PageId, page: PageId) {
   require @directory.serves(head)
   claim @pages_from(head).count_of(page) <= Int(@head_of(page) == head)
