@@ -58,7 +58,7 @@ fn GridFile.obstacle(edit self, stars: [Star], offset: F64, window: Window) -> B
   none
 }
 
-// Moving a star takes about as long as dropping and adding a cut does, if there are this many cuts.
+// Moving a star takes about as long as dropping or adding a cut does, if there are this many cuts.
 const cuts_per_move = 16
 
 // Each star is added again as soon as it's removed, unless one that has yet to move is in its way.
@@ -90,10 +90,12 @@ fn GridFile.move_all(edit self, stars: [Star], offset: F64) {
 
     target = shifted(star, offset)
     proof { (old self).count_after_next(stars, done, offset) }
-    cuts = @cut_count()
+    before = @cut_count()
     @take_out(star)
-    allowance -= (cuts - @cut_count()) * cuts
+    between = @cut_count()
     if allowance < 0 or not @put_back(target) { waiting.push(target) }
+    changes = (before - between) + (@cut_count() - between)
+    allowance -= changes * before
   }
 
   for done, target in waiting {

@@ -166,7 +166,19 @@ fn check_any_lines() {
   }
 }
 
+// The column shares the diagonal's cuts, so moving it adds cuts and drops none.
+fn check_shared_cuts() {
+  var file = GridFile.new(3)
+  for id in 0..12_000 {
+    (slope, along) = (F64(id / 6000), F64(-(id % 6000)))
+    check(file.insert(Star { id, color: slope * along, brightness: along }), "a new star is added")
+  }
+
+  check_as_quick_as_reloading("a column and a diagonal", file, Shift { offset: -6000.0 })
+}
+
 fn main() {
+  check_shared_cuts()
   check_any_lines()
   check_row_of_small_pages()
   check_nights()
