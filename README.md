@@ -44,7 +44,9 @@ count = file.shift(0.02, color: Range { low: 0.5, high: 0.7 }) catch reason {
 }
 ```
 
-Each star that's in the box when you call is shifted once, and keeps its id and color. Its sum is rounded to nine decimal places, so 0.1 shifted by 0.2 is found at 0.3, and decimals stay small in a save. A sum that's about halfway may go either way, and one that rounds to zero is plain zero. An offset of zero shifts nothing, and returns 0.
+Each star that's in the box when you call is shifted once, and keeps its id and color. Its sum is rounded to nine decimal places, so 0.1 shifted by 0.2 is found at 0.3. A sum that's about halfway may go either way, and one that rounds to zero is plain zero. An offset of zero shifts nothing, and returns 0.
+
+**Round your offset to as many places as your measurements have,** as in `file.shift(mean.round_to(3))`. A shifted brightness takes on all the offset's places, up to nine, and a region is small in a save only while its stars lie within 65,535 steps of their last place. A million stars in thousandths take about 8.4 bytes each after a shift by 0.021 or 0.0213, 11 after one by 0.021345, and 24 after one by 0.0213456 or by 1/30.
 
 | `BadShift` | Why the shift was refused |
 |-|-|

@@ -2,6 +2,7 @@
 
 import random
 import stargrid { GridFile, Range, Star }
+import ../demo/sky
 import ./crowds { best_time }
 import ./saves { check, observe_night }
 
@@ -97,6 +98,29 @@ fn check_one_star() {
   check(levels == List.filled_by(1_000_000, i => F64(i + 1)), "each moves once")
 }
 
+// These are the sizes that README.md gives, in tenths of a byte for each star.
+fn check_save_sizes() {
+  var rng = random.new(8), file = GridFile.new()
+  for id in 0..1_000_000 {
+    Star { color, brightness, .. } = sky.observe(id, edit rng)
+    star = Star { id, color: color.round_to(3), brightness: brightness.round_to(3) }
+    check(file.insert(star), "a new star is added")
+  }
+
+  mean = 1.0 / 30.0
+  for (offset, tenths) in [
+    (mean.round_to(3), 84),
+    (0.0213, 84),
+    (0.021345, 110),
+    (0.0213456, 240),
+    (mean, 240),
+  ] {
+    var shifted = copy file
+    size = shifted.shift(offset)
+    check((shifted.save().size * 10 / size - tenths).abs() <= 4, "a save's size after {offset}")
+  }
+}
+
 // The 20 ms allow for a busy machine.
 fn check_as_quick_as_reloading(name: Str, file: GridFile, shift: Shift) {
   stars = file.search(shift.color, shift.brightness).stars
@@ -184,4 +208,5 @@ fn main() {
   check_nights()
   check_extremes()
   check_one_star()
+  check_save_sizes()
 }
