@@ -1,8 +1,7 @@
 # Notes
 
 ## Open questions about the spec
-- **What if a shift would make two records the same?** That happens when a star lands on another with its id and color that isn't in the box, or when two such stars' sums round to one value. A file can't hold both, and merging them would lose a star (rule 1), so we refuse the whole shift.
-- **Do the pages that a refused shift read count as update reads?** We take it that they don't, since the count is part of a save, and a refused shift changes nothing (rule 12).
+None.
 
 ## Rules that must always hold
 1. A star that I added is there until I remove it, and removing it removes nothing else.
@@ -41,7 +40,10 @@
 - The count of update reads stops at 2^56, and a save that has reached it still opens.
 - Bytes that don't begin with a save's whole signature are not a star file. Any others whose length or checksum is wrong are damaged, whatever version they name.
 - Bytes that describe no sound file are refused before any memory is taken for its pages or its directory.
+- Opening takes no limit on memory. A caller looks at the summary first.
 - A summary refuses a save as damaged if its capacity is 0 or one of its five numbers is above 2^56, and judges nothing else of a file's soundness.
+- A shift that would make two records the same is refused whole, and names one such star.
+- The reads of a refused shift aren't counted.
 - A shift by zero, or minus zero, reads nothing, but is still refused for a bad range. If the offset and a range are both bad, the offset is the reason.
 - Any other offset, however small, rounds each star in the box. A star counts as shifted even if its brightness comes out the same.
 - From 2^23 (about 8 million) up, floats are too far apart to have nine places, so a sum of that size is just the nearest float.

@@ -136,6 +136,15 @@ test "a shift is refused if a star would land on a measurement of it that stays"
   expect refusal(edit file, 0.2, brightness: Range { high: 0.2 }) == :collision(star(0, 0.0, 0.1))
 }
 
+test "a shift that was refused for a collision goes through once the other star is removed" {
+  var file = file_of(163, [star(1, 0.5, 4.83), star(1, 0.5, 4.85), star(2, 0.6, 4.0)])
+  bright = Range { high: 4.84 }
+  expect refusal(edit file, 0.02, brightness: bright) == :collision(star(1, 0.5, 4.83))
+
+  expect file.remove(star(1, 0.5, 4.85)) and file.shift(0.02, brightness: bright) == 2
+  expect_stars(file, [star(1, 0.5, 4.85), star(2, 0.6, 4.02)])
+}
+
 test "a shift is refused if two measurements of a star would round to one" {
   (offset, other) = each((0.02, 0.30000000000000004), (1e-12, 0.3000000001), (1e20, 5.0))
   var file = file_of(each(1, 163), [star(1, 0.5, 0.1), star(7, 0.0, 0.3), star(7, -0.0, other)])
