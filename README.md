@@ -93,11 +93,11 @@ A save takes at most 24 bytes a star, plus 128 for each page in use, plus 128. T
 ## How it works
 - Each scale is divided at cut points, and a flat directory gives the page for each cell of that grid (grid.stet). A page serves a rectangle of one or more cells (directory.stet). A table of buckets says which cuts a value lies between (ruler.stet).
 - A page that overfills is split at the existing cut, on either axis, that divides its stars most evenly. If none separates them, the most even new cut is added (split.stet).
-- Stars at one point can't be split, so they continue on overflow pages (adding.stet). A sparse page is merged into its neighbors when they have room, unless that would take too much work, and a cut that no page needs is dropped (removing.stet).
-- The directory, each page's count and bounds, and an index of the overflowed stars are in memory, and aren't counted as reads. A search skips a page whose bounds miss its box (disk.stet). Bounds don't shrink as stars are removed, so it may still read a page for a star that's gone.
-- A page is packed into 6 bytes a star if that loses nothing: its ids are from 0 to 2^32 - 1, and on each axis its stars are decimals of up to nine digits that lie within 240 steps of their last place (frame.stet). Any other page takes 26 bytes a star, and isn't tried again until it's split or takes in a neighbor's stars. A page that continues on an overflow page is never packed, and nor is any if the capacity is over 65,535. The answers and the reads are the same either way.
+- Stars at one point can't be split, so they continue on overflow pages (adding.stet). The page that serves them stays full, and only the newest has room, so such a crowd is split from its neighbors in the same way whatever its size. A sparse page is merged into its neighbors when they have room, unless that would take too much work, and a cut that no page needs is dropped (removing.stet).
+- The directory, each page's count and bounds, and an index of each crowd's stars (crowds.stet) are in memory, and aren't counted as reads. A search skips a page whose bounds miss its box (disk.stet). Bounds don't shrink as stars are removed, so it may still read a page for a star that's gone.
+- A page is packed into 6 bytes a star if that loses nothing: its ids are from 0 to 2^32 - 1, and on each axis its stars are decimals of up to nine digits that lie within 240 steps of their last place (frame.stet). Any other page takes 26 bytes a star, and isn't tried again until it's split or takes in a neighbor's stars. A page that continues on an overflow page is never packed, and stays plain when its crowd shrinks. Nor is any packed if the capacity is over 65,535. The answers and the reads are the same either way.
 - A star whose id is the highest so far can't be a duplicate, so it's added without searching its page.
-- A shift finds its stars, checks that each has a place to go, and only then removes and adds them one by one (shifting.stet, rounding.stet).
+- A shift finds its stars, checks that each has a place to go, and only then removes and adds them one by one (shifting.stet, rounding.stet). If that keeps dropping or adding cuts, it removes all the rest before it adds any.
 - A save has the tree of splits (outline.stet) and each region's stars in order (records.stet), but no cells, bounds or page numbers. Opening checks the envelope (envelope.stet), reads the contents (layout.stet), judges them (snapshot.stet) and only then builds the file (opening.stet).
 
 ## Speed
@@ -115,7 +115,9 @@ bench/nights.stet runs 200 nights at an observatory, with colors and brightnesse
 
 Such a file saves in 0.1 s, as 30 MB or 8.3 bytes a star, and opens in 0.4 s (test/saves.stet). While it's being opened, each star takes another 24 bytes.
 
-Shifting all its stars takes 1 s, and about 60 bytes a star while it runs. A box of 70 stars takes 17 µs. On the skies that were tried, a shift took one to three times as long as searching and then removing and adding each star (test/shifts.stet).
+Shifting all its stars takes 1 s, and about 60 bytes a star while it runs. A box of 70 stars takes 17 µs. On the skies and at the capacities that were tried, a shift took under three times as long as removing all its stars and then adding them (test/shifts.stet).
+
+An update at a crowd takes about 0.1 µs, whatever the crowd's size and the capacity (test/crowds.stet). With thousands of crowds it takes a few times that, in waiting for memory.
 
 bench/main.stet times other skies, most of which can't be packed and so take four times the memory. To get packed pages, parse your measurements from decimal text or use `round_to`. Multiplying a whole number by 0.001 often gives a slightly different float.
 
@@ -129,7 +131,7 @@ These hold for every sequence of calls and every capacity, on packed and plain p
 - **Every point is served by exactly one page, and each page serves one rectangle.** An overflow page serves none, and has only stars at one point. For a merge, this rests on a check that's made each time: the program panics unless the neighbors that take over a page line its edge exactly.
 - **A lookup reads one page,** unless more stars are at its point than a page holds. It then reads as few as can hold them.
 - **A search's `pages_read` is the number of pages that it read.** It reads each page that has a match, none twice, and none whose region is outside the box.
-- **A split uses the most even cut.** An insertion splits a page exactly when the page is full or has overflowed, unless its stars and the new one are all at one point. It uses the existing cut that divides those stars most evenly. If none separates them, it adds the most even of all possible cuts. One side of that cut goes to a new page, no other point changes pages, and no other cut is added.
+- **A split uses the most even cut.** An insertion splits a page exactly when the page is full, as one that has overflowed always is, unless its stars and the new one are all at one point. It uses the existing cut that divides those stars most evenly. If none separates them, it adds the most even of all possible cuts. One side of that cut goes to a new page, no other point changes pages, and no other cut is added.
 - **A shift moves each star in its box once, and no other star.** Each keeps its id and color, `size` stays the same, and the call returns how many were in the box. An offset of zero changes nothing, and returns 0.
 - **A shifted brightness is within 1.1 billionths of the old one plus the offset,** if both are between -1,000 and 1,000. It's never minus zero. That larger sums are right, and that a sum is rounded to the nearest ninth place, are only tested.
 - **A shift that's refused changes nothing,** not even the count of reads. It's refused exactly when its offset isn't finite, a search would refuse its box, or it would leave a brightness that isn't finite or two records the same.
@@ -144,7 +146,7 @@ These hold for every sequence of calls and every capacity, on packed and plain p
 - **No bytes can make `summary` panic or run forever, nor the part of `open` that reads and checks them.** The file is built only after that check. Building it can still end the program, if it's too large for memory (see "From one night to the next").
 
 **Also checked at run time,** with a panic if the check fails:
-- That a split's cut crosses its page, and that the stars written to a page fit on it.
+- That a split's cut crosses its page, that an indexed star is on its page, and that the stars written to a page fit on it.
 - On each save, that as many stars were written as the file has.
 - Indexes and arithmetic, where they aren't proved.
 
@@ -152,8 +154,9 @@ These hold for every sequence of calls and every capacity, on packed and plain p
 - That pages are packed when they can be, that a search skips a page whose bounds miss its box, and that `page_count()` and `update_reads` are right.
 - Which reason a refused shift gives, that rounding never makes a finite sum infinite, and that a shift counts the same reads in a reopened file.
 - When a sparse page is merged, that unused cuts and pages are given up, and which cut wins a tie.
+- That stars which close in on a crowd share pages, that updates take about as long at crowds of nearby sizes, and how long a shift takes.
 - That a thinned file's pages aren't left nearly empty, and that emptying a file takes at most quadratic work in the directory.
 - That a reopened file has the same cuts, pages and count of reads, carries on as the original would, and saves as the same bytes.
 - That a save is as small as promised and follows FORMAT.md, that each kind of unsound save is refused and with which reason, and that a summary has the right numbers of pages and cuts.
 
-The tests run a file beside a plain list, and audit its cells and pages. twins.tests also compares its answers, reads and cuts with those of a plain grid file (plain.tests), which shares the directory and the choice of split. test/million.stet checks answers and reads for a million stars. tests/saving.tests runs a file that's reopened now and then beside one that never is, and tests/opening.tests opens sound and unsound saves from a separate writer. test/saves.stet reopens the largest files, and test/shifts.stet shifts them. Shifts are compared with the plain list, but not with the plain grid file.
+The tests run a file beside a plain list, and audit its cells and pages. twins.tests also compares its answers, reads and cuts with those of a plain grid file (plain.tests), which shares the directory and the choice of split. test/million.stet checks answers and reads for a million stars. tests/saving.tests runs a file that's reopened now and then beside one that never is, and tests/opening.tests opens sound and unsound saves from a separate writer. test/saves.stet reopens the largest files, and test/shifts.stet shifts them. tests/crowds.tests and test/crowds.stet compare crowds of nearby sizes. Shifts are compared with the plain list, but not with the plain grid file.

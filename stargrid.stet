@@ -70,8 +70,8 @@ pub type GridFile {
   directory: Directory,
   disk: Disk,
 
-  // Without this, an update would read the whole chain, and loading a catalog that puts all its
-  // unknowns at one point would take quadratic time.
+  // Where each crowd's stars are. Without this, an update would read the whole chain, and loading a
+  // catalog that puts all its unknowns at one point would take quadratic time.
   crowds: Crowds = Crowds.new(),
 
   // No stored star has a greater id. Ids usually ascend, and then a newcomer can't be a duplicate.
