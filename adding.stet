@@ -93,12 +93,8 @@ fn GridFile.split_page(edit self, id: PageId, residents: [Star], newcomer: Star,
       prove @home(star) == if moves { new_id } else { (old self).home(star) }
     }
 
-    count_on_side(residents, cut, given, star)
     count_on_side(residents, cut, given.opposite(), star)
-    prove (old self).is_counted(id, star) and (old self).is_counted(new_id, star)
-    prove (old self).is_counted(page, star)
     prove @holds(star) == ((old self).holds(star) or identical(star, newcomer))
-    cases page == id, page == new_id
   }
 
   // A head's overflow pages follow its stars, which are all on one side.
@@ -219,11 +215,8 @@ fn GridFile.overflow_page(edit self, id: PageId, newcomer: Star) {
     every star: Star { @is_counted(page, star) }
   } by {
     (old self).home_is_sound(star)
-    (old self).home_is_sound(newcomer)
-    prove (old self).is_counted(id, star) and (old self).is_counted(new_id, star)
     prove (old self).is_counted(page, star)
     prove @holds(star) == ((old self).holds(star) or identical(star, newcomer))
-    cases page == id, page == new_id
   }
 
   // Each chain is still linked from its head.
@@ -232,7 +225,6 @@ fn GridFile.overflow_page(edit self, id: PageId, newcomer: Star) {
   } by {
     before = (old self).chain(point)
     @directory.owners_serve()
-    prove if before.size > 0 { (old self).is_linked(point) }
     prove every page in before { page != id and page != new_id }
     if spot_of(point) == spot_of(newcomer.point()) {
       @directory.equal_points(newcomer.point(), point)

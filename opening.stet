@@ -46,6 +46,7 @@ fn GridFile.fill(edit self, stars: [Star]) {
   claim @size == old @size + stars.size
 
   for done, star in stars {
+    // The file has gained just the stars so far.
     invariant every other: Star {
       @holds(other) == ((old self).holds(other) or is_among(other, stars[..done]))
     }

@@ -7,7 +7,6 @@ inline fn GridFile.remove_from_head(edit self, head: PageId, slot: Int, star: Pr
   proved require not @crowds.lists(spot_of(star.point()))
   claim @has_lost(old self, star) and @size == old @size
 
-  proof @is_on_head(head, star)
   proof if @disk.page(head).overflow is not none { @chain_is_listed(head) }
   proof @is_at_home(head, slot)
   prove @disk.page(head).overflow is none

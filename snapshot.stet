@@ -133,6 +133,7 @@ fn has_no_repeat(stars: [Star]) -> Bool {
   var seen = Set<(Int, (u64, u64))>()
   seen.reserve(stars.size)
   for done, star in stars {
+    // Each star so far is in the set.
     invariant every earlier in stars[..done] { seen.has((earlier.id, bits_of(earlier.point()))) }
 
     prove every earlier in stars[..done] {

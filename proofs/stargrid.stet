@@ -167,7 +167,6 @@ proof fn GridFile.chain_is_listed(self, head: PageId) {
   @head_is_linked(head)
   newest = @chain(@on(head)[0].point())[0]
   @is_at_home(newest, 0)
-  @home_is_sound(@on(newest)[0])
 }
 
 proof fn GridFile.is_listed_once(self, head: PageId, page: PageId) {
