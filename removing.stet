@@ -5,7 +5,8 @@ part of stargrid
 inline fn GridFile.remove_from_head(edit self, head: PageId, slot: Int, star: ProofOnly<Star>) {
   proved require @directory.serves(head) and 0 <= slot < @on(head).size and @on(head)[slot] == star
   proved require not @crowds.lists(spot_of(star.point()))
-  claim @has_lost(old self, star) and @size == old @size
+  claim @has_lost(old self, star) and @size == old @size and identical(@directory, old @directory)
+  claim @disk.page(head).overflow == (old @disk).page(head).overflow
 
   proof if @disk.page(head).overflow is not none { @chain_is_listed(head) }
   proof @is_at_home(head, slot)
