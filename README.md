@@ -115,7 +115,7 @@ bench/nights.stet runs 200 nights at an observatory, with colors and brightnesse
 
 Such a file saves in 0.1 s, as 30 MB or 8.3 bytes a star, and opens in 0.4 s (test/saves.stet). While it's being opened, each star takes another 24 bytes.
 
-Shifting all its stars takes 1 s, and about 60 bytes a star while it runs. A box of 70 stars takes 17 µs. On the skies and at the capacities that were tried, a shift took under three times as long as removing all its stars and then adding them (test/shifts.stet).
+Shifting all its stars takes 1 s, and about 60 bytes a star while it runs. A box of 70 stars takes 17 µs. On the skies and at the capacities that were tried, a shift took under three times as long as removing all its stars and then adding them (test/reloading.stet).
 
 An update at a crowd takes about 0.1 µs, whatever the crowd's size and the capacity (test/crowds.stet). With thousands of crowds it takes a few times that, in waiting for memory.
 
