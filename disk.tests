@@ -1,17 +1,20 @@
-fn star(id: Int) -> Star { Star { id, color: 0.5, brightness: F64(id) } }
+import ./tests/helpers { star }
+
+// These stars lie in a column, in order of id.
+fn nth(id: Int) -> Star { star(id, 0.5, F64(id)) }
 
 test "each page keeps its own stars, and each read is counted" {
   var disk = Disk.new(2), reads: Size = 0
   first = disk.allocate()
   second = disk.allocate()
-  disk.append(first, star(1))
-  disk.write(second, [star(3), star(4)], first)
-  disk.append(first, star(2))
+  disk.append(first, nth(1))
+  disk.write(second, [nth(3), nth(4)], first)
+  disk.append(first, nth(2))
 
   one = disk.read(first, edit reads)
   two = disk.read(second, edit reads)
-  expect one == [star(1), star(2)] and disk.overflow(first) is none
-  expect two == [star(3), star(4)] and disk.overflow(second) == first
+  expect one == [nth(1), nth(2)] and disk.overflow(first) is none
+  expect two == [nth(3), nth(4)] and disk.overflow(second) == first
   expect reads == 2
 }
 
@@ -19,7 +22,7 @@ test "a freed page is used again, and comes back empty" {
   var disk = Disk.new(2), reads: Size = 0
   first = disk.allocate()
   second = disk.allocate()
-  disk.write(first, [star(1)], second)
+  disk.write(first, [nth(1)], second)
   disk.free(first)
   expect disk.pages_in_use() == 1
 
@@ -32,12 +35,12 @@ test "a freed page is used again, and comes back empty" {
 test "a page of decimals stays packed as it's added to, overwritten and divided" {
   var disk = Disk.new(8)
   (page, other) = (disk.allocate(), disk.allocate())
-  disk.append(page, star(1))
-  for id in 2..6 { expect disk.append_packed(page, star(id)) }
-  disk.overwrite(page, 0, star(6))
+  disk.append(page, nth(1))
+  for id in 2..6 { expect disk.append_packed(page, nth(id)) }
+  disk.overwrite(page, 0, nth(6))
   disk.divide(page, disk.stars(page), other, Cut { axis: :brightness, at: 4.0 }, :low)
 
-  expect disk.stars(other) == [star(2), star(3)] and disk.stars(page) == [star(6), star(4), star(5)]
+  expect disk.stars(other) == [nth(2), nth(3)] and disk.stars(page) == [nth(6), nth(4), nth(5)]
   for id in [page, other] {
     expect disk.headers[id] is :packed(_, _) and disk.bounds(id) == bounds_of(disk.stars(id))
   }
@@ -54,16 +57,16 @@ test "a star is found by its coordinates, and not by its key alone" {
   var disk = Disk.new(each(200, 600)), reads: Size = 0
   size = disk.capacity
   page = disk.allocate()
-  disk.write(page, List.filled_by(size, star), none)
+  disk.write(page, List.filled_by(size, nth), none)
   expect (disk.headers[page] is :packed(_, _)) == (size == 200)
   for slot in 0..size {
-    expect stars_at(disk, page, star(slot).point()) == [star(slot)]
-    expect disk.find(page, star(slot), edit reads) == slot
-    expect disk.find(page, Star { ..star(slot), id: -1 }, edit reads) is none
+    expect stars_at(disk, page, nth(slot).point()) == [nth(slot)]
+    expect disk.find(page, nth(slot), edit reads) == slot
+    expect disk.find(page, Star { ..nth(slot), id: -1 }, edit reads) is none
   }
 
   for id in size..3000 {
-    stranger = Star { ..star(id), id: id % 256 }
+    stranger = Star { ..nth(id), id: id % 256 }
     expect stars_at(disk, page, stranger.point()).is_empty()
     expect disk.find(page, stranger, edit reads) is none
   }

@@ -1,11 +1,10 @@
 import ./plane { bounds_of, is_inside, widened }
-
-fn star(color: F64, brightness: F64) -> Star { Star { id: 0, color, brightness } }
+import ./tests/helpers { decimal, star }
 
 fn frame_of(stars: [Star]) -> Frame? { Frame.around(stars, bounds_of(stars)) }
 
 test "decimals that lie close together are packed, with their own places on each axis" {
-  stars = [star(-0.1, 14.0), star(0.14, 11.6), star(0.001, 12.34)]
+  stars = [star(0, -0.1, 14.0), star(0, 0.14, 11.6), star(0, 0.001, 12.34)]
   frame = frame_of(stars) else panic("they fit")
   expect frame.bounds() == bounds_of(stars)
   expect frame.places == PerAxis { color: 3, brightness: 2 }
@@ -13,8 +12,8 @@ test "decimals that lie close together are packed, with their own places on each
 
 test "a frame refuses a value that it couldn't give back" {
   odd = each(-0.0, 0.1 + 0.2, 1e-10, 0.241, -0.24, 4_294_967.297, 1e300, F64.nan())
-  stars = [star(0.0, 0.0), star(0.001, 0.001)]
-  newcomer = each(star(odd, 0.0), star(0.0, odd))
+  stars = [star(0, 0.0, 0.0), star(0, 0.001, 0.001)]
+  newcomer = each(star(0, odd, 0.0), star(0, 0.0, odd))
   expect frame_of(stars + [newcomer]) is none
 
   var frame = frame_of(stars) else panic("they fit")
@@ -24,13 +23,9 @@ test "a frame refuses a value that it couldn't give back" {
 
 type Offset = Int where 0 <= it <= max_width
 
-fn decimal(ticks: Int, places: Places) -> F64 {
-  "{ticks}e-{places}".to_float() else panic("it's a number")
-}
-
 fn stars_from(low: i32, places: Places, offsets: [(Offset, Offset)]) -> List<Star> {
   start = min(Int(low), Int(i32.max_value()) - max_width)
-  offsets.map(((x, y)) => star(decimal(start + x, places), decimal(start + y, 9 - places)))
+  offsets.map(((x, y)) => star(0, decimal(start + x, places), decimal(start + y, 9 - places)))
 }
 
 test "each star comes back from its key, as frames take turns with one decoder" (

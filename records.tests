@@ -1,4 +1,4 @@
-fn star(id: Int, color: F64, brightness: F64) -> Star { Star { id, color, brightness } }
+import ./tests/helpers { bits, star }
 
 // Returns how many bytes the stars took.
 fn expect_round_trip(stars: [Star]) -> Int {
@@ -8,8 +8,6 @@ fn expect_round_trip(stars: [Star]) -> Int {
   expect read(edit input).map(bits) == stars.map(bits) and input.is_at_end()
   out.size
 }
-
-fn bits(one: Star) -> (Int, u64, u64) { (one.id, one.color.bits(), one.brightness.bits()) }
 
 test "decimals take 8 bytes each, to the limits of the form" {
   other = each(

@@ -1,8 +1,5 @@
 import random
-
-fn decimal(digits: Int, places: Int) -> F64 {
-  "{digits}e-{places}".to_float() else panic("it's a number")
-}
+import ./tests/helpers { decimal }
 
 expect rounded_sum(0.1, 0.2) == 0.3
 expect rounded_sum(1.2345678904, 0.2) == 1.43456789

@@ -1,15 +1,6 @@
 import random
+import ./tests/helpers { Unit, file_of, ids, range, reopened, star }
 import ./tests/skies { Order, Sky }
-
-fn star(id: Int, color: F64, brightness: F64) -> Star { Star { id, color, brightness } }
-
-fn file_of(capacity: Capacity, stars: [Star]) -> GridFile {
-  var file = GridFile.new(capacity)
-  for one in stars { expect file.insert(one) }
-  file
-}
-
-fn ids(found: Found) -> List<Int> { found.stars.map(one => one.id).sorted() }
 
 // Stars 0 to count - 1, all at (1, 5).
 fn pile(count: Size) -> List<Star> { List.filled_by(count, id => star(id, 1.0, 5.0)) }
@@ -78,8 +69,6 @@ test "every finite number is a coordinate, and minus zero is zero" {
 
   expect not file.insert(star(0, -0.0, -0.0))
 }
-
-fn range(low: F64, high: F64) -> Range { Range { low, high } }
 
 // Star 10 * x + y is at (x, y), for x and y from 0 to 4.
 fn lattice() -> List<Star> {
@@ -318,12 +307,12 @@ fn insert_checked(edit file: GridFile, newcomer: Star) {
   }
 }
 
-type SmallCapacity = Int where 1 <= it <= 8
+type CapacityTo8 = Int where 1 <= it <= 8
 
 test "pages stay rectangles and splits are even, as a file grows and empties" (
   seed: u32,
   sky: Sky,
-  capacity: SmallCapacity,
+  capacity: CapacityTo8,
 ) {
   var rng = random.new(seed), file = GridFile.new(capacity), stars = List<Star>()
   for id in 0..400 {
@@ -336,7 +325,7 @@ test "pages stay rectangles and splits are even, as a file grows and empties" (
     }
 
     if id % 20 == 0 { expect_sound(file) }
-    if id % 100 == 0 { expect_sound(GridFile.open(file.save())) }
+    if id % 100 == 0 { expect_sound(reopened(file)) }
   }
 
   for one in stars { expect file.remove(one) }
@@ -363,15 +352,13 @@ test "withdrawing one branch of stars doesn't hand the empty sky beside it from 
 
   // The corner's page is left empty. It still takes stars, and goes when the rest do.
   expect file.disk.size(file.directory.page_at(corner)) == 0
-  expect GridFile.open(file.save()).page_count() == file.page_count()
+  expect reopened(file).page_count() == file.page_count()
   visitor = star(-1, corner.color, corner.brightness)
   expect file.insert(visitor)
   expect file.lookup(corner.color, corner.brightness) == Found { stars: [visitor], pages_read: 1 }
   for one in [visitor] + withdrawn[500..] + kept { expect file.remove(one) }
   expect file.page_count() == 1
 }
-
-type Unit = Int where -1 <= it <= 1
 
 // A thin line of stars, in one of nine parts of the plane. A double one is two lines side by side.
 data Branch { place: (Unit, Unit), direction: (Unit, Unit), is_double: Bool }

@@ -4,6 +4,7 @@ import random
 import ./stargrid { Found, GridFile, Range, Star }
 import ./demo/sky
 import ./plain { PlainFile }
+import ./tests/helpers { between, sorted_bits }
 
 type Twins { file: GridFile, plain: PlainFile, stars: List<Star> = [] }
 
@@ -13,8 +14,7 @@ fn Twins.new(capacity: Int) -> Twins {
 
 // This compares bits, so a minus zero has to come back as it was stored.
 fn contents(found: Found) -> (List<(Int, u64, u64)>, Int) {
-  stars = found.stars.map(star => (star.id, star.color.bits(), star.brightness.bits()))
-  (stars.sorted(), found.pages_read)
+  (sorted_bits(found.stars), found.pages_read)
 }
 
 fn Twins.insert(edit self, star: Star) {
@@ -120,7 +120,7 @@ fn end_near(value: F64, edit rng: random.Rng) -> F64 {
 
 fn range_near(a: F64, b: F64, edit rng: random.Rng) -> Range {
   (one, other) = (end_near(a, edit rng), end_near(b, edit rng))
-  Range { low: min(one, other), high: max(one, other) }
+  between(one, other)
 }
 
 test "a file agrees with the plain one on any stars, as it grows and shrinks" (seed: u32) {

@@ -1,14 +1,11 @@
 // Adds stars at and beside a crowd, through the package's public calls alone.
 
-import stargrid { GridFile, Range, Star }
-
-fn star(id: Int, color: F64, brightness: F64) -> Star { Star { id, color, brightness } }
+import stargrid { GridFile, Range }
+import ./helpers { Unit, file_of, reopened, star }
 
 // Returns a file that has stars 0 to count - 1 at (-99, -99).
 fn crowd_of(count: Size, capacity: Int = stargrid.default_capacity) -> GridFile {
-  var file = GridFile.new(capacity)
-  for id in 0..count { expect file.insert(star(id, -99.0, -99.0)) }
-  file
+  file_of(capacity, List.filled_by(count, id => star(id, -99.0, -99.0)))
 }
 
 type Line = row | column
@@ -17,13 +14,13 @@ type Line = row | column
 fn expect_pages_shared(take file: GridFile, line: Line, reopens: Bool = false) {
   crowd = file.size
   for k in reverse 1..=100_000 {
-    if reopens and k % 10_000 == 0 { file = GridFile.open(file.save()) }
+    if reopens and k % 10_000 == 0 { file = reopened(file) }
     value = F64(k) / 100_000.0
     (color, brightness) = if line is :row { (value, -99.0) } else { (-99.0, value) }
     expect file.insert(star(1000 + k, color, brightness)) and file.page_count() <= 1300
   }
 
-  if reopens { file = GridFile.open(file.save()) }
+  if reopens { file = reopened(file) }
   expect file.size == crowd + 100_000 and file.page_count() <= 1300
 
   tenth = Range { low: 0.5, high: 0.6 }
@@ -77,15 +74,14 @@ test "a row shares pages of two beside a crowd of three" {
   expect file.size == 103 and file.page_count() <= 55
 }
 
-type SmallCapacity = Int where 2 <= it <= 9
-type Unit = Int where -1 <= it <= 1
+type Capacity2To9 = Int where 2 <= it <= 9
 type Side = (Unit, Unit) where it != (0, 0)
 type Sides = List<Side> where 1 <= it.size <= 3
 
 // Stars close in on a crowd from each of some sides in turn. Before that, the file may get many
 // cuts from stars that are far away, and the crowd may have been larger.
 data Approach {
-  capacity: SmallCapacity,
+  capacity: Capacity2To9,
   sides: Sides,
   has_cuts: Bool,
   departed: Unit,
@@ -108,7 +104,7 @@ fn Approach.pages_added(self, crowd: Size) -> Int {
 
   before = file.page_count()
   for id, (dx, dy) in @sides {
-    if @reopens { file = GridFile.open(file.save()) }
+    if @reopens { file = reopened(file) }
     for k in reverse 1..=steps {
       distance = F64(k) / 4.0
       expect file.insert(star(id, -99.0 + F64(dx) * distance, -99.0 + F64(dy) * distance))

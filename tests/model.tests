@@ -3,6 +3,7 @@
 import random
 import stargrid { GridFile, Range, Star }
 import ./foreign
+import ./helpers { between, reopened }
 import ./skies { Order, Sky }
 
 type Model { file: GridFile, capacity: Int, stars: List<Star> = [] }
@@ -35,9 +36,7 @@ fn Model.lookup(self, color: F64, brightness: F64) {
 
 // Returns the ranges of the box that has these stars at its corners.
 fn box_of(a: Star, b: Star) -> (Range, Range) {
-  color = Range { low: min(a.color, b.color), high: max(a.color, b.color) }
-  brightness = Range { low: min(a.brightness, b.brightness), high: max(a.brightness, b.brightness) }
-  (color, brightness)
+  (between(a.color, b.color), between(a.brightness, b.brightness))
 }
 
 fn is_in(star: Star, color: Range, brightness: Range) -> Bool {
@@ -81,7 +80,7 @@ fn Model.search_all(self) {
 
 // With so few values, stars often share a coordinate, a point or everything.
 type Level = Int where 0 <= it < 4
-type SmallCapacity = Int where 1 <= it <= 4
+type CapacityTo4 = Int where 1 <= it <= 4
 
 data Sample { id: Level, color: Level, brightness: Level }
 type Offset = Int where -2 <= it <= 2
@@ -98,7 +97,7 @@ fn Sample.star(self) -> Star {
   Star { id: @id, color: F64(@color), brightness: F64(@brightness) }
 }
 
-test "a file agrees with a plain list" (capacity: SmallCapacity, steps: List<Step>) {
+test "a file agrees with a plain list" (capacity: CapacityTo4, steps: List<Step>) {
   var model = Model.new(capacity)
   for step in steps {
     match step {
@@ -109,7 +108,7 @@ test "a file agrees with a plain list" (capacity: SmallCapacity, steps: List<Ste
       }
       :search(a, b) => model.search(a.star(), b.star())
       :shift(offset, a, b) => model.shift(F64(offset), a.star(), b.star())
-      :reopen => model.file = GridFile.open(model.file.save())
+      :reopen => model.file = reopened(model.file)
     }
 
     model.search_all()
@@ -122,7 +121,7 @@ test "a file agrees with a plain list over a long run" (
   seed: u32,
   sky: Sky,
   large_pages: Bool,
-  capacity: SmallCapacity,
+  capacity: CapacityTo4,
 ) {
   var rng = random.new(seed), model = Model.new(if large_pages { capacity + 4 } else { capacity })
   for id in 0..600 {
@@ -205,7 +204,7 @@ fn Model.open(bytes: [u8]) -> Model? {
 test "whatever opens after tampering agrees with a plain list, until it's emptied" (
   seed: u32,
   sky: Sky,
-  capacity: SmallCapacity,
+  capacity: CapacityTo4,
 ) {
   var rng = random.new(seed), original = GridFile.new(capacity)
   for id in 0..12 { _ = original.insert(sky.star(id - 3, edit rng)) }
@@ -219,7 +218,7 @@ test "whatever opens after tampering agrees with a plain list, until it's emptie
 
     var model = Model.open(foreign.mended(bytes)) else continue
     for id in 0..6 { model.insert(sky.star(id, edit rng)) }
-    expect GridFile.open(model.file.save()).save() == model.file.save()
+    expect reopened(model.file).save() == model.file.save()
     for star in rng.sample(model.stars, model.stars.size) {
       model.lookup(star.color, star.brightness)
       model.remove(star)

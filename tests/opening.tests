@@ -1,14 +1,8 @@
 // Opens saves from another program, whose checksums are right.
 
-import stargrid { BadSave, GridFile, Star }
+import stargrid { GridFile }
 import ./foreign { Entry, Save, mended }
-
-fn star(id: Int, color: F64, brightness: F64) -> Star { Star { id, color, brightness } }
-
-fn refusal(bytes: [u8]) -> BadSave? {
-  _ = GridFile.open(bytes) catch reason { return reason }
-  none
-}
+import ./helpers { open_refusal, reopened, star }
 
 // Three regions: below color 0, and above that on each side of brightness 5.
 fn sample() -> Save {
@@ -103,12 +97,12 @@ fn unsound_saves() -> List<Save> {
 }
 
 test "a save that describes no sound file is damaged" {
-  for save in unsound_saves() { expect refusal(save.bytes()) == :damaged }
+  for save in unsound_saves() { expect open_refusal(save.bytes()) == :damaged }
 }
 
 test "a save that ends early is damaged, even with its length and checksum mended" {
   bytes = sample().bytes()
-  for size in 24..bytes.size { expect refusal(mended(bytes[..size])) == :damaged }
+  for size in 24..bytes.size { expect open_refusal(mended(bytes[..size])) == :damaged }
 }
 
 test "a save that's too large for memory has a summary, and is refused if it's unsound" {
@@ -117,7 +111,7 @@ test "a save that's too large for memory has a summary, and is refused if it's u
 
   var spoiled = huge
   spoiled.outline[4] = :region([star(3, 0.0, 5.0), star(4, 0.0, 5.0), star(4, 0.0, 5.0)])
-  expect refusal(spoiled.bytes()) == :damaged
+  expect open_refusal(spoiled.bytes()) == :damaged
 }
 
 // The one star's page has too many heirs to be merged, and no removal ever visits them.
@@ -143,10 +137,10 @@ test "a count of update reads stops at its limit, and the file can still be save
   expect file.insert(star(6, 2.0, 1.0)) and file.update_reads == 1 << 56
   expect file.insert(star(7, 3.0, 1.0)) and not file.insert(star(7, 3.0, 1.0))
   for one in file.search().stars { expect file.remove(one) }
-  expect GridFile.open(file.save()).update_reads == 1 << 56
+  expect reopened(file).update_reads == 1 << 56
 }
 
 test "a shift's reads stop at that limit too" {
   var file = GridFile.open(Save { ..sample(), update_reads: (1 << 56) - each(0, 1, 7) }.bytes())
-  expect file.shift(0.5) == file.size and GridFile.open(file.save()).update_reads == 1 << 56
+  expect file.shift(0.5) == file.size and reopened(file).update_reads == 1 << 56
 }

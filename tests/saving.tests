@@ -4,27 +4,12 @@ import codec
 import random
 import stargrid { BadSave, Found, GridFile, Range, Star, Summary }
 import ./foreign { Save, mended, whole }
+import ./helpers { between, file_of, ids, open_refusal, reopened, sorted_bits, star }
 import ./skies { Sky }
-
-fn star(id: Int, color: F64, brightness: F64) -> Star { Star { id, color, brightness } }
-
-fn file_of(capacity: Int, stars: [Star]) -> GridFile {
-  var file = GridFile.new(capacity)
-  for one in stars { expect file.insert(one) }
-  file
-}
 
 fn nth(n: Int) -> Star { star(n, F64(n), F64(n)) }
 
 fn four_stars() -> GridFile { file_of(2, [1, 2, 3, 4].map(nth)) }
-
-fn reopened(file: GridFile) -> GridFile { GridFile.open(file.save()) }
-
-fn ids(found: Found) -> List<Int> { found.stars.map(one => one.id).sorted() }
-
-fn bits(stars: [Star]) -> List<(Int, u64, u64)> {
-  stars.map(one => (one.id, one.color.bits(), one.brightness.bits())).sorted()
-}
 
 test "a new file's save is small, and opens as a new file" {
   bytes = GridFile.new().save()
@@ -80,7 +65,7 @@ const odd_stars: List<Star> = [
 
 test "stars come back bit for bit" {
   file = reopened(file_of(each(1, 2, 163), odd_stars))
-  expect bits(file.search().stars) == bits(odd_stars)
+  expect sorted_bits(file.search().stars) == sorted_bits(odd_stars)
 }
 
 fn expect_alike(original: GridFile, file: GridFile) {
@@ -92,10 +77,9 @@ fn expect_alike(original: GridFile, file: GridFile) {
 }
 
 fn expect_no_worse(original: Found, found: Found) {
-  expect bits(found.stars) == bits(original.stars) and found.pages_read <= original.pages_read
+  expect sorted_bits(found.stars) == sorted_bits(original.stars)
+    and found.pages_read <= original.pages_read
 }
-
-fn between(a: F64, b: F64) -> Range { Range { low: min(a, b), high: max(a, b) } }
 
 // Whole numbers are packed, in memory and in a save, and thirds aren't. Zeros get either sign.
 fn scaled(value: F64, divisor: F64, edit rng: random.Rng) -> F64 {
@@ -132,7 +116,7 @@ test "a file that's reopened now and then keeps step with one that never is" (se
       expect bytes == original.save()
         and bytes.size <= 24 * file.size + 128 * file.page_count() + 128
       file = GridFile.open(bytes)
-      expect file.save() == bytes and bits(file.search().stars) == bits(stars)
+      expect file.save() == bytes and sorted_bits(file.search().stars) == sorted_bits(stars)
     }
 
     expect_alike(original, file)
@@ -209,14 +193,9 @@ test "FORMAT.md's example, of version 1, is written and opened" {
 
   bytes = codec.from_hex(example.join("").replace(" ", "")) else panic("it's hex")
   stars = [star(-1, 0.5, 2.0), star(2, 0.75, 4.83), star(3, 1.0, -1.46)]
-  expect bits(GridFile.open(bytes).search().stars) == bits(stars)
+  expect sorted_bits(GridFile.open(bytes).search().stars) == sorted_bits(stars)
   expect_alike(file_of(2, stars), GridFile.open(bytes))
   expect file_of(2, stars).save() == bytes
-}
-
-fn refusal(bytes: [u8]) -> BadSave? {
-  _ = GridFile.open(bytes) catch reason { return reason }
-  none
 }
 
 fn summary_refusal(bytes: [u8]) -> BadSave? {
@@ -260,5 +239,5 @@ test "a save that's been tampered with is damaged, though its checksum is right"
     else => bytes.store_le64(28, each(u64.max_value(), u64(1 << 56)))
   }
 
-  expect refusal(mended(bytes)) == :damaged
+  expect open_refusal(mended(bytes)) == :damaged
 }

@@ -1,27 +1,14 @@
 // Shifts the stars in a box, through the package's public calls alone.
 
 import stargrid { BadRange, BadShift, GridFile, Range, Star }
-
-fn star(id: Int, color: F64, brightness: F64) -> Star { Star { id, color, brightness } }
-
-fn range(low: F64, high: F64) -> Range { Range { low, high } }
-
-fn file_of(capacity: Int, stars: [Star]) -> GridFile {
-  var file = GridFile.new(capacity)
-  for one in stars { expect file.insert(one) }
-  file
-}
-
-fn bits(stars: [Star]) -> List<(Int, u64, u64)> {
-  stars.map(one => (one.id, one.color.bits(), one.brightness.bits())).sorted()
-}
+import ./helpers { file_of, range, reopened, sorted_bits, star }
 
 fn expect_stars(file: GridFile, stars: [Star]) {
-  expect bits(file.search().stars) == bits(stars) and file.size == stars.size
+  expect sorted_bits(file.search().stars) == sorted_bits(stars) and file.size == stars.size
 }
 
 // Returns why a shift is refused, and checks that it changes nothing.
-fn refusal(
+fn shift_refusal(
   edit file: GridFile,
   offset: F64,
   color: Range = Range {},
@@ -66,7 +53,7 @@ test "a star that lands in the box isn't shifted again" {
 test "an overflowed point is shifted onto another star's" {
   var file = file_of(2, List.filled_by(5, i => star(i + 1, 0.5, 9.0)) + [star(6, 0.5, 8.5)])
   expect file.shift(-0.5, brightness: Range { low: 9.0 }) == 5
-  for one in [GridFile.open(file.save()), file] {
+  for one in [reopened(file), file] {
     expect one.lookup(0.5, 8.5).stars.size == 6 and one.lookup(0.5, 8.5).pages_read == 3
     expect one.lookup(0.5, 9.0).stars.is_empty() and one.lookup(0.5, 9.0).pages_read == 1
   }
@@ -96,15 +83,16 @@ test "a shift reads overflow pages only if their stars are in its box" {
 test "a shift is refused for an offset that isn't finite" {
   var file = three_stars()
   offset = each(F64.nan(), F64.infinity(), -F64.infinity())
-  expect refusal(edit file, offset, each(Range {}, range(8.0, 9.0), range(2.0, 1.0)))
+  expect shift_refusal(edit file, offset, each(Range {}, range(8.0, 9.0), range(2.0, 1.0)))
     == :offset_not_finite
 }
 
 test "a shift is refused for a range that a search would refuse" {
   var file = three_stars()
   (offset, bad) = (each(0.02, 0.0), each(range(5.0, 4.0), range(F64.nan(), 4.0)))
-  expect refusal(edit file, offset, brightness: bad) == :bad_range(BadRange { axis: :brightness })
-  expect refusal(edit file, offset, color: bad) == :bad_range(BadRange { axis: :color })
+  expect shift_refusal(edit file, offset, brightness: bad)
+    == :bad_range(BadRange { axis: :brightness })
+  expect shift_refusal(edit file, offset, color: bad) == :bad_range(BadRange { axis: :color })
 }
 
 test "an offset of zero, or an empty box, shifts nothing" {
@@ -133,13 +121,14 @@ test "a shift is refused if a star would land on a measurement of it that stays"
   // With a small capacity, the one that stays is on an overflow page.
   staying = List.filled_by(5, id => star(id, each(0.0, -0.0), 0.3))
   var file = file_of(each(1, 2, 163), staying + [star(9, 0.0, 0.1), star(0, 0.0, 0.1)])
-  expect refusal(edit file, 0.2, brightness: Range { high: 0.2 }) == :collision(star(0, 0.0, 0.1))
+  expect shift_refusal(edit file, 0.2, brightness: Range { high: 0.2 })
+    == :collision(star(0, 0.0, 0.1))
 }
 
 test "a shift that was refused for a collision goes through once the other star is removed" {
   var file = file_of(163, [star(1, 0.5, 4.83), star(1, 0.5, 4.85), star(2, 0.6, 4.0)])
   bright = Range { high: 4.84 }
-  expect refusal(edit file, 0.02, brightness: bright) == :collision(star(1, 0.5, 4.83))
+  expect shift_refusal(edit file, 0.02, brightness: bright) == :collision(star(1, 0.5, 4.83))
 
   expect file.remove(star(1, 0.5, 4.85)) and file.shift(0.02, brightness: bright) == 2
   expect_stars(file, [star(1, 0.5, 4.85), star(2, 0.6, 4.02)])
@@ -148,14 +137,14 @@ test "a shift that was refused for a collision goes through once the other star 
 test "a shift is refused if two measurements of a star would round to one" {
   (offset, other) = each((0.02, 0.30000000000000004), (1e-12, 0.3000000001), (1e20, 5.0))
   var file = file_of(each(1, 163), [star(1, 0.5, 0.1), star(7, 0.0, 0.3), star(7, -0.0, other)])
-  expect refusal(edit file, offset) is some(:collision(one)) and one.id == 7
+  expect shift_refusal(edit file, offset) is some(:collision(one)) and one.id == 7
 }
 
 test "a shift is refused if a brightness would overflow, but not if it's only large" {
   sign = each(1.0, -1.0)
   extreme = star(2, 0.5, sign * F64.max_value())
   var file = file_of(each(1, 163), [star(1, 0.5, 0.0), extreme])
-  expect refusal(edit file, sign * 1e300) == :too_far(extreme)
+  expect shift_refusal(edit file, sign * 1e300) == :too_far(extreme)
 
   expect file.shift(sign * 0.02) == 2
   expect_stars(file, [star(1, 0.5, sign * 0.02), extreme])
