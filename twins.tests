@@ -53,8 +53,7 @@ test "a file agrees with the plain one over some nights at an observatory" {
   var rng = random.new(1), twins = Twins.new(stargrid.default_capacity)
   for night in 0..4 {
     for i in 0..2000 {
-      Star { id, color, brightness } = sky.observe(night * 2000 + i, edit rng)
-      twins.insert(Star { id, color: color.round_to(3), brightness: brightness.round_to(3) })
+      twins.insert(sky.observe_in_thousandths(night * 2000 + i, edit rng))
     }
 
     for _ in 0..200 { twins.remove(twins.stars[rng.below(twins.stars.size)]) }

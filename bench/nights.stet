@@ -45,13 +45,6 @@ fn Tally.print(self, name: Str) {
   )
 }
 
-fn observe(id: Int, edit rng: random.Rng) -> Star {
-  star = sky.observe(id, edit rng)
-  Star { id, color: to_thousandths(star.color), brightness: to_thousandths(star.brightness) }
-}
-
-fn to_thousandths(value: F64) -> F64 { (value * 1000.0).round() / 1000.0 }
-
 fn draw(count: Size, catalog: [Star], edit rng: random.Rng) -> List<Star> {
   List.filled_by(count, _ => catalog[rng.below(catalog.size)])
 }
@@ -65,7 +58,8 @@ fn observe_nights(nights: Int) {
   var inserts = Tally {}, removals = Tally {}, lookups = Tally {}
   var searches = Shape.all.map(_ => Tally {})
   for night in 0..nights {
-    added = List.filled_by(added_per_night, i => observe(night * added_per_night + i, edit rng))
+    first_id = night * added_per_night
+    added = List.filled_by(added_per_night, i => sky.observe_in_thousandths(first_id + i, edit rng))
     catalog.extend(added)
     inserts.run(added, (star, edit tally) => { tally.stars += Int(file.insert(star)) })
 

@@ -15,3 +15,9 @@ pub fn observe(id: Int, edit rng: random.Rng) -> Star {
     else => Star { id, color: -0.4 + 2.6 * rng.float(), brightness: -5.0 + 21.0 * rng.float() }
   }
 }
+
+// The same, measured to three decimal places as a real catalog might be.
+pub fn observe_in_thousandths(id: Int, edit rng: random.Rng) -> Star {
+  Star { color, brightness, .. } = observe(id, edit rng)
+  Star { id, color: color.round_to(3), brightness: brightness.round_to(3) }
+}

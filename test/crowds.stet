@@ -2,31 +2,13 @@
 
 import random
 import stargrid { GridFile, Star }
-import ./saves { check }
+import ./helpers { add_new, best_time, check, load, remove_stored }
 
 fn star_at(id: Int, value: F64) -> Star { Star { id, color: value, brightness: value } }
 
 // Returns a file that has stars 0 to size - 1 at (value, value).
 fn crowd_of(size: Int, capacity: Int, value: F64) -> GridFile {
-  var file = GridFile.new(capacity)
-  for id in 0..size {
-    check(file.insert(star_at(id, value)), "a new star is added")
-  }
-
-  file
-}
-
-// Times some work on a copy of a file. It's the best of three tries, since the machine may be busy.
-pub fn best_time<E>(file: GridFile, work: fn(edit GridFile) fails E) -> Duration fails E {
-  var best = 24h
-  for _ in 0..3 {
-    var fresh = copy file
-    start = Clock.monotonic()
-    work(edit fresh)
-    best = min(best, Clock.monotonic() - start)
-  }
-
-  best
+  load(List.filled_by(size, id => star_at(id, value)), capacity)
 }
 
 // The 20 ms allow for a busy machine.
@@ -38,8 +20,8 @@ fn check_alike(name: Str, times: [Duration]) {
 fn time_replacing(size: Int) -> Duration {
   best_time(crowd_of(size, 4000, 99.99), (edit file) => {
     for k in 0..100_000 {
-      check(file.remove(star_at(k, 99.99)), "a stored star is removed")
-      check(file.insert(star_at(size + k, 99.99)), "a new star is added")
+      remove_stored(edit file, star_at(k, 99.99))
+      add_new(edit file, star_at(size + k, 99.99))
     }
 
     found = file.lookup(99.99, 99.99)
@@ -69,7 +51,7 @@ fn time_turns(file: GridFile, turn: Turn) -> Duration {
     for step in 0..40_000 {
       if (step / turn.count % 2 == 0) == turn.adds_first {
         id = spare.pop_front() else next_id
-        check(fresh.insert(star_at(id, 99.99)), "a new star is added")
+        add_new(edit fresh, star_at(id, 99.99))
         stored.push_back(id)
         next_id += 1
       } else {
@@ -82,7 +64,7 @@ fn time_turns(file: GridFile, turn: Turn) -> Duration {
 
         leaving = if turn.pick is :oldest { stored.pop_front() } else { stored.pop_back() }
         id = leaving else panic("a crowd outlasts a turn")
-        check(fresh.remove(star_at(id, 99.99)), "a stored star is removed")
+        remove_stored(edit fresh, star_at(id, 99.99))
         if turn.reuses_ids { spare.push_back(id) }
       }
     }

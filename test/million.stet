@@ -3,12 +3,7 @@
 import random
 import stargrid { GridFile, Range, Star }
 import ../demo/sky
-
-data Wrong { what: Text }
-
-fn check(is_right: Bool, what: Str) {
-  if not is_right { fail Wrong { what } }
-}
+import ./helpers { check, load, remove_stored }
 
 // The stars are in order of id.
 fn check_searches(file: GridFile, stars: [Star], edit rng: random.Rng) {
@@ -29,9 +24,9 @@ fn check_searches(file: GridFile, stars: [Star], edit rng: random.Rng) {
 }
 
 fn check_realistic_sky() {
-  var rng = random.new(7), file = GridFile.new()
+  var rng = random.new(7)
   stars = List.filled_by(1_000_000, id => sky.observe(id, edit rng))
-  for star in stars { check(file.insert(star), "a new star is added") }
+  var file = load(stars)
   check(file.update_reads == stars.size, "an insertion reads one page")
   check(file.page_count() * stargrid.default_capacity * 65 <= file.size * 100, "pages are 65% full")
   check(file.cuts(:color).size * file.cuts(:brightness).size < 200_000, "the directory is small")
@@ -43,26 +38,22 @@ fn check_realistic_sky() {
   check_searches(file, stars, edit rng)
 
   kept = stars[900_000..]
-  for star in stars[..900_000] { check(file.remove(star), "a stored star is removed") }
+  for star in stars[..900_000] { remove_stored(edit file, star) }
   check(
     file.page_count() * stargrid.default_capacity * 33 <= file.size * 100,
     "pages stay a third full",
   )
   check_searches(file, kept, edit rng)
 
-  for star in kept { check(file.remove(star), "a stored star is removed") }
+  for star in kept { remove_stored(edit file, star) }
   check(file.size == 0 and file.page_count() == 1, "an emptied file has one page")
 }
 
 // Most of these pages are packed. With a small capacity, there are more than 65,535 of them.
 fn check_thousandths(capacity: Int) {
-  var rng = random.new(8), file = GridFile.new(capacity)
-  stars = List.filled_by(1_000_000, id => {
-    Star { color, brightness, .. } = sky.observe(id, edit rng)
-    Star { id, color: color.round_to(3), brightness: brightness.round_to(3) }
-  })
-
-  for star in stars { check(file.insert(star), "a new star is added") }
+  var rng = random.new(8)
+  stars = List.filled_by(1_000_000, id => sky.observe_in_thousandths(id, edit rng))
+  var file = load(stars, capacity)
   check(file.search().stars.sorted_by(star => star.id) == stars, "a search finds them all")
   for star in stars {
     found = file.lookup(star.color, star.brightness)
@@ -79,14 +70,13 @@ fn check_thousandths(capacity: Int) {
 }
 
 fn check_one_point() {
-  var file = GridFile.new()
   stars = List.filled_by(1_000_000, id => Star { id, color: 99.99, brightness: 99.99 })
-  for star in stars { check(file.insert(star), "a new star is added") }
+  var file = load(stars)
   check(
     file.lookup(99.99, 99.99).stars.sorted_by(star => star.id) == stars,
     "a lookup finds them all",
   )
-  for star in stars { check(file.remove(star), "a stored star is removed") }
+  for star in stars { remove_stored(edit file, star) }
   check(file.update_reads <= 4 * stars.size, "an update reads few pages")
   check(file.size == 0 and file.page_count() == 1, "an emptied file has one page")
 }
@@ -94,7 +84,7 @@ fn check_one_point() {
 // One sparse page borders thousands of others, as when a few stars have a brightness and the rest
 // have a placeholder. Removals there and beside it should take about as long as the loading did.
 fn check_long_edge() {
-  var rng = random.new(9), file = GridFile.new()
+  var rng = random.new(9)
   start = Clock.monotonic()
   known = List.filled_by(100, id => Star { id, color: 0.0, brightness: 9.0 })
   unknown = List.filled_by(1_000_000, id => Star {
@@ -103,16 +93,16 @@ fn check_long_edge() {
     brightness: 99.99,
   })
 
-  for star in known + unknown { check(file.insert(star), "a new star is added") }
+  var file = load(known + unknown)
   loaded = Clock.monotonic()
 
-  for star in known[5..] { check(file.remove(star), "a stored star is removed") }
+  for star in known[5..] { remove_stored(edit file, star) }
   for _ in 0..100_000 {
     check(file.remove(known[0]) and file.insert(known[0]), "a star comes back")
   }
 
   for star in file.search().stars {
-    if star.id % 10 >= 3 { check(file.remove(star), "a stored star is removed") }
+    if star.id % 10 >= 3 { remove_stored(edit file, star) }
   }
 
   check(Clock.monotonic() - loaded < (loaded - start) * 30, "a long edge doesn't slow removals")

@@ -2,9 +2,7 @@
 
 import random
 import stargrid { GridFile, Range, Star }
-import ./crowds { best_time }
-import ./saves { check }
-import ./shifts { Shift }
+import ./helpers { Shift, add_new, best_time, check, load, remove_stored }
 
 // The 20 ms allow for a busy machine.
 fn check_as_quick_as_reloading(name: Str, file: GridFile, shift: Shift) {
@@ -14,22 +12,15 @@ fn check_as_quick_as_reloading(name: Str, file: GridFile, shift: Shift) {
   })
 
   reloading = best_time(file, (edit fresh) => {
-    for star in stars { check(fresh.remove(star), "a stored star is removed") }
-    for star in stars {
-      moved = Star { ..star, brightness: (star.brightness + shift.offset).round_to(9) }
-      check(fresh.insert(moved), "a moved star is added")
-    }
+    for star in stars { remove_stored(edit fresh, star) }
+    for star in stars { add_new(edit fresh, shift.moved(star)) }
   })
 
   check(time < reloading * 3 + 20ms, "{name} took {time}, and {reloading} to reload")
 }
 
 fn check_row_of_small_pages() {
-  var file = GridFile.new(1)
-  for id in 0..40_000 {
-    check(file.insert(Star { id, color: F64(id), brightness: 5.0 }), "a new star is added")
-  }
-
+  var file = load(List.filled_by(40_000, id => Star { id, color: F64(id), brightness: 5.0 }), 1)
   check_as_quick_as_reloading("a row", file, Shift { offset: 0.02 })
   check(file.shift(0.02) == 40_000, "all stars move")
   for id in 0..40_000 {
@@ -60,9 +51,7 @@ fn Lines.file(self, edit rng: random.Rng) -> GridFile {
   })
 
   if @is_shuffled { rng.shuffle(edit stars) }
-  var file = GridFile.new(@capacity)
-  for star in stars { check(file.insert(star), "a new star is added") }
-  file
+  load(stars, @capacity)
 }
 
 fn check_any_lines() {
@@ -80,7 +69,7 @@ fn check_shared_cuts() {
   var file = GridFile.new(3)
   for id in 0..12_000 {
     (slope, along) = (F64(id / 6000), F64(-(id % 6000)))
-    check(file.insert(Star { id, color: slope * along, brightness: along }), "a new star is added")
+    add_new(edit file, Star { id, color: slope * along, brightness: along })
   }
 
   check_as_quick_as_reloading("a column and a diagonal", file, Shift { offset: -6000.0 })

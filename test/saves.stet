@@ -2,13 +2,7 @@
 
 import random
 import stargrid { GridFile, Star, Summary }
-import ../demo/sky
-
-pub data Wrong { what: Text }
-
-pub fn check(is_right: Bool, what: Str) {
-  if not is_right { fail Wrong { what } }
-}
+import ./helpers { check, load, observe_night, remove_stored }
 
 fn summary_of(file: GridFile, capacity: Int) -> Summary {
   Summary {
@@ -40,21 +34,6 @@ fn reopen(name: Str, file: GridFile, capacity: Int = stargrid.default_capacity) 
   opened
 }
 
-// Adds and removes as many stars as a night of bench/nights.stet does.
-pub fn observe_night(night: Int, edit file: GridFile, edit catalog: List<Star>) {
-  var rng = random.new(night)
-  for id in night * 20_000..(night + 1) * 20_000 {
-    Star { color, brightness, .. } = sky.observe(id, edit rng)
-    star = Star { id, color: color.round_to(3), brightness: brightness.round_to(3) }
-    check(file.insert(star), "a new star is added")
-    catalog.push(star)
-  }
-
-  for _ in 0..2000 {
-    check(file.remove(catalog.swap_remove(rng.below(catalog.size))), "a stored star is removed")
-  }
-}
-
 fn check_nights() {
   var file = GridFile.new(), catalog = List<Star>()
   for night in 0..200 { observe_night(night, edit file, edit catalog) }
@@ -72,14 +51,13 @@ fn check_nights() {
 fn check_diagonal() {
   stars =
     List.filled_by(1_000_000, i => Star { id: i + 1, color: F64(i + 1), brightness: F64(i + 1) })
-  var file = GridFile.new()
-  for star in stars { check(file.insert(star), "a new star is added") }
+  var file = load(stars)
   check(file.save().size <= 25_561_088, "a save leaves out the directory's cells")
 
   file = reopen("a diagonal", file)
   check(file.page_count() == 12_195, "a diagonal keeps its pages")
   check(file.cuts(:color).size == 6097 and file.cuts(:brightness).size == 6097, "and its cuts")
-  for star in stars { check(file.remove(star), "a stored star is removed") }
+  for star in stars { remove_stored(edit file, star) }
   check(file.page_count() == 1 and file.save().size <= 256, "an emptied file's save is small")
 }
 
@@ -90,20 +68,16 @@ fn check_extremes() {
     ("one page", 1_000_000, 0.0),
     ("a row", 1, 1.0),
   ] {
-    var file = GridFile.new(capacity)
-    for id in 0..1_000_000 {
-      star = Star { id, color: F64(id) * spacing, brightness: 1.0 / 3.0 }
-      check(file.insert(star), "a new star is added")
-    }
-
-    _ = reopen(name, file, capacity)
+    stars =
+      List.filled_by(1_000_000, id => Star { id, color: F64(id) * spacing, brightness: 1.0 / 3.0 })
+    _ = reopen(name, load(stars, capacity), capacity)
   }
 }
 
 // Two thin branches side by side leave pages that are too large to merge, and a row of placeholders
 // leaves one with too many heirs. Each has to stay, and go, when it does in the original.
 fn check_thinning(capacity: Int) {
-  var rng = random.new(capacity), original = GridFile.new(capacity), stars = List<Star>()
+  var rng = random.new(capacity), stars = List<Star>()
   for i in 0..1500 {
     stars.push(Star { id: i, color: F64(3000 + i), brightness: F64(-1 - i) })
   }
@@ -116,9 +90,7 @@ fn check_thinning(capacity: Int) {
     stars.push(Star { id: i, color: rng.normal(), brightness: 9999.0 })
   }
 
-  for star in stars { check(original.insert(star), "a new star is added") }
-
-  var file = copy original
+  var original = load(stars, capacity), file = copy original
   for done, star in stars {
     if done % 50 == 0 { file = GridFile.open(file.save()) }
     check(original.remove(star) and file.remove(star), "a stored star is removed")

@@ -3,15 +3,12 @@
 import random
 import stargrid { GridFile, Range, Star }
 import ../demo/sky
-import ./saves { check, observe_night }
-
-pub data Shift { offset: F64, color: Range = Range {}, brightness: Range = Range {} }
+import ./helpers { Shift, check, load, observe_night }
 
 fn shift_by_hand(edit file: GridFile, shift: Shift) -> Size {
   stars = file.search(shift.color, shift.brightness).stars
   for star in stars {
-    moved = Star { ..star, brightness: (star.brightness + shift.offset).round_to(9) }
-    check(file.remove(star) and file.insert(moved), "a star is moved by hand")
+    check(file.remove(star) and file.insert(shift.moved(star)), "a star is moved by hand")
   }
 
   stars.size
@@ -75,23 +72,20 @@ fn check_extremes() {
     ("a row", 1.0, 0.0),
     ("a diagonal", 1.0, 1.0),
   ] {
-    var file = GridFile.new()
-    for id in 0..1_000_000 {
-      star = Star { id, color: F64(id) * color_step, brightness: F64(id) * brightness_step }
-      check(file.insert(star), "a new star is added")
-    }
+    stars = List.filled_by(1_000_000, id => Star {
+      id,
+      color: F64(id) * color_step,
+      brightness: F64(id) * brightness_step,
+    })
 
+    var file = load(stars)
     check(shift_all(name, edit file, [Shift { offset: 0.5 }]) == file.size, "all stars move")
   }
 }
 
 // Each measurement lands where the next one is, which doing it by hand would get wrong.
 fn check_one_star() {
-  var file = GridFile.new()
-  for i in 0..1_000_000 {
-    check(file.insert(Star { id: 7, color: 0.5, brightness: F64(i) }), "a new star is added")
-  }
-
+  var file = load(List.filled_by(1_000_000, i => Star { id: 7, color: 0.5, brightness: F64(i) }))
   check(file.shift(1.0) == 1_000_000, "all measurements move")
   levels = file.search().stars.map(star => star.brightness).sorted()
   check(levels == List.filled_by(1_000_000, i => F64(i + 1)), "each moves once")
@@ -99,13 +93,8 @@ fn check_one_star() {
 
 // These are the sizes that README.md gives, in tenths of a byte for each star.
 fn check_save_sizes() {
-  var rng = random.new(8), file = GridFile.new()
-  for id in 0..1_000_000 {
-    Star { color, brightness, .. } = sky.observe(id, edit rng)
-    star = Star { id, color: color.round_to(3), brightness: brightness.round_to(3) }
-    check(file.insert(star), "a new star is added")
-  }
-
+  var rng = random.new(8)
+  file = load(List.filled_by(1_000_000, id => sky.observe_in_thousandths(id, edit rng)))
   mean = 1.0 / 30.0
   for (offset, tenths) in [
     (mean.round_to(3), 84),
