@@ -170,23 +170,46 @@ fn edges(directory: Directory, pages: [PageId], axis: Axis) -> List<F64> {
   ends
 }
 
+const cut_values = [
+  -F64.max_value(),
+  -2.5,
+  -5e-324,
+  -0.0,
+  0.0,
+  5e-324,
+  1.0,
+  2.0,
+  3.0,
+  F64.max_value(),
+]
+
+// Draws one of a directory's pages and dissolves it, or more often draws a cut and splits it there.
+// Nothing changes if that cut misses the page.
+fn split_or_dissolve(
+  edit directory: Directory,
+  edit pages: List<PageId>,
+  new_page: PageId,
+  edit rng: random.Rng,
+) {
+  at = rng.below(pages.size)
+  if pages.size > 1 and rng.chance(0.2) {
+    gone = pages.swap_remove(at)
+    return directory.dissolve(gone, directory.heirs(gone))
+  }
+
+  cut = Cut { axis: Axis.all[rng.below(2)], at: cut_values[rng.below(cut_values.size)] }
+  span = directory.regions[pages[at]].on(cut.axis)
+  if span.low < cut.at < span.high {
+    _ = directory.split(pages[at], cut, new_page)
+    pages.push(new_page)
+  }
+}
+
 // No proof shows that a page always has heirs that line its edge, so this tries many layouts.
 test "any page can be dissolved between splits, and just the cuts in use are kept" (seed: u32) {
   var rng = random.new(seed), directory = Directory.new(0), pages: List<PageId> = [0]
-  values = [-F64.max_value(), -2.5, -5e-324, -0.0, 0.0, 5e-324, 1.0, 2.0, 3.0, F64.max_value()]
   for step in 1..=300 {
-    at = rng.below(pages.size)
-    if pages.size > 1 and rng.chance(0.2) {
-      gone = pages.swap_remove(at)
-      directory.dissolve(gone, directory.heirs(gone))
-    } else {
-      cut = Cut { axis: Axis.all[rng.below(2)], at: values[rng.below(values.size)] }
-      span = directory.regions[pages[at]].on(cut.axis)
-      if not span.low < cut.at < span.high { continue }
-      _ = directory.split(pages[at], cut, PageId(step))
-      pages.push(PageId(step))
-    }
-
+    split_or_dissolve(edit directory, edit pages, PageId(step), edit rng)
     for axis in Axis.all {
       expect directory.cuts().on(axis) == edges(directory, pages, axis)
     }
@@ -225,19 +248,8 @@ fn corner_of(directory: Directory, page: PageId) -> Point {
 
 test "a directory that's made from an outline has the same regions and heirs" (seed: u32) {
   var rng = random.new(seed), directory = Directory.new(0), pages: List<PageId> = [0]
-  values = [-F64.max_value(), -2.5, -5e-324, -0.0, 0.0, 5e-324, 1.0, 2.0, 3.0, F64.max_value()]
   for step in 1..=200 {
-    at = rng.below(pages.size)
-    cut = Cut { axis: Axis.all[rng.below(2)], at: values[rng.below(values.size)] }
-    span = directory.regions[pages[at]].on(cut.axis)
-    if pages.size > 1 and rng.chance(0.2) {
-      gone = pages.swap_remove(at)
-      directory.dissolve(gone, directory.heirs(gone))
-    } else if span.low < cut.at < span.high {
-      _ = directory.split(pages[at], cut, PageId(step))
-      pages.push(PageId(step))
-    }
-
+    split_or_dissolve(edit directory, edit pages, PageId(step), edit rng)
     if step % 10 != 0 { continue }
 
     twin = Directory.from_outline(directory.cuts(), splits_of(directory))
