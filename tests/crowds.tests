@@ -1,7 +1,63 @@
-// Adds stars at and beside a crowd, through the package's public calls alone.
+// Adds and removes stars at a crowd, and beside one.
 
-import stargrid { GridFile, Range }
-import ./helpers { Unit, file_of, reopened, star }
+import stargrid { Found, GridFile, Range }
+import ./helpers { Unit, crowd, file_of, ids, reopened, star }
+
+test "stars at one point overflow, and only a lookup of that point pays for it" {
+  var file = file_of(2, crowd(5))
+  expect file.page_count() == 3 and file.cuts(:color).is_empty()
+  expect ids(file.lookup(1.0, 5.0)) == [0, 1, 2, 3, 4] and file.lookup(1.0, 5.0).pages_read == 3
+  expect file.lookup(1.0, 6.0) == Found { stars: [], pages_read: 1 }
+
+  // The chain's newest page has room, but a star at another point gets a page of its own.
+  reads = file.update_reads
+  neighbor = star(9, 1.0, each(4.0, 6.0))
+  expect file.insert(neighbor) and file.update_reads == reads + 1
+  expect file.lookup(1.0, neighbor.brightness) == Found { stars: [neighbor], pages_read: 1 }
+  expect ids(file.lookup(1.0, 5.0)) == [0, 1, 2, 3, 4]
+}
+
+test "a chain of overflow pages shrinks, whichever of its stars is removed" {
+  var file = file_of(2, crowd(5))
+  gone = each(0..5)
+  expect file.remove(star(gone, 1.0, 5.0))
+  expect ids(file.lookup(1.0, 5.0)) == [0, 1, 2, 3, 4].filter(id => id != gone)
+  expect file.page_count() == 2
+}
+
+test "an overflowed page takes over an empty neighbor, but never its stars" {
+  outsiders = [star(-1, 2.0, 5.0), star(-2, 3.0, 5.0)]
+  var file = file_of(8, crowd(9) + outsiders)
+  expect file.remove(outsiders[0]) and file.page_count() == 3
+  expect file.lookup(3.0, 5.0) == Found { stars: [outsiders[1]], pages_read: 1 }
+  expect file.remove(outsiders[1]) and file.page_count() == 2
+}
+
+test "an update doesn't read along a chain of overflow pages" {
+  var file = file_of(3, crowd(300))
+  expect file.update_reads == 300
+  for i in 0..300 {
+    before = file.update_reads
+    expect file.remove(star(i * 7 % 300, 1.0, 5.0)) and file.update_reads <= before + 2
+  }
+}
+
+test "minus zero is zero on an overflow page too" {
+  var file = file_of(1, [star(1, 0.0, 0.0), star(2, 0.0, 0.0)])
+  expect not file.insert(star(1, -0.0, -0.0)) and file.remove(star(1, -0.0, 0.0))
+  expect ids(file.lookup(-0.0, -0.0)) == [2]
+}
+
+test "stars that close in on an overflowed point don't get a page each" {
+  var file = file_of(10, crowd(30))
+  (dx, dy) = (each(-1.0, 0.0, 1.0), each(-1.0, 1.0))
+  for step in reverse 1..=500 {
+    expect file.insert(star(step, 1.0 + dx * F64(step), 5.0 + dy * F64(step)))
+  }
+
+  // That's 3 pages for the crowd, and the rest half full.
+  expect file.page_count() <= 103
+}
 
 // Returns a file that has stars 0 to count - 1 at (-99, -99).
 fn crowd_of(count: Size, capacity: Int = stargrid.default_capacity) -> GridFile {
@@ -12,7 +68,7 @@ type Line = row | column
 
 // Adds 100,000 stars that close in on the crowd from above, and checks that they share pages.
 fn expect_pages_shared(take file: GridFile, line: Line, reopens: Bool = false) {
-  crowd = file.size
+  size = file.size
   for k in reverse 1..=100_000 {
     if reopens and k % 10_000 == 0 { file = reopened(file) }
     value = F64(k) / 100_000.0
@@ -21,14 +77,14 @@ fn expect_pages_shared(take file: GridFile, line: Line, reopens: Bool = false) {
   }
 
   if reopens { file = reopened(file) }
-  expect file.size == crowd + 100_000 and file.page_count() <= 1300
+  expect file.size == size + 100_000 and file.page_count() <= 1300
 
   tenth = Range { low: 0.5, high: 0.6 }
   found = if line is :row { file.search(color: tenth) } else { file.search(brightness: tenth) }
   expect found.stars.size == 10_001 and found.pages_read <= 130
 
   at_crowd = file.lookup(-99.0, -99.0)
-  expect at_crowd.stars.size == crowd and at_crowd.pages_read == if crowd == 327 { 3 } else { 2 }
+  expect at_crowd.stars.size == size and at_crowd.pages_read == if size == 327 { 3 } else { 2 }
 }
 
 test "a row or a column that closes in on a crowd shares pages" {
@@ -91,10 +147,10 @@ data Approach {
 const steps = 100
 
 // Returns how many pages the approaching stars add to a file whose crowd has this size.
-fn Approach.pages_added(self, crowd: Size) -> Int {
-  largest = crowd + (@departed + 1) * (@capacity - 1)
+fn Approach.pages_added(self, size: Size) -> Int {
+  largest = size + (@departed + 1) * (@capacity - 1)
   var file = crowd_of(largest, @capacity)
-  for id in crowd..largest { expect file.remove(star(id - crowd, -99.0, -99.0)) }
+  for id in size..largest { expect file.remove(star(id - size, -99.0, -99.0)) }
   if @has_cuts {
     for k in -steps..=steps {
       at = -99.0 + F64(k)

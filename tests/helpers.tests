@@ -17,6 +17,9 @@ pub fn decimal(digits: Int, places: Int) -> F64 {
   "{digits}e-{places}".to_float() else panic("it's a number")
 }
 
+// Stars 0 to count - 1, all at (1, 5).
+pub fn crowd(count: Size) -> List<Star> { List.filled_by(count, id => star(id, 1.0, 5.0)) }
+
 pub fn file_of(capacity: Capacity, stars: [Star]) -> GridFile {
   var file = GridFile.new(capacity)
   for one in stars { expect file.insert(one) }

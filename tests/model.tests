@@ -1,4 +1,4 @@
-// Runs a file beside a plain list of stars, through the package's public calls alone.
+// Runs a file beside a plain list of stars.
 
 import random
 import stargrid { GridFile, Range, Star }
@@ -80,7 +80,7 @@ fn Model.search_all(self) {
 
 // With so few values, stars often share a coordinate, a point or everything.
 type Level = Int where 0 <= it < 4
-type CapacityTo4 = Int where 1 <= it <= 4
+type Capacity1To4 = Int where 1 <= it <= 4
 
 data Sample { id: Level, color: Level, brightness: Level }
 type Offset = Int where -2 <= it <= 2
@@ -97,7 +97,7 @@ fn Sample.star(self) -> Star {
   Star { id: @id, color: F64(@color), brightness: F64(@brightness) }
 }
 
-test "a file agrees with a plain list" (capacity: CapacityTo4, steps: List<Step>) {
+test "a file agrees with a plain list" (capacity: Capacity1To4, steps: List<Step>) {
   var model = Model.new(capacity)
   for step in steps {
     match step {
@@ -121,7 +121,7 @@ test "a file agrees with a plain list over a long run" (
   seed: u32,
   sky: Sky,
   large_pages: Bool,
-  capacity: CapacityTo4,
+  capacity: Capacity1To4,
 ) {
   var rng = random.new(seed), model = Model.new(if large_pages { capacity + 4 } else { capacity })
   for id in 0..600 {
@@ -204,7 +204,7 @@ fn Model.open(bytes: [u8]) -> Model? {
 test "whatever opens after tampering agrees with a plain list, until it's emptied" (
   seed: u32,
   sky: Sky,
-  capacity: CapacityTo4,
+  capacity: Capacity1To4,
 ) {
   var rng = random.new(seed), original = GridFile.new(capacity)
   for id in 0..12 { _ = original.insert(sky.star(id - 3, edit rng)) }

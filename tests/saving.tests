@@ -1,4 +1,4 @@
-// Saves and opens files, through the package's public calls alone.
+// Saves and opens files.
 
 import codec
 import random
@@ -49,10 +49,10 @@ test "an opened file merges its pages as the original would" {
 }
 
 test "an overflowed point is opened with its chain" {
-  pile = [1, 2, 3, 4, 5].map(id => star(id, 0.5, 9.0))
-  var file = reopened(file_of(2, pile))
+  crowd = [1, 2, 3, 4, 5].map(id => star(id, 0.5, 9.0))
+  var file = reopened(file_of(2, crowd))
   expect file.lookup(0.5, 9.0).stars.size == 5 and file.lookup(0.5, 9.0).pages_read == 3
-  expect not file.insert(pile[0]) and file.remove(pile[0])
+  expect not file.insert(crowd[0]) and file.remove(crowd[0])
   expect ids(file.lookup(0.5, 9.0)) == [2, 3, 4, 5] and file.lookup(0.5, 9.0).pages_read == 2
 }
 
@@ -158,7 +158,7 @@ test "an opened file keeps step with the original through shifts" (seed: u32, sk
 test "a save is laid out as FORMAT.md says" {
   low = star(-1, 1.0, 1.0)
   middle = star(-2, 2.0, 2.0)
-  pile = [-3, -4, -5].map(id => star(id, 3.0, 3.0))
+  crowd = [-3, -4, -5].map(id => star(id, 3.0, 3.0))
   expected = Save {
     capacity: 2,
     stars: 5,
@@ -171,11 +171,11 @@ test "a save is laid out as FORMAT.md says" {
       :region([low]),
       :brightness_split(0),
       :region([middle]),
-      :region(pile),
+      :region(crowd),
     ],
   }
 
-  expect file_of(2, [low, middle].list() + pile).save() == expected.bytes()
+  expect file_of(2, [low, middle].list() + crowd).save() == expected.bytes()
 }
 
 // These bytes were worked out from FORMAT.md. Every later version has to open them.

@@ -1,4 +1,4 @@
-// Shifts the stars in a box, through the package's public calls alone.
+// Shifts the stars in a box.
 
 import stargrid { BadRange, BadShift, GridFile, Range, Star }
 import ./helpers { file_of, range, reopened, sorted_bits, star }

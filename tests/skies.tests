@@ -3,7 +3,7 @@
 import random
 import stargrid { Star }
 
-pub type Sky = scattered | band | piles | sweep | one_color
+pub type Sky = scattered | band | crowds | sweep | one_color
 
 pub fn Sky.star(self, id: Int, edit rng: random.Rng) -> Star {
   (color, brightness) = match self {
@@ -12,7 +12,7 @@ pub fn Sky.star(self, id: Int, edit rng: random.Rng) -> Star {
       along = rng.below(100)
       (along, along + rng.below(4))
     }
-    :piles => (rng.below(4), rng.below(3))
+    :crowds => (rng.below(4), rng.below(3))
     :sweep => (id, -id)
     :one_color => (0, rng.below(100))
   }
