@@ -1,7 +1,7 @@
 // Adds and removes stars at a crowd, and beside one.
 
 import stargrid { Found, GridFile, Range }
-import ./helpers { Unit, crowd, file_of, ids, reopened, star }
+import ./helpers { Unit, crowd, file_of, ids, range, reopened, star }
 
 test "stars at one point overflow, and only a lookup of that point pays for it" {
   var file = file_of(2, crowd(5))
@@ -57,6 +57,52 @@ test "stars that close in on an overflowed point don't get a page each" {
 
   // That's 3 pages for the crowd, and the rest half full.
   expect file.page_count() <= 103
+}
+
+test "updates at a crowd count their reads, and a save lists it from its oldest page" {
+  stars = List.filled_by(7, i => star(i + 1, 0.5, 9.0))
+  var file = file_of(2, stars)
+  expect file.page_count() == 4 and file.update_reads == 7
+  expect file.remove(stars[6]) and file.page_count() == 3 and file.update_reads == 8
+  expect file.remove(stars[0]) and file.update_reads == 10
+  expect not file.remove(star(99, 0.5, 9.0)) and file.update_reads == 11
+  expect not file.insert(stars[1]) and file.update_reads == 12
+
+  // The save ends with a record of 8 bytes for each star, and then its checksum.
+  bytes = file.save()
+  expect bytes.size == 132
+  expect List.filled_by(5, i => bytes.load_le32(88 + 8 * i)) == [6, 2, 3, 4, 5]
+}
+
+test "a crowd that has shrunk can share its page, and is split off when it grows again" {
+  stars = List.filled_by(11, i => star(i + 1, 1.0, 5.0))
+  neighbor = star(20, 2.0, 5.0)
+  var file = file_of(8, stars[..9])
+  expect file.remove(stars[0]) and file.remove(stars[1]) and file.insert(neighbor)
+  expect file.page_count() == 1
+    and file.cuts(:color).is_empty()
+    and file.cuts(:brightness).is_empty()
+
+  expect file.insert(stars[9]) and file.page_count() == 2
+  expect file.insert(stars[10]) and file.page_count() == 3
+  found = file.lookup(1.0, 5.0)
+  expect ids(found) == [3, 4, 5, 6, 7, 8, 9, 10, 11] and found.pages_read == 2
+  expect file.lookup(2.0, 5.0) == Found { stars: [neighbor], pages_read: 1 }
+}
+
+test "a page's bounds shrink to its point when it overflows" {
+  var file = file_of(2, [star(1, 0.0, 0.0), star(2, 9.0, 9.0)])
+  expect file.remove(star(2, 9.0, 9.0)) and file.insert(star(3, 0.0, 0.0))
+  expect file.search(range(8.0, 9.0)) == Found { stars: [], pages_read: 1 }
+  expect file.insert(star(4, 0.0, 0.0))
+  expect file.search(range(8.0, 9.0)) == Found { stars: [], pages_read: 0 }
+}
+
+test "the cut between a crowd and one star touches the crowd, unless the capacity is 1" {
+  (capacity, color, at) =
+    each((2, 5.0, F64(1).nextafter(2.0)), (1, 5.0, 5.0), (2, -5.0, 1.0), (1, -5.0, 1.0))
+  file = file_of(capacity, [1, 2, 3].map(id => star(id, 1.0, 0.0)) + [star(9, color, 0.0)])
+  expect file.cuts(:color) == [at] and file.cuts(:brightness).is_empty()
 }
 
 // Returns a file that has stars 0 to count - 1 at (-99, -99).

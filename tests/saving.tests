@@ -203,7 +203,9 @@ fn summary_refusal(bytes: [u8]) -> BadSave? {
   none
 }
 
-fn expect_refused(bytes: [u8], reason: BadSave) { expect summary_refusal(bytes) == reason }
+fn expect_refused(bytes: [u8], reason: BadSave) {
+  expect summary_refusal(bytes) == reason and open_refusal(bytes) == reason
+}
 
 test "a save that's cut short, added to or changed in one byte is refused" {
   bytes = four_stars().save()
@@ -221,12 +223,34 @@ test "a save that's cut short, added to or changed in one byte is refused" {
   }
 }
 
-test "other text isn't a star file, and a higher version is newer" {
+test "other text isn't a star file, a higher version is newer, and version 0 is damaged" {
   expect_refused("id,color,brightness", :not_a_star_file)
 
   var bytes = four_stars().save()
-  bytes[8] += 1
+  bytes[8] = 2
   expect_refused(mended(bytes), :newer_version)
+  bytes[8] = 0
+  expect_refused(mended(bytes), :damaged)
+}
+
+// Returns the save of four stars, with one number of its header changed and its checksum right.
+fn with_number(offset: Int, number: u64) -> List<u8> {
+  var bytes = four_stars().save()
+  bytes.store_le64(offset, number)
+  mended(bytes)
+}
+
+test "a summary judges only its own five numbers, and only by their ranges" {
+  (capacity_at, stars_at, pages_at, reads_at) = (20, 28, 36, 60)
+  too_many: u64 = (1 << 56) + 1
+  for (bytes, size) in [(with_number(stars_at, 5), 5), (with_number(reads_at, too_many), 4)] {
+    expect stargrid.summary(bytes)
+      == Summary { capacity: 2, size, page_count: 3, color_cuts: 1, brightness_cuts: 1 }
+    expect open_refusal(bytes) == :damaged
+  }
+
+  expect_refused(with_number(capacity_at, 0), :damaged)
+  expect_refused(with_number(pages_at, too_many), :damaged)
 }
 
 test "a save that's been tampered with is damaged, though its checksum is right" {

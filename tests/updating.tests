@@ -1,7 +1,7 @@
 // Adds and removes stars, and sees pages split and merge.
 
-import stargrid { Found, GridFile, NotFinite, Star }
-import ./helpers { crowd, file_of, ids, star }
+import stargrid { BadRange, Found, GridFile, NotFinite, Star }
+import ./helpers { crowd, file_of, ids, range, star }
 
 test "an empty file has one page and no cuts" {
   file = GridFile.new()
@@ -41,6 +41,15 @@ test "a star that isn't finite is refused" {
   expect file.insert(star(7, 1.0, bad)) fails NotFinite { id: 7, axis: :brightness }
   expect file.size == 3 and file.lookup(bad, bad).stars.is_empty()
   expect "{NotFinite { id: 7, axis: :color }}" == "the color of star 7 isn't a finite number"
+}
+
+test "a refusal names color if both axes are bad, and counts no read" {
+  var file = GridFile.new()
+  backward = range(2.0, 1.0)
+  expect file.insert(star(7, F64.nan(), F64.infinity())) fails NotFinite { id: 7, axis: :color }
+  expect file.search(backward, backward) fails BadRange { axis: :color }
+  expect file.shift(0.02, backward, backward) fails :bad_range(BadRange { axis: :color })
+  expect file.update_reads == 0
 }
 
 test "every finite number is a coordinate, and minus zero is zero" {
