@@ -139,11 +139,11 @@ fn GridFile.start_crowd(edit self, id: PageId, residents: [Star], point: ProofOn
   claim identical(@on(id), residents) and @crowds.lists(spot_of(point))
 
   for slot, star in residents {
-    invariant every key: StarKey {
-      if is_named(residents[..slot], key) {
-        @crowds.place(key) is some(place) and place.overflow_page is none
+    invariant every name: Identity {
+      if is_named(residents[..slot], name) {
+        @crowds.place(name) is some(place) and place.overflow_page is none
       } else {
-        @crowds.place(key) == (old @crowds).place(key)
+        @crowds.place(name) == (old @crowds).place(name)
       }
     }
 

@@ -5,15 +5,12 @@
 // page indexed each time.
 
 import ./disk { PageId }
+import ./identity { Identity, Spot, name_of, spot_of }
 import ./plane { Point, Star, bits_of }
 
 // A star is on an overflow page, or else on the page that serves its point. The slot is only where
 // to look first, since a split or a merge may have moved the star.
 pub data Place { overflow_page: PageId?, slot: Size }
-
-// A point, and a star's id with its point, as keys.
-pub type Spot = (u64, u64)
-pub type StarKey = (Int, Spot)
 
 // Each point's stars are listed by id.
 pub type Crowds { places: Map<Spot, Map<Int, Place>> }
@@ -38,8 +35,8 @@ pub fn Crowds.find(self, star: Star) -> Place? {
 
 // Notes where a star is, and lists its point if that's new.
 pub fn Crowds.put(edit self, star: Star, place: Place) {
-  claim every key: StarKey {
-    @place(key) == if key == name_of(star) { place } else { (old self).place(key) }
+  claim every name: Identity {
+    @place(name) == if name == name_of(star) { place } else { (old self).place(name) }
   }
 
   claim every spot: Spot {
@@ -52,9 +49,9 @@ pub fn Crowds.put(edit self, star: Star, place: Place) {
 
 // Notes where a star is, if its point is listed.
 pub inline fn Crowds.update(edit self, star: Star, place: Place) {
-  claim every key: StarKey {
-    is_noted = key == name_of(star) and (old self).lists(key.1)
-    @place(key) == if is_noted { place } else { (old self).place(key) }
+  claim every name: Identity {
+    is_noted = name == name_of(star) and (old self).lists(name.1)
+    @place(name) == if is_noted { place } else { (old self).place(name) }
   }
 
   claim every spot: Spot { @lists(spot) == (old self).lists(spot) }
@@ -64,8 +61,8 @@ pub inline fn Crowds.update(edit self, star: Star, place: Place) {
 
 // Forgets a star, and returns how many are left at its point.
 pub fn Crowds.remove(edit self, star: Star) -> Size {
-  claim every key: StarKey {
-    @place(key) == if key == name_of(star) { none } else { (old self).place(key) }
+  claim every name: Identity {
+    @place(name) == if name == name_of(star) { none } else { (old self).place(name) }
   }
 
   claim every spot: Spot { @lists(spot) == (old self).lists(spot) }
@@ -77,8 +74,8 @@ pub fn Crowds.remove(edit self, star: Star) -> Size {
 
 // Forgets a point, and all its stars.
 pub fn Crowds.drop(edit self, point: Point) {
-  claim every key: StarKey {
-    @place(key) == if key.1 == spot_of(point) { none } else { (old self).place(key) }
+  claim every name: Identity {
+    @place(name) == if name.1 == spot_of(point) { none } else { (old self).place(name) }
   }
 
   claim every spot: Spot {
@@ -96,26 +93,10 @@ pub spec fn Crowds.lists(self, spot: Spot) -> Bool {
   @places.has(spot)
 }
 
-pub spec fn Crowds.place(self, key: StarKey) -> Place? {
+pub spec fn Crowds.place(self, name: Identity) -> Place? {
   opaque
 
-  claim result is none or @lists(key.1)
+  claim result is none or @lists(name.1)
 
-  (try @places.get(key.1)).get(key.0)
-}
-
-pub spec fn spot_of(point: Point) -> Spot {
-  opaque
-
-  bits_of(point)
-}
-
-pub spec fn name_of(star: Star) -> StarKey { (star.id, spot_of(star.point())) }
-
-pub proof fn spots_stand_for_points(a: Point, b: Point) {
-  about spot_of(a), spot_of(b)
-  claim if a == b { spot_of(a) == spot_of(b) }
-  claim if spot_of(a) == spot_of(b) and not (a.color.is_nan() or a.brightness.is_nan()) { a == b }
-
-  plane.bits_stand_for_points(a, b)
+  (try @places.get(name.1)).get(name.0)
 }

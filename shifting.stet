@@ -37,17 +37,17 @@ fn GridFile.obstacle(edit self, stars: [Star], offset: F64, window: Window) -> B
   claim identical(self, GridFile { ..old self, update_reads: @update_reads })
   claim (result is none) == (old self).are_clear(stars, offset, window)
 
-  var targets = Set<StarKey>()
+  var targets = Set<Identity>()
   targets.reserve(stars.size)
   for done, star in stars {
     invariant (old self).are_clear(stars[..done], offset, window)
-    invariant every key: StarKey {
-      targets.has(key) == any i in 0..done { name_of(plus(stars[i], offset)) == key }
+    invariant every name: Identity {
+      targets.has(name) == any i in 0..done { name_of(plus(stars[i], offset)) == name }
     }
 
     target = shifted(star, offset)
     if not target.brightness.is_finite() { return :too_far(star) }
-    if not targets.add(key_of(target)) { return :collision(star) }
+    if not targets.add(identity_of(target)) { return :collision(star) }
 
     // A star that's in the window isn't in the way, since it moves too.
     if not plane.is_inside(target, window) and @has(@directory.page_at(target.point()), target) {

@@ -6,7 +6,8 @@
 
 import ./disk { Capacity }
 import ./grid { Region, Span }
-import ./plane { Cut, PerAxis, Star, bits_of, is_finite }
+import ./identity { Identity, identity_of, name_of }
+import ./plane { Cut, PerAxis, Star, is_finite }
 import ./ruler { are_cuts }
 
 // What a save says that it holds. `size` is the number of stars.
@@ -130,19 +131,13 @@ fn spans(span: Span, value: F64) -> Bool { value.is_finite() and span.low <= val
 fn has_no_repeat(stars: [Star]) -> Bool {
   claim if result { are_distinct(stars) }
 
-  var seen = Set<(Int, (u64, u64))>()
+  var seen = Set<Identity>()
   seen.reserve(stars.size)
   for done, star in stars {
     // Each star so far is in the set.
-    invariant every earlier in stars[..done] { seen.has((earlier.id, bits_of(earlier.point()))) }
+    invariant every earlier in stars[..done] { seen.has(name_of(earlier)) }
 
-    prove every earlier in stars[..done] {
-      if earlier == star { bits_of(earlier.point()) == bits_of(star.point()) }
-    } by {
-      plane.bits_stand_for_points(earlier.point(), star.point())
-    }
-
-    if not seen.add((star.id, bits_of(star.point()))) { return false }
+    if not seen.add(identity_of(star)) { return false }
   }
 
   true

@@ -9,10 +9,11 @@ pub module
 
 part adding, removing, shifting, saving, opening, proofs/stargrid, proofs/shifting
 
-import ./crowds { Crowds, Place, Spot, StarKey, name_of, spot_of }
+import ./crowds { Crowds, Place }
 import ./directory { Directory }
 import ./disk { Disk, PageId }
 import ./envelope
+import ./identity { Identity, Spot, identity_of, name_of, spot_of }
 import ./layout
 import ./plane { Cut, Point, Window, bits_of, is_finite, is_within, overlap, window_at }
 import ./rounding { rounded_sum }
@@ -85,7 +86,7 @@ pub type GridFile {
   pub readonly update_reads: Size = 0,
 
   // The stars that were added and haven't been removed.
-  catalog: ProofOnly<SpecMap<StarKey, Star>> = proof_only(SpecMap()),
+  catalog: ProofOnly<SpecMap<Identity, Star>> = proof_only(SpecMap()),
 
   // The overflow pages of each point that has any, in the order of their chain.
   chains: ProofOnly<SpecMap<Spot, List<PageId>>> = proof_only(SpecMap()),
@@ -94,7 +95,7 @@ pub type GridFile {
   claim every page: PageId {
     every star: Star { @is_counted(page, star) }
   }
-  // The catalog has each star under its own key, and none above the highest id.
+  // The catalog has each star under its own identity, and none above the highest id.
   claim every star: Star {
     if @stored(star) is some(kept) { kept == star and is_finite(kept) and kept.id <= @highest_id }
   }
@@ -107,12 +108,6 @@ pub type GridFile {
     if @chain(point).size > 0 { @is_linked(point) }
   }
   claim every method { @disk.capacity == old @disk.capacity }
-
-fn key_of(star: Star) -> StarKey {
-  claim result == name_of(star)
-
-  (star.id, bits_of(star.point()))
-}
 
 // Returns an empty file whose pages hold `capacity` stars each.
 pub fn GridFile.new(capacity: Capacity = default_capacity) -> GridFile {
@@ -551,8 +546,8 @@ spec fn GridFile.is_indexed(self, star: Star) -> Bool {
     and if @overflowed(name_of(star)) is some(page) { @chain(star.point()).has(page) }
 }
 
-spec fn GridFile.overflowed(self, key: StarKey) -> PageId? {
-  (try @crowds.place(key)).overflow_page
+spec fn GridFile.overflowed(self, name: Identity) -> PageId? {
+  (try @crowds.place(name)).overflow_page
 }
 
 // The page on which a star belongs.

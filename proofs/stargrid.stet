@@ -1,7 +1,7 @@
 part of stargrid
 
-spec fn is_named(stars: [Star], key: StarKey) -> Bool {
-  any star in stars { name_of(star) == key }
+spec fn is_named(stars: [Star], name: Identity) -> Bool {
+  any star in stars { name_of(star) == name }
 }
 
 spec fn GridFile.may_add(self, head: PageId, star: Star) -> Bool {
