@@ -8,40 +8,41 @@ fn GridFile.has(edit self, head: PageId, star: Star) -> Bool {
   claim result == (@stored(star) is not none)
 
   // As in `insert`, the page that would take the star counts as read even if it isn't searched.
-  if @crowds.has(star.point()) {
+  if @index.is_listed(star.point()) {
     @update_reads.increment_capped()
-    return @crowds.find(star) is not none
+    return @index.find(star) is not none
   }
 
   proof @is_on_head(head, star)
   @disk.find(head, star, edit @update_reads) is not none
 }
 
-inline fn GridFile.add_to_chain(edit self, head: PageId, star: Star) {
+// Stores a star that the file doesn't have. The caller counts it in `size`.
+inline fn GridFile.add_star(edit self, head: PageId, star: Star) {
   proved require @may_add(head, star)
   claim @has_gained(old self, star) and @size == old @size and @is_split_well(old self, star)
 
   if not @disk.append_packed(head, star) {
-    if @disk.size(head) == @disk.capacity { return @make_room(head, star) }
+    if @disk.size(head) == @disk.capacity { return @add_to_full_head(head, star) }
     @disk.append(head, star)
   }
 
-  if @crowds.has(star.point()) {
-    @crowds.put(star, Place { overflow_page: none, slot: @disk.size(head) - 1 })
+  if @index.is_listed(star.point()) {
+    @index.put(star, Place { overflow_page: none, slot: @disk.size(head) - 1 })
   }
 
   @catalog = proof_only(@catalog.with_entry(name_of(star), star))
 }
 
-// Stores a newcomer whose head is full.
-fn GridFile.make_room(edit self, id: PageId, newcomer: Star) {
+// Splits a full head, unless its stars are all at the newcomer's point, and then it overflows.
+fn GridFile.add_to_full_head(edit self, id: PageId, newcomer: Star) {
   proved require @may_add(id, newcomer) and @is_full(id)
   claim @has_gained(old self, newcomer)
     and @size == old @size
     and @is_split_well(old self, newcomer)
 
-  if @crowds.has(newcomer.point()) and @disk.is_confined_to(id, newcomer.point()) {
-    return @add_to_crowd(id, newcomer)
+  if @index.is_listed(newcomer.point()) and @disk.is_confined_to(id, newcomer.point()) {
+    return @extend_chain(id, newcomer)
   }
 
   var stars = @disk.stars(id)
@@ -55,16 +56,17 @@ fn GridFile.make_room(edit self, id: PageId, newcomer: Star) {
     some(cut) => {
       proof some_are_apart(stars, cut)
       proof if @disk.page(id).overflow is not none { @head_is_linked(id) }
-      @split_page(id, residents, newcomer, cut)
+      @split_and_add(id, residents, newcomer, cut)
     }
     none => {
-      @start_crowd(id, residents, proof_only(newcomer.point()))
-      @add_to_crowd(id, newcomer)
+      @prepare_to_overflow(id, residents, proof_only(newcomer.point()))
+      @extend_chain(id, newcomer)
     }
   }
 }
 
-fn GridFile.split_page(edit self, id: PageId, residents: [Star], newcomer: Star, cut: Cut) {
+// Splits a page at a cut, and adds the newcomer to its own side.
+fn GridFile.split_and_add(edit self, id: PageId, residents: [Star], newcomer: Star, cut: Cut) {
   proved require @may_add(id, newcomer) and identical(residents, @on(id)) and residents.size > 0
   proved require @disk.page(id).overflow is none
     or cut.side_of(newcomer) != cut.side_of(residents[0])
@@ -75,7 +77,7 @@ fn GridFile.split_page(edit self, id: PageId, residents: [Star], newcomer: Star,
   given = @directory.split(id, cut, new_id)
   @disk.divide(id, residents, new_id, cut, given)
   head = if cut.side_of(newcomer) == given { new_id } else { id }
-  @crowds.update(newcomer, Place { overflow_page: none, slot: @disk.size(head) })
+  @index.put_if_listed(newcomer, Place { overflow_page: none, slot: @disk.size(head) })
   @disk.append(head, newcomer)
   @catalog = proof_only(@catalog.with_entry(name_of(newcomer), newcomer))
 
@@ -131,27 +133,28 @@ fn GridFile.split_page(edit self, id: PageId, residents: [Star], newcomer: Star,
 }
 
 // Indexes a head's stars, which are all at one point, and shrinks its bounds to that point. A
-// search goes by those bounds for the whole chain.
-fn GridFile.start_crowd(edit self, id: PageId, residents: [Star], point: ProofOnly<Point>) {
+// search goes by those bounds for the whole chain. The point may be listed already, if it had a
+// crowd before and its page has been shared since.
+fn GridFile.prepare_to_overflow(edit self, id: PageId, residents: [Star], point: ProofOnly<Point>) {
   proved require id == @directory.owner(point) and identical(residents, @on(id))
   proved require residents.size > 0 and are_at(residents, point)
-  claim identical(self, GridFile { ..old self, disk: @disk, crowds: @crowds })
-  claim identical(@on(id), residents) and @crowds.lists(spot_of(point))
+  claim identical(self, GridFile { ..old self, disk: @disk, index: @index })
+  claim identical(@on(id), residents) and @index.lists(spot_of(point))
 
   for slot, star in residents {
     invariant every name: Identity {
       if is_named(residents[..slot], name) {
-        @crowds.place(name) is some(place) and place.overflow_page is none
+        @index.place(name) is some(place) and place.overflow_page is none
       } else {
-        @crowds.place(name) == (old @crowds).place(name)
+        @index.place(name) == (old @index).place(name)
       }
     }
 
     invariant every spot: Spot {
-      @crowds.lists(spot) == ((old @crowds).lists(spot) or (slot > 0 and spot == spot_of(point)))
+      @index.lists(spot) == ((old @index).lists(spot) or (slot > 0 and spot == spot_of(point)))
     }
 
-    @crowds.put(star, Place { overflow_page: none, slot })
+    @index.put(star, Place { overflow_page: none, slot })
   }
 
   @disk.write(id, residents, @disk.overflow(id))
@@ -167,19 +170,19 @@ fn GridFile.start_crowd(edit self, id: PageId, residents: [Star], point: ProofOn
 }
 
 // Adds a star to the newest overflow page of its point, or starts another if that's full.
-fn GridFile.add_to_crowd(edit self, id: PageId, newcomer: Star) {
+fn GridFile.extend_chain(edit self, id: PageId, newcomer: Star) {
   proved require @may_overflow(id, newcomer)
   claim @has_gained(old self, newcomer) and @size == old @size
   claim identical(@directory, old @directory)
 
   newest = @disk.overflow(id) else id
   slot = @disk.size(newest)
-  if slot == @disk.capacity { return @overflow_page(id, newcomer) }
+  if slot == @disk.capacity { return @add_on_new_page(id, newcomer) }
 
   proof @head_is_linked(id)
   prove @is_linked(newcomer.point()) and @chain(newcomer.point())[0] == newest
   @disk.append(newest, newcomer)
-  @crowds.put(newcomer, Place { overflow_page: newest, slot })
+  @index.put(newcomer, Place { overflow_page: newest, slot })
   @catalog = proof_only(@catalog.with_entry(name_of(newcomer), newcomer))
 
   // Each chain is still linked from its head.
@@ -195,7 +198,7 @@ fn GridFile.add_to_crowd(edit self, id: PageId, newcomer: Star) {
 }
 
 // Gives a newcomer a new overflow page, which comes right after the head.
-fn GridFile.overflow_page(edit self, id: PageId, newcomer: Star) {
+fn GridFile.add_on_new_page(edit self, id: PageId, newcomer: Star) {
   proved require @may_overflow(id, newcomer) and @is_full(@disk.page(id).overflow else id)
   claim @has_gained(old self, newcomer) and @size == old @size
   claim identical(@directory, old @directory)
@@ -204,7 +207,7 @@ fn GridFile.overflow_page(edit self, id: PageId, newcomer: Star) {
   new_id = @disk.allocate()
   @disk.write(new_id, [newcomer], @disk.overflow(id))
   @disk.link(id, new_id)
-  @crowds.put(newcomer, Place { overflow_page: new_id, slot: 0 })
+  @index.put(newcomer, Place { overflow_page: new_id, slot: 0 })
   @catalog = proof_only(@catalog.with_entry(name_of(newcomer), newcomer))
   @chains = proof_only(
     @chains.with_entry(spot_of(newcomer.point()), [new_id] + (old self).chain(newcomer.point()))

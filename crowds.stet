@@ -1,4 +1,5 @@
-// Says where each star of a crowd is, so that an update needn't search the crowd's pages.
+// Says where each star of a crowd is, so that an update needn't search the crowd's pages. A crowd
+// is more stars at one point than a page holds.
 //
 // A point is listed from when its stars first overflow a page until they'd leave a quarter of one
 // empty. If it were dropped as soon as they fit, one star that came and went would have that whole
@@ -13,28 +14,29 @@ import ./plane { Point, Star, bits_of }
 pub data Place { overflow_page: PageId?, slot: Size }
 
 // Each point's stars are listed by id.
-pub type Crowds { places: Map<Spot, Map<Int, Place>> }
+pub type CrowdIndex { places: Map<Spot, Map<Int, Place>> }
 
-pub fn Crowds.new() -> Crowds {
+pub fn CrowdIndex.new() -> CrowdIndex {
   claim every spot: Spot { not result.lists(spot) }
 
-  Crowds { places: Map() }
+  CrowdIndex { places: Map() }
 }
 
-pub inline fn Crowds.has(self, point: Point) -> Bool {
+// This is true of every crowd's point, and stays true for a while after the crowd has shrunk.
+pub inline fn CrowdIndex.is_listed(self, point: Point) -> Bool {
   claim result == @lists(spot_of(point))
 
   not @places.is_empty() and @places.has(bits_of(point))
 }
 
-pub fn Crowds.find(self, star: Star) -> Place? {
+pub fn CrowdIndex.find(self, star: Star) -> Place? {
   claim result == @place(name_of(star))
 
   (try @places.get(bits_of(star.point()))).get(star.id)
 }
 
 // Notes where a star is, and lists its point if that's new.
-pub fn Crowds.put(edit self, star: Star, place: Place) {
+pub fn CrowdIndex.put(edit self, star: Star, place: Place) {
   claim every name: Identity {
     @place(name) == if name == name_of(star) { place } else { (old self).place(name) }
   }
@@ -43,12 +45,12 @@ pub fn Crowds.put(edit self, star: Star, place: Place) {
     @lists(spot) == ((old self).lists(spot) or spot == spot_of(star.point()))
   }
 
-  edit crowd = @places.get_or_insert_by(bits_of(star.point()), () => Map())
-  crowd[star.id] = place
+  edit listed = @places.get_or_insert_by(bits_of(star.point()), () => Map())
+  listed[star.id] = place
 }
 
 // Notes where a star is, if its point is listed.
-pub inline fn Crowds.update(edit self, star: Star, place: Place) {
+pub inline fn CrowdIndex.put_if_listed(edit self, star: Star, place: Place) {
   claim every name: Identity {
     is_noted = name == name_of(star) and (old self).lists(name.1)
     @place(name) == if is_noted { place } else { (old self).place(name) }
@@ -56,24 +58,24 @@ pub inline fn Crowds.update(edit self, star: Star, place: Place) {
 
   claim every spot: Spot { @lists(spot) == (old self).lists(spot) }
 
-  if @has(star.point()) { @put(star, place) }
+  if @is_listed(star.point()) { @put(star, place) }
 }
 
 // Forgets a star, and returns how many are left at its point.
-pub fn Crowds.remove(edit self, star: Star) -> Size {
+pub fn CrowdIndex.remove(edit self, star: Star) -> Size {
   claim every name: Identity {
     @place(name) == if name == name_of(star) { none } else { (old self).place(name) }
   }
 
   claim every spot: Spot { @lists(spot) == (old self).lists(spot) }
 
-  edit crowd = @places.get(bits_of(star.point())) else return 0
-  _ = crowd.swap_remove(star.id)
-  crowd.size
+  edit listed = @places.get(bits_of(star.point())) else return 0
+  _ = listed.swap_remove(star.id)
+  listed.size
 }
 
 // Forgets a point, and all its stars.
-pub fn Crowds.drop(edit self, point: Point) {
+pub fn CrowdIndex.drop(edit self, point: Point) {
   claim every name: Identity {
     @place(name) == if name.1 == spot_of(point) { none } else { (old self).place(name) }
   }
@@ -87,13 +89,13 @@ pub fn Crowds.drop(edit self, point: Point) {
 
 // The claims above are written in terms of these definitions, which are never compiled.
 
-pub spec fn Crowds.lists(self, spot: Spot) -> Bool {
+pub spec fn CrowdIndex.lists(self, spot: Spot) -> Bool {
   opaque
 
   @places.has(spot)
 }
 
-pub spec fn Crowds.place(self, name: Identity) -> Place? {
+pub spec fn CrowdIndex.place(self, name: Identity) -> Place? {
   opaque
 
   claim result is none or @lists(name.1)

@@ -54,7 +54,7 @@ fn GridFile.fill(edit self, stars: [Star]) {
     invariant every i in done..stars.size { @stored(stars[i]) is none }
 
     @highest_id = max(@highest_id, star.id)
-    @add_to_chain(@directory.page_at(star.point()), star)
+    @add_star(@directory.page_at(star.point()), star)
     @size += 1
   }
 }

@@ -4,7 +4,7 @@ part of stargrid
 
 inline fn GridFile.remove_from_head(edit self, head: PageId, slot: Int, star: ProofOnly<Star>) {
   proved require @directory.serves(head) and 0 <= slot < @on(head).size and @on(head)[slot] == star
-  proved require not @crowds.lists(spot_of(star.point()))
+  proved require not @index.lists(spot_of(star.point()))
   claim @has_lost(old self, star) and @size == old @size and identical(@directory, old @directory)
   claim @disk.page(head).overflow == (old @disk).page(head).overflow
 
@@ -15,16 +15,16 @@ inline fn GridFile.remove_from_head(edit self, head: PageId, slot: Int, star: Pr
   @catalog = proof_only(@catalog.without(name_of(star)))
 }
 
-// Removes a star whose point is indexed, and returns whether there was one. It leaves from the end
-// of the newest page, so that the others stay full.
-fn GridFile.remove_from_crowd(edit self, head: PageId, star: Star) -> Bool {
-  proved require head == @directory.owner(star.point()) and @crowds.lists(spot_of(star.point()))
+// Removes a star whose point the index lists, and returns whether there was one. It leaves from the
+// end of the newest page, so that the others stay full.
+fn GridFile.remove_listed(edit self, head: PageId, star: Star) -> Bool {
+  proved require head == @directory.owner(star.point()) and @index.lists(spot_of(star.point()))
   claim result == ((old self).stored(star) is not none) and @size == old @size
   claim result or identical(self, GridFile { ..old self, update_reads: @update_reads })
   claim if result { @has_lost(old self, star) }
 
   // A reopened file may not have indexed this point, and would read its page to find out.
-  place = @crowds.find(star) else {
+  place = @index.find(star) else {
     @update_reads.increment_capped()
     return false
   }
@@ -32,7 +32,7 @@ fn GridFile.remove_from_crowd(edit self, head: PageId, star: Star) -> Bool {
   newest = @disk.overflow(head) else head
   @bring_to_end(head, newest, star, place)
   if newest != head and @disk.size(newest) == 1 {
-    @drop_page(head, newest, star)
+    @remove_with_page(head, newest, star)
   } else {
     @remove_last(head, newest, star)
   }
@@ -42,7 +42,7 @@ fn GridFile.remove_from_crowd(edit self, head: PageId, star: Star) -> Bool {
 
 // Exchanges a star with the last one on its chain's newest page.
 fn GridFile.bring_to_end(edit self, head: PageId, newest: PageId, star: Star, place: Place) {
-  proved require head == @directory.owner(star.point()) and @crowds.place(name_of(star)) == place
+  proved require head == @directory.owner(star.point()) and @index.place(name_of(star)) == place
   proved require newest == (@disk.page(head).overflow else head)
   claim identical(@catalog, old @catalog) and identical(@directory, old @directory)
   claim @size == old @size and @disk.page(head).overflow == (old @disk).page(head).overflow
@@ -58,8 +58,8 @@ fn GridFile.bring_to_end(edit self, head: PageId, newest: PageId, star: Star, pl
   (leaving, substitute) = (@disk.star(page, slot), @disk.star(newest, last))
   @disk.overwrite(page, slot, substitute)
   @disk.overwrite(newest, last, leaving)
-  @crowds.update(substitute, Place { ..place, slot })
-  @crowds.update(leaving, Place { overflow_page: @disk.overflow(head), slot: last })
+  @index.put_if_listed(substitute, Place { ..place, slot })
+  @index.put_if_listed(leaving, Place { overflow_page: @disk.overflow(head), slot: last })
   proof {
     (old self).is_at_home(page, slot)
     (old self).is_at_home(newest, last)
@@ -94,13 +94,13 @@ fn GridFile.remove_last(edit self, head: PageId, newest: PageId, star: Star) {
   claim @has_lost(old self, star) and @size == old @size
 
   @disk.swap_remove(newest, @disk.size(newest) - 1)
-  remaining = @crowds.remove(star)
-  if newest == head and remaining * 4 <= @disk.capacity * 3 { @crowds.drop(star.point()) }
+  remaining = @index.remove(star)
+  if newest == head and remaining * 4 <= @disk.capacity * 3 { @index.drop(star.point()) }
   @catalog = proof_only(@catalog.without(name_of(star)))
 }
 
 // Removes the only star of a chain's newest overflow page, and the page with it.
-fn GridFile.drop_page(edit self, head: PageId, newest: PageId, gone: Star) {
+fn GridFile.remove_with_page(edit self, head: PageId, newest: PageId, gone: Star) {
   proved require head == @directory.owner(gone.point()) and @disk.page(head).overflow == newest
   proved require @on(newest).size == 1 and @on(newest)[0] == gone
   claim @has_lost(old self, gone) and @size == old @size
@@ -110,7 +110,7 @@ fn GridFile.drop_page(edit self, head: PageId, newest: PageId, gone: Star) {
   prove @on(head)[0].point() == gone.point()
   @disk.link(head, @disk.overflow(newest))
   @disk.free(newest)
-  _ = @crowds.remove(gone)
+  _ = @index.remove(gone)
   @catalog = proof_only(@catalog.without(name_of(gone)))
   @chains =
     proof_only(@chains.with_entry(spot_of(gone.point()), (old self).chain(gone.point())[1..]))

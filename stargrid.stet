@@ -9,7 +9,7 @@ pub module
 
 part adding, removing, shifting, saving, opening, proofs/stargrid, proofs/shifting
 
-import ./crowds { Crowds, Place }
+import ./crowds { CrowdIndex, Place }
 import ./directory { Directory }
 import ./disk { Disk, PageId }
 import ./envelope
@@ -73,7 +73,7 @@ pub type GridFile {
 
   // Where each crowd's stars are. Without this, an update would read the whole chain, and loading a
   // catalog that puts all its unknowns at one point would take quadratic time.
-  crowds: Crowds = Crowds.new(),
+  index: CrowdIndex = CrowdIndex.new(),
 
   // No stored star has a greater id. Ids usually ascend, and then a newcomer can't be a duplicate.
   highest_id: Int = Int.min_value(),
@@ -311,7 +311,7 @@ pub fn GridFile.insert(edit self, star: Star) -> Bool fails NotFinite {
     return false
   }
 
-  @add_to_chain(id, star)
+  @add_star(id, star)
   @size += 1
   true
 }
@@ -323,8 +323,8 @@ pub fn GridFile.remove(edit self, star: Star) -> Bool {
   claim if result { @has_lost(old self, star) and @size == old @size - 1 }
 
   id = @directory.page_at(star.point())
-  if @crowds.has(star.point()) {
-    if not @remove_from_crowd(id, star) { return false }
+  if @index.is_listed(star.point()) {
+    if not @remove_listed(id, star) { return false }
   } else {
     proof @is_on_head(id, star)
     slot = @disk.find(id, star, edit @update_reads) else return false
@@ -541,13 +541,13 @@ spec fn GridFile.is_counted(self, page: PageId, star: Star) -> Bool {
 // The index has just the stored stars of the points that it lists. An overflow page that it gives
 // is on the chain of the star's point.
 spec fn GridFile.is_indexed(self, star: Star) -> Bool {
-  (@crowds.place(name_of(star)) is not none)
-      == (@stored(star) is not none and @crowds.lists(spot_of(star.point())))
+  (@index.place(name_of(star)) is not none)
+      == (@stored(star) is not none and @index.lists(spot_of(star.point())))
     and if @overflowed(name_of(star)) is some(page) { @chain(star.point()).has(page) }
 }
 
 spec fn GridFile.overflowed(self, name: Identity) -> PageId? {
-  (try @crowds.place(name)).overflow_page
+  (try @index.place(name)).overflow_page
 }
 
 // The page on which a star belongs.

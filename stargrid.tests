@@ -7,9 +7,13 @@ import ./tests/skies { Order, Sky }
 test "a crowd is indexed until it leaves a quarter of a page empty" {
   stars = crowd(9)
   var file = file_of(8, stars[..8])
-  expect not file.crowds.has(stars[0].point()) and file.insert(stars[8])
-  for one in stars[..3] { expect file.crowds.has(one.point()) and file.remove(one) }
-  expect not file.crowds.has(stars[0].point()) and ids(file.lookup(1.0, 5.0)) == [3, 4, 5, 6, 7, 8]
+  expect not file.index.is_listed(stars[0].point()) and file.insert(stars[8])
+  for one in stars[..3] {
+    expect file.index.is_listed(one.point()) and file.remove(one)
+  }
+
+  expect not file.index.is_listed(stars[0].point())
+    and ids(file.lookup(1.0, 5.0)) == [3, 4, 5, 6, 7, 8]
 }
 
 // A point in each interval of a scale.
@@ -60,10 +64,12 @@ fn expect_sound(file: GridFile) {
     page_count += pages.size
     for i, page in pages {
       expect i == 1 or pages.size == 1 or page.size == file.disk.capacity
-      expect page.all(one => (file.crowds.find(one) is not none) == file.crowds.has(one.point()))
+      expect page.all(
+        one => (file.index.find(one) is not none) == file.index.is_listed(one.point())
+      )
     }
 
-    expect pages.size == 1 or file.crowds.has(stars[0].point())
+    expect pages.size == 1 or file.index.is_listed(stars[0].point())
   }
 
   expect star_count == file.size and page_count == file.page_count()

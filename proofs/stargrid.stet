@@ -15,7 +15,7 @@ spec fn GridFile.may_overflow(self, head: PageId, star: Star) -> Bool {
   @may_add(head, star)
     and @is_full(head)
     and are_at(@on(head), star.point())
-    and @crowds.lists(spot_of(star.point()))
+    and @index.lists(spot_of(star.point()))
 }
 
 // A head and its overflow pages.
@@ -107,7 +107,7 @@ proof fn GridFile.count_within(self, pages: [PageId], window: Window, star: Star
   if pages.size > 0 { @count_within(pages[..pages.size - 1], window, star) }
 }
 
-// A stored star is on its head, unless it's in the index of overflowed stars.
+// A stored star is on its head, unless the index places it on an overflow page.
 proof fn GridFile.is_on_head(self, head: PageId, star: Star) {
   require head == @directory.owner(star.point())
 
@@ -162,7 +162,7 @@ proof fn GridFile.head_is_linked(self, head: PageId) {
 proof fn GridFile.chain_is_listed(self, head: PageId) {
   require @directory.serves(head), @disk.page(head).overflow is not none
   claim @on(head).size > 0 and are_at(@on(head), @on(head)[0].point())
-  claim @crowds.lists(spot_of(@on(head)[0].point()))
+  claim @index.lists(spot_of(@on(head)[0].point()))
 
   @head_is_linked(head)
   newest = @chain(@on(head)[0].point())[0]
