@@ -22,15 +22,8 @@ inline fn GridFile.add_star(edit self, head: PageId, star: Star) {
   proved require @may_add(head, star)
   claim @has_gained(old self, star) and @size == old @size and @is_split_well(old self, star)
 
-  if not @disk.append_packed(head, star) {
-    if @disk.size(head) == @disk.capacity { return @add_to_full_head(head, star) }
-    @disk.append(head, star)
-  }
-
-  if @index.is_listed(star.point()) {
-    @index.put(star, Place { overflow_page: none, slot: @disk.size(head) - 1 })
-  }
-
+  slot = @disk.append_if_room(head, star) else return @add_to_full_head(head, star)
+  @index.put_if_listed(star, Place { overflow_page: none, slot })
   @catalog = proof_only(@catalog.with_entry(name_of(star), star))
 }
 
@@ -77,8 +70,8 @@ fn GridFile.split_and_add(edit self, id: PageId, residents: [Star], newcomer: St
   given = @directory.split(id, cut, new_id)
   @disk.divide(id, residents, new_id, cut, given)
   head = if cut.side_of(newcomer) == given { new_id } else { id }
-  @index.put_if_listed(newcomer, Place { overflow_page: none, slot: @disk.size(head) })
-  @disk.append(head, newcomer)
+  slot = @disk.append_if_room(head, newcomer) else panic("a split leaves room for the newcomer")
+  @index.put_if_listed(newcomer, Place { overflow_page: none, slot })
   @catalog = proof_only(@catalog.with_entry(name_of(newcomer), newcomer))
 
   // Each star is still on just its own page.
@@ -176,12 +169,9 @@ fn GridFile.extend_chain(edit self, id: PageId, newcomer: Star) {
   claim identical(@directory, old @directory)
 
   newest = @disk.overflow(id) else id
-  slot = @disk.size(newest)
-  if slot == @disk.capacity { return @add_on_new_page(id, newcomer) }
-
-  proof @head_is_linked(id)
-  prove @is_linked(newcomer.point()) and @chain(newcomer.point())[0] == newest
-  @disk.append(newest, newcomer)
+  slot = @disk.append_if_room(newest, newcomer) else return @add_on_new_page(id, newcomer)
+  proof { (old self).head_is_linked(id) }
+  prove (old self).is_linked(newcomer.point()) and @chain(newcomer.point())[0] == newest
   @index.put(newcomer, Place { overflow_page: newest, slot })
   @catalog = proof_only(@catalog.with_entry(name_of(newcomer), newcomer))
 

@@ -504,36 +504,48 @@ simd fn Disk.add_inside(
   }
 }
 
-// The quick case of `append`. It returns false, and changes nothing, unless the page is packed and
-// has room, and the star suits its frame.
-pub inline fn Disk.append_packed(edit self, page: PageId, star: Star) -> Bool {
+// The quick case of `append_if_room`. It returns none, and changes nothing, unless the page is
+// packed and has room, and the star suits its frame.
+inline fn Disk.append_packed(edit self, page: PageId, star: Star) -> Size? {
   spec before = (old self).page(page)
   proved require is_finite(star)
-  claim result or identical(self, old self)
-  claim if result {
-    before.overflow is none and @is_after(old self, page, before.plus(star))
+  claim if result is none { identical(self, old self) }
+  claim if result is some(slot) {
+    slot == before.stars.size < @capacity
+      and before.overflow is none
+      and @is_after(old self, page, before.plus(star))
   }
 
   start = @start_of(page)
-  :packed(size, frame) = edit @headers[page] else return false
-  id = u32.of(star.id) else return false
-  if size == @capacity or not frame.admit(star.point()) { return false }
+  :packed(size, frame) = edit @headers[page] else return none
+  id = u32.of(star.id) else return none
+  if size == @capacity or not frame.admit(star.point()) { return none }
 
-  @keys[start + size] = frame.key_of(star.point())
-  @ids[start + size] = id
+  slot: Size = size
+  @keys[start + slot] = frame.key_of(star.point())
+  @ids[start + slot] = id
   size += 1
   @contents = proof_only(@contents.with_item_at(page, before.stars + [star]))
   prove @is_stored(page)
-  true
+  slot
 }
 
-// Adds a star to a page that has room for it.
-pub inline fn Disk.append(edit self, page: PageId, star: Star) {
-  require @size(page) < @capacity
+// Adds a star after a page's others, and returns its slot. It returns none if the page is full.
+pub inline fn Disk.append_if_room(edit self, page: PageId, star: Star) -> Size? {
+  spec before = (old self).page(page)
   proved require is_finite(star)
-  claim @is_after(old self, page, (old self).page(page).plus(star))
+  claim if result is none { before.stars.size == @capacity and identical(self, old self) }
+  claim if result is some(slot) {
+    slot == before.stars.size < @capacity and @is_after(old self, page, before.plus(star))
+  }
 
-  if not @append_packed(page, star) { @put(page, @size(page), star) }
+  if @append_packed(page, star) is some(slot) { return slot }
+
+  slot = @size(page)
+  if slot == @capacity { return none }
+
+  @put(page, slot, star)
+  slot
 }
 
 // Puts a star in place of one of a page's own.

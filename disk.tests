@@ -7,9 +7,10 @@ test "each page keeps its own stars, and each read is counted" {
   var disk = Disk.new(2), reads: Size = 0
   first = disk.allocate()
   second = disk.allocate()
-  disk.append(first, nth(1))
+  expect disk.append_if_room(first, nth(1)) == 0
   disk.write(second, [nth(3), nth(4)], first)
-  disk.append(first, nth(2))
+  expect disk.append_if_room(first, nth(2)) == 1
+  expect disk.append_if_room(first, nth(5)) is none
 
   one = disk.read(first, edit reads)
   two = disk.read(second, edit reads)
@@ -35,8 +36,8 @@ test "a freed page is used again, and comes back empty" {
 test "a page of decimals stays packed as it's added to, overwritten and divided" {
   var disk = Disk.new(8)
   (page, other) = (disk.allocate(), disk.allocate())
-  disk.append(page, nth(1))
-  for id in 2..6 { expect disk.append_packed(page, nth(id)) }
+  expect disk.append_if_room(page, nth(1)) == 0
+  for id in 2..6 { expect disk.append_packed(page, nth(id)) == id - 1 }
   disk.overwrite(page, 0, nth(6))
   disk.divide(page, disk.stars(page), other, Cut { axis: :brightness, at: 4.0 }, :low)
 
