@@ -2,21 +2,6 @@
 
 part of stargrid
 
-fn GridFile.has(edit self, head: PageId, star: Star) -> Bool {
-  proved require head == @directory.owner(star.point())
-  claim identical(self, GridFile { ..old self, update_reads: @update_reads })
-  claim result == (@stored(star) is not none)
-
-  // As in `insert`, the page that would take the star counts as read even if it isn't searched.
-  if @index.is_listed(star.point()) {
-    @update_reads.increment_capped()
-    return @index.find(star) is not none
-  }
-
-  proof @is_on_head(head, star)
-  @disk.find(head, star, edit @update_reads) is not none
-}
-
 // Stores a star that the file doesn't have. The caller counts it in `size`.
 inline fn GridFile.add_star(edit self, head: PageId, star: Star) {
   proved require @may_add(head, star)

@@ -1,5 +1,6 @@
-// A simulated disk of pages that each hold the same number of stars. The calls that take `reads`
-// count a read. Each page also has a small header that's kept in memory, and costs nothing.
+// A simulated disk of pages that each hold the same number of stars. Each page also has a small
+// header that's kept in memory, and costs nothing to read. The calls that take `reads` count a
+// query's reads, and the file counts those of an update (reads.stet).
 //
 // A page is packed if its stars allow that, and then each has a 16-bit key that gives its point
 // (frame.stet) and a 32-bit id. Otherwise the page is plain: its stars are kept whole in a block,
@@ -147,16 +148,6 @@ pub fn Disk.is_confined_to(self, page: PageId, point: Point) -> Bool {
   color.low == point.color == color.high and brightness.low == point.brightness == brightness.high
 }
 
-// This and `find` add to a file's running count, which a save can start at its limit.
-pub fn Disk.read(self, page: PageId, edit reads: Size) -> List<Star> {
-  claim reads == min(old reads + 1, Size.largest())
-  claim identical(result, @page(page).stars)
-
-  reads.increment_capped()
-  @stars(page)
-}
-
-// This and `star` are for a page whose read has been counted already.
 pub fn Disk.stars(self, page: PageId) -> List<Star> {
   claim identical(result, @page(page).stars)
 
@@ -254,16 +245,14 @@ inline fn Disk.first_slot(
 }
 
 // Returns the slot that has this star.
-pub simd fn Disk.find(self, page: PageId, star: Star, edit reads: Size) -> Int? {
+pub simd fn Disk.find(self, page: PageId, star: Star) -> Int? {
   spec stored = @page(page).stars
-  claim reads == min(old reads + 1, Size.largest())
   claim if result is some(slot) {
     0 <= slot < stored.size and stored[slot] == star
   } else {
     every other in stored { other != star }
   }
 
-  reads.increment_capped()
   proof @finds_by_key(page, star.point())
   match @headers[page] {
     :packed(size, frame) => {
@@ -282,19 +271,15 @@ pub simd fn Disk.find(self, page: PageId, star: Star, edit reads: Size) -> Int? 
 
 // Does what `find` does, but tries a likely slot first. Stars at one point all have the same key,
 // so `find` has to look at each of them.
-pub fn Disk.find_from(self, page: PageId, likely: Size, star: Star, edit reads: Size) -> Int? {
+pub fn Disk.find_from(self, page: PageId, likely: Size, star: Star) -> Int? {
   spec stored = @page(page).stars
-  claim reads == min(old reads + 1, Size.largest())
   claim if result is some(slot) {
     0 <= slot < stored.size and stored[slot] == star
   } else {
     every other in stored { other != star }
   }
 
-  if likely >= @size(page) or @star(page, likely) != star { return @find(page, star, edit reads) }
-
-  reads.increment_capped()
-  likely
+  if likely < @size(page) and @star(page, likely) == star { likely } else { @find(page, star) }
 }
 
 // Adds a page's stars that are in a window to `found`. Their keys are wanted, and for a slot whose

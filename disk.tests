@@ -3,8 +3,8 @@ import ./tests/helpers { star }
 // These stars lie in a column, in order of id.
 fn nth(id: Int) -> Star { star(id, 0.5, F64(id)) }
 
-test "each page keeps its own stars, and each read is counted" {
-  var disk = Disk.new(2), reads: Size = 0
+test "each page keeps its own stars" {
+  var disk = Disk.new(2)
   first = disk.allocate()
   second = disk.allocate()
   expect disk.append_if_room(first, nth(1)) == 0
@@ -12,15 +12,12 @@ test "each page keeps its own stars, and each read is counted" {
   expect disk.append_if_room(first, nth(2)) == 1
   expect disk.append_if_room(first, nth(5)) is none
 
-  one = disk.read(first, edit reads)
-  two = disk.read(second, edit reads)
-  expect one == [nth(1), nth(2)] and disk.overflow(first) is none
-  expect two == [nth(3), nth(4)] and disk.overflow(second) == first
-  expect reads == 2
+  expect disk.stars(first) == [nth(1), nth(2)] and disk.overflow(first) is none
+  expect disk.stars(second) == [nth(3), nth(4)] and disk.overflow(second) == first
 }
 
 test "a freed page is used again, and comes back empty" {
-  var disk = Disk.new(2), reads: Size = 0
+  var disk = Disk.new(2)
   first = disk.allocate()
   second = disk.allocate()
   disk.write(first, [nth(1)], second)
@@ -28,7 +25,7 @@ test "a freed page is used again, and comes back empty" {
   expect disk.pages_in_use() == 1
 
   expect disk.allocate() == first
-  expect disk.read(first, edit reads).is_empty() and disk.overflow(first) is none
+  expect disk.stars(first).is_empty() and disk.overflow(first) is none
   expect disk.pages_in_use() == 2
 }
 
@@ -55,20 +52,20 @@ fn stars_at(disk: Disk, page: PageId, point: Point) -> List<Star> {
 
 // There are only 65,536 keys, so many of these stars share one, whether or not they're on the page.
 test "a star is found by its coordinates, and not by its key alone" {
-  var disk = Disk.new(each(200, 600)), reads: Size = 0
+  var disk = Disk.new(each(200, 600))
   size = disk.capacity
   page = disk.allocate()
   disk.write(page, List.filled_by(size, nth), none)
   expect (disk.headers[page] is :packed(_, _)) == (size == 200)
   for slot in 0..size {
     expect stars_at(disk, page, nth(slot).point()) == [nth(slot)]
-    expect disk.find(page, nth(slot), edit reads) == slot
-    expect disk.find(page, Star { ..nth(slot), id: -1 }, edit reads) is none
+    expect disk.find(page, nth(slot)) == slot
+    expect disk.find(page, Star { ..nth(slot), id: -1 }) is none
   }
 
   for id in size..3000 {
     stranger = Star { ..nth(id), id: id % 256 }
     expect stars_at(disk, page, stranger.point()).is_empty()
-    expect disk.find(page, stranger, edit reads) is none
+    expect disk.find(page, stranger) is none
   }
 }

@@ -20,15 +20,10 @@ inline fn GridFile.remove_from_head(edit self, head: PageId, slot: Int, star: Pr
 fn GridFile.remove_listed(edit self, head: PageId, star: Star) -> Bool {
   proved require head == @directory.owner(star.point()) and @index.lists(spot_of(star.point()))
   claim result == ((old self).stored(star) is not none) and @size == old @size
-  claim result or identical(self, GridFile { ..old self, update_reads: @update_reads })
+  claim result or identical(self, old self)
   claim if result { @has_lost(old self, star) }
 
-  // A reopened file may not have indexed this point, and would read its page to find out.
-  place = @index.find(star) else {
-    @update_reads.increment_capped()
-    return false
-  }
-
+  place = @index.find(star) else return false
   newest = @disk.overflow(head) else head
   @bring_to_end(head, newest, star, place)
   if newest != head and @disk.size(newest) == 1 {
@@ -50,9 +45,8 @@ fn GridFile.bring_to_end(edit self, head: PageId, newest: PageId, star: Star, pl
 
   proof if @disk.page(head).overflow is not none { @head_is_linked(head) }
   page = place.overflow_page else head
-  slot = @disk.find_from(page, place.slot, star, edit @update_reads)
-    else panic("an indexed star is on its page")
-  if page != newest { @update_reads.increment_capped() }
+  slot = @disk.find_from(page, place.slot, star) else panic("an indexed star is on its page")
+  if page != newest { @count_reads(1) }
 
   last = @disk.size(newest) - 1
   (leaving, substitute) = (@disk.star(page, slot), @disk.star(newest, last))
@@ -196,14 +190,16 @@ fn GridFile.merge(edit self, id: PageId, heirs: [PageId]) {
   proved require @directory.serves(id) and @disk.page(id).overflow is none
   proved require @on(id).size == 0 or every heir in heirs { @disk.page(heir).overflow is none }
   claim identical(@catalog, old @catalog) and @size == old @size
+  claim @update_reads == (old self).reads_after(Disk.stars.calls.size)
 
   @directory.dissolve(id, heirs)
   proof @directory.owners_serve()
 
   spec before = @disk
   if @disk.size(id) > 0 {
-    stars = @disk.read(id, edit @update_reads)
-    distribute(stars, @directory, edit @disk, edit @update_reads)
+    stars = @disk.stars(id)
+    heirs_read = distribute(stars, @directory, edit @disk)
+    @count_reads(1 + heirs_read)
   }
 
   @disk.free(id)
@@ -218,20 +214,21 @@ fn GridFile.merge(edit self, id: PageId, heirs: [PageId]) {
   }
 }
 
-// Adds each star to the page that serves it.
-fn distribute(stars: [Star], directory: Directory, edit pages: Disk, edit reads: Size) {
+// Adds each star to the page that serves it, and returns how many pages it read to do that.
+fn distribute(stars: [Star], directory: Directory, edit pages: Disk) -> Size {
   proved require every star in stars {
     is_finite(star) and pages.page(directory.owner(star.point())).overflow is none
   }
 
-  claim pages.capacity == old pages.capacity
+  claim pages.capacity == old pages.capacity and result == Disk.stars.calls.size
   claim every id: PageId {
     identical(pages.page(id), (old pages).page(id).plus_all(served_by(stars, directory, id)))
   }
 
   groups = by_page(stars, directory)
+  var pages_read: Size = 0
   for heir, moved in groups {
-    invariant pages.capacity == old pages.capacity
+    invariant pages.capacity == old pages.capacity and pages_read == Disk.stars.calls.size
     invariant every id: PageId {
       identical(
         pages.page(id),
@@ -246,8 +243,11 @@ fn distribute(stars: [Star], directory: Directory, edit pages: Disk, edit reads:
     proof pages.pages_are_sound()
     prove identical(moved, served_by(stars, directory, heir))
     prove moved.size > 0 and directory.owner(moved[0].point()) == heir
-    pages.write(heir, pages.read(heir, edit reads) + moved, none)
+    pages.write(heir, pages.stars(heir) + moved, none)
+    pages_read += 1
   }
+
+  pages_read
 }
 
 // This is `group_by`, written out so that the prover can follow it.

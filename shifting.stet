@@ -9,53 +9,48 @@ fn shifted(star: Star, offset: F64) -> Star {
   Star { ..star, brightness: rounded_sum(star.brightness, offset) }
 }
 
-// Returns the stars in a window. A page that serves part of it counts as read even if its bounds
-// let it be skipped. Those aren't saved, so otherwise a reopened file would count fewer reads.
-fn GridFile.read_for_update(edit self, window: Window) -> List<Star> {
+// Returns the stars in a window, and the reads that a shift counts for them.
+fn GridFile.find_to_shift(self, window: Window) -> Found {
   proved require plane.is_forward(window)
-  claim identical(self, GridFile { ..old self, update_reads: @update_reads })
-  claim (old self).are_in_box(result, window)
+  claim @are_in_box(result.stars, window)
 
   pages = @pages_to_read(window)
-  var reads: Size =
-    @directory.pages_in(window).size - pages.count(page => @directory.has_region(page))
-  stars = @disk.collect_inside(pages, window, edit reads)
+  var search_reads: Size = 0
+  stars = @disk.collect_inside(pages, window, edit search_reads)
   prove every star: Star {
     stars.count_of(star) == Int(@holds(star) and is_within(star.point(), window))
   } by {
     @count_within(pages, window, star)
   }
 
-  @update_reads = min(@update_reads + reads, Size.largest())
-  stars
+  Found { stars, pages_read: @reads_to_find(window, pages) }
 }
 
-// Returns why the window's stars can't be shifted, if they can't. Two records that became the same
-// would be kept as one, and so a star would be lost.
-fn GridFile.obstacle(edit self, stars: [Star], offset: F64, window: Window) -> BadShift? {
+// Fails unless each of the window's stars has a place to go. Two records that became the same would
+// be kept as one, and so a star would be lost. Returns how many places it looked up in the file.
+fn GridFile.check_targets(self, stars: [Star], offset: F64, window: Window) -> Size fails BadShift {
   proved require every star in stars { is_finite(star) }
-  claim identical(self, GridFile { ..old self, update_reads: @update_reads })
-  claim (result is none) == (old self).are_clear(stars, offset, window)
+  claim succeeds == @are_clear(stars, offset, window)
 
-  var targets = Set<Identity>()
+  var targets = Set<Identity>(), looked_up: Size = 0
   targets.reserve(stars.size)
   for done, star in stars {
-    invariant (old self).are_clear(stars[..done], offset, window)
+    invariant @are_clear(stars[..done], offset, window)
     invariant every name: Identity {
       targets.has(name) == any i in 0..done { name_of(plus(stars[i], offset)) == name }
     }
 
     target = shifted(star, offset)
-    if not target.brightness.is_finite() { return :too_far(star) }
-    if not targets.add(identity_of(target)) { return :collision(star) }
+    if not target.brightness.is_finite() { fail :too_far(star) }
+    if not targets.add(identity_of(target)) { fail :collision(star) }
 
     // A star that's in the window isn't in the way, since it moves too.
-    if not plane.is_inside(target, window) and @has(@directory.page_at(target.point()), target) {
-      return :collision(star)
-    }
+    if plane.is_inside(target, window) { continue }
+    if @has(@directory.page_at(target.point()), target) { fail :collision(star) }
+    looked_up += 1
   }
 
-  none
+  looked_up
 }
 
 // Moving a star takes about as long as dropping or adding a cut does, if there are this many cuts.

@@ -7,7 +7,7 @@
 
 pub module
 
-part adding, removing, shifting, saving, opening, proofs/stargrid, proofs/shifting
+part adding, removing, shifting, reads, saving, opening, proofs/stargrid, proofs/shifting
 
 import ./crowds { CrowdIndex, Place }
 import ./directory { Directory }
@@ -81,8 +81,8 @@ pub type GridFile {
   // How many stars the file has.
   pub readonly size: Size = 0,
 
-  // How many pages have been read in order to change the file. A query reports its own reads.
-  // The count stops at 2^56, which only a made-up save could bring it near.
+  // How many pages have been read in order to change the file, as reads.stet counts them. The count
+  // stops at 2^56, which only a made-up save could bring it near.
   pub readonly update_reads: Size = 0,
 
   // The stars that were added and haven't been removed.
@@ -285,6 +285,17 @@ fn GridFile.pages_to_read(self, window: Window) -> List<PageId> {
   pages
 }
 
+// Whether the file has a star with this id, color and brightness.
+fn GridFile.has(self, head: PageId, star: Star) -> Bool {
+  proved require head == @directory.owner(star.point())
+  claim result == (@stored(star) is not none)
+
+  if @index.is_listed(star.point()) { return @index.find(star) is not none }
+
+  proof @is_on_head(head, star)
+  @disk.find(head, star) is not none
+}
+
 // Adds a star, and returns true. If the file already has one with the same id, color and
 // brightness, it returns false instead.
 pub fn GridFile.insert(edit self, star: Star) -> Bool fails NotFinite {
@@ -299,17 +310,14 @@ pub fn GridFile.insert(edit self, star: Star) -> Bool fails NotFinite {
     @has_gained(old self, star) and @size == old @size + 1 and @is_split_well(old self, star)
   }
 
+  claim if succeeds { @update_reads == (old self).reads_after(1) }
+
   if not star.color.is_finite() { fail NotFinite { id: star.id, axis: :color } }
   if not star.brightness.is_finite() { fail NotFinite { id: star.id, axis: :brightness } }
 
-  // The page counts as read even if it needn't be searched, since it's about to be changed.
   id = @directory.page_at(star.point())
-  if star.id > @highest_id {
-    @highest_id = star.id
-    @update_reads.increment_capped()
-  } else if @has(id, star) {
-    return false
-  }
+  @count_reads(1)
+  if star.id > @highest_id { @highest_id = star.id } else if @has(id, star) { return false }
 
   @add_star(id, star)
   @size += 1
@@ -319,15 +327,16 @@ pub fn GridFile.insert(edit self, star: Star) -> Bool fails NotFinite {
 // Removes the star that has this id, color and brightness, and returns whether there was one.
 pub fn GridFile.remove(edit self, star: Star) -> Bool {
   claim result == ((old self).stored(star) is not none)
-  claim result or identical(self, GridFile { ..old self, update_reads: @update_reads })
+  claim result or identical(self, GridFile { ..old self, update_reads: (old self).reads_after(1) })
   claim if result { @has_lost(old self, star) and @size == old @size - 1 }
 
   id = @directory.page_at(star.point())
+  @count_reads(1)
   if @index.is_listed(star.point()) {
     if not @remove_listed(id, star) { return false }
   } else {
     proof @is_on_head(id, star)
-    slot = @disk.find(id, star, edit @update_reads) else return false
+    slot = @disk.find(id, star) else return false
     @remove_from_head(id, slot, proof_only(star))
   }
 
@@ -364,15 +373,12 @@ pub fn GridFile.shift(
   window = checked_window(color, brightness) catch range { fail :bad_range(range) }
   if offset == 0.0 { return 0 }
 
-  // The count of reads is part of a save, so a refusal has to leave that as it was too.
-  reads_before = @update_reads
-  stars = @read_for_update(window)
-  proof { (old self).clear_means_can_shift(stars, offset, window) }
-  if @obstacle(stars, offset, window) is some(reason) {
-    @update_reads = reads_before
-    fail reason
-  }
+  Found { stars, pages_read } = @find_to_shift(window)
+  proof @clear_means_can_shift(stars, offset, window)
+  places_checked = @check_targets(stars, offset, window)
 
+  // Nothing has changed so far, and nothing fails from here on.
+  @count_reads(pages_read + places_checked)
   proof @targets_are_apart(stars, offset, window)
   @move_all(stars, offset)
   proof @counts_give_shift(old self, stars, offset, window)

@@ -34,9 +34,9 @@ fn cells_by_page(file: GridFile) -> Map<PageId, List<(Int, Int)>> {
 
 // The stars on each page of a chain.
 fn chain(file: GridFile, head: PageId) -> List<List<Star>> {
-  var pages = List<List<Star>>(), next: PageId? = head, reads: Size = 0
+  var pages = List<List<Star>>(), next: PageId? = head
   while next is some(id) {
-    pages.push(file.disk.read(id, edit reads))
+    pages.push(file.disk.stars(id))
     next = file.disk.overflow(id)
   }
 

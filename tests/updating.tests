@@ -98,6 +98,16 @@ test "a sparse page is merged once its neighbor has room to spare" {
   expect ids(file.search()) == [3, 4, 5, 6, 7, 8]
 }
 
+test "a merge counts its page and each heir that gets stars, unless the page is empty" {
+  stars = List.filled_by(9, i => star(i, F64(i), 0.0))
+  var file = file_of(8, stars)
+  for one in stars[..3] { expect file.remove(one) }
+  expect file.page_count() == 1 and file.update_reads == 9 + 3 + 2
+
+  file = file_of(1, stars[..2])
+  expect file.remove(stars[0]) and file.page_count() == 1 and file.update_reads == 2 + 1
+}
+
 test "a file that keeps only recent stars stays small" {
   var file = GridFile.new(4)
   for id in 0..2000 {
