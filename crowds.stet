@@ -1,11 +1,7 @@
 // Says where each star of a crowd is, so that an update needn't search the crowd's pages. A crowd
 // is more stars at one point than a page holds.
-//
-// A point is listed from when its stars first overflow a page until they'd leave a quarter of one
-// empty. If it were dropped as soon as they fit, one star that came and went would have that whole
-// page indexed each time.
 
-import ./disk { PageId }
+import ./disk { Capacity, PageId }
 import ./identity { Identity, Spot, name_of, spot_of }
 import ./plane { Point, Star, bits_of }
 
@@ -15,6 +11,14 @@ pub data Place { overflow_page: PageId?, slot: Size }
 
 // Each point's stars are listed by id.
 pub type CrowdIndex { places: Map<Spot, Map<Int, Place>> }
+
+// A point is listed when its stars first overflow a page, and stays so while they'd fill more than
+// three quarters of one. If it were dropped as soon as they fit, one star that came and went would
+// have that whole page indexed each time.
+//
+// This affects only speed. It's a separate rule from the room that a merge leaves, which is the
+// same fraction but decides what pages a file has.
+pub inline fn stays_listed(stars: Size, capacity: Capacity) -> Bool { stars * 4 > capacity * 3 }
 
 pub fn CrowdIndex.new() -> CrowdIndex {
   claim every spot: Spot { not result.lists(spot) }

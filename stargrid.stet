@@ -7,7 +7,7 @@
 
 pub module
 
-part adding, removing, shifting, reads, saving, opening, proofs/stargrid, proofs/shifting
+part adding, removing, merging, shifting, reads, saving, opening, proofs/stargrid, proofs/shifting
 
 import ./crowds { CrowdIndex, Place }
 import ./directory { Directory }
@@ -340,9 +340,8 @@ pub fn GridFile.remove(edit self, star: Star) -> Bool {
     @remove_from_head(id, slot, proof_only(star))
   }
 
-  if @is_sparse(id) { @merge_around(id) }
-
   @size -= 1
+  if @is_sparse_head(id) { @merge_after_removal(id) }
   true
 }
 
