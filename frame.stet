@@ -1,17 +1,12 @@
 // Packs the coordinates of a page's stars into 16 bits each, where that loses nothing.
 //
-// Measurements usually come with a few decimal places, so each is a whole number of ticks, such as
-// 1.234 in ticks of 0.001. A page's stars lie close together, so if its bounds are known, the low
-// byte of that number is enough to tell which it is.
+// A decimal is a whole number of ticks (decimals.stet). A page's stars lie close together, so if
+// its bounds are known, the low byte of that number is enough to tell which it is.
 
 part proofs/frame
 
+import ./decimals { Places, fewest_places, is_exact, nearest_ticks, ticks_per_unit, value_of }
 import ./plane { Axis, PerAxis, Point, Range, Star, Window, is_inside, is_within }
-
-// A tick count is an i32, which has room for at most nine places of a number near 1.
-pub type Places = u8 where it <= 9
-
-const ticks_per_unit: [F64; 10] = [1.0, 1e1, 1e2, 1e3, 1e4, 1e5, 1e6, 1e7, 1e8, 1e9]
 
 // A Decoder fills its table in runs of this many ticks. A frame is narrow enough that the runs at
 // its two ends never need the same entries.
@@ -46,19 +41,6 @@ inline fn Frame.of(color: Fit, brightness: Fit) -> Frame {
   }
 }
 
-pub inline fn value_of(ticks: Int, places: Places) -> F64 { F64(ticks) / ticks_per_unit[places] }
-
-// Adding 1.5 * 2^52 rounds a float to a whole number, and leaves that in its low bits. The answer
-// means nothing if it's too large for an i32, which callers find out by converting it back.
-pub inline fn nearest_ticks(value: F64, places: Places) -> i32 {
-  i32.wrap((value * ticks_per_unit[places] + 6_755_399_441_055_744.0).bits())
-}
-
-// This compares bits, since a minus zero has to come back as it was stored.
-pub inline fn is_exact(value: F64, places: Places) -> Bool {
-  value_of(nearest_ticks(value, places), places).bits() == value.bits()
-}
-
 inline fn key_from(color: u8, brightness: u8) -> Key {
   claim color_byte(result) == color and brightness_byte(result) == brightness
 
@@ -82,7 +64,6 @@ pub fn Frame.around(stars: [Star], bounds: Window) -> Frame? {
   Frame.of(color, brightness)
 }
 
-// Uses the fewest places that will do.
 inline fn fit(range: Range, stars: [Star], axis: Axis) -> Fit? {
   claim if result is some(fit) {
     fit.is_narrow() and every star in stars {
@@ -90,27 +71,19 @@ inline fn fit(range: Range, stars: [Star], axis: Axis) -> Fit? {
     }
   }
 
-  for count in 0..ticks_per_unit.size {
-    places = Places(count)
-    if is_exact(range.low, places)
-        and is_exact(range.high, places)
-        and stars.all(star => is_exact(star.point().on(axis), places)) {
-      low = nearest_ticks(range.low, places)
-      width = Int(nearest_ticks(range.high, places)) - low
-      if width > max_width { return none }
+  places = try fewest_places(stars, axis, [range.low, range.high])
+  low = nearest_ticks(range.low, places)
+  width = Int(nearest_ticks(range.high, places)) - low
+  if width > max_width { return none }
 
-      fit = Fit { low, width: u8(width), places }
-      prove every star in stars {
-        if range.has(star.point().on(axis)) { fit.gives_back(star.point().on(axis)) }
-      } by {
-        exact_is_given_back(fit, star.point().on(axis))
-      }
-
-      return fit
-    }
+  fit = Fit { low, width: u8(width), places }
+  prove every star in stars {
+    if range.has(star.point().on(axis)) { fit.gives_back(star.point().on(axis)) }
+  } by {
+    exact_is_given_back(fit, star.point().on(axis))
   }
 
-  none
+  fit
 }
 
 pub inline fn Frame.bounds(self) -> Window {

@@ -5,8 +5,8 @@
 // so saving that would let a reopened file give other bytes.
 
 import cursor { Cursor }
+import ./decimals { Places, fewest_places, nearest_ticks, value_of }
 import ./envelope { BadSave }
-import ./frame { Places, is_exact, nearest_ticks, value_of }
 import ./plane { Axis, PerAxis, Star }
 
 const whole_form = 0
@@ -96,30 +96,23 @@ fn decimal_ticks(stars: [Star]) -> PerAxis<Ticks>? {
   PerAxis { color, brightness: try ticks_on(:brightness, stars) }
 }
 
-// Uses the fewest places that will do.
 fn ticks_on(axis: Axis, stars: [Star]) -> Ticks? {
   claim if result is some(ticks) {
     every star in stars { ticks.gives_back(star.point().on(axis)) }
   }
 
-  for count in 0..=9 {
-    places = Places(count)
-    if not stars.all(star => is_exact(star.point().on(axis), places)) { continue }
-
-    var lowest = i32.max_value(), highest = i32.min_value()
-    for done, star in stars {
-      invariant every earlier in stars[..done] {
-        lowest <= nearest_ticks(earlier.point().on(axis), places) <= highest
-      }
-
-      at = nearest_ticks(star.point().on(axis), places)
-      (lowest, highest) = (min(lowest, at), max(highest, at))
+  places = try fewest_places(stars, axis)
+  var lowest = i32.max_value(), highest = i32.min_value()
+  for done, star in stars {
+    invariant every earlier in stars[..done] {
+      lowest <= nearest_ticks(earlier.point().on(axis), places) <= highest
     }
 
-    return if Int(highest) - lowest <= u16.max_value() { Ticks { places, lowest } } else { none }
+    at = nearest_ticks(star.point().on(axis), places)
+    (lowest, highest) = (min(lowest, at), max(highest, at))
   }
 
-  none
+  if Int(highest) - lowest <= u16.max_value() { Ticks { places, lowest } } else { none }
 }
 
 fn put_ticks(edit out: List<u8>, ticks: Ticks) {

@@ -24,20 +24,11 @@ spec fn is_run(by_byte: [F64; 256], index: Int, name: Int) -> Bool {
   }
 }
 
-// No two ticks round to the same float.
-proof fn values_ascend(a: i32, b: i32, places: Places) {
-  claim (a < b) == (value_of(a, places) < value_of(b, places))
-  claim (a <= b) == (value_of(a, places) <= value_of(b, places))
-
-  if a < b { prove value_of(a, places) < value_of(b, places) }
-  if b < a { prove value_of(b, places) < value_of(a, places) }
-}
-
 proof fn is_in_range(fit: Fit, byte: u8) {
   require fit.is_narrow(), fit.has(byte)
   claim fit.range().has(fit.value(byte))
 
-  values_ascend(i32(fit.ticks(byte)), i32(fit.low + fit.width), fit.places)
+  decimals.values_ascend(i32(fit.ticks(byte)), i32(fit.low + fit.width), fit.places)
 }
 
 proof fn exact_is_given_back(fit: Fit, value: F64) {
@@ -45,8 +36,8 @@ proof fn exact_is_given_back(fit: Fit, value: F64) {
   claim fit.gives_back(value)
 
   ticks = nearest_ticks(value, fit.places)
-  values_ascend(fit.low, ticks, fit.places)
-  values_ascend(ticks, i32(fit.low + fit.width), fit.places)
+  decimals.values_ascend(fit.low, ticks, fit.places)
+  decimals.values_ascend(ticks, i32(fit.low + fit.width), fit.places)
 }
 
 proof fn byte_is_value(fit: Fit, byte: u8, value: F64) {
@@ -54,20 +45,8 @@ proof fn byte_is_value(fit: Fit, byte: u8, value: F64) {
   claim (fit.value(byte) == value) == (fit.holds(value) and fit.byte_of(value) == byte)
   claim if fit.value(byte) == value { identical(fit.value(byte), value + 0.0) }
 
-  no_minus_zero(i32(fit.ticks(byte)), fit.places)
-  if fit.value(byte) == value { equal_values(fit.value(byte), value, fit.places) }
-}
-
-proof fn equal_values(a: F64, b: F64, places: Places) {
-  require a == b
-  claim nearest_ticks(a, places) == nearest_ticks(b, places)
-  claim identical(a + 0.0, b + 0.0)
-}
-
-proof fn no_minus_zero(ticks: i32, places: Places) {
-  claim identical(value_of(ticks, places) + 0.0, value_of(ticks, places))
-
-  values_ascend(ticks, 0, places)
+  decimals.no_minus_zero(i32(fit.ticks(byte)), fit.places)
+  if fit.value(byte) == value { decimals.equal_values(fit.value(byte), value, fit.places) }
 }
 
 // A value on one side of a tick is never rounded to the other side.
