@@ -135,7 +135,7 @@ fn GridFile.prepare_to_overflow(edit self, id: PageId, residents: [Star], point:
     @index.put(star, Place { overflow_page: none, slot })
   }
 
-  @disk.write(id, residents, @disk.overflow(id))
+  @disk.replace_page(id, residents, @disk.overflow(id))
   prove every star: Star { @is_indexed(star) } by {
     prove (old self).is_indexed(star)
     if (old self).stored(star) is some(kept) {
@@ -180,7 +180,7 @@ fn GridFile.add_on_new_page(edit self, id: PageId, newcomer: Star) {
 
   proof @chain_is_short(newcomer.point())
   new_id = @disk.allocate()
-  @disk.write(new_id, [newcomer], @disk.overflow(id))
+  @disk.replace_page(new_id, [newcomer], @disk.overflow(id))
   @disk.link(id, new_id)
   @index.put(newcomer, Place { overflow_page: new_id, slot: 0 })
   @catalog = proof_only(@catalog.with_entry(name_of(newcomer), newcomer))

@@ -22,8 +22,9 @@ pub type Capacity = Size where it >= 1
 
 type BlockId = u32
 
-// All of a page's stars are within its bounds, which on a packed page are its frame. Only `write`
-// and `divide` shrink those, since doing so on each removal made removals up to six times as slow.
+// All of a page's stars are within its bounds, which on a packed page are its frame. Only
+// `replace_page` and `divide` shrink those, since doing so on each removal made removals up to six
+// times as slow.
 //
 // A packed page's size comes first, since the header then takes 16 bytes and not 20.
 type Header = packed(u16, Frame) | plain(BlockId) | empty
@@ -491,7 +492,7 @@ simd fn Disk.add_inside(
 
 // The quick case of `append_if_room`. It returns none, and changes nothing, unless the page is
 // packed and has room, and the star suits its frame.
-inline fn Disk.append_packed(edit self, page: PageId, star: Star) -> Size? {
+inline fn Disk.try_append_packed(edit self, page: PageId, star: Star) -> Size? {
   spec before = (old self).page(page)
   proved require is_finite(star)
   claim if result is none { identical(self, old self) }
@@ -524,17 +525,17 @@ pub inline fn Disk.append_if_room(edit self, page: PageId, star: Star) -> Size? 
     slot == before.stars.size < @capacity and @is_after(old self, page, before.plus(star))
   }
 
-  if @append_packed(page, star) is some(slot) { return slot }
+  if @try_append_packed(page, star) is some(slot) { return slot }
 
   slot = @size(page)
   if slot == @capacity { return none }
 
-  @put(page, slot, star)
+  @set_slot(page, slot, star)
   slot
 }
 
 // Puts a star in place of one of a page's own.
-pub fn Disk.overwrite(edit self, page: PageId, slot: Size, star: Star) {
+pub fn Disk.replace_star(edit self, page: PageId, slot: Size, star: Star) {
   require slot < @size(page)
   spec before = (old self).page(page)
   proved require is_finite(star)
@@ -548,13 +549,13 @@ pub fn Disk.overwrite(edit self, page: PageId, slot: Size, star: Star) {
     @contents = proof_only(@contents.with_item_at(page, before.with_star(slot, star).stars))
     prove @is_stored(page)
   } else {
-    @put(page, slot, star)
+    @set_slot(page, slot, star)
   }
 }
 
-// Puts a star in a slot that's in use, or in the first one that isn't. A page that isn't plain is
-// stored again, with more places or as a plain page if the star needs that.
-inline fn Disk.put(edit self, page: PageId, slot: Size, star: Star) {
+// Puts a star in a slot that's in use, or in the first one that isn't. This works on a page of any
+// form, but is slow unless it's plain, so callers try a packed page's own frame first.
+inline fn Disk.set_slot(edit self, page: PageId, slot: Size, star: Star) {
   spec before = (old self).page(page)
   proved require is_finite(star), slot <= before.stars.size, slot < @capacity
   claim @is_after(old self, page, before.with_star(slot, star))
@@ -569,11 +570,12 @@ inline fn Disk.put(edit self, page: PageId, slot: Size, star: Star) {
     @contents = proof_only(@contents.with_item_at(page, before.with_star(slot, star).stars))
     prove @is_stored(page)
   } else {
-    @store_again_with(page, slot, star)
+    @reencode_with_star(page, slot, star)
   }
 }
 
-fn Disk.store_again_with(edit self, page: PageId, slot: Size, star: Star) {
+// The page may get more decimal places, or become plain, if the star needs that.
+fn Disk.reencode_with_star(edit self, page: PageId, slot: Size, star: Star) {
   spec before = (old self).page(page)
   proved require is_finite(star), slot <= before.stars.size, slot < @capacity
   proved require before.overflow is none
@@ -581,7 +583,7 @@ fn Disk.store_again_with(edit self, page: PageId, slot: Size, star: Star) {
 
   var stars = @stars(page)
   if slot < stars.size { stars[slot] = star } else { stars.push(star) }
-  @store(page, stars, none, widened(@bounds(page), star))
+  @encode(page, stars, none, widened(@bounds(page), star))
 }
 
 // Takes a star off a page, and moves the last one into its slot.
@@ -605,12 +607,12 @@ pub fn Disk.swap_remove(edit self, page: PageId, slot: Size) {
 }
 
 // Replaces all that a page holds.
-pub fn Disk.write(edit self, page: PageId, stars: [Star], overflow: PageId?) {
+pub fn Disk.replace_page(edit self, page: PageId, stars: [Star], overflow: PageId?) {
   require stars.size <= @capacity
   proved require every star in stars { is_finite(star) }
   claim @is_after(old self, page, Page { ..(old self).page(page), stars, overflow })
 
-  @store(page, stars, overflow, bounds_of(stars))
+  @encode(page, stars, overflow, bounds_of(stars))
 }
 
 // Sets the page that continues this one. A plain page stays plain, so doing it again is quick.
@@ -620,7 +622,7 @@ pub fn Disk.link(edit self, page: PageId, overflow: PageId?) {
   if @headers[page] is :plain(block) {
     @blocks[block].overflow = overflow
   } else {
-    @write(page, @stars(page), overflow)
+    @replace_page(page, @stars(page), overflow)
   }
 }
 
@@ -637,11 +639,11 @@ pub fn Disk.divide(edit self, page: PageId, stars: [Star], other: PageId, cut: C
   }
 
   overflow = @overflow(page)
-  @write_half(other, stars, overflow, cut, side)
-  @write_half(page, stars, overflow, cut, side.opposite())
+  @replace_with_half(other, stars, overflow, cut, side)
+  @replace_with_half(page, stars, overflow, cut, side.opposite())
 }
 
-fn Disk.write_half(
+fn Disk.replace_with_half(
   edit self,
   page: PageId,
   stars: [Star],
@@ -654,7 +656,7 @@ fn Disk.write_half(
   claim @is_after(old self, page, whole.half(cut, side))
 
   half = stars.filter(star => cut.side_of(star) == side)
-  @write(page, half, if cut.side_of(stars[0]) == side { overflow } else { none })
+  @replace_page(page, half, if cut.side_of(stars[0]) == side { overflow } else { none })
 }
 
 // Which side a star goes to is hard to predict, so it's stored on both, and counted on one.
@@ -731,7 +733,8 @@ inline fn shrunk_header(
   :packed(u16(size), frame.shrunk_to(keys[start..][..size]))
 }
 
-fn Disk.store(edit self, page: PageId, stars: [Star], overflow: PageId?, bounds: Window) {
+// Lays out a whole page afresh. It's packed if that loses nothing, and otherwise plain.
+fn Disk.encode(edit self, page: PageId, stars: [Star], overflow: PageId?, bounds: Window) {
   proved require stars.size <= @capacity, has_no_nan(bounds)
   proved require every star in stars { is_finite(star) and is_within(star.point(), bounds) }
   claim @is_after(old self, page, Page { ..(old self).page(page), stars, overflow })
@@ -741,13 +744,13 @@ fn Disk.store(edit self, page: PageId, stars: [Star], overflow: PageId?, bounds:
     and @capacity <= u16.max_value()
     and stars.all(star => u32.of(star.id) is not none)
   if may_pack and Frame.around(stars, bounds) is some(frame) {
-    @store_packed(page, stars, frame)
+    @encode_packed(page, stars, frame)
   } else {
-    @store_plain(page, stars, Block { size: stars.size, overflow, bounds })
+    @encode_plain(page, stars, Block { size: stars.size, overflow, bounds })
   }
 }
 
-inline fn Disk.store_packed(edit self, page: PageId, stars: [Star], frame: Frame) {
+inline fn Disk.encode_packed(edit self, page: PageId, stars: [Star], frame: Frame) {
   proved require page < @headers.size and @headers[page] is :empty
   proved require stars.size <= @capacity
   proved require every star in stars { is_finite(star) and frame.gives_back(star.point()) }
@@ -764,7 +767,7 @@ inline fn Disk.store_packed(edit self, page: PageId, stars: [Star], frame: Frame
   @contents = proof_only(@contents.with_item_at(page, stars))
 }
 
-inline fn Disk.store_plain(edit self, page: PageId, stars: [Star], header: Block) {
+inline fn Disk.encode_plain(edit self, page: PageId, stars: [Star], header: Block) {
   proved require page < @headers.size and @headers[page] is :empty
   proved require header.size == stars.size, stars.size <= @capacity, has_no_nan(header.bounds)
   proved require every star in stars { is_finite(star) and is_within(star.point(), header.bounds) }

@@ -8,7 +8,7 @@ test "each page keeps its own stars" {
   first = disk.allocate()
   second = disk.allocate()
   expect disk.append_if_room(first, nth(1)) == 0
-  disk.write(second, [nth(3), nth(4)], first)
+  disk.replace_page(second, [nth(3), nth(4)], first)
   expect disk.append_if_room(first, nth(2)) == 1
   expect disk.append_if_room(first, nth(5)) is none
 
@@ -20,7 +20,7 @@ test "a freed page is used again, and comes back empty" {
   var disk = Disk.new(2)
   first = disk.allocate()
   second = disk.allocate()
-  disk.write(first, [nth(1)], second)
+  disk.replace_page(first, [nth(1)], second)
   disk.free(first)
   expect disk.pages_in_use() == 1
 
@@ -34,8 +34,8 @@ test "a page of decimals stays packed as it's added to, overwritten and divided"
   var disk = Disk.new(8)
   (page, other) = (disk.allocate(), disk.allocate())
   expect disk.append_if_room(page, nth(1)) == 0
-  for id in 2..6 { expect disk.append_packed(page, nth(id)) == id - 1 }
-  disk.overwrite(page, 0, nth(6))
+  for id in 2..6 { expect disk.try_append_packed(page, nth(id)) == id - 1 }
+  disk.replace_star(page, 0, nth(6))
   disk.divide(page, disk.stars(page), other, Cut { axis: :brightness, at: 4.0 }, :low)
 
   expect disk.stars(other) == [nth(2), nth(3)] and disk.stars(page) == [nth(6), nth(4), nth(5)]
@@ -55,7 +55,7 @@ test "a star is found by its coordinates, and not by its key alone" {
   var disk = Disk.new(each(200, 600))
   size = disk.capacity
   page = disk.allocate()
-  disk.write(page, List.filled_by(size, nth), none)
+  disk.replace_page(page, List.filled_by(size, nth), none)
   expect (disk.headers[page] is :packed(_, _)) == (size == 200)
   for slot in 0..size {
     expect stars_at(disk, page, nth(slot).point()) == [nth(slot)]

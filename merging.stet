@@ -125,7 +125,7 @@ fn distribute(stars: [Star], directory: Directory, edit pages: Disk) -> Size {
     proof pages.pages_are_sound()
     prove identical(moved, served_by(stars, directory, heir))
     prove moved.size > 0 and directory.owner(moved[0].point()) == heir
-    pages.write(heir, pages.stars(heir) + moved, none)
+    pages.replace_page(heir, pages.stars(heir) + moved, none)
     pages_read += 1
   }
 

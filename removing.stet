@@ -51,8 +51,8 @@ fn GridFile.bring_to_end(edit self, head: PageId, newest: PageId, star: Star, pl
 
   last = @disk.size(newest) - 1
   (leaving, substitute) = (@disk.star(page, slot), @disk.star(newest, last))
-  @disk.overwrite(page, slot, substitute)
-  @disk.overwrite(newest, last, leaving)
+  @disk.replace_star(page, slot, substitute)
+  @disk.replace_star(newest, last, leaving)
   @index.put_if_listed(substitute, Place { ..place, slot })
   @index.put_if_listed(leaving, Place { overflow_page: @disk.overflow(head), slot: last })
   proof {
