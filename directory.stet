@@ -3,7 +3,7 @@
 part outline, proofs/directory
 
 import ./disk { PageId }
-import ./grid { Grid, Region, Span, begins_at, is_in }
+import ./grid { Grid, Region, Span, begins_at, is_in, whole_plane }
 import ./plane { Axis, Cut, PerAxis, Point, Side, Window, is_forward, is_within }
 import ./ruler { are_cuts, interval_of }
 
@@ -37,7 +37,7 @@ pub fn Directory.new(page: PageId) -> Directory {
   claim every other: PageId { result.serves(other) == (other == page) }
 
   var regions = List.filled(page, nowhere())
-  regions.push(Region { color: Span.whole(), brightness: Span.whole() })
+  regions.push(whole_plane())
   Directory { grid: Grid.new(page), regions }
 }
 
@@ -240,18 +240,18 @@ pub fn Directory.split(edit self, page: PageId, cut: Cut, new_page: PageId) -> S
 }
 
 // Replaces a page's region, and keeps the cuts' counts in step.
-fn set_region(edit regions: List<Region>, edit layout: Grid, page: PageId, region: Region) {
+fn set_region(edit regions: List<Region>, edit own_grid: Grid, page: PageId, region: Region) {
   proved require page < regions.size
-  proved require regions[page] == nowhere() or layout.fits(regions[page])
-  proved require region == nowhere() or layout.fits(region)
-  proved require every cut: Cut { layout.uses(cut) == uses_by(regions, cut) }
+  proved require regions[page] == nowhere() or own_grid.fits(regions[page])
+  proved require region == nowhere() or own_grid.fits(region)
+  proved require every cut: Cut { own_grid.uses(cut) == uses_by(regions, cut) }
   claim identical(regions, (old regions).with_item_at(page, region))
-  claim every cut: Cut { layout.uses(cut) == uses_by(regions, cut) }
-  claim every point: Point { layout.owner(point) == (old layout).owner(point) }
-  claim identical(layout.cuts(), (old layout).cuts())
+  claim every cut: Cut { own_grid.uses(cut) == uses_by(regions, cut) }
+  claim every point: Point { own_grid.owner(point) == (old own_grid).owner(point) }
+  claim identical(own_grid.cuts(), (old own_grid).cuts())
 
-  if region != nowhere() { layout.tally(region, 1) }
-  if regions[page] != nowhere() { layout.tally(regions[page], -1) }
+  if region != nowhere() { own_grid.tally(region, 1) }
+  if regions[page] != nowhere() { own_grid.tally(regions[page], -1) }
   regions[page] = region
 }
 

@@ -224,21 +224,17 @@ test "any page can be dissolved between splits, and just the cuts in use are kep
   }
 }
 
-fn splits_of(directory: Directory) -> List<Cut?> {
-  directory.outline().map(node => if node is :split(cut) { some(cut) } else { none })
-}
-
 test "an outline lists each split before its low side and its high side" {
   (first, second) = (Cut { axis: :color, at: 1.0 }, Cut { axis: :brightness, at: 5.0 })
   var directory = Directory.new(0)
-  expect directory.outline() == [:page(0)]
+  expect directory.outline() == [:leaf(0)]
 
   _ = directory.split(0, first, 1)
   _ = directory.split(0, second, 2)
-  expect directory.outline() == [:split(first), :split(second), :page(0), :page(2), :page(1)]
+  expect directory.outline() == [:split(first), :split(second), :leaf(0), :leaf(2), :leaf(1)]
 
   directory.dissolve(1, [0, 2])
-  expect directory.outline() == [:split(second), :page(0), :page(2)]
+  expect directory.outline() == [:split(second), :leaf(0), :leaf(2)]
 }
 
 // A page's lowest corner names it in both directories, though its numbers in them differ.
@@ -252,8 +248,13 @@ test "a directory that's made from an outline has the same regions and heirs" (s
     split_or_dissolve(edit directory, edit pages, PageId(step), edit rng)
     if step % 10 != 0 { continue }
 
-    twin = Directory.from_outline(directory.cuts(), splits_of(directory))
-    expect twin.regions.size == pages.size and splits_of(twin) == splits_of(directory)
+    outline = directory.outline()
+    twin = Directory.from_outline(directory.cuts(), outline)
+    expect twin.regions.size == pages.size and twin.outline().size == outline.size
+    for i, node in twin.outline() {
+      expect node == outline[i] or (node is :leaf(_) and outline[i] is :leaf(_))
+    }
+
     for page in pages {
       same = twin.page_at(corner_of(directory, page))
       expect corner_of(twin, same) == corner_of(directory, page)

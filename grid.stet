@@ -22,6 +22,8 @@ pub fn Span.ends_by(self, value: F64) -> Bool { @high <= value and @high.is_fini
 // A rectangle of whole cells.
 pub type Region = PerAxis<Span>
 
+pub fn whole_plane() -> Region { Region { color: Span.whole(), brightness: Span.whole() } }
+
 // Interval i lies between cuts i - 1 and i. A cell's place in the table is the sum of its two
 // intervals' offsets.
 pub type Scale {

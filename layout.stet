@@ -6,9 +6,9 @@ import ./disk { Capacity }
 import ./envelope { BadSave }
 import ./plane { Axis, Cut, PerAxis, Star }
 import ./records
-import ./snapshot { Entry, Snapshot, Summary }
+import ./snapshot { SavedNode, Snapshot, Summary }
 
-// The first byte of each entry of the outline.
+// The first byte of each node of the outline.
 const region_tag = 0
 const color_tag = 1
 const brightness_tag = 2
@@ -60,8 +60,8 @@ fn read_snapshot(edit input: Cursor) -> Snapshot {
   brightness = read_scale(edit input, summary.brightness_cuts)
   cuts = PerAxis { color, brightness }
 
-  var outline = List<Entry>()
-  while not input.is_at_end() { outline.push(read_entry(edit input, cuts)) }
+  var outline = List<SavedNode>()
+  while not input.is_at_end() { outline.push(read_node(edit input, cuts)) }
   Snapshot { summary, update_reads, cuts, outline }
 }
 
@@ -79,9 +79,9 @@ fn read_scale(edit input: Cursor, count: Size) -> List<F64> {
   List.filled_by(count, i => F64.from_bits(bytes.load_le64(i * 8)))
 }
 
-fn read_entry(edit input: Cursor, cuts: PerAxis<List<F64>>) -> Entry {
+fn read_node(edit input: Cursor, cuts: PerAxis<List<F64>>) -> SavedNode {
   axis: Axis = match input.u8() {
-    layout.region_tag => return :region(records.read(edit input))
+    layout.region_tag => return :leaf(records.read(edit input))
     layout.color_tag => :color
     layout.brightness_tag => :brightness
     else => fail BadSave.damaged

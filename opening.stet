@@ -11,15 +11,14 @@ fn GridFile.restore(saved: Snapshot) -> GridFile {
   claim result.size == snapshot.star_count(saved.outline)
   claim result.disk.capacity == saved.summary.capacity
 
-  splits = saved.outline.map(entry => if entry is :split(cut) { some(cut) } else { none })
   cuts = plane.PerAxis { color: saved.cuts.color[..], brightness: saved.cuts.brightness[..] }
   var file = GridFile {
-    directory: Directory.from_outline(cuts, splits),
-    disk: Disk.with_pages(saved.summary.capacity, splits.count(cut => cut is not none) + 1),
+    directory: Directory.from_outline(cuts, saved.outline),
+    disk: Disk.with_pages(saved.summary.capacity, split_count(saved.outline) + 1),
     update_reads: saved.update_reads,
   }
 
-  for done, entry in saved.outline {
+  for done, node in saved.outline {
     invariant every star: Star {
       file.holds(star) == snapshot.lists(saved.outline[..done], star)
     }
@@ -28,7 +27,7 @@ fn GridFile.restore(saved: Snapshot) -> GridFile {
     invariant file.disk.capacity == saved.summary.capacity
 
     proof file.stored_are_held()
-    if entry is :region(stars) { file.fill(stars) }
+    if node is :leaf(stars) { file.fill(stars) }
   }
 
   file

@@ -7,16 +7,21 @@
 
 part of directory
 
-pub type Node = split(Cut) | page(PageId)
+// A leaf is a region. The directory gives its page, and a save has its stars.
+pub type Node<Leaf: Any> = split(Cut) | leaf(Leaf)
+
+pub fn split_count<Leaf: Any>(outline: [Node<Leaf>]) -> Size {
+  outline.count(node => node is :split(_))
+}
 
 // Takes one step for each page, however many cells there are. It works backward from the highest
 // corner of the plane, and joins the two sides of each split once it has listed both.
-pub fn Directory.outline(self) -> List<Node> {
-  var nodes = List<Node>(), high_sides = List<Region>()
+pub fn Directory.outline(self) -> List<Node<PageId>> {
+  var nodes = List<Node<PageId>>(), high_sides = List<Region>()
   var corner = Point { color: F64.infinity(), brightness: F64.infinity() }
   loop {
     page = @page_at(corner)
-    nodes.push(:page(page))
+    nodes.push(:leaf(page))
 
     // The parent of this region, or of several that are joined, is the split at its newest edge.
     var region = @regions[page]
@@ -46,22 +51,21 @@ fn highest_corner_below(region: Region, axis: Axis) -> Point {
   }
 }
 
-// Returns the directory of an outline, in which none stands for a page. `cuts` are those that its
-// splits use. The pages are numbered from 0.
-pub fn Directory.from_outline(cuts: PerAxis<[F64]>, outline: [Cut?]) -> Directory {
+// Returns the directory that has an outline's splits, which use just these cuts. Its pages are
+// numbered from 0, whatever the leaves hold.
+pub fn Directory.from_outline<Leaf: Any>(cuts: PerAxis<[F64]>, outline: [Node<Leaf>]) -> Directory {
   proved require are_cuts(cuts.color) and are_cuts(cuts.brightness)
   claim every page: PageId {
-    if result.serves(page) { page <= outline.count(node => node is not none) }
+    if result.serves(page) { page <= split_count(outline) }
   }
 
-  plane = Region { color: Span.whole(), brightness: Span.whole() }
-  var directory = Directory { grid: Grid.with_cuts(cuts), regions: [plane] }
+  var directory = Directory { grid: Grid.with_cuts(cuts), regions: [whole_plane()] }
   var waiting: List<PageId> = [0]
   for done, node in outline {
-    invariant directory.regions.size == outline[..done].count(earlier => earlier is not none) + 1
+    invariant directory.regions.size == split_count(outline[..done]) + 1
 
     page = waiting.pop() else panic("an outline ends with its last page")
-    cut = node else continue
+    :split(cut) = node else continue
     new_page = PageId(directory.regions.size)
     given = directory.split(page, cut, new_page)
     waiting.extend(if given is :high { [new_page, page] } else { [page, new_page] })

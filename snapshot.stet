@@ -4,8 +4,9 @@
 // anything is built, in time and memory that depend on neither the capacity nor the number of
 // cells.
 
+import ./directory { Node }
 import ./disk { Capacity }
-import ./grid { Region, Span }
+import ./grid { Region, Span, whole_plane }
 import ./identity { Identity, identity_of, name_of }
 import ./plane { Cut, PerAxis, Star, is_finite }
 import ./ruler { are_cuts }
@@ -19,14 +20,14 @@ pub data Summary {
   brightness_cuts: Size,
 }
 
-// An outline lists each split, then its low side, and then its high side.
-pub type Entry = split(Cut) | region(List<Star>)
+// A node of a save's outline, whose leaves are its regions' stars (outline.stet).
+pub type SavedNode = Node<List<Star>>
 
 pub data Snapshot {
   summary: Summary,
   update_reads: Size,
   cuts: PerAxis<List<F64>>,
-  outline: List<Entry>,
+  outline: List<SavedNode>,
 }
 
 pub fn Snapshot.is_sound(self) -> Bool {
@@ -56,8 +57,8 @@ fn Snapshot.has_its_numbers(self) -> Bool {
   claim if result { star_count(@outline) == @summary.size }
 
   var stars_left: Size = @summary.size, pages_left: Size = @summary.page_count
-  for entry in @outline {
-    :region(stars) = entry else continue
+  for node in @outline {
+    :leaf(stars) = node else continue
     pages = max(stars.size.ceil_div(@summary.capacity), 1)
     stars_left = Size.of(stars_left - stars.size) else return false
     pages_left = Size.of(pages_left - pages) else return false
@@ -69,8 +70,8 @@ fn Snapshot.has_its_numbers(self) -> Bool {
 // A cut is dropped when its last split goes, so one that had none would stay for good.
 fn Snapshot.uses_every_cut(self) -> Bool {
   var used = Set<(plane.Axis, u64)>()
-  for entry in @outline {
-    if entry is :split(cut) { used.add((cut.axis, cut.at.bits())) }
+  for node in @outline {
+    if node is :split(cut) { used.add((cut.axis, cut.at.bits())) }
   }
 
   used.size == @cuts.color.size + @cuts.brightness.size
@@ -81,14 +82,14 @@ fn Snapshot.uses_every_cut(self) -> Bool {
 fn Snapshot.divides_the_plane(self) -> Bool {
   claim if result { has_each_star_once(@outline) }
 
-  var waiting: List<Region> = [Region { color: Span.whole(), brightness: Span.whole() }]
-  for done, entry in @outline {
+  var waiting: List<Region> = [whole_plane()]
+  for done, node in @outline {
     invariant has_each_star_once(@outline[..done])
 
     // Each waiting region lies beyond the stars so far, and the regions that come before it.
     invariant every later in waiting {
       every earlier in @outline[..done] {
-        every star in earlier.stars() { is_before(star, later) }
+        every star in stars_of(earlier) { is_before(star, later) }
       }
     }
 
@@ -97,7 +98,7 @@ fn Snapshot.divides_the_plane(self) -> Bool {
     }
 
     region = waiting.pop() else return false
-    match entry {
+    match node {
       :split(Cut { axis, at }) => {
         if not region.on(axis).low < at < region.on(axis).high { return false }
 
@@ -106,7 +107,7 @@ fn Snapshot.divides_the_plane(self) -> Bool {
         high.on(axis).low = at
         waiting.extend([high, low])
       }
-      :region(stars) => if not can_hold(region, stars, @summary.capacity) { return false }
+      :leaf(stars) => if not can_hold(region, stars, @summary.capacity) { return false }
     }
   }
 
@@ -149,15 +150,15 @@ pub spec fn Snapshot.can_be_built(self) -> Bool {
   are_cuts(@cuts.color) and are_cuts(@cuts.brightness) and has_each_star_once(@outline)
 }
 
-pub spec fn Entry.stars(self) -> [Star] {
-  if self is :region(stars) { stars } else { [] }
+pub spec fn stars_of(node: SavedNode) -> [Star] {
+  if node is :leaf(stars) { stars } else { [] }
 }
 
-pub spec fn star_count(outline: [Entry]) -> Int { outline.sum(entry => entry.stars().size) }
+pub spec fn star_count(outline: [SavedNode]) -> Int { outline.sum(node => stars_of(node).size) }
 
 // Whether an outline has this very star, down to the sign of a zero.
-pub spec fn lists(outline: [Entry], star: Star) -> Bool {
-  any entry in outline { is_among(star, entry.stars()) }
+pub spec fn lists(outline: [SavedNode], star: Star) -> Bool {
+  any node in outline { is_among(star, stars_of(node)) }
 }
 
 pub spec fn is_among(star: Star, stars: [Star]) -> Bool {
@@ -170,11 +171,11 @@ pub spec fn are_distinct(stars: [Star]) -> Bool {
   }
 }
 
-pub spec fn has_each_star_once(outline: [Entry]) -> Bool {
-  every j, entry in outline {
-    are_distinct(entry.stars()) and every star in entry.stars() {
+pub spec fn has_each_star_once(outline: [SavedNode]) -> Bool {
+  every j, node in outline {
+    are_distinct(stars_of(node)) and every star in stars_of(node) {
       is_finite(star) and every i in 0..j {
-        every other in outline[i].stars() { other != star }
+        every other in stars_of(outline[i]) { other != star }
       }
     }
   }

@@ -10,7 +10,7 @@ pub module
 part adding, removing, merging, shifting, reads, saving, opening, proofs/stargrid, proofs/shifting
 
 import ./crowds { CrowdIndex, Place }
-import ./directory { Directory }
+import ./directory { Directory, split_count }
 import ./disk { Disk, PageId }
 import ./envelope
 import ./identity { Identity, Spot, identity_of, name_of, spot_of }
@@ -391,7 +391,7 @@ pub fn GridFile.save(self) -> List<u8> {
   for node in @directory.outline() {
     match node {
       :split(cut) => layout.put_split(edit out, cut, cuts)
-      :page(head) => {
+      :leaf(head) => {
         stars = @chain_stars(head)
         layout.put_region(edit out, stars)
         written += stars.size
