@@ -13,19 +13,17 @@ const region_tag = 0
 const color_tag = 1
 const brightness_tag = 2
 
-// Returns a save as far as its outline.
-pub fn begin(summary: Summary, update_reads: Size, cuts: PerAxis<[F64]>) -> List<u8> {
+pub fn put_header(edit out: List<u8>, summary: Summary, update_reads: Size) {
   Summary { capacity, size, page_count, color_cuts, brightness_cuts } = summary
-  var out = envelope.begin()
   for number in [capacity, size, page_count, color_cuts, brightness_cuts, update_reads] {
     out.put_le64(u64(number))
   }
+}
 
+pub fn put_scales(edit out: List<u8>, cuts: PerAxis<[F64]>) {
   for axis in Axis.all {
     for at in cuts.on(axis) { out.put_le64(at.bits()) }
   }
-
-  out
 }
 
 pub fn put_split(edit out: List<u8>, cut: Cut, cuts: PerAxis<[F64]>) {

@@ -1,6 +1,27 @@
-// Gathers what a save needs from a file.
+// Writes the contents of a file's save. opening.stet builds a file from them again.
 
 part of stargrid
+
+fn GridFile.put_contents(self, edit out: List<u8>) {
+  cuts = @directory.cuts()
+  layout.put_header(edit out, @summary(), @update_reads)
+  layout.put_scales(edit out, cuts)
+
+  var written = 0
+  for node in @directory.outline() {
+    match node {
+      :split(cut) => layout.put_split(edit out, cut, cuts)
+      :leaf(head) => {
+        stars = @chain_stars(head)
+        layout.put_region(edit out, stars)
+        written += stars.size
+      }
+    }
+  }
+
+  // That the outline has each page isn't proved, and the caller may store this over its only copy.
+  if written != @size { panic("a save has all of a file's stars") }
+}
 
 fn GridFile.summary(self) -> Summary {
   Summary {

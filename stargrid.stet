@@ -386,22 +386,8 @@ pub fn GridFile.shift(
 
 // Returns the file as bytes, which FORMAT.md describes.
 pub fn GridFile.save(self) -> List<u8> {
-  cuts = @directory.cuts()
-  var out = layout.begin(@summary(), @update_reads, cuts), written = 0
-  for node in @directory.outline() {
-    match node {
-      :split(cut) => layout.put_split(edit out, cut, cuts)
-      :leaf(head) => {
-        stars = @chain_stars(head)
-        layout.put_region(edit out, stars)
-        written += stars.size
-      }
-    }
-  }
-
-  // That the outline has each page isn't proved, and the caller may store this over its only copy.
-  if written != @size { panic("a save has all of a file's stars") }
-
+  var out = envelope.begin()
+  @put_contents(edit out)
   envelope.seal(edit out)
   out
 }
