@@ -78,10 +78,10 @@ fn GridFile.merge(edit self, id: PageId, heirs: [PageId]) {
   proof @directory.owners_serve()
 
   spec before = @disk
+  var pages_read: Size = 0
   if @disk.size(id) > 0 {
     stars = @disk.stars(id)
-    heirs_read = distribute(stars, @directory, edit @disk)
-    @count_reads(1 + heirs_read)
+    pages_read = 1 + distribute(stars, @directory, edit @disk)
   }
 
   @disk.free(id)
@@ -94,6 +94,8 @@ fn GridFile.merge(edit self, id: PageId, heirs: [PageId]) {
     prove (old self).is_counted(page, star) and (old self).is_counted(id, star)
     count_served(before.page(id).stars, @directory, page, star)
   }
+
+  @count_reads(pages_read)
 }
 
 // Adds each star to the page that serves it, and returns how many pages it read to do that.
