@@ -203,12 +203,10 @@ fn GridFile.add_on_new_page(edit self, id: PageId, newcomer: Star) {
   } by {
     before = (old self).chain(point)
     @directory.owners_serve()
-    prove every page in before { page != id and page != new_id }
     if spot_of(point) == spot_of(newcomer.point()) {
       @directory.equal_points(newcomer.point(), point)
       prove (old @disk).page(id).overflow == before.get(0)
       prove @chain(point) == [new_id] + before
-      prove are_at(@on(new_id), point) and are_at(@on(id), point)
     } else {
       prove @chain(point) == before
       prove @directory.owner(point) != id

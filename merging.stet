@@ -112,7 +112,10 @@ fn distribute(stars: [Star], directory: Directory, edit pages: Disk) -> Size {
   groups = by_page(stars, directory)
   var pages_read: Size = 0
   for heir, moved in groups {
+    // Each read so far has been counted.
     invariant pages.capacity == old pages.capacity and pages_read == Disk.stars.calls.size
+
+    // The heirs so far have gained their stars, and no other page has changed.
     invariant every id: PageId {
       identical(
         pages.page(id),
