@@ -7,7 +7,8 @@
 // - A merge counts its page and each heir that gets some of its stars. An empty page costs nothing.
 // - A shift counts each page whose region meets its box, and each overflow page that's in the box.
 //   It counts one more for each star that would land outside the box, to see that its place is
-//   free. Its removals and insertions then count as any others do.
+//   free. Its removals and insertions then count as any others do, even an insertion that has to
+//   be made again because a star that has yet to move is in its way.
 // - A call that fails counts nothing, and nor does a shift by zero.
 //
 // A reopened file has to count as the original would. So a page counts even when something that

@@ -14,6 +14,7 @@ fn GridFile.find_to_shift(self, window: Window) -> Found {
   proved require plane.is_forward(window)
   claim @are_in_box(result.stars, window)
 
+  // A search would count just these pages, but a shift counts the ones that it skips too.
   pages = @pages_to_read(window)
   var search_reads: Size = 0
   stars = @disk.collect_inside(pages, window, edit search_reads)
