@@ -1,7 +1,10 @@
 # stargrid
-A grid file that indexes stars by color and brightness. Add each night's measurements, and then ask for all the stars in a box of those two scales. The stars are kept on simulated disk pages, and every query says how many pages it read.
+This package indexes stars by color and brightness. You add each night's measurements, and then ask for all the stars in a box of those two scales.
 
-Add it to a project with `stet add PATH/TO/stargrid astro/stargrid`, and then:
+It's a grid file. The file divides each scale at cuts that it chooses itself, and keeps the stars of each rectangle on a simulated disk page. A query reads few pages, even though most stars lie in a narrow band, and it tells you how many it read.
+
+## Adding and finding stars
+Add the package to a project with `stet add PATH/TO/stargrid astro/stargrid`, and run this program:
 
 ```stet
 import astro/stargrid { GridFile, Range, Star }
@@ -21,42 +24,50 @@ fn main() {
 }
 ```
 
+Two stars are the same only if they have the same id, color and brightness, so you can store several measurements of one id. demo/main.stet is a longer example.
+
 | Call | What it does |
 |-|-|
-| `GridFile.new(capacity)` | Makes an empty file. A page holds `capacity` stars, and the default of 163 whole stars fills 4 KiB. Each page is given all its room at once, so a capacity in the billions runs out of memory. |
-| `insert(star)` | Adds a star, or returns false if one with the same id, color and brightness is there. It fails with `NotFinite` for a NaN or an infinity. |
-| `remove(star)` | Removes the star that has this id, color and brightness, and returns whether there was one. |
-| `lookup(color, brightness)` | Finds the stars at exactly this point. It reads one page, unless more stars are there than a page holds. |
-| `search(color, brightness)` | Finds the stars in two ranges, in no particular order. A range includes its ends, and an end or a range that you leave out is open. It fails with `BadRange` if `low` is above `high`, or either is NaN. |
-| `shift(offset, color, brightness)` | Adds `offset` to the brightness of each star in a box, given as for a search, and returns how many stars that was. It fails with a `BadShift`, and then changes nothing. See "Recalibrating". |
-| `size`, `page_count()`, `cuts(axis)`, `update_reads` | The number of stars and of pages, a scale's cut points, and the pages that insertions, removals and shifts have read. |
-| `save()` | Returns the file as bytes, for you to store, and changes nothing. |
-| `GridFile.open(bytes)` | Returns the file that was saved, which carries on as the original would. It fails with a `BadSave`, which is `not_a_star_file`, `newer_version` or `damaged`, and can be shown. |
-| `stargrid.summary(bytes)` | Returns a save's `capacity`, `size`, `page_count`, `color_cuts` and `brightness_cuts`, without building the file. It fails as `open` does, but doesn't judge whether the file is sound. |
-
-demo/main.stet follows a month at an observatory. Build it with `stet build demo/main.stet -o tmp/demo`, and run `tmp/demo`.
+| `GridFile.new(capacity)` | It makes an empty file whose pages hold `capacity` stars, or 163 by default. |
+| `insert(star)` | It adds a star, or returns false if that's there already. It fails with `NotFinite` for a NaN or an infinity. |
+| `remove(star)` | It removes a star, and returns whether it was there. |
+| `lookup(color, brightness)` | It finds the stars at exactly this point. |
+| `search(color, brightness)` | It finds the stars in two ranges, in no particular order. A range includes its ends, and whatever you leave out is open. It fails with `BadRange` if `low` is above `high`, or either is NaN. |
+| `size`, `page_count()`, `cuts(axis)`, `update_reads` | These give the numbers of stars and pages, a scale's cuts, and how many pages have been read to change the file. |
 
 ## Recalibrating
+`shift` adds an offset to the brightness of each star in a box, and returns how many stars that was. It rounds each sum to nine decimal places, so 0.1 shifted by 0.2 is found at 0.3.
+
 ```stet
-count = file.shift(0.02, color: Range { low: 0.5, high: 0.7 }) catch reason {
-  Console.print("not shifted: {reason}")
-  return
+import astro/stargrid { GridFile, Range, Star }
+
+fn main() {
+  var file = GridFile.new()
+  _ = file.insert(Star { id: 1, color: 0.65, brightness: 4.83 })
+
+  mean_error = 0.0213456
+  count = file.shift(mean_error.round_to(2), color: Range { low: 0.5, high: 0.7 }) catch reason {
+    Console.print("not shifted: {reason}")
+    return
+  }
+
+  Console.print("{count} shifted")                               // 1 shifted
+  Console.print("{file.lookup(0.65, 4.85).stars.size} at 4.85")  // 1 at 4.85
 }
 ```
 
-Each star that's in the box when you call is shifted once, and keeps its id and color. Its sum is rounded to nine decimal places, so 0.1 shifted by 0.2 is found at 0.3. A sum that's about halfway may go either way, and one that rounds to zero is plain zero. An offset of zero shifts nothing, and returns 0.
+**Round your offset to as many places as your measurements have.** A shifted brightness takes on all of the offset's places, which can triple the size of a save. Stars in thousandths take about 8.4 bytes each after a shift by 0.021 or 0.0213, 11 after one by 0.021345, and 24 after one by 0.0213456.
 
-**Round your offset to as many places as your measurements have,** as in `file.shift(mean.round_to(3))`. A shifted brightness takes on all the offset's places, up to nine, and a region is small in a save only while its stars lie within 65,535 steps of their last place. A million stars in thousandths take about 8.4 bytes each after a shift by 0.021 or 0.0213, 11 after one by 0.021345, and 24 after one by 0.0213456 or by 1/30.
+A shift fails with a `BadShift` in these cases:
+- `offset_not_finite` means that the offset is a NaN or an infinity.
+- `bad_range(range)` means that a search would refuse the box.
+- `too_far(star)` means that this star's brightness would no longer be finite.
+- `collision(star)` means that this star would become the same as another. Remove one of the two, and shift again.
 
-| `BadShift` | Why the shift was refused |
-|-|-|
-| `offset_not_finite` | The offset is a NaN or an infinity. |
-| `bad_range(range)` | A search would fail with this `BadRange`. |
-| `too_far(star)` | This star's brightness would no longer be finite. |
-| `collision(star)` | This star would end up with the same id, color and brightness as another, so one would be lost. Remove one of the two, and shift again. |
+## Saving and opening
+`save()` returns the file as bytes, and `GridFile.open(bytes)` returns a file that carries on as the original would. Opening fails with a `BadSave`, which is `not_a_star_file`, `newer_version` or `damaged`. A save is the same on every machine, and FORMAT.md gives its layout.
 
-## From one night to the next
-This job opens yesterday's save from disk, adds a night and stores the result. demo/nightly.stet has it with a `main`.
+**Check the summary of a save from elsewhere before you open it.** Even a tiny save can describe a file that's too large for memory, and opening that ends the program. `stargrid.summary(bytes)` gives the file's size without building it. This job checks yesterday's save, adds a star and stores the result. Run `stet needs --fix` once, to let it edit that file.
 
 ```stet
 import io
@@ -77,86 +88,56 @@ fn open_checked(bytes: [u8]) -> GridFile {
 }
 
 // `io.update` replaces the save all at once, and leaves it as it was if anything fails.
-fn add_night(path: Path, stars: [Star]) {
-  io.update(path, yesterday => {
+fn main() {
+  io.update("stars.grid", yesterday => {
     var file = if yesterday is some(bytes) { open_checked(bytes) } else { GridFile.new() }
-    for star in stars { _ = file.insert(star) }
+    _ = file.insert(Star { id: 91262, color: 0.0, brightness: 0.58 })
     file.save()
   })
 }
 ```
 
-**A sound file can be too large for memory,** even if its save is tiny, and opening it then ends the program. Each page is given room for its whole capacity, and the directory has a cell for each pair of intervals on the two scales. So look at the summary of a save from elsewhere first, as this job does. Bytes that describe no sound file are refused before any of that is built, using memory in proportion to their own size.
+## Time and memory
+bench/nights.stet builds a file of 3.6 million stars, which takes about 45 MB. There an update or a lookup takes under 0.2 µs, and a search that finds 640 stars takes 3 µs and reads 11 pages. The file saves in 0.1 s, opens in 0.4 s, and shifts in 1 s.
 
-A save takes at most 24 bytes a star, plus 128 for each page in use, plus 128. The stars of a region take 8 bytes each if their ids are from 0 to 2^32 - 1, and on each axis they're decimals of up to nine digits that lie within 65,535 steps of their last place. The bytes are the same on every machine, and later versions will open them. FORMAT.md has the layout, for other programs to read or write.
-
-## How it works
-- Each scale is divided at cut points, and a flat directory gives the page for each cell of that grid (grid.stet). A page serves a rectangle of one or more cells (directory.stet). A table of buckets says which cuts a value lies between (ruler.stet).
-- A page that overfills is split at the existing cut, on either axis, that divides its stars most evenly. If none separates them, the most even new cut is added (split.stet).
-- Stars at one point can't be split, so they continue on overflow pages (adding.stet). The page that serves them stays full, and only the newest has room, so such a crowd is split from its neighbors in the same way whatever its size. A sparse page is merged into its neighbors when they have room, unless that would take too much work, and a cut that no page needs is dropped (removing.stet).
-- The directory, each page's count and bounds, and an index of each crowd's stars (crowds.stet) are in memory, and aren't counted as reads. A search skips a page whose bounds miss its box (disk.stet). Bounds don't shrink as stars are removed, so it may still read a page for a star that's gone.
-- A page is packed into 6 bytes a star if that loses nothing: its ids are from 0 to 2^32 - 1, and on each axis its stars are decimals of up to nine digits that lie within 240 steps of their last place (frame.stet). Any other page takes 26 bytes a star, and isn't tried again until it's split or takes in a neighbor's stars. A page that continues on an overflow page is never packed, and stays plain when its crowd shrinks. Nor is any packed if the capacity is over 65,535. The answers and the reads are the same either way.
-- A star whose id is the highest so far can't be a duplicate, so it's added without searching its page.
-- A shift finds its stars, checks that each has a place to go, and only then removes and adds them one by one (shifting.stet, rounding.stet). If that keeps dropping or adding cuts, it removes all the rest before it adds any.
-- A save has the tree of splits (outline.stet) and each region's stars in order (records.stet), but no cells, bounds or page numbers. Opening checks the envelope (envelope.stet), reads the contents (layout.stet), judges them (snapshot.stet) and only then builds the file (opening.stet).
-
-## Speed
-bench/nights.stet runs 200 nights at an observatory, with colors and brightnesses given to thousandths and nine tenths of the stars in a narrow band. It ends with 3.6 million stars on 32,121 pages, which take about 45 MB. The calls below took 1.4 s in all on a shared machine, much of it in waiting for memory.
-
-| Operation | Calls | Time | Pages read | Stars found |
-|-|-:|-:|-:|-:|
-| Insert a star | 4,000,000 | 0.08 µs | 1.0 | |
-| Remove a star | 400,000 | 0.18 µs | 1.0 | |
-| Look up a point | 2,000,000 | 0.19 µs | 1.0 | 2 |
-| Search 0.01 of color by 0.05 of brightness | 60,000 | 2.8 µs | 11 | 640 |
-| Search 0.05 by 0.5 | 4,000 | 85 µs | 275 | 27,000 |
-| Search 0.002 of color alone | 2,000 | 32 µs | 118 | 3,500 |
-| Search 0.01 of brightness alone | 2,000 | 38 µs | 99 | 2,500 |
-
-Such a file saves in 0.1 s, as 30 MB or 8.3 bytes a star, and opens in 0.4 s (test/saves.stet). While it's being opened, each star takes another 24 bytes.
-
-Shifting all its stars takes 1 s, and about 60 bytes a star while it runs. A box of 70 stars takes 17 µs. On the skies and at the capacities that were tried, a shift took under three times as long as removing all its stars and then adding them (test/reloading.stet).
-
-An update at a crowd takes about 0.1 µs, whatever the crowd's size and the capacity (test/crowds.stet). With thousands of crowds it takes a few times that, in waiting for memory.
-
-bench/main.stet times other skies, most of which can't be packed and so take four times the memory. To get packed pages, parse your measurements from decimal text or use `round_to`. Multiplying a whole number by 0.001 often gives a slightly different float.
-
-As in any grid file, a thinner band needs a larger directory. At worst it grows as the square of the number of pages: a million stars on one diagonal line, added in order, need about 100 MB for it, and four million about 1.7 GB. A placeholder such as 99.99 for a missing color or brightness makes such a line too. Larger pages reduce that.
+- **Short decimals take about a quarter of the memory of other floats.** So parse your measurements from text, or use `round_to`. Multiplying a whole number by 0.001 often gives a slightly different float.
+- **A very thin band of stars needs a large directory.** A million stars on one diagonal line can need 100 MB for it, and four million can need 1.7 GB. A placeholder such as 99.99 for a missing coordinate makes such a line too. Larger pages reduce the cost.
+- **Each page is given all its room at once,** so a capacity in the billions runs out of memory.
+- **A save takes at most 24 bytes a star,** plus 128 for each page in use, plus 128. Opening it needs another 24 bytes a star for a while.
+- **A shift takes at most a few times as long as removing all its stars and then adding them.** It needs about 60 bytes a star while it runs.
 
 ## What's proved
-These hold for every sequence of calls and every capacity, on packed and plain pages alike, and whether the file was new or opened from any bytes at all. They say what a call has done once it returns or is refused. That it won't panic or run forever instead is only tested, except where a rule says so. The claims are on the calls in stargrid.stet, and on the type in directory.stet.
+These hold for every sequence of calls and every capacity, whether the file was new or opened from any bytes at all. They say what a call has done once it returns or fails. Most of the claims are on the calls in stargrid.stet.
 
-- **No star is lost.** An insertion adds just its star, unless an equal one is there, and a removal takes just the star that equals its own. Each returns whether it did, and `size` keeps count. Splits, merges and overflow pages change nothing about which stars the file has.
-- **A search returns every stored star in its box once, and no others.** So does a lookup, for its point. Each star comes back bit for bit as it was stored.
-- **Every point is served by exactly one page, and each page serves one rectangle.** An overflow page serves none, and has only stars at one point. For a merge, this rests on a check that's made each time: the program panics unless the neighbors that take over a page line its edge exactly.
+- **No star is lost.** An insertion adds just its star, and a removal takes just its own. Each returns whether it did, and `size` keeps count.
+- **A search returns every stored star in its box once, bit for bit, and no others.** So does a lookup, for its point.
+- **Every point is served by exactly one page, and each page serves one rectangle.** An overflow page serves none, and has only stars at one point. For a merge of pages, this rests on a check that's made each time, and panics if it fails.
 - **A lookup reads one page,** unless more stars are at its point than a page holds. It then reads as few as can hold them.
-- **A search's `pages_read` is the number of pages that it read.** It reads each page that has a match, none twice, and none whose region is outside the box.
-- **A split uses the most even cut.** An insertion splits a page exactly when the page is full, as one that has overflowed always is, unless its stars and the new one are all at one point. It uses the existing cut that divides those stars most evenly. If none separates them, it adds the most even of all possible cuts. One side of that cut goes to a new page, no other point changes pages, and no other cut is added.
-- **A shift moves each star in its box once, and no other star.** Each keeps its id and color, `size` stays the same, and the call returns how many were in the box. An offset of zero changes nothing, and returns 0.
-- **A shifted brightness is within 1.1 billionths of the old one plus the offset,** if both are between -1,000 and 1,000. It's never minus zero. That larger sums are right, and that a sum is rounded to the nearest ninth place, are only tested.
-- **A shift that's refused changes nothing,** not even the count of reads. It's refused exactly when its offset isn't finite, a search would refuse its box, or it would leave a brightness that isn't finite or two records the same.
-- **Other refusals change nothing.** An insertion fails exactly when a coordinate isn't finite, and a search exactly when a range is backward or has a NaN. An insertion or a removal that returns false changes only the count of reads.
-- **Before a merge, the search for neighbors to take over the page looks at no more than 64,** however large the file is.
+- **A search reports the pages that it read.** It reads none twice, and none whose region is outside the box.
+- **A split uses the most even cut.** An insertion splits a page exactly when it's full, unless all the stars are at one point. It uses the most even existing cut, or adds the most even new one if none of those separates the stars. No other page's region changes.
+- **A shift moves each star in its box once, and no other star,** and returns their number. An offset of zero changes nothing, and returns 0. If a brightness and the offset are both between -1,000 and 1,000, the result is within 1.1 billionths of their sum. It's never minus zero.
+- **An insertion, a search or a shift fails in just the cases given above, and then changes nothing.** An insertion or a removal that returns false only counts one read.
+- **The search for neighbors to take over a sparse page looks at no more than 64.**
+- **Saving changes nothing, and the stars written for one region read back the same.** Opening keeps every star that it reads, adds none, and gives the capacity and size that the summary does.
+- **A good save is refused once it's cut short, added to or changed in one byte.** No bytes can make `summary` panic or run forever, nor the part of `open` that reads and checks them. Nothing is built until they pass.
 
-**That a file you save will open again with the same stars is only tested.** These parts of saving and opening are proved:
-- **Saving changes nothing,** since the compiler doesn't let `save` edit the file.
-- **The stars written for one region read back the same,** bit for bit and in order (records.stet).
-- **Opening keeps every star that it reads from a save, and adds none.** The file has the capacity and the number of stars that the save's summary gives.
-- **A good save is refused once it's cut short, added to or changed in one byte,** by both `open` and `summary` (envelope.stet).
-- **No bytes can make `summary` panic or run forever, nor the part of `open` that reads and checks them.** The file is built only after that check. Building it can still end the program, if it's too large for memory (see "From one night to the next").
+## What's only tested
+- **That a file you save will open again with the same stars is only tested.** So is that it carries on as the original would, that its bytes follow FORMAT.md, and that each kind of unsound save is refused.
+- That the other calls never panic or run forever is only tested. Where an index, a sum or one of the file's own assumptions isn't proved, it's checked at run time. For example, `save` panics unless it wrote as many stars as the file has.
+- Tests check which reason a refusal gives, that a shifted brightness is rounded to the nearest ninth place, and that larger sums are right.
+- They check when pages merge, that unused pages and cuts are given up, which cut wins a tie, and that stars beside a crowd share pages.
+- They check `page_count()`, the rest of `update_reads`, a summary's pages and cuts, and which pages a search skips.
+- They check that decimals are packed, how large a save is, and that updates and shifts don't slow down at crowds or on small pages. The other times and sizes above were measured by hand.
 
-**Also checked at run time,** with a panic if the check fails:
-- That a split's cut crosses its page, that an indexed star is on its page, and that the stars written to a page fit on it.
-- On each save, that as many stars were written as the file has.
-- Indexes and arithmetic, where they aren't proved.
+The tests run a file beside a plain list, beside a plain grid file that shares its directory and its choice of split, and beside a copy that's reopened now and then. They also open saves from a separate writer.
 
-**Only tested:**
-- That pages are packed when they can be, that a search skips a page whose bounds miss its box, and that `page_count()` and `update_reads` are right.
-- Which reason a refused shift gives, that rounding never makes a finite sum infinite, and that a shift counts the same reads in a reopened file.
-- When a sparse page is merged, that unused cuts and pages are given up, and which cut wins a tie.
-- That stars which close in on a crowd share pages, that updates take about as long at crowds of nearby sizes, and how long a shift takes.
-- That a thinned file's pages aren't left nearly empty, and that emptying a file takes at most quadratic work in the directory.
-- That a reopened file has the same cuts, pages and count of reads, carries on as the original would, and saves as the same bytes.
-- That a save is as small as promised and follows FORMAT.md, that each kind of unsound save is refused and with which reason, and that a summary has the right numbers of pages and cuts.
+## Working on the package
+Start at stargrid.stet, which has every public call. Each source file begins by saying what it's for, and NOTES.md has the rules that a change has to keep. `stet prove --thorough` proves the claims, and `stet test --thorough --scripts` runs all the tests.
 
-The tests run a file beside a plain list, and audit its cells and pages. twins.tests also compares its answers, reads and cuts with those of a plain grid file (plain.tests), which shares the directory and the choice of split. test/million.stet checks answers and reads for a million stars. tests/saving.tests runs a file that's reopened now and then beside one that never is, and tests/opening.tests opens sound and unsound saves from a separate writer. test/saves.stet reopens the largest files, and test/shifts.stet shifts them. tests/crowds.tests and test/crowds.stet compare crowds of nearby sizes. Shifts are compared with the plain list, but not with the plain grid file.
+| Where | What belongs there |
+|-|-|
+| `.tests` files at the top | These tests need a private module. `NAME.tests` looks inside `NAME.stet`, and twins.tests compares a file with the plain one in plain.tests. |
+| tests/ | These tests use only the public calls, and are grouped by topic. Any `.tests` file can import helpers.tests, skies.tests and foreign.tests from here. |
+| test/ | These scripts are for checks that need millions of stars or a real clock. They share helpers.stet, and don't import one another. |
+| proofs/ | These are the longer lemmas, and the proofs that `stet prove` has saved. |
+| demo/, bench/ | These programs show the package in use, and time it. demo/sky.stet makes up realistic stars for them and for the tests. |
