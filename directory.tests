@@ -34,11 +34,11 @@ test "a page's number can be above 65,535" {
 // The model is a small board that has a page on each square. Cuts are at whole numbers.
 const width = 8
 
-type Level = Int where 0 <= it < width
+type BoardIndex = Int where 0 <= it < width
 type Board = Map<(Int, Int), PageId>
 
 // Splits the page of square (x, y) at that square's low edge, unless the page ends there.
-data Split { x: Level, y: Level, axis: Axis }
+data Split { x: BoardIndex, y: BoardIndex, axis: Axis }
 
 fn new_board() -> Board {
   Map.of_pairs(List.filled_by(width * width, i => ((i / width, i % width), PageId(0))))
@@ -77,8 +77,8 @@ test "it agrees with a plain board" (splits: List<Split>) {
 
 test "a window meets the same pages as on the board, each once" (
   splits: List<Split>,
-  x: (Level, Level),
-  y: (Level, Level),
+  x: (BoardIndex, BoardIndex),
+  y: (BoardIndex, BoardIndex),
 ) {
   var directory = Directory.new(0), board = new_board()
   for index, split in splits {

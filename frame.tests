@@ -21,15 +21,15 @@ test "a frame refuses a value that it couldn't give back" {
   expect frame.holds(newcomer.point()) == (odd == 0.0)
 }
 
-type Offset = Int where 0 <= it <= max_width
+type TickOffset = Int where 0 <= it <= max_width
 
-fn stars_from(low: i32, places: Places, offsets: [(Offset, Offset)]) -> List<Star> {
+fn stars_from(low: i32, places: Places, offsets: [(TickOffset, TickOffset)]) -> List<Star> {
   start = min(Int(low), Int(i32.max_value()) - max_width)
   offsets.map(((x, y)) => star(0, decimal(start + x, places), decimal(start + y, 9 - places)))
 }
 
 test "each star comes back from its key, as frames take turns with one decoder" (
-  pages: List<(i32, Places, List<(Offset, Offset)>)>,
+  pages: List<(i32, Places, List<(TickOffset, TickOffset)>)>,
 ) {
   var decoder = Decoder.new()
   for (low, places, offsets) in pages {
@@ -47,8 +47,8 @@ test "each star comes back from its key, as frames take turns with one decoder" 
 test "a frame widens and shrinks to fit its stars, and has the keys that are in a window" (
   low: i32,
   places: Places,
-  offsets: List<(Offset, Offset)>,
-  corners: [(Offset, Offset); 2],
+  offsets: List<(TickOffset, TickOffset)>,
+  corners: [(TickOffset, TickOffset); 2],
   is_open: Bool,
 ) {
   // Of two neighboring ticks, at least one needs all the places.

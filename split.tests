@@ -49,7 +49,7 @@ test "neighboring floats can be split" {
 }
 
 // With so few values, ties are common.
-type Level = Int where 0 <= it < 8
+type Level0To7 = Int where 0 <= it < 8
 
 // The plain version of the rule counts the stars on each side of a cut.
 fn smaller_half(stars: [Star], cut: Cut) -> Int {
@@ -63,10 +63,10 @@ fn cuts_at(color: [F64], brightness: [F64]) -> List<Cut> {
 }
 
 test "no available cut is more even than the chosen one" (
-  first: (Level, Level),
-  rest: List<(Level, Level)>,
-  color_levels: Set<Level>,
-  brightness_levels: Set<Level>,
+  first: (Level0To7, Level0To7),
+  rest: List<(Level0To7, Level0To7)>,
+  color_levels: Set<Level0To7>,
+  brightness_levels: Set<Level0To7>,
 ) {
   stars = stars_at((rest + [first]).map(((x, y)) => (F64(x), F64(y))))
   color = color_levels.keys().sorted().map(level => F64(level) * 1.5)

@@ -2,7 +2,7 @@
 
 import random
 import ./stargrid { Found, GridFile, Range, Star }
-import ./demo/sky
+import ./demo/sky { around }
 import ./plain { PlainFile }
 import ./tests/helpers { between, sorted_bits }
 
@@ -42,10 +42,6 @@ fn Twins.expect_same_shape(self) {
   expect @file.update_reads == @plain.update_reads
   expect @file.cuts(:color) == @plain.directory.cuts().color
   expect @file.cuts(:brightness) == @plain.directory.cuts().brightness
-}
-
-fn around(center: F64, size: F64) -> Range {
-  Range { low: center - size / 2.0, high: center + size / 2.0 }
 }
 
 test "a file agrees with the plain one over some nights at an observatory" {

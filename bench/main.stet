@@ -2,7 +2,7 @@
 
 import random
 import stargrid { GridFile, Range, Star }
-import ../demo/sky
+import ../demo/sky { around }
 
 const searches = 2000
 
@@ -25,12 +25,7 @@ fn measure_search(name: Str, file: GridFile, stars: [Star], width: F64, height: 
     var reads = 0
     for _ in 0..searches {
       star = stars[rng.below(stars.size)]
-      color = Range { low: star.color - width / 2.0, high: star.color + width / 2.0 }
-      brightness = Range {
-        low: star.brightness - height / 2.0,
-        high: star.brightness + height / 2.0,
-      }
-
+      (color, brightness) = (around(star.color, width), around(star.brightness, height))
       reads += file.search(color, brightness).pages_read
     }
 

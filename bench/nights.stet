@@ -6,7 +6,7 @@
 import io
 import random
 import stargrid { Found, GridFile, Range, Star }
-import ../demo/sky
+import ../demo/sky { around }
 
 const added_per_night = 20_000
 const removed_per_night = 2000
@@ -47,10 +47,6 @@ fn Tally.print(self, name: Str) {
 
 fn draw(count: Size, catalog: [Star], edit rng: random.Rng) -> List<Star> {
   List.filled_by(count, _ => catalog[rng.below(catalog.size)])
-}
-
-fn around(center: F64, size: F64) -> Range {
-  Range { low: center - size / 2.0, high: center + size / 2.0 }
 }
 
 fn observe_nights(nights: Int) {

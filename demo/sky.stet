@@ -2,7 +2,7 @@
 // absolute magnitude, so a lower number is brighter.
 
 import random
-import stargrid { Star }
+import stargrid { Range, Star }
 
 // Nine in ten are in the narrow band of the main sequence, and most of the rest are red giants.
 pub fn observe(id: Int, edit rng: random.Rng) -> Star {
@@ -20,4 +20,9 @@ pub fn observe(id: Int, edit rng: random.Rng) -> Star {
 pub fn observe_in_thousandths(id: Int, edit rng: random.Rng) -> Star {
   Star { color, brightness, .. } = observe(id, edit rng)
   Star { id, color: color.round_to(3), brightness: brightness.round_to(3) }
+}
+
+// One side of a box that's centered on a star.
+pub fn around(center: F64, size: F64) -> Range {
+  Range { low: center - size / 2.0, high: center + size / 2.0 }
 }

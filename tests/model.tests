@@ -79,10 +79,10 @@ fn Model.search_all(self) {
 }
 
 // With so few values, stars often share a coordinate, a point or everything.
-type Level = Int where 0 <= it < 4
+type Level0To3 = Int where 0 <= it < 4
 type Capacity1To4 = Int where 1 <= it <= 4
 
-data Sample { id: Level, color: Level, brightness: Level }
+data Sample { id: Level0To3, color: Level0To3, brightness: Level0To3 }
 type Offset = Int where -2 <= it <= 2
 
 type Step =
